@@ -1,0 +1,101 @@
+// The upward cone of blocks that have to go before a block can be dug. It's the same for every
+// block, so it's worked out once, and the rest of the program only deals in whole blocks.
+import ./slopes { Slopes }
+
+pub const max_count = 1 << 30
+
+// A number of columns or levels.
+pub type Count = Int where 0 <= it <= max_count
+
+// How many columns it is from one place to another, along one axis.
+pub type Shift = Int where -max_count <= it <= max_count
+
+// The bounds keep squares and ratios of lengths well inside what a float can hold.
+pub type Length = F64 where 1e-6 <= it <= 1e9
+
+pub data BlockSize { x: Length, y: Length, z: Length }
+
+// The size of a grid, in blocks. x runs east, y runs north, and levels count down from the top.
+pub data Extent { width: Count, length: Count, levels: Count }
+
+// `rises` has a row for each shift to the north, from -reach_y to reach_y, and likewise across.
+pub type Cone {
+  pub readonly extent: Extent,
+  pub readonly reach_x: Count,
+  pub readonly reach_y: Count,
+  rises: List<List<u32>>,
+}
+
+// A center that's on the cone's surface is inside it. This keeps rounding from pushing it out.
+const tolerance = 1e-9
+
+// Returns the fewest levels up at which the center of a block in that column is inside the cone.
+fn first_level_inside(
+  slopes: Slopes,
+  size: BlockSize,
+  east: Int,
+  north: Int,
+  levels: Count,
+) -> u32 {
+  if east == 0 and north == 0 { return 0 }
+  (x, y) = (F64(east) * size.x, F64(north) * size.y)
+  height = (x * x + y * y).sqrt() * slopes.angle_toward(x, y).to_radians().tan()
+
+  // Even the flattest wall has to rise, and anything above the grid is as good as its top.
+  u32(max((height / size.z * (1.0 - tolerance)).ceil().to_int_clamped(0, levels), 1))
+}
+
+pub fn Cone.new(slopes: Slopes, size: BlockSize, extent: Extent) -> Cone {
+  // No cone spreads further than this before it leaves the top of the grid.
+  radius = F64(extent.levels) * size.z / slopes.flattest().to_radians().tan()
+  reach_x = (radius / size.x).ceil().to_int_clamped(0, extent.width)
+  reach_y = (radius / size.y).ceil().to_int_clamped(0, extent.length)
+  rises = List.filled_by(2 * reach_y + 1, row => {
+    List.filled_by(2 * reach_x + 1, at => {
+      first_level_inside(slopes, size, at - reach_x, row - reach_y, extent.levels)
+    })
+  })
+
+  Cone { extent, reach_x, reach_y, rises }
+}
+
+// How many levels up the cone enters the column that's this far from its tip. That's also how much
+// deeper a pit may be at the tip than in that column.
+pub fn Cone.rise(self, east: Shift, north: Shift) -> Int {
+  if east.abs() > @reach_x or north.abs() > @reach_y { return @extent.levels }
+  @rises[north + @reach_y][east + @reach_x]
+}
+
+// A step from a block to one that it depends on, in another column.
+pub data Step { east: Shift, north: Shift, rise: Count }
+
+fn is_between_zero_and(part: Int, whole: Int) -> Bool { min(whole, 0) <= part <= max(whole, 0) }
+
+// Whether a chain that begins with `first` already demands all that `step` does. The chain has to
+// stay between the step's two ends, so that it's never cut by the edge of the grid.
+fn Cone.is_implied(self, step: Step, first: Step) -> Bool {
+  is_between_zero_and(first.east, step.east)
+    and is_between_zero_and(first.north, step.north)
+    and first.rise + @rise(step.east - first.east, step.north - first.north) <= step.rise
+}
+
+// Returns the few steps that, chained with each other and with steps straight up, cover the whole
+// cone to the top of the grid. There are hundreds where the cone has a million blocks. The lowest
+// come first.
+pub fn Cone.steps(self) -> List<Step> {
+  var candidates = List<Step>()
+  for north in -@reach_y..=@reach_y {
+    for east in -@reach_x..=@reach_x {
+      rise = @rise(east, north)
+      if 0 < rise < @extent.levels { candidates.push(Step { east, north, rise }) }
+    }
+  }
+
+  candidates.sort_by(step => (step.rise, step.east.abs() + step.north.abs()))
+  var steps = List<Step>()
+  for step in candidates {
+    if not steps.any(first => @is_implied(step, first)) { steps.push(step) }
+  }
+
+  steps
+}
