@@ -24,7 +24,7 @@ pub type Cone {
   pub readonly reach_x: Count,
   pub readonly reach_y: Count,
   rises: List<List<u32>>,
-}
+} where rises.size == 2 * reach_y + 1, rises.all(row => row.size == 2 * reach_x + 1)
 
 // A center that's on the cone's surface is inside it. This keeps rounding from pushing it out.
 const tolerance = 1e-9
