@@ -7,6 +7,7 @@
 // the pit.
 //
 // The arcs from a cell to its cone are never stored, since they're the same for every cell.
+import ./ceiling { Payment, Place }
 import ./site { Site }
 
 // A cell's number is its column times the number of levels, plus its level.
@@ -259,13 +260,33 @@ fn Forest.settle(edit self) {
   }
 }
 
-// Returns the floors of the best pit, and of the smallest if several tie. `deepest` is the site's
-// deepest floors.
-pub fn search(site: Site, deepest: [Int]) -> List<Int> {
+fn Forest.place_of(self, cell: Cell) -> Place {
+  Place { column: u32(Int(cell) / @levels), level: u32(@level_of(cell)) }
+}
+
+fn Forest.payments(self) -> List<Payment> {
+  var payments = List<Payment>()
+  for cell, node in @nodes {
+    if node.parent == no_cell or node.amount == 0 { continue }
+    (child, parent) = (@place_of(u32(cell)), @place_of(node.parent))
+    (from, to) = if child.level > parent.level { (child, parent) } else { (parent, child) }
+    payments.push(Payment { from, to, amount: node.amount })
+  }
+
+  payments
+}
+
+// A pit, and the payments that show that no other is worth more.
+pub data Proposal { floors: List<Int>, payments: List<Payment> }
+
+// Returns the best pit, and the smallest if several tie. `deepest` is the site's deepest floors.
+pub fn search(site: Site, deepest: [Int]) -> Proposal {
   var forest = Forest(site, deepest)
   forest.settle()
-  List.filled_by(deepest.size, at => {
+  floors = List.filled_by(deepest.size, at => {
     top = at * forest.levels
     forest.labels[top..top + deepest[at]].count(label => label == out_of_play)
   })
+
+  Proposal { floors, payments: forest.payments() }
 }

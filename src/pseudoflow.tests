@@ -2,7 +2,7 @@ import graph
 import ./cone { Extent }
 import ./samples { every_pit, is_closed, random_site, section }
 
-fn floors_of(site: Site) -> List<Int> { search(site, site.deepest_floors()) }
+fn floors_of(site: Site) -> List<Int> { search(site, site.deepest_floors()).floors }
 
 fn total(site: Site, floors: [Int]) -> Int {
   var sum = 0
