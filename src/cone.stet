@@ -10,8 +10,8 @@ pub type Count = Int where 0 <= it <= max_count
 // How many columns it is from one place to another, along one axis.
 pub type Shift = Int where -max_count <= it <= max_count
 
-// The bounds keep squares and ratios of lengths well inside what a float can hold.
-pub type Length = F64 where 1e-6 <= it <= 1e9
+// A block's side. It has to show in coordinates that are written to six decimal places.
+pub type Length = F64 where 0.001 <= it <= 1e9
 
 pub data BlockSize { x: Length, y: Length, z: Length }
 

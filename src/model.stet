@@ -1,0 +1,174 @@
+// The planner's block model: its rows are put on a grid, and the ground is found above each column.
+import ./cone { BlockSize, Extent, max_count }
+import ./input { BadInput, Table }
+
+pub type Money = Decimal(4)
+
+// No block's loss, nor the profit of all the ore, may be more than this. So no sum overflows.
+const max_money: Money = 400_000_000_000_000
+
+// How far a center may be from its place on the grid, in blocks. Exports often round coordinates.
+const max_misfit = 0.01
+
+// Where the grid is: the center of the cell at its top southwest corner, and the size of a cell.
+pub data Grid { x: F64, y: F64, z: F64, size: BlockSize }
+
+pub fn Grid.x_of(self, across: Int) -> F64 { @x + F64(across) * @size.x }
+pub fn Grid.y_of(self, row: Int) -> F64 { @y + F64(row) * @size.y }
+pub fn Grid.z_of(self, level: Int) -> F64 { @z - F64(level) * @size.z }
+
+// Six decimal places hide the noise of float arithmetic.
+pub fn length_text(length: F64) -> Text {
+  text = length.to_fixed(6).without_trailing_zeros()
+  if text == "-0" { "0" } else { text }
+}
+
+// `ground` cells of air, and then the blocks' values from the top down, in Money's units. A column
+// with no blocks is one that the model doesn't describe.
+pub data Column { ground: Int = 0, values: List<Int> = [] }
+
+// The columns are in a Site's order. A ring of undescribed columns surrounds the planner's own, so
+// that a pit has to reach the surface inside the model.
+pub data Model { grid: Grid, extent: Extent, columns: List<Column>, rounded_values: Int }
+
+// Its place is counted from the first block that was read.
+data Block { across: i32, row: i32, level: i32, value: Int }
+
+pub type Reader {
+  file: Table,
+  // It's anchored on the first block.
+  grid: Grid,
+  blocks: List<Block> = [],
+  profit: Money = 0,
+  rounded_values: Int = 0,
+}
+
+pub fn Reader.new(size: BlockSize, value_column: Str) -> Reader {
+  Reader { file: Table(["x", "y", "z", value_column]), grid: Grid { x: 0.0, y: 0.0, z: 0.0, size } }
+}
+
+// Returns how many blocks make up a distance along one axis.
+fn Reader.blocks_in(self, axis: Size, distance: F64, side: F64) -> i32 {
+  exact = distance / side
+  if (exact - exact.round()).abs() > max_misfit {
+    fail @file.bad_cell(axis, "a multiple of {side} from the first block's")
+  }
+
+  i32(
+    exact.round().to_int(-max_count, max_count)
+      else fail @file.bad_cell(axis, "near the first block's")
+  )
+}
+
+fn Reader.read_value(edit self) -> Money {
+  cell = @file.cell(3)
+  value = Money.read(cell) else {
+    number = cell.to_float() else fail @file.bad_cell(3, "a number")
+    @rounded_values += 1
+    Money.from_float(number, :half_even) else fail @file.bad_cell(3, "between -4e14 and 4e14")
+  }
+
+  if not (-max_money <= value <= max_money) { fail @file.bad_cell(3, "between -4e14 and 4e14") }
+  if value > 0 { @profit += value }
+  if @profit > max_money {
+    fail @file.mistake("the profits add up to more than 4e14, so give them in a larger unit")
+  }
+
+  value
+}
+
+pub fn Reader.add_line(edit self, line: [u8]) {
+  if not @file.add_line(line) { return }
+  (x, y, z) = (@file.coordinate(0), @file.coordinate(1), @file.coordinate(2))
+  if @blocks.is_empty() { @grid = Grid { x, y, z, size: @grid.size } }
+
+  block = Block {
+    across: @blocks_in(0, x - @grid.x, @grid.size.x),
+    row: @blocks_in(1, y - @grid.y, @grid.size.y),
+    level: @blocks_in(2, @grid.z - z, @grid.size.z),
+    value: @read_value().units,
+  }
+
+  @blocks.push(block)
+}
+
+// Returns the least of some places, and how many places there are from it to the greatest.
+fn span(blocks: [Block], place: fn(Block) -> i32) -> (Int, Int) {
+  var least = Int(place(blocks[0])), greatest = least
+  for block in blocks {
+    least = min(least, place(block))
+    greatest = max(greatest, place(block))
+  }
+
+  (least, greatest - least + 1)
+}
+
+// Memory goes by the size of the grid, which one mistyped coordinate could make enormous.
+fn check_size(width: Int, length: Int, levels: Int, block_count: Int) {
+  cells = i128(width + 2) * (length + 2) * levels
+  spread = "{block_count} blocks are spread over a grid of {width} by {length} by {levels}"
+  if cells > 10_000_000 + 100 * block_count {
+    fail BadInput { message: "{spread}, so a coordinate or the block size must be wrong" }
+  }
+
+  if cells > max_count { fail BadInput { message: "{spread}, which is too large" } }
+}
+
+pub fn Reader.finish(take self) -> Model {
+  @file.end()
+  if @blocks.is_empty() { fail BadInput { message: "there are no blocks" } }
+  (west, width) = span(@blocks, block => block.across)
+  (south, length) = span(@blocks, block => block.row)
+  (top, levels) = span(@blocks, block => block.level)
+  check_size(width, length, levels, @blocks.size)
+
+  extent = Extent { width: width + 2, length: length + 2, levels }
+  grid = Grid { ..@grid, x: @grid.x_of(west - 1), y: @grid.y_of(south - 1), z: @grid.z_of(top) }
+  @blocks.sort_by_int(block => Int(block.level))
+
+  var columns = List.filled(extent.width * extent.length, Column {})
+  for block in @blocks {
+    (across, row, level) = (block.across - west + 1, block.row - south + 1, block.level - top)
+    edit column = columns[row * extent.width + across]
+    if column.values.is_empty() { column.ground = level }
+    next = column.ground + column.values.size
+    if level != next { fail misplaced(grid, across, row, level, next) }
+    column.values.push(block.value)
+  }
+
+  guess_ground(edit columns, extent.width)
+  Model { grid, extent, columns, rounded_values: @rounded_values }
+}
+
+// Says what's wrong when a column's next block isn't at the level that it should be.
+fn misplaced(grid: Grid, across: Int, row: Int, level: Int, expected: Int) -> BadInput {
+  center = [grid.x_of(across), grid.y_of(row), grid.z_of(min(level, expected))]
+  place = center.map(coordinate => length_text(coordinate)).join(", ")
+  if level < expected {
+    return BadInput { message: "the block at {place} is listed twice" }
+  }
+
+  BadInput { message: "no block is listed at {place}, though there are blocks above and below it" }
+}
+
+// Gives each undescribed column the ground of the nearest described one, counting along rows and
+// across them, and of the highest if several are as near.
+fn guess_ground(edit columns: [Column], width: Int) {
+  var distances = columns.map(column => if column.values.is_empty() { columns.size } else { 0 })
+  for at in 0..columns.size {
+    if at % width > 0 { take_if_nearer(edit columns, edit distances, at, at - 1) }
+    if at >= width { take_if_nearer(edit columns, edit distances, at, at - width) }
+  }
+
+  for at in reverse 0..columns.size {
+    if at % width < width - 1 { take_if_nearer(edit columns, edit distances, at, at + 1) }
+    if at + width < columns.size { take_if_nearer(edit columns, edit distances, at, at + width) }
+  }
+}
+
+fn take_if_nearer(edit columns: [Column], edit distances: [Int], at: Int, neighbor: Int) {
+  if (distances[neighbor] + 1, columns[neighbor].ground) < (distances[at], columns[at].ground) {
+    distances[at] = distances[neighbor] + 1
+    columns[at].ground = columns[neighbor].ground
+  }
+}

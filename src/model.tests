@@ -1,0 +1,61 @@
+fn read_rows(rows: Str) -> Model {
+  var reader = Reader(BlockSize { x: 10.0, y: 20.0, z: 5.0 }, "value")
+  for line in "x,y,z,value\n{rows}".lines() { reader.add_line(line) }
+  reader.finish()
+}
+
+fn complaint(rows: Str) -> Text {
+  _ = read_rows(rows) catch e { return e.message }
+  "none"
+}
+
+test "blocks in any order are stacked in columns, inside a ring" {
+  model = read_rows("115,-10,2.5,3\n105,-10,2.5,-2\n105.04,-10,7.5,1.5\n115,-10,-2.5,4e2")
+  expect model.extent == Extent { width: 4, length: 3, levels: 3 }
+  expect (model.grid.x, model.grid.y, model.grid.z) == (95.0, -30.0, 7.5)
+  expect model.columns[5] == Column { ground: 0, values: [15_000, -20_000] }
+  expect model.columns[6] == Column { ground: 1, values: [30_000, 4_000_000] }
+  expect model.columns.count(column => column.values.is_empty()) == 10
+  expect model.rounded_values == 0
+}
+
+test "values are exact to four places, and the ones that are rounded are counted" {
+  model = read_rows("0,0,0,399999999999999.0001\n0,0,-5,-0.123456")
+  expect model.columns[4].values == [3_999_999_999_999_990_001, -1235]
+  expect model.rounded_values == 1
+}
+
+type Place = Int where 0 <= it < 6
+
+test "undescribed ground is as high as the nearest column" (places: [(Place, Place, Place); 4]) {
+  var rows = Map<(Int, Int), Text>()
+  for (x, y, z) in places { rows[(x, y)] = "{10 * x},{20 * y},{5 * z},1" }
+  model = read_rows(rows.values().join("\n"))
+  width = model.extent.width
+  for at, column in model.columns {
+    var candidates = List<(Int, Int)>()
+    for other, known in model.columns {
+      distance = (at % width - other % width).abs() + (at / width - other / width).abs()
+      if not known.values.is_empty() { candidates.push((distance, known.ground)) }
+    }
+
+    expect column.ground == candidates.sorted()[0].1
+  }
+}
+
+test "a model that isn't one grid is refused" {
+  expect complaint("") == "there are no blocks"
+  expect complaint("0,0,0,1\n0,10,0,1")
+    == "line 3: y is \"10\", which isn't a multiple of 20 from the first block's"
+  expect complaint("0,0,0,1\n10,0,5,1\n0,0,0,2") == "the block at 0, 0, 0 is listed twice"
+  expect complaint("0,0,0,1\n0,0,15,1")
+    == "no block is listed at 0, 0, 10, though there are blocks above and below it"
+  expect complaint("0,0,0,1\n1e9,1e9,1e9,1").ends_with("or the block size must be wrong")
+}
+
+test "values that could overflow are refused" {
+  expect complaint("0,0,0,rich") == "line 2: value is \"rich\", which isn't a number"
+  expect complaint("0,0,0,{each("-1e30", "-4.1e14", "5e14")}").ends_with("between -4e14 and 4e14")
+  expect complaint("0,0,0,{each("nan", "inf")}").starts_with("line 2: value is")
+  expect complaint("0,0,0,4e14\n0,0,5,-4e14\n0,0,10,1").starts_with("line 4: the profits add up")
+}
