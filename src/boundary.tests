@@ -1,0 +1,86 @@
+import math { tau }
+import random
+import ./cone { BlockSize }
+
+fn read_corners(corners: Str) -> Boundary {
+  var reader = Reader()
+  for line in "x,y {corners}".words() { reader.add_line(line) }
+  reader.finish()
+}
+
+// Draws the clear columns of a grid that covers 0 to 60 by 0 to 50, a row at a time from the north.
+fn drawn(corners: Str, setback: Setback) -> Text {
+  grid = Grid { x: 5.0, y: 5.0, z: 0.0, size: BlockSize { x: 10.0, y: 10.0, z: 10.0 } }
+  is_clear =
+    read_corners(corners).clear_columns(setback, grid, Extent { width: 6, length: 5, levels: 1 })
+  List
+    .filled_by(
+      5,
+      row => List.filled_by(6, at => if is_clear[(4 - row) * 6 + at] { "#" } else { "." }).join(""),
+    )
+    .join(" ")
+}
+
+test "a block may touch the setback, but not reach into it" {
+  square = each("0,0 60,0 60,50 0,50", "0,0 0,50 60,50 60,0 0,0")
+  expect drawn(square, 0.0) == "###### ###### ###### ###### ######"
+  expect drawn(square, each(0.001, 10.0)) == "...... .####. .####. .####. ......"
+  expect drawn(square, 10.001) == "...... ...... ..##.. ...... ......"
+  expect drawn(square, 1e9) == "...... ...... ...... ...... ......"
+}
+
+test "a slanted side, and a sliver that misses every center and corner" {
+  expect drawn("0,0 50,0 0,50", 0.0) == "...... #..... ##.... ###... ####.."
+  expect drawn("0,0 22,0 22.5,27 23,0 60,0 60,50 0,50", 0.0) == "###### ###### ##.### ##.### ##.###"
+}
+
+test "a line that doesn't enclose one property is refused" {
+  expect read_corners(each("", "1,1", "0,0 5,5", "0,0 5,5 9,9 0,0")) fails BadInput { .. }
+  expect read_corners("0,0 9,9 9,0 0,9") fails BadInput {
+    message: "the side (0, 0) to (9, 9) crosses the side (9, 0) to (0, 9)",
+  }
+}
+
+// The angle that the boundary sweeps out, as seen from a point, is a full turn if it's inside.
+fn surrounds(corners: [Point], x: F64, y: F64) -> Bool {
+  var swept = 0.0
+  for at, from in corners {
+    to = corners[(at + 1) % corners.size]
+    (ax, ay, bx, by) = (from.x - x, from.y - y, to.x - x, to.y - y)
+    swept += (ax * by - ay * bx).atan2(ax * bx + ay * by)
+  }
+
+  swept.abs() > 3.0
+}
+
+test "matches a walk along the boundary in small steps" (seed: u64) {
+  var rng = random.new(seed)
+  corners = List.filled_by(7, at => {
+    (turn, radius) = (tau * (F64(at) + rng.float()) / 7.0, 5.0 + 45.0 * rng.float())
+    Point { x: 500_030.0 + radius * turn.cos(), y: 7_000_030.0 + radius * turn.sin() }
+  })
+
+  setback = 0.1 + 12.0 * rng.float()
+  grid = Grid { x: 500_000.0, y: 7_000_000.0, z: 0.0, size: BlockSize { x: 8.0, y: 12.0, z: 1.0 } }
+  extent = Extent { width: 8, length: 6, levels: 1 }
+
+  for at, is_clear in through(corners).clear_columns(setback, grid, extent) {
+    (x, y) = (500_000.0 + 8.0 * F64(at % 8), 7_000_000.0 + 12.0 * F64(at / 8))
+    var nearest = F64.infinity()
+    for side, from in corners {
+      to = corners[(side + 1) % 7]
+      for step in 0..200 {
+        gap_x = (from.x + (to.x - from.x) * F64(step) / 200.0 - x).abs() - 4.0
+        gap_y = (from.y + (to.y - from.y) * F64(step) / 200.0 - y).abs() - 6.0
+        nearest = min(nearest, max(gap_x, 0.0).hypot(max(gap_y, 0.0)))
+      }
+    }
+
+    // No side is longer than 100, so the walk passes within 0.25 of its nearest point.
+    if is_clear {
+      expect surrounds(corners, x, y) and nearest > setback - 1e-5
+    } else {
+      expect not surrounds(corners, x, y) or nearest < setback + 0.25
+    }
+  }
+}
