@@ -25,7 +25,7 @@ pub fn length_text(length: F64) -> Text {
 
 // `ground` cells of air, and then the blocks' values from the top down, in Money's units. A column
 // with no blocks is one that the model doesn't describe.
-pub data Column { ground: Int = 0, values: List<Int> = [] }
+pub data Column { ground: Size = 0, values: List<Int> = [] }
 
 // The columns are in a Site's order. A ring of undescribed columns surrounds the planner's own, so
 // that a pit has to reach the surface inside the model.
