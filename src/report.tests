@@ -1,0 +1,34 @@
+import ./cone { BlockSize }
+import ./model { Reader }
+
+// Two columns in the south row, of which the east one is lower, and one in the north row.
+fn sample(size_y: F64) -> Model {
+  var reader = Reader(BlockSize { x: 0.1, y: size_y, z: 2.5 }, "value")
+  rows = "x,y,z,value 0.3,0,0,100 0.2,0,2.5,-1.25 0.2,0,0,7 0.2,{size_y},2.5,-3"
+  for line in rows.words() { reader.add_line(line) }
+  reader.finish()
+}
+
+fn sample_plan() -> Plan {
+  Plan { dug: [0, 0, 0, 0, 0, 2, 1, 0, 0, 0, 0, 0, 0, 0, 0, 0], value: 105.75 }
+}
+
+test "the blocks are listed from the top down" {
+  var out = List<u8>()
+  write_blocks(sample(0.1), sample_plan(), bytes => out.extend(bytes))
+  expect out.utf8() == "x,y,z,value\n0.2,0,2.5,-1.25\n0.2,0,0,7\n0.3,0,0,100\n"
+}
+
+test "depths are measured from each column's own ground, with north at the top" {
+  (size_y, header) =
+    each((0.1, "yllcorner -0.05\ncellsize 0.1"), (4.0, "yllcorner -2\ndx 0.1\ndy 4"))
+  var out = List<u8>()
+  write_depths(sample(size_y), sample_plan(), bytes => out.extend(bytes))
+  expect out.utf8()
+    == "ncols 2\nnrows 2\nxllcorner 0.15\n{header}\nNODATA_value -9999\n0 -9999\n5 2.5\n"
+}
+
+test "the summary" {
+  expect summary(sample(0.1), sample_plan())
+    == "blocks to dig: 3\ngreatest depth: 5\ntotal value: 105.75\n"
+}
