@@ -2,9 +2,9 @@
 
 ## Open questions about the spec
 - **How is a wall made of blocks measured?** Every bench face is vertical, so no pit could meet a
-  limit at the scale of one block. We measure between block centers, as mining packages do. The
-  depth map can therefore step by up to, but less than, one bench more than the angle gives over
-  that distance. The excess doesn't add up along a wall.
+  limit at the scale of one block. We measure between block centers, as mining packages do. So
+  between any two columns, the pit's floor can drop by more than the angle gives over that distance,
+  but always by less than one bench more. The excess doesn't add up along a wall.
 - **Which direction does a wall have?** We take the side of the pit that it stands on: the north
   wall rises toward the north. A report that gives dip directions is 180 degrees away from that.
 - **What lies outside the model?** We take it to be rock that can't be dug, as high as the nearest
@@ -22,3 +22,20 @@
 6. My input files are never overwritten.
 
 ## Other rules
+- Of several pits with the same value, the smallest is chosen. If nothing pays, the pit is empty.
+- A block whose center is exactly on a cone's surface is in the cone.
+- A block may touch the setback, to within a millionth of a unit of length.
+- The setback is measured on the map, and only protects rock. A cone may pass through the air over it.
+- The grid is anchored on the model's first block. Another block's center may be off the grid by 1%
+  of a side, and is then moved onto it, for the setback and in the results too.
+- A block that's listed twice, or is missing between two others in its column, is refused. List a
+  void with a value of 0.
+- Values are rounded to four decimal places, with a note on standard error if any changed. A single
+  loss, or the sum of all profits, above 4e14 is refused.
+- Coordinates are within 1e9 of zero, and a block's side is at least 0.001.
+- A grid of more than 2^30 cells is refused. So is one with more than ten million cells plus 100 for
+  each listed block, since a mistyped coordinate is then the likely cause.
+- A boundary is one closed line. One that crosses itself is refused, and one that leaves no block to
+  dig gets a note on standard error.
+- A run that fails while saving may leave some of the result files missing. The set is complete if
+  summary.txt is there.
