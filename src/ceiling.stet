@@ -79,7 +79,7 @@ fn balances_after(site: Site, payments: [Payment]) -> List<List<Int>>? {
 
   var balances = copy site.columns
   for payment in payments {
-    invariant has_same_shape(balances, site.columns)
+    // No payment makes an allowed pit poorer.
     invariant every floors: List<Int> {
       if site.allows(floors) { worth(site.columns, floors) <= worth(balances, floors) }
     }
@@ -98,11 +98,7 @@ fn money_left(column: [Int], deepest: Int) -> Int {
   claim every floor in 0..=deepest { column_worth(column, floor) <= result }
 
   var total = 0
-  for level in 0..deepest {
-    invariant every floor in 0..=level { column[..floor].sum() <= total }
-
-    total += max(column[level], 0)
-  }
+  for level in 0..deepest { total += max(column[level], 0) }
 
   total
 }

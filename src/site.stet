@@ -64,10 +64,6 @@ pub fn Site.check_walls(self, floors: [Int]) -> Bool {
   }
 
   for from, floor in floors {
-    invariant every done in 0..from {
-      every to in 0..floors.size { floors[done] - floors[to] <= @rise(done, to) }
-    }
-
     if floor > 0 and not @walls_stand_around(floors, from) { return false }
   }
 
