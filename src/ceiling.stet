@@ -77,7 +77,7 @@ fn balances_after(site: Site, payments: [Payment]) -> List<List<Int>>? {
     }
   }
 
-  var balances = copy site.columns
+  var balances = copy site.columns.value
   for payment in payments {
     // No payment makes an allowed pit poorer.
     invariant every floors: List<Int> {

@@ -104,8 +104,8 @@ fn print_notes(deposit: Model, is_clear: [Bool]) {
     io.print_error("pit: note: values rounded to four decimal places: {deposit.rounded_values}")
   }
 
-  for at, column in deposit.columns {
-    if is_clear[at] and not column.values.is_empty() { return }
+  for at in 0..deposit.columns.size {
+    if is_clear[at] and not deposit.blocks(at).is_empty() { return }
   }
 
   io.print_error("pit: note: no block is inside the boundary and clear of the setback")

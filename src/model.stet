@@ -23,13 +23,28 @@ pub fn length_text(length: F64) -> Text {
   if text == "-0" { "0" } else { text }
 }
 
-// `ground` cells of air, and then the blocks' values from the top down, in Money's units. A column
-// with no blocks is one that the model doesn't describe.
-pub data Column { ground: Size = 0, values: List<Int> = [] }
+// The columns are in a Site's order. Each has `ground` cells of air, and then its blocks' values
+// from the top down, in Money's units. A column with no blocks is one that the model doesn't
+// describe. A ring of those surrounds the planner's own, so that a pit has to reach the surface
+// inside the model.
+pub data Model {
+  grid: Grid,
+  extent: Extent,
+  columns: Frozen<List<List<Int>>>,
+  grounds: List<Size>,
+  rounded_values: Int,
+}
+  where grounds.size == columns.size,
+    every at, ground in grounds { ground <= columns[at].size and is_air(columns[at][..ground]) }
 
-// The columns are in a Site's order. A ring of undescribed columns surrounds the planner's own, so
-// that a pit has to reach the surface inside the model.
-pub data Model { grid: Grid, extent: Extent, columns: List<Column>, rounded_values: Int }
+fn is_air(cells: [Int]) -> Bool { cells.all(value => value == 0) }
+
+// The values of a column's blocks, from the top down.
+pub fn Model.blocks(self, at: Size) -> [Int] {
+  require at < @columns.size
+
+  @columns[at][@grounds[at]..]
+}
 
 // Its place is counted from the first block that was read.
 data Block { across: i32, row: i32, level: i32, value: Int }
@@ -126,18 +141,23 @@ pub fn Reader.finish(take self) -> Model {
   grid = Grid { ..@grid, x: @grid.x_of(west - 1), y: @grid.y_of(south - 1), z: @grid.z_of(top) }
   @blocks.sort_by_int(block => Int(block.level))
 
-  var columns = List.filled(extent.width * extent.length, Column {})
+  var columns = List.filled(extent.width * extent.length, List<Int>())
+  var grounds = List<Size>.filled(columns.size, 0)
   for block in @blocks {
     (across, row, level) = (block.across - west + 1, block.row - south + 1, block.level - top)
-    edit column = columns[row * extent.width + across]
-    if column.values.is_empty() { column.ground = level }
-    next = column.ground + column.values.size
-    if level != next { fail misplaced(grid, across, row, level, next) }
-    column.values.push(block.value)
+    at = row * extent.width + across
+    edit column = columns[at]
+    if column.is_empty() {
+      grounds[at] = level
+      column.grow_to(level, 0)
+    }
+
+    if level != column.size { fail misplaced(grid, across, row, level, column.size) }
+    column.push(block.value)
   }
 
-  guess_ground(edit columns, extent.width)
-  Model { grid, extent, columns, rounded_values: @rounded_values }
+  guess_ground(edit columns, edit grounds, extent.width)
+  Model { grid, extent, columns: Frozen.of(columns), grounds, rounded_values: @rounded_values }
 }
 
 // Says what's wrong when a column's next block isn't at the level that it should be.
@@ -153,22 +173,25 @@ fn misplaced(grid: Grid, across: Int, row: Int, level: Int, expected: Int) -> Ba
 
 // Gives each undescribed column the ground of the nearest described one, counting along rows and
 // across them, and of the highest if several are as near.
-fn guess_ground(edit columns: [Column], width: Int) {
-  var distances = columns.map(column => if column.values.is_empty() { columns.size } else { 0 })
+fn guess_ground(edit columns: [List<Int>], edit grounds: [Size], width: Int) {
+  var distances = columns.map(column => if column.is_empty() { columns.size } else { 0 })
   for at in 0..columns.size {
-    if at % width > 0 { take_if_nearer(edit columns, edit distances, at, at - 1) }
-    if at >= width { take_if_nearer(edit columns, edit distances, at, at - width) }
+    if distances[at] == 0 { continue }
+    if at % width > 0 { take_if_nearer(edit grounds, edit distances, at, at - 1) }
+    if at >= width { take_if_nearer(edit grounds, edit distances, at, at - width) }
   }
 
   for at in reverse 0..columns.size {
-    if at % width < width - 1 { take_if_nearer(edit columns, edit distances, at, at + 1) }
-    if at + width < columns.size { take_if_nearer(edit columns, edit distances, at, at + width) }
+    if distances[at] == 0 { continue }
+    if at % width < width - 1 { take_if_nearer(edit grounds, edit distances, at, at + 1) }
+    if at + width < columns.size { take_if_nearer(edit grounds, edit distances, at, at + width) }
+    columns[at].grow_to(grounds[at], 0)
   }
 }
 
-fn take_if_nearer(edit columns: [Column], edit distances: [Int], at: Int, neighbor: Int) {
-  if (distances[neighbor] + 1, columns[neighbor].ground) < (distances[at], columns[at].ground) {
+fn take_if_nearer(edit grounds: [Size], edit distances: [Int], at: Int, neighbor: Int) {
+  if (distances[neighbor] + 1, grounds[neighbor]) < (distances[at], grounds[at]) {
     distances[at] = distances[neighbor] + 1
-    columns[at].ground = columns[neighbor].ground
+    grounds[at] = grounds[neighbor]
   }
 }

@@ -13,15 +13,15 @@ test "blocks in any order are stacked in columns, inside a ring" {
   model = read_rows("115,-10,2.5,3\n105,-10,2.5,-2\n105.04,-10,7.5,1.5\n115,-10,-2.5,4e2")
   expect model.extent == Extent { width: 4, length: 3, levels: 3 }
   expect (model.grid.x, model.grid.y, model.grid.z) == (95.0, -30.0, 7.5)
-  expect model.columns[5] == Column { ground: 0, values: [15_000, -20_000] }
-  expect model.columns[6] == Column { ground: 1, values: [30_000, 4_000_000] }
-  expect model.columns.count(column => column.values.is_empty()) == 10
+  expect model.grounds[5] == 0 and model.blocks(5) == [15_000, -20_000]
+  expect model.grounds[6] == 1 and model.blocks(6) == [30_000, 4_000_000]
+  expect List.filled_by(12, at => model.blocks(at).size).count(size => size == 0) == 10
   expect model.rounded_values == 0
 }
 
 test "values are exact to four places, and the ones that are rounded are counted" {
   model = read_rows("0,0,0,399999999999999.0001\n0,0,-5,-0.123456")
-  expect model.columns[4].values == [3_999_999_999_999_990_001, -1235]
+  expect model.blocks(4) == [3_999_999_999_999_990_001, -1235]
   expect model.rounded_values == 1
 }
 
@@ -32,14 +32,14 @@ test "undescribed ground is as high as the nearest column" (places: [(Place, Pla
   for (x, y, z) in places { rows[(x, y)] = "{10 * x},{20 * y},{5 * z},1" }
   model = read_rows(rows.values().join("\n"))
   width = model.extent.width
-  for at, column in model.columns {
+  for at, ground in model.grounds {
     var candidates = List<(Int, Int)>()
-    for other, known in model.columns {
+    for other, known in model.grounds {
       distance = (at % width - other % width).abs() + (at / width - other / width).abs()
-      if not known.values.is_empty() { candidates.push((distance, known.ground)) }
+      if not model.blocks(other).is_empty() { candidates.push((distance, known)) }
     }
 
-    expect column.ground == candidates.sorted()[0].1
+    expect ground == candidates.sorted()[0].1
   }
 }
 

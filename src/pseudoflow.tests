@@ -40,7 +40,7 @@ fn floors_by_minimum_cut(site: Site) -> List<Int> {
   for from, column in site.columns {
     for level in 0..levels {
       cell = from * levels + level
-      value = column.get(level) else -unlimited
+      value = if level < site.limits[from] { column[level] } else { -unlimited }
       edges.push(if value > 0 { (source, cell) } else { (cell, sink) })
       capacities.push(u32(value.abs()))
       for to in 0..site.columns.size {

@@ -14,10 +14,10 @@ pub fn write_blocks<E>(model: Model, plan: Plan, add: fn([u8]) fails E) {
   add("x,y,z,value\n")
   for level in 0..model.extent.levels {
     z = length_text(model.grid.z_of(level))
-    for at, column in model.columns {
-      below_ground = level - column.ground
+    for at, ground in model.grounds {
+      below_ground = level - ground
       if not (0 <= below_ground < plan.dug[at]) { continue }
-      value = money_text(Money.units(column.values[below_ground]))
+      value = money_text(Money.units(model.columns[at][level]))
       add("{xs[at % xs.size]},{ys[at / xs.size]},{z},{value}\n")
     }
   }
@@ -37,11 +37,7 @@ pub fn write_depths<E>(model: Model, plan: Plan, add: fn([u8]) fails E) {
   for row in reverse 1..length - 1 {
     for across in 1..width - 1 {
       at = row * width + across
-      if model.columns[at].values.is_empty() {
-        add(no_data)
-      } else {
-        add(depth_text(model, plan.dug[at]))
-      }
+      if model.blocks(at).is_empty() { add(no_data) } else { add(depth_text(model, plan.dug[at])) }
 
       add(if across == width - 2 { "\n" } else { " " })
     }

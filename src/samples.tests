@@ -8,33 +8,37 @@ import ./slopes
 pub fn section(take columns: List<List<Int>>) -> Site {
   levels = columns.map(column => column.size).max() else 0
   extent = Extent { width: columns.size, length: 1, levels }
-  Site { cone: Cone(slopes.parse("45"), BlockSize { x: 1.0, y: 1.0, z: 1.0 }, extent), columns }
+  cone = Cone(slopes.parse("45"), BlockSize { x: 1.0, y: 1.0, z: 1.0 }, extent)
+  Site { cone, limits: columns.map(column => Size(column.size)), columns: Frozen.of(columns) }
 }
 
 // Has uneven slopes and blocks, some columns that end early, and small values, so that pits tie.
 pub fn random_site(seed: u64, extent: Extent) -> Site {
   var rng = random.new(seed)
-  limits = ["N", "100", "SW"].map(direction => "{direction}={rng.between(20, 70)}").join(",")
+  angles = ["N", "100", "SW"].map(direction => "{direction}={rng.between(20, 70)}").join(",")
   size = BlockSize { x: 1.0 + rng.float(), y: 1.0 + rng.float(), z: 1.0 + rng.float() }
   richest = rng.between(1, 60)
   ore_share = rng.float() * 0.4
   columns = List.filled_by(extent.width * extent.length, _ => {
-    depth = if rng.chance(0.08) { rng.between(0, extent.levels) } else { extent.levels }
-    List.filled_by(depth, _ => if rng.chance(ore_share) {
+    List.filled_by(extent.levels, _ => if rng.chance(ore_share) {
       rng.below(richest)
     } else {
       -rng.below(4)
     })
   })
 
-  Site { cone: Cone(slopes.parse(limits), size, extent), columns }
+  limits = columns.map(_ => {
+    Size(if rng.chance(0.08) { rng.between(0, extent.levels) } else { extent.levels })
+  })
+
+  Site { cone: Cone(slopes.parse(angles), size, extent), columns: Frozen.of(columns), limits }
 }
 
 // Every way to choose a floor for each column, whether or not the walls stand.
 pub fn every_pit(site: Site) -> List<List<Int>> {
   var pits: List<List<Int>> = [[]]
-  for column in site.columns {
-    pits = pits.flat_map(pit => List.filled_by(column.size + 1, floor => pit + [floor]))
+  for limit in site.limits {
+    pits = pits.flat_map(pit => List.filled_by(limit + 1, floor => pit + [floor]))
   }
 
   pits

@@ -5,11 +5,12 @@
 import ./cone { Cone, Count, Shift }
 
 // The columns go from west to east in rows, which go from south to north. Each lists the values of
-// its cells from the top down, as far as it may be dug.
-pub data Site { cone: Cone, columns: List<List<Int>> }
+// its cells from the top down, and its limit says how many of those may be dug.
+pub data Site { cone: Cone, columns: Frozen<List<List<Int>>>, limits: List<Size> }
   where cone.extent.width > 0,
     columns.size == cone.extent.width * cone.extent.length,
-    columns.all(column => column.size <= cone.extent.levels)
+    limits.size == columns.size,
+    every at, limit in limits { limit <= columns[at].size <= cone.extent.levels }
 
 // How much deeper a pit may be in one column than in another.
 pub fn Site.rise(self, from: Size, to: Size) -> Int {
@@ -21,7 +22,7 @@ pub fn Site.rise(self, from: Size, to: Size) -> Int {
 
 // Whether the pit only takes cells that may be dug.
 pub spec fn Site.is_in_bounds(self, floors: [Int]) -> Bool {
-  floors.size == @columns.size and every at, floor in floors { 0 <= floor <= @columns[at].size }
+  floors.size == @columns.size and every at, floor in floors { 0 <= floor <= @limits[at] }
 }
 
 // Whether the pit is in bounds, and no two columns, however far apart, make too steep a wall.
@@ -60,7 +61,7 @@ pub fn Site.check_walls(self, floors: [Int]) -> Bool {
 
   if floors.size != @columns.size { return false }
   for at, floor in floors {
-    if not (0 <= floor <= @columns[at].size) { return false }
+    if not (0 <= floor <= @limits[at]) { return false }
   }
 
   for from, floor in floors {
@@ -96,7 +97,7 @@ pub fn Site.deepest_floors(self) -> List<Int> {
     if @allows(floors) { is_inside(floors, result) }
   }
 
-  var deepest = @columns.map(column => Int(column.size))
+  var deepest = @limits.map(limit => Int(limit))
   var waiting = List.filled(@cone.extent.levels + 1, List<Size>())
   for at, floor in deepest { waiting[floor].push(at) }
 
