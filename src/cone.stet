@@ -7,6 +7,9 @@ pub const max_count = 1 << 30
 // A number of columns or levels.
 pub type Count = Int where 0 <= it <= max_count
 
+// A number of levels, in the width that vector code works on. The sum of two still fits.
+pub type Depth = u32 where it <= max_count
+
 // How many columns it is from one place to another, along one axis.
 pub type Shift = Int where -max_count <= it <= max_count
 
@@ -23,7 +26,11 @@ pub type Cone {
   pub readonly extent: Extent,
   pub readonly reach_x: Count,
   pub readonly reach_y: Count,
-  rises: List<List<u32>>,
+  pub readonly rises: List<List<Depth>>,
+  // The few steps that, chained with each other and with steps straight up, cover the whole cone to
+  // the top of the grid. There are hundreds where the cone has a million blocks. The lowest come
+  // first.
+  pub readonly steps: List<Step> = [],
 } where rises.size == 2 * reach_y + 1, rises.all(row => row.size == 2 * reach_x + 1)
 
 // A center that's on the cone's surface is inside it. This keeps rounding from pushing it out.
@@ -36,7 +43,7 @@ fn first_level_inside(
   east: Int,
   north: Int,
   levels: Count,
-) -> u32 {
+) -> Depth {
   if east == 0 and north == 0 { return 0 }
   (x, y) = (F64(east) * size.x, F64(north) * size.y)
   height = (x * x + y * y).sqrt() * slopes.angle_toward(x, y).to_radians().tan()
@@ -56,7 +63,9 @@ pub fn Cone.new(slopes: Slopes, size: BlockSize, extent: Extent) -> Cone {
     })
   })
 
-  Cone { extent, reach_x, reach_y, rises }
+  var cone = Cone { extent, reach_x, reach_y, rises }
+  cone.steps = cone.find_steps()
+  cone
 }
 
 // How many levels up the cone enters the column that's this far from its tip. That's also how much
@@ -79,10 +88,7 @@ fn Cone.is_implied(self, step: Step, first: Step) -> Bool {
     and first.rise + @rise(step.east - first.east, step.north - first.north) <= step.rise
 }
 
-// Returns the few steps that, chained with each other and with steps straight up, cover the whole
-// cone to the top of the grid. There are hundreds where the cone has a million blocks. The lowest
-// come first.
-pub fn Cone.steps(self) -> List<Step> {
+fn Cone.find_steps(self) -> List<Step> {
   var candidates = List<Step>()
   for north in -@reach_y..=@reach_y {
     for east in -@reach_x..=@reach_x {
@@ -91,7 +97,8 @@ pub fn Cone.steps(self) -> List<Step> {
     }
   }
 
-  candidates.sort_by(step => (step.rise, step.east.abs() + step.north.abs()))
+  candidates.sort_by_int(step => step.east.abs() + step.north.abs())
+  candidates.sort_by_int(step => step.rise)
   var steps = List<Step>()
   for step in candidates {
     if not steps.any(first => @is_implied(step, first)) { steps.push(step) }

@@ -27,12 +27,12 @@ test "the cone follows the direction and the shape of the blocks" {
 }
 
 test "a vertical wall needs no neighbors, and a nearly flat one needs them all" {
-  expect cone_of("90", cube, 20).steps() == []
+  expect cone_of("90", cube, 20).steps == []
   expect cone_of(each("0.001", "5e-324"), cube, 20).rise(11, -8) == 1
 }
 
 test "at 45 degrees, four levels take only the four neighbors and four diagonal steps" {
-  steps = cone_of("45", cube, 5).steps()
+  steps = cone_of("45", cube, 5).steps
   expect steps.count(step => step.rise == 1) == 4
   expect steps.filter(step => step.rise > 1).map(step => (step.east, step.north, step.rise))
     == [(-2, -2, 3), (2, -2, 3), (-2, 2, 3), (2, 2, 3)]
@@ -44,7 +44,7 @@ type Meters = Int where 1 <= it <= 4
 test "chains of steps cover the whole cone" (angles: [Degrees; 3], sides: [Meters; 3]) {
   size = BlockSize { x: F64(sides[0]), y: F64(sides[1]), z: F64(sides[2]) }
   cone = cone_of("10={angles[0]},SE={angles[1]},W={angles[2]}", size, 10)
-  steps = cone.steps()
+  steps = cone.steps
   expect steps.all(step => step.rise == cone.rise(step.east, step.north))
 
   // Finds the lowest chain from one corner of a grid to each of its columns.

@@ -52,7 +52,7 @@ type Forest {
 
 fn Forest.new(site: Site, deepest: [Int]) -> Forest {
   extent = site.cone.extent
-  steps = site.cone.steps()
+  steps = site.cone.steps
   var arcs: List<Arc> = [Arc { east: 0, north: 0, offset: -1 }]
   for step in steps {
     offset = (step.north * extent.width + step.east) * extent.levels - step.rise

@@ -2,7 +2,8 @@
 //
 // A pit is given by its floors: for each column, the number of cells that are gone from the top of
 // the grid. So nothing can be undercut. A cell of air is like any other, and is worth nothing.
-import ./cone { Cone, Count, Shift }
+import parallel
+import ./cone { Cone, Depth }
 
 // The columns go from west to east in rows, which go from south to north. Each lists the values of
 // its cells from the top down, and its limit says how many of those may be dug.
@@ -57,74 +58,87 @@ pub fn Site.value_of(self, floors: [Int]) -> Int {
 
 // Tests the pit against the whole cone, and not just the steps that the search follows.
 pub fn Site.check_walls(self, floors: [Int]) -> Bool {
-  claim result == @allows(floors)
+  tested claim result == @allows(floors)
 
   if floors.size != @columns.size { return false }
   for at, floor in floors {
     if not (0 <= floor <= @limits[at]) { return false }
   }
 
-  for from, floor in floors {
-    if floor > 0 and not @walls_stand_around(floors, from) { return false }
+  narrow = floors.map(floor => Depth(floor))
+  parallel
+    .filled_by(floors.size, from => floors[from] == 0 or @walls_stand_around(narrow, from))
+    .all(stands => stands)
+}
+
+// Only the columns within the cone's reach have to be looked at.
+simd fn Site.walls_stand_around(self, floors: [Depth], from: Size) -> Bool {
+  width = @cone.extent.width
+  (x, y) = (from % width, from / width)
+  (west, east) = (max(x - @cone.reach_x, 0), min(x + @cone.reach_x + 1, width))
+  for row in max(y - @cone.reach_y, 0)..min(y + @cone.reach_y + 1, @cone.extent.length) {
+    rises = @cone.rises[row - y + @cone.reach_y][west - x + @cone.reach_x..east - x + @cone.reach_x]
+    if not is_supported(floors[from], floors[row * width + west..row * width + east], rises) {
+      return false
+    }
   }
 
   true
 }
 
-// Only the columns within the cone's reach have to be looked at.
-fn Site.walls_stand_around(self, floors: [Int], from: Size) -> Bool {
-  proved require @is_in_bounds(floors) and from < floors.size
-  claim result == every to in 0..floors.size { floors[from] - floors[to] <= @rise(from, to) }
+inline fn is_supported(floor: Depth, others: [Depth], rises: [Depth]) -> Bool {
+  require others.size == rises.size
 
-  width = @cone.extent.width
-  (x, y) = (from % width, from / width)
-  for row in max(y - @cone.reach_y, 0)..min(y + @cone.reach_y + 1, @cone.extent.length) {
-    for across in max(x - @cone.reach_x, 0)..min(x + @cone.reach_x + 1, width) {
-      if floors[from] - floors[row * width + across] > @cone.rise(across - x, row - y) {
-        return false
-      }
-    }
-  }
-
-  true
+  var deepest = floor
+  for at, other in others { deepest = min(deepest, other + rises[at]) }
+  deepest == floor
 }
 
 // Returns a floor for each column that no allowed pit goes below. Any cell under it has a cone that
 // reaches something that can't be dug.
 pub fn Site.deepest_floors(self) -> List<Int> {
-  claim @is_in_bounds(result)
-  claim every floors: List<Int> {
+  tested claim @is_in_bounds(result)
+  tested claim every floors: List<Int> {
     if @allows(floors) { is_inside(floors, result) }
   }
 
-  var deepest = @limits.map(limit => Int(limit))
-  var waiting = List.filled(@cone.extent.levels + 1, List<Size>())
-  for at, floor in deepest { waiting[floor].push(at) }
+  // Each sweep follows the steps that lead to rows it has already been through.
+  var deepest = @limits.map(limit => Depth(limit))
+  loop {
+    before = copy deepest
+    for y in 0..@cone.extent.length { @lift_row(edit deepest, y, -1) }
+    for y in reverse 0..@cone.extent.length { @lift_row(edit deepest, y, 1) }
+    if deepest == before { return deepest.map(floor => Int(floor)) }
+  }
+}
 
-  // This is Dijkstra's algorithm: a column is settled once all the shallower ones have been.
-  steps = @cone.steps()
-  for floor in 0..@cone.extent.levels {
-    for to in replace(edit waiting[floor], []) {
-      if deepest[to] < floor { continue }
-      for step in steps {
-        from = @shifted(to, -step.east, -step.north) else continue
-        if floor + step.rise >= deepest[from] { continue }
-        deepest[from] = min(deepest[from], deepest[to] + @rise(from, to))
-        waiting[deepest[from]].push(from)
-      }
+// Lifts a row's floors until its walls stand toward one side, north or south, and along the row.
+simd fn Site.lift_row(self, edit floors: [Depth], y: Int, side: Int) {
+  width = @cone.extent.width
+  var row = copy floors[y * width..(y + 1) * width]
+  deepest = row.max() else 0
+  for step in @cone.steps {
+    if step.rise >= deepest { break }
+    other = y + step.north
+    if step.north * side > 0 and 0 <= other < @cone.extent.length {
+      lift(edit row, floors[other * width..(other + 1) * width], step.east, Depth(step.rise))
     }
   }
 
-  deepest
+  floors[y * width..(y + 1) * width].copy_from(row)
+  for east in -@cone.reach_x..=@cone.reach_x {
+    lift(edit floors[y * width..(y + 1) * width], row, east, Depth(@cone.rise(east, 0)))
+  }
+}
+
+// Leaves no floor more than `rise` deeper than the one of `others` that's `east` of it.
+inline fn lift(edit floors: [Depth], others: [Depth], east: Int, rise: Depth) {
+  (start, end) = (max(-east, 0), min(floors.size - east, floors.size))
+  if start >= end { return }
+  supports = others[start + east..end + east]
+  for at, edit floor in floors[start..end] { floor = min(floor, supports[at] + rise) }
 }
 
 pub spec fn is_inside(floors: [Int], deeper: [Int]) -> Bool {
   floors.size == deeper.size and every at, floor in floors { floor <= deeper[at] }
-}
-
-// Returns the column that's this far from another, or none if that's off the grid.
-pub fn Site.shifted(self, column: Size, east: Shift, north: Shift) -> Size? {
-  width = @cone.extent.width
-  (x, y) = (column % width + east, column / width + north)
-  if 0 <= x < width and 0 <= y < @cone.extent.length { y * width + x } else { none }
 }
