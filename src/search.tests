@@ -1,0 +1,21 @@
+import random
+import ./ceiling
+import ./cone { Extent }
+import ./samples { random_site }
+
+type Side = Int where 1 <= it <= 12
+
+test "any guess leads to the plain search's pit" (seed: u64, width: Side, levels: Side) {
+  site = random_site(seed, Extent { width, length: 9, levels })
+  deepest = site.deepest_floors()
+  expected = pseudoflow.search(site, deepest).floors
+  within = reach.of(site.cone) else return
+
+  var rng = random.new(seed)
+  nearly = expected.map(floor => max(floor - rng.below(3), 0))
+  for guess in [expected.map(_ => 0), nearly, expected, deepest] {
+    found = search_from(site, deepest, within, guess) else panic("the labels are small")
+    expect found.floors == expected
+    expect ceiling.from_payments(site, deepest, found.payments) == site.value_of(expected)
+  }
+}
