@@ -1,10 +1,11 @@
 // Who pays for what: a link carries money from a cell of ore to a cell of waste that it depends on.
 // The links form trees, and whatever a tree has left over or still owes sits at its root.
-part settling
+part dealing, settling
 
+import masks
 import parallel
 import ./ceiling { Payment, Place }
-import ./plane { Floors, Spot }
+import ./plane { Floors, Plane, Spot, differences }
 import ./reach { Fan, Point, Reach, no_level }
 import ./site { Site }
 
@@ -97,18 +98,6 @@ inline fn Forest.detach(edit self, child: Cell) {
   if next != no_cell { @nodes[next].previous_sibling = previous }
 }
 
-// Returns the cells between two pits that have this sign.
-fn Forest.cells_between(self, inner: [u8], outer: [u8], sign: i8) -> List<Cell> {
-  var cells = List<Cell>()
-  for spot, floor in outer {
-    for level in max(inner[spot], @tops[spot])..floor {
-      if @nodes[@cell_at(spot, level)].sign == sign { cells.push(@cell_at(spot, level)) }
-    }
-  }
-
-  cells
-}
-
 // Money that has gathered at a root of waste goes back to the ore that it came from. Returns the
 // roots among `cells`, which are then all ore.
 fn Forest.refund(edit self, cells: [Cell]) -> List<Cell> {
@@ -136,7 +125,7 @@ fn Forest.refund(edit self, cells: [Cell]) -> List<Cell> {
 // The pit is found among those that contain the core, which can only make it too large. Then the
 // parts of it that don't pay are dropped. So a bad guess only costs time.
 pub fn Forest.best_pit(edit self, reach: Reach, core: Floors, floors: Floors) -> Floors? {
-  ore = @cells_between(core, floors, 1)
+  ore = @deal_outside(reach, core, floors)
   paying = try @settle(reach, :profits, core, floors, ore)
 
   var pit = copy core
@@ -146,10 +135,8 @@ pub fn Forest.best_pit(edit self, reach: Reach, core: Floors, floors: Floors) ->
     (node.label, node.next_strip) = (0, 0)
   }
 
-  _ = @refund(paying)
-  surface = reach.plane.filled(0)
-  debts = @cells_between(surface, core, -1)
-  _ = try @settle(reach, :debts, surface, pit, debts)
+  debts = @deal_inside(reach, core, @refund(paying))
+  _ = try @settle(reach, :debts, reach.plane.filled(0), pit, debts)
 
   for spot, edit floor in pit {
     while floor > @tops[spot] and not @nodes[@cell_at(spot, floor - 1)].is_paying_ore() {

@@ -9,8 +9,6 @@
 // nearest cell of each column that has the label it needs.
 part of forest
 
-import masks
-
 // `sign` is that of the cells that search. Breaking even counts as a debt, so that the pit is the
 // smallest, and `tie` is what makes a balance of 0 strong when debts are searching.
 table Seekers | sign: i8 | tie: Int {

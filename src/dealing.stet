@@ -1,0 +1,177 @@
+// A quick first round of payments, which leaves little for the pseudoflow algorithm to settle.
+//
+// The cells are taken in layers, from the outside of the pit in. The outermost waste has the fewest
+// cells that can pay for it, so it goes first, and is paid by the outermost ore that still has
+// money. Nothing here affects the answer, as long as each link goes up a cone and each tree is well
+// formed.
+part of forest
+
+// Columns are grouped in squares with this side, to remember where a search found nothing.
+const tile_side = 4
+
+// Ore is close to the wall for this many layers after its own, so only it can reach some of the
+// waste.
+const layers_near_wall = 3
+
+data Payer { cell: Cell, spot: Spot, tile: u32, level: u8, age: u8 = 0 }
+
+type Deal {
+  // If this is set, ore keeps what's too little for another cell. That's a reserve close to any
+  // debt that turns up later, and keeps the trees small.
+  keeps_change: Bool,
+  // The ore that has money left, outermost first.
+  payers: List<Payer> = [],
+  // The level of the layer's highest unpaid cell at each spot.
+  field: List<u8>,
+  unpaid_count: Int = 0,
+  // In each tile, ore above this level is taken to have nothing left to pay in the layer.
+  idle_above: List<u8>,
+  // The waste that's still a root, once its layer is done.
+  debts: List<Cell> = [],
+}
+
+fn Deal.new(plane: Plane, keeps_change: Bool) -> Deal {
+  tile_count = (plane.width / tile_side + 1) * (plane.length / tile_side + 1)
+  Deal { keeps_change, field: plane.filled(no_level), idle_above: List.filled(tile_count, 0) }
+}
+
+fn Forest.payer(self, plane: Plane, cell: Cell) -> Payer {
+  node = @nodes[cell]
+  (x, y) = plane.coordinates(node.spot)
+  tile = y / tile_side * (plane.width / tile_side + 1) + x / tile_side
+  Payer { cell, spot: node.spot, tile: u32(tile), level: node.level }
+}
+
+inline fn Node.is_unpaid(self) -> Bool { @amount < 0 }
+
+// Pays a column's cells in the layer, from `bottom` up. Returns false once the payer is done.
+inline fn Forest.pay_column(
+  edit self,
+  edit deal: Deal,
+  payer: Cell,
+  spot: Int,
+  bottom: Int,
+) -> Bool {
+  for level in reverse Int(deal.field[spot])..=bottom {
+    cell = @cell_at(spot, level)
+    if not @nodes[cell].is_unpaid() { continue }
+    (money, cost) = (@nodes[payer].amount, -@nodes[cell].amount)
+    if money > cost {
+      @nodes[payer].amount = money - cost
+      @nodes[cell].amount = cost
+      @attach(cell, payer)
+      deal.unpaid_count -= 1
+      continue
+    }
+
+    if not deal.keeps_change or @nodes[payer].first_child == no_cell {
+      @nodes[cell].amount = money - cost
+      @attach(payer, cell)
+      deal.unpaid_count -= Int(money == cost)
+    }
+
+    return false
+  }
+
+  true
+}
+
+// Spends a payer's money on the layer, nearest rows first. Returns false once the payer is done.
+inline fn Forest.spend(edit self, edit deal: Deal, fan: Fan, payer: Payer, outer: [u8]) -> Bool {
+  for strip in fan.strips[payer.level] {
+    var hits = fan.hits(deal.field, payer.spot, payer.level, strip)
+    while hits != 0 {
+      lane = masks.first_set_bit(hits)
+      hits = masks.clear_first_set_bit(hits)
+      spot = Int(payer.spot) + strip.offset + lane
+      end = Int(outer[spot])
+      bottom = min(Int(payer.level) - fan.rise(strip, lane), end - 1)
+      has_more = @pay_column(edit deal, payer.cell, spot, bottom)
+
+      var top = Int(deal.field[spot])
+      while top < end and not @nodes[@cell_at(spot, top)].is_unpaid() { top += 1 }
+      deal.field[spot] = if top < end { u8(top) } else { no_level }
+      if not has_more { return false }
+    }
+  }
+
+  true
+}
+
+// Deals with the cells between two pits, none of which may be linked yet.
+simd fn Forest.deal_layer(edit self, edit deal: Deal, reach: Reach, inner: [u8], outer: [u8]) {
+  var ore = List<Payer>(), waste = List<Cell>()
+  spots = differences(inner, outer)
+  for spot in spots {
+    for level in reverse max(inner[spot], @tops[spot])..outer[spot] {
+      cell = @cell_at(spot, level)
+      if @nodes[cell].sign > 0 { ore.push(@payer(reach.plane, cell)) }
+      if @nodes[cell].sign < 0 {
+        waste.push(cell)
+        deal.field[spot] = level
+      }
+    }
+  }
+
+  // Shallow ore has the smallest cones, and so the least choice.
+  ore.sort_by_int(payer => Int(payer.level))
+  deal.payers.extend(ore)
+  deal.unpaid_count = waste.size
+  deal.idle_above.fill(0)
+
+  var kept = 0
+  for at in 0..deal.payers.size {
+    var payer = deal.payers[at]
+    is_near_wall = payer.age < layers_near_wall
+    if deal.unpaid_count > 0 and (is_near_wall or payer.level >= deal.idle_above[payer.tile]) {
+      if not @spend(edit deal, reach.upward, payer, outer) { continue }
+      deal.idle_above[payer.tile] = max(deal.idle_above[payer.tile], payer.level + 1)
+    }
+
+    payer.age += u8(is_near_wall)
+    deal.payers[kept] = payer
+    kept += 1
+  }
+
+  deal.payers.truncate(kept)
+  for spot in spots { deal.field[spot] = no_level }
+  for cell in waste {
+    if @nodes[cell].parent == no_cell { deal.debts.push(cell) }
+  }
+}
+
+// Beyond this many columns from the core, the layers stop following its shape.
+const outer_layers = 40
+
+// Spends the ore between the core and `floors`, as far out as it can. Returns the ore that has
+// money left.
+fn Forest.deal_outside(edit self, reach: Reach, core: Floors, floors: Floors) -> List<Cell> {
+  var pits: List<Floors> = [core]
+  for turn in 0..outer_layers { pits.push(reach.plane.widened(pits[turn], turn, floors)) }
+  pits.push(floors)
+
+  var deal = Deal(reach.plane, keeps_change: false)
+  for at in reverse 1..pits.size { @deal_layer(edit deal, reach, pits[at - 1], pits[at]) }
+  deal.payers.map(payer => payer.cell)
+}
+
+// Pays for the core, with its own ore and the profits of `roots`. Returns the roots that are left
+// with no profit.
+fn Forest.deal_inside(edit self, reach: Reach, core: Floors, roots: [Cell]) -> List<Cell> {
+  var deal = Deal(reach.plane, keeps_change: true)
+  deal.payers = roots.map(root => @payer(reach.plane, root))
+  var outer = copy core, turn = 0
+  while outer.max() != 0 {
+    var inner = reach.plane.narrowed(outer, turn)
+
+    // In a pit that's much wider than it's deep, the floor is raised too, to save on layers.
+    if turn > 3 * reach.upward.strips.size {
+      for edit floor in inner { floor = floor.saturating_sub(1) }
+    }
+
+    @deal_layer(edit deal, reach, inner, outer)
+    (outer, turn) = (inner, turn + 1)
+  }
+
+  deal.debts
+}
