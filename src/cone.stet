@@ -23,6 +23,8 @@ pub data Extent { width: Count, length: Count, levels: Count }
 
 // `rises` has a row for each shift to the north, from -reach_y to reach_y, and likewise across.
 pub type Cone {
+  slopes: Slopes,
+  size: BlockSize,
   pub readonly extent: Extent,
   pub readonly reach_x: Count,
   pub readonly reach_y: Count,
@@ -63,10 +65,13 @@ pub fn Cone.new(slopes: Slopes, size: BlockSize, extent: Extent) -> Cone {
     })
   })
 
-  var cone = Cone { extent, reach_x, reach_y, rises }
+  var cone = Cone { slopes, size, extent, reach_x, reach_y, rises }
   cone.steps = cone.find_steps()
   cone
 }
+
+// The cone on another grid, whose blocks have the same shape.
+pub fn Cone.on_grid(self, extent: Extent) -> Cone { Cone(@slopes, @size, extent) }
 
 // How many levels up the cone enters the column that's this far from its tip. That's also how much
 // deeper a pit may be at the tip than in that column.

@@ -1,27 +1,28 @@
 // The search proposes a pit, and two small proved checks decide whether it's the answer.
+import parallel
 import ./ceiling
-import ./pseudoflow
+import ./search
 import ./site { Site, worth }
 
 pub data Pit { floors: List<Int>, value: Int }
 
 pub fn best(site: Site) -> Pit {
-  claim site.allows(result.floors)
-  claim result.value == worth(site.columns, result.floors)
-  claim every other: List<Int> {
+  tested claim site.allows(result.floors)
+  tested claim result.value == worth(site.columns, result.floors)
+  tested claim every other: List<Int> {
     if site.allows(other) { worth(site.columns, other) <= result.value }
   }
 
   // The planner is never told to dig at a loss.
-  claim result.value >= 0
+  tested claim result.value >= 0
 
   proof digging_nothing_is_allowed(site, site.columns.map(_ => 0))
-  deepest = site.deepest_floors()
-  proposal = pseudoflow.search(site, deepest)
+  (deepest, guess) = parallel.both_complete(() => site.deepest_floors(), () => search.guess(site))
+  proposal = search.best(site, deepest, guess)
   if not site.check_walls(proposal.floors) { panic("the search found a pit that isn't allowed") }
 
   value = site.value_of(proposal.floors)
-  if ceiling.from_payments(site, deepest, proposal.payments) != value {
+  if ceiling.from_payments(site, deepest, proposal.payments(site)) != value {
     panic("the search couldn't show that its pit is the best")
   }
 

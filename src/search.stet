@@ -1,27 +1,132 @@
-// Searches for the most valuable pit, starting from a guess at it.
+// Searches for the most valuable pit, starting from the best pit of a coarser model.
+import parallel
+import ./ceiling { Payment }
+import ./cone { Extent }
 import ./forest { Forest }
 import ./plane { Floors, Plane }
-import ./pseudoflow { Proposal }
+import ./pseudoflow
 import ./reach { Reach }
 import ./site { Site }
 
-// Returns the smallest pit that has all the ore above `floors`.
-fn pit_of_ore(site: Site, plane: Plane, floors: [Int]) -> Floors {
-  var pit = plane.floors(at => {
-    (site.columns[at][..floors[at]].find_last_where(value => value > 0) else -1) + 1
+// A coarse block is this many blocks on a side.
+const scale = 3
+
+// A site with fewer cells than this is searched without a guess.
+const min_cells_to_guess = 4000
+
+// The guess is narrowed by this many columns, to get inside its own errors.
+const guess_margin = 3
+
+type Evidence = links(Forest, Reach) | listed(List<Payment>)
+
+// A pit, and the payments that show that no other is worth more.
+pub type Proposal { pub readonly floors: List<Int>, evidence: Evidence }
+
+pub fn Proposal.payments(self, site: Site) -> List<Payment> {
+  match @evidence {
+    :links(forest, within) => forest.payments(site, within)
+    :listed(payments) => payments
+  }
+}
+
+// Adds a column's cells to those of the coarse column that it's in. They're scaled down, so that no
+// sum overflows.
+fn add_column(edit coarse: [Int], cells: [Int]) {
+  // Waste under a block's ore needn't be dug with it, so it's counted in the block below. Otherwise
+  // a thin seam would look much poorer than it is.
+  var carried = 0
+  for level, block in cells.chunks(scale).list() {
+    var sum = 0, best = 0
+    for value in block {
+      // Ore is marked down by a sixteenth, which leaves out the parts of the pit that barely pay.
+      sum += (value - max(value, 0) / 16) / 32
+      best = max(best, sum)
+    }
+
+    counted = if best > 0 { best } else { sum }
+    coarse[level] += carried + counted
+    carried = sum - counted
+  }
+}
+
+fn coarser(site: Site) -> Site {
+  fine = site.cone.extent
+  extent = Extent {
+    width: fine.width.ceil_div(scale),
+    length: fine.length.ceil_div(scale),
+    levels: fine.levels.ceil_div(scale),
+  }
+
+  columns = parallel.filled_by(extent.width * extent.length, at => {
+    (west, south) = (at % extent.width * scale, at / extent.width * scale)
+    var column = List<Int>()
+    for y in south..min(south + scale, fine.length) {
+      for from in y * fine.width + west..y * fine.width + min(west + scale, fine.width) {
+        column.grow_to(site.limits[from].ceil_div(scale), 0)
+        add_column(edit column, site.columns[from][..site.limits[from]])
+      }
+    }
+
+    column
   })
 
+  limits = columns.map(column => Size(column.size))
+  Site { cone: site.cone.on_grid(extent), columns: Frozen.of(columns), limits }
+}
+
+// Returns floors that are likely to be near the best pit's, or none if a guess wouldn't help.
+pub fn guess(site: Site) -> List<Int>? {
+  extent = site.cone.extent
+  if site.columns.size * extent.levels < min_cells_to_guess or extent.levels > reach.max_levels {
+    return none
+  }
+
+  coarse = coarser(site)
+  floors = best(coarse, coarse.deepest_floors(), guess(coarse)).floors
+  var guessed = List<Int>()
+  for y in 0..extent.length {
+    row = floors[y / scale * coarse.cone.extent.width..]
+    for x in 0..extent.width { guessed.push(min(row[x / scale] * scale, extent.levels)) }
+  }
+
+  guessed
+}
+
+// Returns the smallest pit that has all the ore above `floors`.
+fn pit_of_ore(site: Site, plane: Plane, floors: [Int]) -> Floors {
+  lowest_ore = parallel.filled_by(floors.size, at => {
+    site.columns[at][..floors[at]].find_last_where(value => value > 0) else -1
+  })
+
+  var pit = plane.floors(at => lowest_ore[at] + 1)
   plane.close(site.cone, edit pit)
   pit
 }
 
-// `guess` may be any floors. Returns none if the site isn't one that this search can finish.
-fn search_from(site: Site, deepest: [Int], reach: Reach, guess: [Int]) -> Proposal? {
-  plane = reach.plane
+fn core_of(site: Site, plane: Plane, deepest: [Int], guessed: [Int]) -> Floors {
+  var core = plane.floors(at => min(guessed[at], deepest[at]))
+  for turn in 0..guess_margin { core = plane.narrowed(core, turn) }
+  pit_of_ore(site, plane, plane.by_column(core))
+}
+
+// Returns none if the site isn't one that this search can finish.
+fn search_from(site: Site, deepest: [Int], take within: Reach, core: Floors) -> Proposal? {
+  plane = within.plane
   floors = pit_of_ore(site, plane, deepest)
-  core = pit_of_ore(site, plane, List.filled_by(guess.size, at => min(guess[at], deepest[at])))
-  var forest = Forest(site, reach, floors)
-  var pit = try forest.best_pit(reach, core, floors)
+  var forest = Forest(site, within, floors)
+  var pit = try forest.best_pit(within, core, floors)
   plane.close(site.cone, edit pit)
-  Proposal { floors: plane.by_column(pit), payments: forest.payments(site, reach) }
+  Proposal { floors: plane.by_column(pit), evidence: :links(forest, within) }
+}
+
+// Returns the best pit, and the smallest if several tie. `deepest` is the site's deepest floors.
+// `guessed` only affects how long that takes.
+pub fn best(site: Site, deepest: [Int], guessed: List<Int>?) -> Proposal {
+  if guessed is some(floors) and reach.of(site.cone) is some(within) {
+    core = core_of(site, within.plane, deepest, floors)
+    if search_from(site, deepest, within, core) is some(proposal) { return proposal }
+  }
+
+  plain = pseudoflow.search(site, deepest)
+  Proposal { floors: plain.floors, evidence: :listed(plain.payments) }
 }

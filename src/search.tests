@@ -13,9 +13,17 @@ test "any guess leads to the plain search's pit" (seed: u64, width: Side, levels
 
   var rng = random.new(seed)
   nearly = expected.map(floor => max(floor - rng.below(3), 0))
-  for guess in [expected.map(_ => 0), nearly, expected, deepest] {
-    found = search_from(site, deepest, within, guess) else panic("the labels are small")
+  for floors in [expected.map(_ => 0), nearly, expected, deepest] {
+    core = pit_of_ore(site, within.plane, floors)
+    found = search_from(site, deepest, within, core) else panic("the labels are small")
     expect found.floors == expected
-    expect ceiling.from_payments(site, deepest, found.payments) == site.value_of(expected)
+    expect ceiling.from_payments(site, deepest, found.payments(site)) == site.value_of(expected)
   }
+}
+
+test "a site that's large enough to guess at gets the plain search's pit" (seed: u64) {
+  site = random_site(seed, Extent { width: 23, length: 22, levels: 8 })
+  deepest = site.deepest_floors()
+  expect guess(site) is not none
+  expect best(site, deepest, guess(site)).floors == pseudoflow.search(site, deepest).floors
 }
