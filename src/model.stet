@@ -1,4 +1,5 @@
 // The planner's block model: its rows are put on a grid, and the ground is found above each column.
+import ./blocks { Batch, Misplaced, Position }
 import ./cone { BlockSize, Extent, max_count }
 import ./input { BadInput, Table }
 
@@ -46,14 +47,11 @@ pub fn Model.blocks(self, at: Size) -> [Int] {
   @columns[at][@grounds[at]..]
 }
 
-// Its place is counted from the first block that was read.
-data Block { across: i32, row: i32, level: i32, value: Int }
-
 pub type Reader {
   file: Table,
   // It's anchored on the first block.
   grid: Grid,
-  blocks: List<Block> = [],
+  batches: List<Batch> = [],
   profit: Money = 0,
   rounded_values: Int = 0,
 }
@@ -95,27 +93,19 @@ fn Reader.read_value(edit self) -> Money {
 pub fn Reader.add_line(edit self, line: [u8]) {
   if not @file.add_line(line) { return }
   (x, y, z) = (@file.coordinate(0), @file.coordinate(1), @file.coordinate(2))
-  if @blocks.is_empty() { @grid = Grid { x, y, z, size: @grid.size } }
+  if @batches.is_empty() {
+    @grid = Grid { x, y, z, size: @grid.size }
+    @batches.push(Batch())
+  }
 
-  block = Block {
+  position = Position {
     across: @blocks_in(0, x - @grid.x, @grid.size.x),
     row: @blocks_in(1, y - @grid.y, @grid.size.y),
     level: @blocks_in(2, @grid.z - z, @grid.size.z),
-    value: @read_value().units,
   }
 
-  @blocks.push(block)
-}
-
-// Returns the least of some places, and how many places there are from it to the greatest.
-fn span(blocks: [Block], place: fn(Block) -> i32) -> (Int, Int) {
-  var least = Int(place(blocks[0])), greatest = least
-  for block in blocks {
-    least = min(least, place(block))
-    greatest = max(greatest, place(block))
-  }
-
-  (least, greatest - least + 1)
+  value = @read_value()
+  @batches[@batches.size - 1].add(position, value.units)
 }
 
 // Memory goes by the size of the grid, which one mistyped coordinate could make enormous.
@@ -131,37 +121,24 @@ fn check_size(width: Int, length: Int, levels: Int, block_count: Int) {
 
 pub fn Reader.finish(take self) -> Model {
   @file.end()
-  if @blocks.is_empty() { fail BadInput { message: "there are no blocks" } }
-  (west, width) = span(@blocks, block => block.across)
-  (south, length) = span(@blocks, block => block.row)
-  (top, levels) = span(@blocks, block => block.level)
-  check_size(width, length, levels, @blocks.size)
+  if @batches.is_empty() { fail BadInput { message: "there are no blocks" } }
+  (west, width) = blocks.span(@batches, position => position.across)
+  (south, length) = blocks.span(@batches, position => position.row)
+  (top, levels) = blocks.span(@batches, position => position.level)
+  check_size(width, length, levels, @batches.sum(batch => batch.count()))
 
   extent = Extent { width: width + 2, length: length + 2, levels }
   grid = Grid { ..@grid, x: @grid.x_of(west - 1), y: @grid.y_of(south - 1), z: @grid.z_of(top) }
-  @blocks.sort_by_int(block => Int(block.level))
-
-  var columns = List.filled(extent.width * extent.length, List<Int>())
-  var grounds = List<Size>.filled(columns.size, 0)
-  for block in @blocks {
-    (across, row, level) = (block.across - west + 1, block.row - south + 1, block.level - top)
-    at = row * extent.width + across
-    edit column = columns[at]
-    if column.is_empty() {
-      grounds[at] = level
-      column.grow_to(level, 0)
-    }
-
-    if level != column.size { fail misplaced(grid, across, row, level, column.size) }
-    column.push(block.value)
-  }
-
+  origin = Position { across: i32(west - 1), row: i32(south - 1), level: i32(top) }
+  stacks = blocks.stack(@batches, origin, extent) catch block { fail describe(grid, block) }
+  var columns = take stacks.columns, grounds = take stacks.grounds
   guess_ground(edit columns, edit grounds, extent.width)
   Model { grid, extent, columns: Frozen.of(columns), grounds, rounded_values: @rounded_values }
 }
 
 // Says what's wrong when a column's next block isn't at the level that it should be.
-fn misplaced(grid: Grid, across: Int, row: Int, level: Int, expected: Int) -> BadInput {
+fn describe(grid: Grid, block: Misplaced) -> BadInput {
+  Misplaced { across, row, level, expected } = block
   center = [grid.x_of(across), grid.y_of(row), grid.z_of(min(level, expected))]
   place = center.map(coordinate => length_text(coordinate)).join(", ")
   if level < expected {

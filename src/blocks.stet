@@ -1,0 +1,161 @@
+// The blocks as they're read, before the size of the grid is known, and stacking them in columns.
+import parallel
+import ./cone { Extent }
+
+// A block's position, counted from the first block that was read. Levels count downward.
+pub data Position { across: i32, row: i32, level: i32 }
+
+// Exports list their blocks along some axis, so positions are kept as runs of neighbors.
+data Run { start: Position, east: i8 = 0, north: i8 = 0, down: i8 = 0, count: u8 = 1 }
+
+inline fn Run.position(self, at: Int) -> Position {
+  Position {
+    across: i32(@start.across + at * @east),
+    row: i32(@start.row + at * @north),
+    level: i32(@start.level + at * @down),
+  }
+}
+
+// Some blocks, in the order of the file.
+pub type Batch { runs: List<Run> = [], values: List<Int> = [] }
+
+pub fn Batch.new(capacity: Size = 0) -> Batch {
+  var batch = Batch {}
+  batch.values.reserve_exact(capacity)
+  batch
+}
+
+pub fn Batch.count(self) -> Size { @values.size }
+
+pub inline fn Batch.add(edit self, position: Position, value: Int) {
+  @values.push(value)
+  if edit @runs.last() is some(run) and run.count < 255 {
+    if run.count == 1 { run.aim_at(position) }
+    if run.position(run.count) == position {
+      run.count += 1
+      return
+    }
+  }
+
+  @runs.push(Run { start: position })
+}
+
+fn Run.aim_at(edit self, next: Position) {
+  @east = i8((Int(next.across) - @start.across).sign())
+  @north = i8((Int(next.row) - @start.row).sign())
+  @down = i8((Int(next.level) - @start.level).sign())
+}
+
+// Returns the least of the blocks' positions along an axis, and how many there are from it to the
+// greatest.
+pub fn span(batches: [Batch], along: fn(Position) -> i32) -> (Int, Int) {
+  var least = Int.max_value(), greatest = Int.min_value()
+  for batch in batches {
+    for run in batch.runs {
+      (first, last) = (Int(along(run.start)), Int(along(run.position(run.count - 1))))
+      (least, greatest) = (min(least, min(first, last)), max(greatest, max(first, last)))
+    }
+  }
+
+  (least, greatest - least + 1)
+}
+
+// Each column's cells from the top of the grid down, of which the first `grounds[at]` are air.
+pub data Stacks { columns: List<List<Int>>, grounds: List<Size> }
+
+// A column's next block is at `level`, and should be at `expected`.
+pub data Misplaced { across: Int, row: Int, level: Int, expected: Int }
+
+// The rows are stacked in this many bands, each of which is small enough to stay in the cache.
+const band_count = 48
+
+// No value is this large a loss.
+const unlisted = Int.min_value()
+
+// `origin` is the position of the grid's first cell, and the grid has to hold every block.
+pub fn stack(batches: [Batch], origin: Position, extent: Extent) -> Stacks fails Misplaced {
+  rows = extent.length.ceil_div(band_count)
+  bands = parallel.filled_by(extent.length.ceil_div(rows), band => {
+    band_origin = Position { ..origin, row: i32(origin.row + band * rows) }
+    stack_band(batches, band_origin, Extent {
+      ..extent,
+      length: min(rows, extent.length - band * rows),
+    })
+  })
+
+  var stacks = Stacks { columns: [], grounds: [] }
+  for band in take bands {
+    Stacks { columns, grounds } = take band else fail first_misplaced(batches, origin, extent)
+    stacks.columns.append(columns)
+    stacks.grounds.append(grounds)
+  }
+
+  stacks
+}
+
+// Stacks the blocks that are in some rows. Returns none if one is listed twice or is missing.
+fn stack_band(batches: [Batch], origin: Position, extent: Extent) -> Stacks? {
+  var cells = List.filled(extent.width * extent.length * extent.levels, unlisted)
+  for batch in batches {
+    var first = 0
+    for run in batch.runs {
+      (start, end) = run.within_rows(origin.row, extent.length)
+      if start < end {
+        position = run.position(start)
+        column = Int(position.row - origin.row) * extent.width + position.across - origin.across
+        var at = column * extent.levels + position.level - origin.level
+        stride = (run.north * extent.width + run.east) * extent.levels + run.down
+        for value in batch.values[first + start..first + end] {
+          if replace(edit cells[at], value) != unlisted { return none }
+          at += stride
+        }
+      }
+
+      first += run.count
+    }
+  }
+
+  var stacks = Stacks { columns: [], grounds: [] }
+  for at in 0..cells.size by extent.levels {
+    edit column = cells[at..at + extent.levels]
+    ground = column.find_where(value => value != unlisted) else 0
+    end = (column.find_last_where(value => value != unlisted) else -1) + 1
+    column[..ground].fill(0)
+    if column[..end].has(unlisted) { return none }
+    stacks.columns.push(copy column[..end])
+    stacks.grounds.push(ground)
+  }
+
+  stacks
+}
+
+// Returns the range of the run's blocks that are in `count` rows from `south`.
+inline fn Run.within_rows(self, south: Int, count: Int) -> (Int, Int) {
+  row = @start.row - south
+  match @north {
+    0 => (0, if 0 <= row < count { Int(@count) } else { 0 })
+    1 => (max(-row, 0), min(count - row, @count))
+    else => (max(row - count + 1, 0), min(row + 1, @count))
+  }
+}
+
+// Finds the highest block that doesn't continue its column, and the first in the file of those.
+fn first_misplaced(batches: [Batch], origin: Position, extent: Extent) -> Misplaced {
+  var positions = List<Position>()
+  for batch in batches {
+    for run in batch.runs {
+      for at in 0..run.count { positions.push(run.position(at)) }
+    }
+  }
+
+  positions.sort_by_int(position => Int(position.level))
+  var next_levels = List<Int?>.filled(extent.width * extent.length, none)
+  for position in positions {
+    (across, row) = (Int(position.across) - origin.across, Int(position.row) - origin.row)
+    level = Int(position.level) - origin.level
+    expected = replace(edit next_levels[row * extent.width + across], level + 1) else level
+    if level != expected { return Misplaced { across, row, level, expected } }
+  }
+
+  panic("a band found a misplaced block")
+}
