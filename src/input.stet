@@ -11,15 +11,16 @@ pub type Table {
   rows: csv.LineReader,
   names: List<Text>,
   // Where each of `names` is in a row. It's empty until the header has been read.
-  positions: List<Size> = [],
-  cell_count: Size = 0,
+  pub readonly positions: List<Size> = [],
+  pub readonly cell_count: Size = 0,
+  skipped_lines: Size = 0,
 }
 
 // The file may have these columns in any order and any case, and others beside them.
 pub fn Table.new(take names: List<Text>) -> Table { Table { rows: csv.line_reader(','), names } }
 
 pub fn Table.mistake(self, message: Str) -> BadInput {
-  BadInput { message: "line {@rows.line}: {message}" }
+  BadInput { message: "line {@rows.line + @skipped_lines}: {message}" }
 }
 
 fn Table.read_header(edit self) {
@@ -53,6 +54,11 @@ pub fn Table.add_line(edit self, line: [u8]) -> Bool {
 
   true
 }
+
+pub fn Table.is_mid_row(self) -> Bool { @rows.is_mid_row() }
+
+// Counts lines that were read some other way.
+pub fn Table.skip_lines(edit self, count: Size) { @skipped_lines += count }
 
 pub fn Table.end(self) {
   if @rows.is_mid_row() { fail @mistake("a quote is never closed") }

@@ -1,11 +1,12 @@
 // The command: it reads the options and the input files, and saves the results.
 import cli
+import cores
 import io
 import system
 import ./boundary { Boundary, Setback }
 import ./cone { BlockSize, Length }
 import ./input { BadInput }
-import ./model { Model }
+import ./model { Model, Piece }
 import ./plan { Plan }
 import ./report
 import ./slopes
@@ -45,11 +46,40 @@ fn parse_block_size(text: Str) -> BlockSize? {
   }
 }
 
+// A piece this large, and the positions of its cells, stay in a core's cache.
+const piece_size = 256 * 1024
+
+// Reads the header and the first block in order, and then as much as it can on all cores.
+fn read_pieces(path: Path, take start: model.Reader) -> model.Reader {
+  var reader = start
+  file: io.File? = if io.stat(path)?.kind == :file { io.open(path) } else { none }
+  var input = if file is some(opened) { opened.reader() } else { io.reader(path) }
+  while reader.layout() is none and input.next() is some(bytes) {
+    reader.add_piece(Piece(bytes, none))
+  }
+
+  layout = reader.layout()
+  if file is some(opened) and input.size() is some(size) and size - input.position() >= piece_size {
+    starts =
+      List.filled_by((size - input.position()) / piece_size, n => input.position() + n * piece_size)
+    reader = cores.fold(
+      starts,
+      :in_order,
+      reader,
+      at => Piece(opened.read_exact(at, piece_size) else fail opened.error(:busy), layout),
+      (edit total, take piece) => total.add_piece(piece),
+    )
+
+    _ = input.seek(input.position() + starts.size * piece_size)
+  }
+
+  while input.next() is some(bytes) { reader.add_piece(Piece(bytes, layout)) }
+  reader
+}
+
 fn read_model(file: cli.File, size: BlockSize, value_column: Str) -> Model {
-  var reader = model.Reader(size, value_column)
   {
-    io.reader(file.path()).each_line(line => reader.add_line(line))
-    reader.finish()
+    read_pieces(file.path(), model.Reader(size, value_column)).finish()
   } catch e {
     match e {
       BadInput(mistake) => fail Failure.bad_input("{file.text()}: {mistake.message}")

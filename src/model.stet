@@ -1,7 +1,10 @@
 // The planner's block model: its rows are put on a grid, and the ground is found above each column.
+part pieces
+
 import ./blocks { Batch, Misplaced, Position }
+import ./cells { Cells, powers_of_ten }
 import ./cone { BlockSize, Extent, max_count }
-import ./input { BadInput, Table }
+import ./input { BadInput, Coordinate, Table }
 
 pub type Money = Decimal(4)
 
@@ -54,6 +57,9 @@ pub type Reader {
   batches: List<Batch> = [],
   profit: Money = 0,
   rounded_values: Int = 0,
+  // The start of a line whose end is in a later piece.
+  unfinished: List<u8> = [],
+  has_started: Bool = false,
 }
 
 pub fn Reader.new(size: BlockSize, value_column: Str) -> Reader {
@@ -73,15 +79,20 @@ fn Reader.blocks_in(self, axis: Size, distance: F64, side: F64) -> i32 {
   )
 }
 
+// Returns the value, and whether it had to be rounded.
+fn parse_money(cell: Str) -> (Money, Bool)? {
+  exact = Money.read(cell)
+  value = exact else try Money.from_float(try cell.to_float(), :half_even)
+  if -max_money <= value <= max_money { (value, exact is none) } else { none }
+}
+
 fn Reader.read_value(edit self) -> Money {
-  cell = @file.cell(3)
-  value = Money.read(cell) else {
-    number = cell.to_float() else fail @file.bad_cell(3, "a number")
-    @rounded_values += 1
-    Money.from_float(number, :half_even) else fail @file.bad_cell(3, "between -4e14 and 4e14")
+  (value, is_rounded) = parse_money(@file.cell(3)) else {
+    is_number = @file.cell(3).to_float() is not none
+    fail @file.bad_cell(3, if is_number { "between -4e14 and 4e14" } else { "a number" })
   }
 
-  if not (-max_money <= value <= max_money) { fail @file.bad_cell(3, "between -4e14 and 4e14") }
+  @rounded_values += Int(is_rounded)
   if value > 0 { @profit += value }
   if @profit > max_money {
     fail @file.mistake("the profits add up to more than 4e14, so give them in a larger unit")
@@ -91,7 +102,11 @@ fn Reader.read_value(edit self) -> Money {
 }
 
 pub fn Reader.add_line(edit self, line: [u8]) {
-  if not @file.add_line(line) { return }
+  is_first = not replace(edit @has_started, true)
+  if not @file.add_line(if is_first { line.strip_prefix("\u{feff}") else line } else { line }) {
+    return
+  }
+
   (x, y, z) = (@file.coordinate(0), @file.coordinate(1), @file.coordinate(2))
   if @batches.is_empty() {
     @grid = Grid { x, y, z, size: @grid.size }
@@ -120,6 +135,7 @@ fn check_size(width: Int, length: Int, levels: Int, block_count: Int) {
 }
 
 pub fn Reader.finish(take self) -> Model {
+  if not @unfinished.is_empty() { @add_line(replace(edit @unfinished, [])) }
   @file.end()
   if @batches.is_empty() { fail BadInput { message: "there are no blocks" } }
   (west, width) = blocks.span(@batches, position => position.across)

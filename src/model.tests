@@ -1,3 +1,5 @@
+import sim
+
 fn read_rows(rows: Str) -> Model {
   var reader = Reader(BlockSize { x: 10.0, y: 20.0, z: 5.0 }, "value")
   for line in "x,y,z,value\n{rows}".lines() { reader.add_line(line) }
@@ -58,4 +60,75 @@ test "values that could overflow are refused" {
   expect complaint("0,0,0,{each("-1e30", "-4.1e14", "5e14")}").ends_with("between -4e14 and 4e14")
   expect complaint("0,0,0,{each("nan", "inf")}").starts_with("line 2: value is")
   expect complaint("0,0,0,4e14\n0,0,5,-4e14\n0,0,10,1").starts_with("line 4: the profits add up")
+}
+
+fn outcome(read: fn() -> Model fails BadInput) -> Text {
+  model = read() catch e { return e.message }
+  "{model.grid} {model.extent} {model.columns.value} {model.grounds} {model.rounded_values}"
+}
+
+// A cell as exports write it, or now and then as they shouldn't.
+fn any_spelling(number: Int, oddness: Int) -> Text {
+  if Sim.below(1000) >= oddness {
+    return sim.one_of(["{number}", "{number}.0", "{number}.00000"])
+  }
+
+  sim.one_of([
+    " {number} ",
+    "\"{number}\"",
+    "{number}e0",
+    "{number}.04",
+    "{number}.00000001",
+    "{number}.00005",
+    "{number}.3",
+    "+{number}",
+    "{number}00000000000",
+    "3e14",
+    "\"{number}\n\"",
+    "\"\n0,0,0,0,0\n\"",
+    "\u{feff}{number}",
+    "{number}\r",
+    "{number},",
+    "",
+  ])
+}
+
+test "pieces that are cut anywhere read as the lines do" (cuts: List<u8>) {
+  (oddness, ending) = (sim.one_of([0, 3, 10, 40]), sim.one_of(["\n", "\r\n"]))
+  var text = sim.one_of(["", "\u{feff}"]) + "z,note,x,y,value"
+  for at in 0..36 {
+    numbers = [5 * (at % 3), 1, 512_000 + 10 * (at / 9), -20 * (at / 3 % 3), Sim.below(9999) - 5000]
+    text.add(ending + numbers.map(number => any_spelling(number, oddness)).join(","))
+    if Sim.below(1000) < oddness { text.add(ending) }
+  }
+
+  text.add(sim.one_of(["", ending]))
+  size = BlockSize { x: 10.0, y: 20.0, z: 5.0 }
+  by_lines = outcome(() => {
+    var reader = Reader(size, "value")
+    for line in text.lines() { reader.add_line(line) }
+    reader.finish()
+  })
+
+  by_pieces = outcome(() => {
+    var reader = Reader(size, "value"), at = 0
+    for cut in [80] + cuts.map(cut => Int(cut)) + [text.size] {
+      end = min(at + cut, text.size)
+      reader.add_piece(Piece(copy text.bytes[at..end], reader.layout()))
+      at = end
+    }
+
+    reader.finish()
+  })
+
+  expect by_pieces == by_lines
+}
+
+test "profits that only overflow across pieces are refused at their line" {
+  var reader = Reader(BlockSize { x: 1.0, y: 1.0, z: 1.0 }, "value")
+  reader.add_piece(Piece(copy "x,y,z,value\n0,0,0,3e14\n0,0,1,1".bytes, none))
+  reader.add_piece(Piece(copy "\n0,0,2,1\n0,0,3,1\n0,0,4,1".bytes, reader.layout()))
+  expect reader.add_piece(Piece(copy "\n0,0,5,2e14\n".bytes, reader.layout())) fails BadInput {
+    message: "line 7: the profits add up to more than 4e14, so give them in a larger unit",
+  }
 }

@@ -14,4 +14,16 @@ code=0
 [ "$code" = 2 ]
 diff model.csv results/blocks.csv
 
+# A file that's read on several cores gives what a pipe does, and its mistakes have the right line.
+awk 'BEGIN { print "x,y,z,value"; for (n = 0; n < 90000; n++)
+  print n % 100 "," int(n / 100) % 100 "," int(n / 10000) "," n * 7919 % 1009 / 4 - 200 }' > long.csv
+"$PROGRAM" long.csv --block-size 1 --slopes 45 --out from_file > printed
+cat long.csv | "$PROGRAM" /dev/stdin --block-size 1 --slopes 45 --out from_pipe > printed
+diff -r from_file from_pipe
+sed '54321s/$/x/' long.csv > damaged.csv
+code=0
+"$PROGRAM" damaged.csv --block-size 1 --slopes 45 --out results 2> errors || code=$?
+[ "$code" = 1 ]
+grep -q 'line 54321: value is' errors
+
 "$PROGRAM" --help | grep -q usage
