@@ -32,3 +32,10 @@ test "the summary" {
   expect summary(sample(0.1), sample_plan())
     == "blocks to dig: 3\ngreatest depth: 5\ntotal value: 105.75\n"
 }
+
+test "a value is written as Money writes it" (digits: i32) {
+  units = Int(digits) * each(1, 10, 100, 1000, 10_000, 1_000_000_000)
+  var out = List<u8>()
+  add_money(edit out, units)
+  expect out.utf8() == money_text(Money.units(units))
+}
