@@ -103,7 +103,7 @@ simd fn Forest.deal_layer(edit self, edit deal: Deal, reach: Reach, inner: [u8],
   var ore = List<Payer>(), waste = List<Cell>()
   spots = differences(inner, outer)
   for spot in spots {
-    for level in reverse max(inner[spot], @tops[spot])..outer[spot] {
+    for level in reverse max(inner[spot], @columns[spot].top)..outer[spot] {
       cell = @cell_at(spot, level)
       if @nodes[cell].sign > 0 { ore.push(@payer(reach.plane, cell)) }
       if @nodes[cell].sign < 0 {
@@ -155,11 +155,9 @@ fn Forest.deal_outside(edit self, reach: Reach, core: Floors, floors: Floors) ->
   deal.payers.map(payer => payer.cell)
 }
 
-// Pays for the core, with its own ore and the profits of `roots`. Returns the roots that are left
-// with no profit.
-fn Forest.deal_inside(edit self, reach: Reach, core: Floors, roots: [Cell]) -> List<Cell> {
+// Pays for the core with its own ore. Returns the roots that are left with no profit.
+fn Forest.deal_inside(edit self, reach: Reach, core: Floors) -> List<Cell> {
   var deal = Deal(reach.plane, keeps_change: true)
-  deal.payers = roots.map(root => @payer(reach.plane, root))
   var outer = copy core, turn = 0
   while outer.max() != 0 {
     var inner = reach.plane.narrowed(outer, turn)

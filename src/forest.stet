@@ -12,7 +12,8 @@ import ./site { Site }
 // A position among the nodes. A column's cells are together, from the top down.
 type Cell = u32
 
-const no_cell: Cell = 0xffff_ffff
+// The first node is unused, so that new nodes are all zeros, which cost nothing to fill in.
+const no_cell: Cell = 0
 
 data Node {
   // At a root, the tree's balance. Elsewhere, what flows between this cell and its parent.
@@ -30,38 +31,41 @@ data Node {
   next_strip: u8 = 0,
 }
 
-pub type Forest {
-  nodes: List<Node>,
-  // At each spot, the first level that has a node, and what to add to a level to get its cell.
-  tops: List<u8>,
-  bases: List<i32>,
+// Where a column's nodes are. The first is at the level `top`. A cell is its level plus `base`, but
+// from the level `adopted` on, it's its level plus `adopted_base`.
+data Column { base: i32 = 0, adopted_base: i32 = 0, top: u8 = 0, adopted: u8 = 0 }
+
+inline fn Column.cell_at(self, level: Int) -> Cell {
+  Cell(level + if level < @adopted { @base } else { @adopted_base })
 }
 
-// Every cell above `floors` begins as a tree of its own. The air above the ground is left out.
-pub fn Forest.new(site: Site, reach: Reach, floors: [u8]) -> Forest {
-  plane = reach.plane
-  var tops = plane.filled(0), bases = List<i32>.filled(plane.size(), 0)
-  var row_starts: List<Int> = [0], count = 0
+pub type Forest { nodes: List<Node>, columns: List<Column> }
+
+// Every cell between two pits begins as a tree of its own. The air above the ground is left out.
+fn Forest.new(site: Site, plane: Plane, inner: [u8], outer: [u8], spare: Size = 0) -> Forest {
+  var columns = List.filled(plane.size(), Column {})
+  var row_starts: List<Int> = [1], count = 1
   for y in 0..plane.length {
     for x in 0..plane.width {
       spot = plane.spot(x, y)
-      top = site.columns[y * plane.width + x][..floors[spot]].find_where(value => value != 0)
-      tops[spot] = u8(top else floors[spot])
-      bases[spot] = i32(count - tops[spot])
-      count += floors[spot] - tops[spot]
+      var top = inner[spot]
+      while top < outer[spot] and site.columns[y * plane.width + x][top] == 0 { top += 1 }
+      columns[spot] = Column { base: i32(count - top), top, adopted: outer[spot] }
+      count += outer[spot] - top
     }
 
     row_starts.push(count)
   }
 
-  var nodes = List.filled(count, Node {})
+  var nodes = List.filled(count + spare, Node {})
+  nodes.truncate(count)
   parallel.parts(edit nodes, row_starts, (y, edit row) => {
     for x in 0..plane.width {
       spot = plane.spot(x, y)
       values = site.columns[y * plane.width + x]
-      for level in tops[spot]..floors[spot] {
+      for level in columns[spot].top..outer[spot] {
         value = values[level]
-        row[Int(bases[spot]) + level - row_starts[y]] = Node {
+        row[columns[spot].cell_at(level) - row_starts[y]] = Node {
           amount: value,
           spot: Spot(spot),
           level,
@@ -71,10 +75,10 @@ pub fn Forest.new(site: Site, reach: Reach, floors: [u8]) -> Forest {
     }
   })
 
-  Forest { nodes, tops, bases }
+  Forest { nodes, columns }
 }
 
-inline fn Forest.cell_at(self, spot: Int, level: Int) -> Cell { Cell(Int(@bases[spot]) + level) }
+inline fn Forest.cell_at(self, spot: Int, level: Int) -> Cell { @columns[spot].cell_at(level) }
 
 inline fn Forest.attach(edit self, child: Cell, parent: Cell) {
   sibling = replace(edit @nodes[parent].first_child, child)
@@ -98,9 +102,9 @@ inline fn Forest.detach(edit self, child: Cell) {
   if next != no_cell { @nodes[next].previous_sibling = previous }
 }
 
-// Money that has gathered at a root of waste goes back to the ore that it came from. Returns the
-// roots among `cells`, which are then all ore.
-fn Forest.refund(edit self, cells: [Cell]) -> List<Cell> {
+// Money that has gathered at a root of waste goes back to the ore that it came from, where a debt
+// can find it.
+fn Forest.refund(edit self, cells: [Cell]) {
   for cell in cells {
     while @nodes[cell].parent == no_cell and @nodes[cell].sign < 0 {
       payer = @nodes[cell].first_child
@@ -115,38 +119,77 @@ fn Forest.refund(edit self, cells: [Cell]) -> List<Cell> {
       }
     }
   }
-
-  cells.filter(cell => @nodes[cell].parent == no_cell)
 }
 
-// Returns the best pit among those above `floors`, and the smallest if several tie, or none if the
-// labels ran out. `core` is a guess at a pit that's inside that one. Both must be closed.
-//
-// The pit is found among those that contain the core, which can only make it too large. Then the
-// parts of it that don't pay are dropped. So a bad guess only costs time.
-pub fn Forest.best_pit(edit self, reach: Reach, core: Floors, floors: Floors) -> Floors? {
-  ore = @deal_outside(reach, core, floors)
-  paying = try @settle(reach, :profits, core, floors, ore)
-
+// Takes over the trees of `paying` from the forest below this one, and returns the pit that has
+// both.
+fn Forest.adopt(edit self, below: Forest, paying: [Cell], core: Floors) -> Floors {
   var pit = copy core
   for cell in paying {
-    edit node = @nodes[cell]
+    node = below.nodes[cell]
     pit[node.spot] = max(pit[node.spot], node.level + 1)
-    (node.label, node.next_strip) = (0, 0)
   }
 
-  debts = @deal_inside(reach, core, @refund(paying))
-  _ = try @settle(reach, :debts, reach.plane.filled(0), pit, debts)
+  for spot in differences(core, pit) {
+    @columns[spot].adopted_base = i32(@nodes.size - core[spot])
+    @nodes.grow_by(pit[spot] - core[spot], Node {})
+  }
 
-  for spot, edit floor in pit {
-    while floor > @tops[spot] and not @nodes[@cell_at(spot, floor - 1)].is_paying_ore() {
-      floor -= 1
-    }
-
-    if floor <= @tops[spot] { floor = 0 }
+  for cell in paying {
+    node = below.nodes[cell]
+    own = @cell_at(node.spot, node.level)
+    edit twin = @nodes[own]
+    (twin.amount, twin.spot, twin.level, twin.sign) =
+      (node.amount, node.spot, node.level, node.sign)
+    if node.parent == no_cell { continue }
+    parent = below.nodes[node.parent]
+    @attach(own, @cell_at(parent.spot, parent.level))
   }
 
   pit
+}
+
+// The lowest ore of the best pit in each column, and the links that show that it's the best.
+pub type Solution { pub readonly ore_floors: Floors, inside: Forest, outside: Forest }
+
+// Finds the best pit among those above `floors`, and the smallest if several tie. Returns none if
+// the labels ran out. `core` is a guess at a pit that's inside that one. Both must be closed.
+//
+// The pit is found among those that contain the core, which can only make it too large. Then the
+// parts of it that don't pay are dropped. So a bad guess only costs time.
+pub fn solve(site: Site, reach: Reach, core: Floors, floors: Floors) -> Solution? {
+  surface = reach.plane.filled(0)
+  (outer, inner) = parallel.both_complete(
+    () => {
+      var outside = Forest(site, reach.plane, core, floors)
+      ore = outside.deal_outside(reach, core, floors)
+      paying = outside.settle(reach, :profits, floors, ore)
+      (outside, paying)
+    },
+    () => {
+      spare = floors.sum(floor => Int(floor)) - core.sum(floor => Int(floor))
+      var inside = Forest(site, reach.plane, surface, core, spare)
+      debts = inside.deal_inside(reach, core)
+      (inside, debts)
+    },
+  )
+
+  var outside = take outer.0, inside = take inner.0
+  paying = try outer.1
+  outside.refund(paying)
+  var pit = inside.adopt(outside, paying, core)
+  _ = try inside.settle(reach, :debts, pit, inner.1)
+
+  for spot, edit floor in pit {
+    top = inside.columns[spot].top
+    while floor > top and not inside.nodes[inside.cell_at(spot, floor - 1)].is_paying_ore() {
+      floor -= 1
+    }
+
+    if floor <= top { floor = 0 }
+  }
+
+  Solution { ore_floors: pit, inside, outside }
 }
 
 fn Node.is_paying_ore(self) -> Bool { @sign > 0 and @label != retired }
@@ -156,19 +199,24 @@ fn Node.point(self, reach: Reach) -> Point {
   Point { x, y, level: @level }
 }
 
-pub fn Forest.payments(self, site: Site, reach: Reach) -> List<Payment> {
-  width = reach.plane.width
-  var payments = List<Payment>()
-  for node in @nodes {
-    if node.parent == no_cell or node.amount == 0 { continue }
-    (child, parent) = (node.point(reach), @nodes[node.parent].point(reach))
-    (ore, waste) = if node.sign > 0 { (child, parent) } else { (parent, child) }
-    reach.route(site.cone, ore, waste, (from, to) => payments.push(Payment {
-      from: Place { column: u32(from.y * width + from.x), level: u32(from.level) },
-      to: Place { column: u32(to.y * width + to.x), level: u32(to.level) },
-      amount: node.amount,
-    }))
+// Passes on each link's money, in legs that go up the site's cone.
+pub fn Solution.for_each_payment(self, site: Site, reach: Reach, pay: fn(Payment)) {
+  // What was retired outside has been adopted inside.
+  for node in @outside.nodes {
+    if node.label != retired { @outside.pay_link(node, site, reach, pay) }
   }
 
-  payments
+  for node in @inside.nodes { @inside.pay_link(node, site, reach, pay) }
+}
+
+inline fn Forest.pay_link(self, node: Node, site: Site, reach: Reach, pay: fn(Payment)) {
+  if node.parent == no_cell or node.amount == 0 { return }
+  (child, parent) = (node.point(reach), @nodes[node.parent].point(reach))
+  (ore, waste) = if node.sign > 0 { (child, parent) } else { (parent, child) }
+  width = reach.plane.width
+  reach.route(site.cone, ore, waste, (from, to) => pay(Payment {
+    from: Place { column: u32(from.y * width + from.x), level: u32(from.level) },
+    to: Place { column: u32(to.y * width + to.x), level: u32(to.level) },
+    amount: node.amount,
+  }))
 }

@@ -2,7 +2,7 @@
 import parallel
 import ./ceiling { Payment }
 import ./cone { Extent }
-import ./forest { Forest }
+import ./forest { Solution }
 import ./plane { Floors, Plane }
 import ./pseudoflow
 import ./reach { Reach }
@@ -17,14 +17,18 @@ const min_cells_to_guess = 4000
 // The guess is narrowed by this many columns, to get inside its own errors.
 const guess_margin = 3
 
-type Evidence = links(Forest, Reach) | listed(List<Payment>)
+type Evidence = links(Solution, Reach) | listed(List<Payment>)
 
 // A pit, and the payments that show that no other is worth more.
 pub type Proposal { pub readonly floors: List<Int>, evidence: Evidence }
 
 pub fn Proposal.payments(self, site: Site) -> List<Payment> {
   match @evidence {
-    :links(forest, within) => forest.payments(site, within)
+    :links(solution, within) => {
+      var payments = List<Payment>()
+      solution.for_each_payment(site, within, payment => payments.push(payment))
+      payments
+    }
     :listed(payments) => payments
   }
 }
@@ -113,10 +117,10 @@ fn core_of(site: Site, plane: Plane, deepest: [Int], guessed: [Int]) -> Floors {
 fn search_from(site: Site, deepest: [Int], take within: Reach, core: Floors) -> Proposal? {
   plane = within.plane
   floors = pit_of_ore(site, plane, deepest)
-  var forest = Forest(site, within, floors)
-  var pit = try forest.best_pit(within, core, floors)
+  solution = try forest.solve(site, within, core, floors)
+  var pit = copy solution.ore_floors
   plane.close(site.cone, edit pit)
-  Proposal { floors: plane.by_column(pit), evidence: :links(forest, within) }
+  Proposal { floors: plane.by_column(pit), evidence: :links(solution, within) }
 }
 
 // Returns the best pit, and the smallest if several tie. `deepest` is the site's deepest floors.

@@ -47,10 +47,10 @@ inline fn Round.add_strong_root(edit self, root: Cell, label: u8) {
 
 // Returns the height of the first sought cell from `start` on whose label is at most `label`.
 inline fn Forest.next_sought(self, round: Round, spot: Int, start: Int, label: Int) -> u8 {
-  (base, end) = (Int(@bases[spot]), Int(round.ends[spot]))
+  (column, end) = (@columns[spot], Int(round.ends[spot]))
   var level = start
   while level != end {
-    node = @nodes[base + level]
+    node = @nodes[column.cell_at(level)]
     if node.sign == -round.sign and node.label <= label { return round.height_of(level) }
     level += round.sign
   }
@@ -58,14 +58,14 @@ inline fn Forest.next_sought(self, round: Round, spot: Int, start: Int, label: I
   no_level
 }
 
-fn Forest.new_round(self, reach: Reach, seekers: Seekers, inner: [u8], outer: [u8]) -> Round {
+fn Forest.new_round(self, reach: Reach, seekers: Seekers, outer: [u8]) -> Round {
   is_upward = seekers is :profits
   var round = Round {
     sign: seekers.sign,
     tie: seekers.tie,
     first_height: if is_upward { 0 } else { Int(outer.max() else 0) - 1 },
     ends: List.filled_by(outer.size, spot => {
-      top = min(max(inner[spot], @tops[spot]), outer[spot])
+      top = @columns[spot].top
       if is_upward { i16(outer[spot]) } else { i16(top) - 1 }
     }),
     fields: [],
@@ -75,7 +75,7 @@ fn Forest.new_round(self, reach: Reach, seekers: Seekers, inner: [u8], outer: [u
   }
 
   field = parallel.filled_by(outer.size, spot => {
-    top = min(max(inner[spot], @tops[spot]), outer[spot])
+    top = @columns[spot].top
     @next_sought(round, spot, if is_upward { Int(top) } else { Int(outer[spot]) - 1 }, 0)
   })
 
@@ -210,7 +210,7 @@ fn Forest.retire(edit self, edit round: Round, root: Cell, edit settled: List<Ce
   }
 }
 
-// Settles the cells between two pits, which must all have the label 0, starting from the strong
+// Settles the cells above `outer`, which must all have the label 0, starting from the strong
 // roots among them. Returns the cells that were left with a profit or a debt, or none if a label
 // grew too large. If no cell has the label below a tree's, it can never reach a weak one, so it's
 // done.
@@ -218,12 +218,11 @@ simd fn Forest.settle(
   edit self,
   reach: Reach,
   seekers: Seekers,
-  inner: [u8],
   outer: [u8],
   roots: [Cell],
 ) -> List<Cell>? {
   fan = if seekers is :profits { reach.upward } else { reach.downward }
-  var round = @new_round(reach, seekers, inner, outer), settled = List<Cell>()
+  var round = @new_round(reach, seekers, outer), settled = List<Cell>()
   for root in roots { round.add_strong_root(root, 0) }
   while round.highest >= 0 {
     root = round.strong_roots[round.highest].pop_front() else {
