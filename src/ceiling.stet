@@ -4,109 +4,64 @@
 // since if it has the payer, it has the payee too. And after any number of such payments, no pit
 // can be worth more than all the cells that still have money. So payments give a ceiling whoever
 // chose them, and a pit that reaches it is the best.
-import ./site { Site, column_worth, is_inside, worth }
+import parallel
+import ./site { Site, is_inside, worth }
 
 pub data Place { column: u32, level: u32 }
 pub data Payment { from: Place, to: Place, amount: Int }
 
-fn has_place(site: Site, place: Place) -> Bool {
-  place.column < site.columns.size and place.level < site.columns[place.column].size
+// A payment, by its cells' positions in the ledger.
+data Transfer { from: u32, to: u32, amount: Int }
+
+// A column's entries in the ledger are from `starts[column]` to the next column's start.
+fn entry_of(starts: [u32], place: Place) -> u32? {
+  if place.column >= starts.size - 1 { return none }
+  (start, end) = (starts[place.column], starts[place.column + 1])
+  if place.level < end - start { start + place.level } else { none }
 }
 
-fn goes_up_the_cone(site: Site, payment: Payment) -> Bool {
-  (from, to) = (payment.from, payment.to)
-  payment.amount >= 0
-    and has_place(site, from)
-    and has_place(site, to)
-    and Int(from.level) - Int(to.level) >= site.rise(from.column, to.column)
-}
-
-spec fn has_same_shape(a: [List<Int>], b: [List<Int>]) -> Bool {
-  a.size == b.size and every at, column in a { column.size == b[at].size }
-}
-
-spec fn share(floors: [Int], place: Place, amount: Int) -> Int {
-  if place.level < (floors.get(place.column) else 0) { amount } else { 0 }
-}
-
-// Changing one cell changes the worth of just the pits that have it.
-proof fn one_cell_changed(
-  before: [List<Int>],
-  after: [List<Int>],
-  place: Place,
-  amount: Int,
-  floors: [Int],
-) {
-  require has_same_shape(before, after), floors.size == before.size
-  require place.column < before.size, place.level < before[place.column].size
-  require 0 <= floors[place.column] <= before[place.column].size
-  require every at in 0..before.size { at == place.column or before[at] == after[at] }
-  require after[place.column]
-    == before[place.column].with_item_at(place.level, before[place.column][place.level] + amount)
-  claim worth(after, floors) == worth(before, floors) + share(floors, place, amount)
-
-  sum_differs_at(
-    range_list(0, before.size),
-    place.column,
-    at => column_worth(before[at], floors.get(at) else 0),
-    at => column_worth(after[at], floors.get(at) else 0),
-  )
-}
-
-fn credit(site: Site, edit balances: List<List<Int>>, place: Place, amount: Int) {
-  proved require has_same_shape(balances, site.columns) and has_place(site, place)
-  claim has_same_shape(balances, site.columns)
-  claim every floors: List<Int> {
-    if site.is_in_bounds(floors) {
-      worth(balances, floors) == worth(old balances, floors) + share(floors, place, amount)
-    }
-  } by {
-    if site.is_in_bounds(floors) {
-      one_cell_changed(old balances, balances, place, amount, floors)
-    }
-  }
-
-  balances[place.column][place.level] += amount
-}
-
-// Returns what each cell has after the payments, or none if one of them doesn't go up a cone.
-fn balances_after(site: Site, payments: [Payment]) -> List<List<Int>>? {
-  claim if result is some(balances) {
-    has_same_shape(balances, site.columns) and every floors: List<Int> {
-      if site.allows(floors) { worth(site.columns, floors) <= worth(balances, floors) }
-    }
-  }
-
-  var balances = copy site.columns.value
+// Returns none if a payment doesn't go up a cone, between cells that are in the ledger.
+fn transfers_for(site: Site, starts: [u32], payments: [Payment]) -> List<Transfer>? {
+  var transfers = List<Transfer>()
+  transfers.reserve_exact(payments.size)
   for payment in payments {
-    // No payment makes an allowed pit poorer.
-    invariant every floors: List<Int> {
-      if site.allows(floors) { worth(site.columns, floors) <= worth(balances, floors) }
-    }
+    Payment { from, to, amount } = payment
+    transfers.push(Transfer {
+      from: try entry_of(starts, from),
+      to: try entry_of(starts, to),
+      amount,
+    })
 
-    if not goes_up_the_cone(site, payment) { return none }
-    credit(site, edit balances, payment.from, -payment.amount)
-    credit(site, edit balances, payment.to, payment.amount)
+    if amount < 0 or Int(from.level) - Int(to.level) < site.rise(from.column, to.column) {
+      return none
+    }
   }
 
-  balances
+  transfers
 }
 
-// Adds up what's positive among a column's first `deepest` cells.
-fn money_left(column: [Int], deepest: Int) -> Int {
-  proved require 0 <= deepest <= column.size
-  claim every floor in 0..=deepest { column_worth(column, floor) <= result }
-
+// Adds up what's positive among some cells, once the first of them have gained `gains`.
+fn money_left(cells: [Int], gains: [Int]) -> Int {
   var total = 0
-  for level in 0..deepest { total += max(column[level], 0) }
+  for level, value in cells { total += max(value + (gains.get(level) else 0), 0) }
 
   total
 }
 
+// This many batches are checked at once.
+const batches_at_once = 16
+
 // Returns the ceiling for pits that are no deeper than `deepest`, or none if a payment is invalid.
-pub fn from_payments(site: Site, deepest: [Int], payments: [Payment]) -> Int? {
-  proved require site.is_in_bounds(deepest)
-  claim if result is some(ceiling) {
+// The payments are `batch(0)` to `batch(batch_count - 1)`, and have to stay above `paid_above`.
+pub fn from_payments(
+  site: Site,
+  deepest: [Int],
+  paid_above: [Int],
+  batch_count: Size,
+  batch: pure fn(Int) -> List<Payment>,
+) -> Int? {
+  require deepest.size == site.columns.size, paid_above.size == site.columns.size
+  tested claim if result is some(ceiling) {
     every floors: List<Int> {
       if site.allows(floors) and is_inside(floors, deepest) {
         worth(site.columns, floors) <= ceiling
@@ -114,17 +69,23 @@ pub fn from_payments(site: Site, deepest: [Int], payments: [Payment]) -> Int? {
     }
   }
 
-  balances = try balances_after(site, payments)
-  var total = 0
-  for at, column in balances {
-    invariant every floors: List<Int> {
-      if site.allows(floors) and is_inside(floors, deepest) {
-        range_list(0, at).sum(i => column_worth(balances[i], floors.get(i) else 0)) <= total
+  var starts: List<u32> = [0]
+  for at, floor in deepest { starts.push(starts[at] + u32(min(floor, paid_above[at]))) }
+
+  var gains = List.filled(starts[deepest.size], 0)
+  for first in 0..batch_count by batches_at_once {
+    count = min(batches_at_once, batch_count - first)
+    for checked in parallel.filled_by(count, at => transfers_for(site, starts, batch(first + at))) {
+      for transfer in try checked {
+        gains[transfer.from] -= transfer.amount
+        gains[transfer.to] += transfer.amount
       }
     }
-
-    total += money_left(column, deepest[at])
   }
 
-  total
+  parallel
+    .filled_by(deepest.size, at => {
+      money_left(site.columns[at][..deepest[at]], gains[starts[at]..starts[at + 1]])
+    })
+    .sum()
 }

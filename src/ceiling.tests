@@ -9,7 +9,8 @@ fn pay(from: (u32, u32), to: (u32, u32), amount: Int) -> Payment {
 }
 
 fn ceiling_after(payments: [Payment]) -> Int? {
-  from_payments(section([[-2], [-3, 10], [-1, 4], []]), [1, 2, 1, 0], payments)
+  site = section([[-2], [-3, 10], [-1, 4], []])
+  from_payments(site, [1, 2, 1, 0], [1, 2, 2, 0], payments.size, at => [payments[at]])
 }
 
 test "each payment for overburden lowers the ceiling, and ore that's out of reach doesn't count" {

@@ -199,14 +199,27 @@ fn Node.point(self, reach: Reach) -> Point {
   Point { x, y, level: @level }
 }
 
-// Passes on each link's money, in legs that go up the site's cone.
-pub fn Solution.for_each_payment(self, site: Site, reach: Reach, pay: fn(Payment)) {
-  // What was retired outside has been adopted inside.
-  for node in @outside.nodes {
-    if node.label != retired { @outside.pay_link(node, site, reach, pay) }
+// The links are turned into payments this many at a time.
+pub const batch_size = 4096
+
+fn Forest.batch_count(self) -> Size { @nodes.size.ceil_div(batch_size) }
+pub fn Solution.batch_count(self) -> Size { @inside.batch_count() + @outside.batch_count() }
+
+// Returns some of the links' money, in legs that go up the site's cone.
+pub fn Solution.payments(self, site: Site, reach: Reach, batch: Int) -> List<Payment> {
+  is_inside = batch < @inside.batch_count()
+  forest = if is_inside { @inside } else { @outside }
+  first = (if is_inside { batch } else { batch - @inside.batch_count() }) * batch_size
+  var payments = List<Payment>()
+  payments.reserve(batch_size + batch_size / 2)
+  for node in forest.nodes[first..].first_items(batch_size) {
+    // What was retired outside has been adopted inside.
+    if is_inside or node.label != retired {
+      forest.pay_link(node, site, reach, payment => payments.push(payment))
+    }
   }
 
-  for node in @inside.nodes { @inside.pay_link(node, site, reach, pay) }
+  payments
 }
 
 inline fn Forest.pay_link(self, node: Node, site: Site, reach: Reach, pay: fn(Payment)) {

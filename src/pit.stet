@@ -19,12 +19,20 @@ pub fn best(site: Site) -> Pit {
   proof digging_nothing_is_allowed(site, site.columns.map(_ => 0))
   (deepest, guess) = parallel.both_complete(() => site.deepest_floors(), () => search.guess(site))
   proposal = search.best(site, deepest, guess)
-  if not site.check_walls(proposal.floors) { panic("the search found a pit that isn't allowed") }
+  (stands, most) = parallel.both_complete(
+    () => site.check_walls(proposal.floors),
+    () => ceiling.from_payments(
+      site,
+      deepest,
+      proposal.paid_above,
+      proposal.batch_count(),
+      batch => { proposal.payments(site, batch) },
+    ),
+  )
 
+  if not stands { panic("the search found a pit that isn't allowed") }
   value = site.value_of(proposal.floors)
-  if ceiling.from_payments(site, deepest, proposal.payments(site)) != value {
-    panic("the search couldn't show that its pit is the best")
-  }
+  if most != value { panic("the search couldn't show that its pit is the best") }
 
   Pit { floors: proposal.floors, value }
 }

@@ -2,7 +2,7 @@
 import parallel
 import ./ceiling { Payment }
 import ./cone { Extent }
-import ./forest { Solution }
+import ./forest { Solution, batch_size }
 import ./plane { Floors, Plane }
 import ./pseudoflow
 import ./reach { Reach }
@@ -19,17 +19,24 @@ const guess_margin = 3
 
 type Evidence = links(Solution, Reach) | listed(List<Payment>)
 
-// A pit, and the payments that show that no other is worth more.
-pub type Proposal { pub readonly floors: List<Int>, evidence: Evidence }
+// A pit, and the payments that show that no other is worth more. None goes below `paid_above`.
+pub type Proposal {
+  pub readonly floors: List<Int>,
+  pub readonly paid_above: List<Int>,
+  evidence: Evidence,
+}
 
-pub fn Proposal.payments(self, site: Site) -> List<Payment> {
+pub fn Proposal.batch_count(self) -> Size {
   match @evidence {
-    :links(solution, within) => {
-      var payments = List<Payment>()
-      solution.for_each_payment(site, within, payment => payments.push(payment))
-      payments
-    }
-    :listed(payments) => payments
+    :links(solution, _) => solution.batch_count()
+    :listed(payments) => payments.size.ceil_div(batch_size)
+  }
+}
+
+pub fn Proposal.payments(self, site: Site, batch: Int) -> List<Payment> {
+  match @evidence {
+    :links(solution, within) => solution.payments(site, within, batch)
+    :listed(payments) => copy payments[batch * batch_size..].first_items(batch_size)
   }
 }
 
@@ -120,7 +127,11 @@ fn search_from(site: Site, deepest: [Int], take within: Reach, core: Floors) -> 
   solution = try forest.solve(site, within, core, floors)
   var pit = copy solution.ore_floors
   plane.close(site.cone, edit pit)
-  Proposal { floors: plane.by_column(pit), evidence: :links(solution, within) }
+  Proposal {
+    floors: plane.by_column(pit),
+    paid_above: plane.by_column(floors),
+    evidence: :links(solution, within),
+  }
 }
 
 // Returns the best pit, and the smallest if several tie. `deepest` is the site's deepest floors.
@@ -132,5 +143,5 @@ pub fn best(site: Site, deepest: [Int], guessed: List<Int>?) -> Proposal {
   }
 
   plain = pseudoflow.search(site, deepest)
-  Proposal { floors: plain.floors, evidence: :listed(plain.payments) }
+  Proposal { floors: plain.floors, paid_above: deepest, evidence: :listed(plain.payments) }
 }

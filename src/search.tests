@@ -17,7 +17,11 @@ test "any guess leads to the plain search's pit" (seed: u64, width: Side, levels
     core = pit_of_ore(site, within.plane, floors)
     found = search_from(site, deepest, within, core) else panic("the labels are small")
     expect found.floors == expected
-    expect ceiling.from_payments(site, deepest, found.payments(site)) == site.value_of(expected)
+    most = ceiling.from_payments(site, deepest, found.paid_above, found.batch_count(), batch => {
+      found.payments(site, batch)
+    })
+
+    expect most == site.value_of(expected)
   }
 }
 

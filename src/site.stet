@@ -66,32 +66,46 @@ pub fn Site.check_walls(self, floors: [Int]) -> Bool {
   }
 
   narrow = floors.map(floor => Depth(floor))
-  parallel
-    .filled_by(floors.size, from => floors[from] == 0 or @walls_stand_around(narrow, from))
-    .all(stands => stands)
+  parallel.filled_by(@cone.extent.length, y => @walls_stand_in_row(narrow, y)).all(stand => stand)
 }
 
-// Only the columns within the cone's reach have to be looked at.
-simd fn Site.walls_stand_around(self, floors: [Depth], from: Size) -> Bool {
-  width = @cone.extent.width
-  (x, y) = (from % width, from / width)
-  (west, east) = (max(x - @cone.reach_x, 0), min(x + @cone.reach_x + 1, width))
-  for row in max(y - @cone.reach_y, 0)..min(y + @cone.reach_y + 1, @cone.extent.length) {
-    rises = @cone.rises[row - y + @cone.reach_y][west - x + @cone.reach_x..east - x + @cone.reach_x]
-    if not is_supported(floors[from], floors[row * width + west..row * width + east], rises) {
-      return false
+// Tests the whole row against one part of the cone at a time.
+simd fn Site.walls_stand_in_row(self, floors: [Depth], y: Int) -> Bool {
+  (width, reach_x, reach_y) = (@cone.extent.width, @cone.reach_x, @cone.reach_y)
+  row = floors[y * width..(y + 1) * width]
+  spans = spans_below(row)
+  for other in max(y - reach_y, 0)..min(y + reach_y + 1, @cone.extent.length) {
+    others = floors[other * width..(other + 1) * width]
+    for at, rise in @cone.rises[other - y + reach_y] {
+      (first, last) = spans.get(rise) else continue
+      east = at - reach_x
+      (start, end) = (max(first, -east), min(last + 1, width - east))
+      if start < end and not is_supported(row[start..end], others[start + east..end + east], rise) {
+        return false
+      }
     }
   }
 
   true
 }
 
-inline fn is_supported(floor: Depth, others: [Depth], rises: [Depth]) -> Bool {
-  require others.size == rises.size
+// For each level that the row goes below, the first and the last column that do.
+fn spans_below(row: [Depth]) -> List<(Int, Int)> {
+  var spans = List<(Int, Int)>()
+  for x, floor in row {
+    spans.grow_to(floor, (x, x))
+    for edit span in spans[..floor] { span.1 = x }
+  }
 
-  var deepest = floor
-  for at, other in others { deepest = min(deepest, other + rises[at]) }
-  deepest == floor
+  spans
+}
+
+inline fn is_supported(floors: [Depth], others: [Depth], rise: Depth) -> Bool {
+  require others.size == floors.size
+
+  var unsupported: u32 = 0
+  for at, floor in floors { unsupported |= u32(floor > others[at] + rise) }
+  unsupported == 0
 }
 
 // Returns a floor for each column that no allowed pit goes below. Any cell under it has a cone that
