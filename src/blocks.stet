@@ -8,6 +8,8 @@ pub data Position { across: i32, row: i32, level: i32 }
 // Exports list their blocks along some axis, so positions are kept as runs of neighbors.
 data Run { start: Position, east: i8 = 0, north: i8 = 0, down: i8 = 0, count: u8 = 1 }
 
+const max_run = 255
+
 inline fn Run.position(self, at: Int) -> Position {
   Position {
     across: i32(@start.across + at * @east),
@@ -19,17 +21,40 @@ inline fn Run.position(self, at: Int) -> Position {
 // Some blocks, in the order of the file.
 pub type Batch { runs: List<Run> = [], values: List<Int> = [] }
 
-pub fn Batch.new(capacity: Size = 0) -> Batch {
-  var batch = Batch {}
-  batch.values.reserve_exact(capacity)
-  batch
-}
-
+pub fn Batch.new() -> Batch { Batch {} }
 pub fn Batch.count(self) -> Size { @values.size }
 
-pub inline fn Batch.add(edit self, position: Position, value: Int) {
+// The lists have an item for each block.
+pub fn Batch.of(acrosses: [i32], rows: [i32], levels: [i32], take values: List<Int>) -> Batch {
+  require acrosses.size == values.size, rows.size == values.size, levels.size == values.size
+
+  var runs = List<Run>(), first = 0
+  while first < values.size {
+    var run = Run {
+      start: Position { across: acrosses[first], row: rows[first], level: levels[first] },
+    }
+
+    (limit, second) = (min(first + max_run, values.size), min(first + 1, values.size - 1))
+    run.aim_at(Position { across: acrosses[second], row: rows[second], level: levels[second] })
+    var end = first + 1
+    while end < limit
+        and Int(acrosses[end]) - acrosses[end - 1] == run.east
+        and Int(rows[end]) - rows[end - 1] == run.north
+        and Int(levels[end]) - levels[end - 1] == run.down {
+      end += 1
+    }
+
+    run.count = u8(end - first)
+    runs.push(run)
+    first = end
+  }
+
+  Batch { runs, values }
+}
+
+pub fn Batch.add(edit self, position: Position, value: Int) {
   @values.push(value)
-  if edit @runs.last() is some(run) and run.count < 255 {
+  if edit @runs.last() is some(run) and run.count < max_run {
     if run.count == 1 { run.aim_at(position) }
     if run.position(run.count) == position {
       run.count += 1

@@ -3,7 +3,12 @@
 import masks
 
 // Cell `n` is between the separators at `ends[n]` and `ends[n + 1]`.
-pub type Cells { text: [u8], ends: List<u32>, pub readonly row_count: Size }
+pub type Cells {
+  text: [u8],
+  ends: List<u32>,
+  pub readonly row_count: Size,
+  pub readonly cell_count: Size,
+}
 
 // `text` begins and ends with a line feed. Returns none unless each line between them is a valid
 // row of `cell_count` cells.
@@ -12,7 +17,7 @@ pub fn split(text: [u8], cell_count: Size) -> Cells? {
 
   (line_feeds, quotes, is_ordinary) = survey(text)
   if not is_ordinary and not (text.utf8() is not none and has_no_bare_return(text)) { return none }
-  cells = Cells { text, ends: find_separators(text), row_count: line_feeds - 1 }
+  cells = Cells { text, ends: find_separators(text), row_count: line_feeds - 1, cell_count }
   if cells.ends.size != cells.row_count * cell_count + 1 { return none }
   for at in 0..cells.ends.size by cell_count {
     if text[cells.ends[at]] != '\n' { return none }

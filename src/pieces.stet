@@ -28,36 +28,49 @@ pub fn Piece.new(take bytes: List<u8>, layout: Layout?) -> Piece {
 }
 
 // Returns how many blocks a cell's coordinate is from `origin`.
-inline fn place_in(cells: Cells, cell: Size, origin: F64, side: F64) -> i32? {
-  // Both floats are exact, so their quotient is the nearest to the decimal.
-  coordinate = if cells.decimal(cell) is some(number) {
-    F64(number.digits) / F64(powers_of_ten[number.places])
-  } else {
-    F64(try Coordinate.of(try cells.trimmed(cell).to_float()))
+fn exact_place(found: Cells, cell: Size, origin: F64, side: F64) -> i32? {
+  exact = (try Coordinate.of(try found.trimmed(cell).to_float()) - origin) / side
+  if (exact - exact.round()).abs() > max_misfit { return none }
+  i32(try exact.round().to_int(-max_count, max_count))
+}
+
+const place_values = [1.0, 1e-1, 1e-2, 1e-3, 1e-4, 1e-5, 1e-6, 1e-7]
+
+// A place that's found by multiplying is out by less than this, for a decimal that Cells reads.
+const max_error = 0.0001
+
+// The same without dividing. Returns none if there's any doubt.
+inline fn quick_place(found: Cells, cell: Size, origin: F64, blocks_per_unit: F64) -> i32? {
+  number = try found.decimal(cell)
+  near = (F64(number.digits) * place_values[number.places] - origin) * blocks_per_unit
+  whole = (near + 0.5).floor()
+  if (near - whole).abs() > max_misfit - max_error { return none }
+  i32(try whole.to_int(-max_count, max_count))
+}
+
+// Returns each row's place along an axis, whose coordinates are the cells at `position`.
+simd fn places_along(found: Cells, position: Size, origin: F64, side: F64) -> List<i32>? {
+  var places = List<i32>.filled(found.row_count, 0), place: i32 = 0, cell = position
+  (blocks_per_unit, cell_count) = (1.0 / side, found.cell_count)
+  for row, edit slot in places {
+    // Usually, two of the coordinates are the same as in the line before.
+    if row == 0 or not found.are_same(cell - cell_count, cell) {
+      place = quick_place(found, cell, origin, blocks_per_unit)
+        else try exact_place(found, cell, origin, side)
+    }
+
+    slot = place
+    cell += cell_count
   }
 
-  exact = (coordinate - origin) / side
-  nearest = (exact + 0.5).floor()
-  if (exact - nearest).abs() > max_misfit { return none }
-  i32(try nearest.to_int(-max_count, max_count))
+  places
 }
 
 simd fn parse_rows(text: [u8], layout: Layout) -> Rows? {
   found = try cells.split(text, layout.cell_count)
-  grid = layout.grid
-  (origins, sides) = ([grid.x, grid.y, grid.z], [grid.size.x, grid.size.y, -grid.size.z])
-  var batch = Batch(found.row_count), profit = 0, rounded_values = 0, places = [i32(0); 3]
-  for row in 0..found.row_count {
-    first = row * layout.cell_count
-
-    // Usually, two of the coordinates are the same as in the line before.
-    for axis in 0..3 {
-      cell = first + layout.positions[axis]
-      if row > 0 and found.are_same(cell - layout.cell_count, cell) { continue }
-      places[axis] = try place_in(found, cell, origins[axis], sides[axis])
-    }
-
-    cell = first + layout.positions[3]
+  var values = List.filled(found.row_count, 0), profit = 0, rounded_values = 0
+  var cell = layout.positions[3]
+  for edit units in values {
     units = if found.decimal(cell) is some(number) and number.places <= 4 {
       number.digits * powers_of_ten[4 - number.places]
     } else {
@@ -68,8 +81,16 @@ simd fn parse_rows(text: [u8], layout: Layout) -> Rows? {
 
     profit += max(units, 0)
     if profit > max_money.units { return none }
-    batch.add(Position { across: places[0], row: places[1], level: places[2] }, units)
+    cell += layout.cell_count
   }
+
+  (grid, positions) = (layout.grid, layout.positions)
+  batch = Batch.of(
+    try places_along(found, positions[0], grid.x, grid.size.x),
+    try places_along(found, positions[1], grid.y, grid.size.y),
+    try places_along(found, positions[2], grid.z, -grid.size.z),
+    values,
+  )
 
   Rows { batch, profit: Money.units(profit), rounded_values }
 }
