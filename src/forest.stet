@@ -31,9 +31,9 @@ data Node {
   next_strip: u8 = 0,
 }
 
-// Where a column's nodes are. The first is at the level `top`. A cell is its level plus `base`, but
-// from the level `adopted` on, it's its level plus `adopted_base`.
-data Column { base: i32 = 0, adopted_base: i32 = 0, top: u8 = 0, adopted: u8 = 0 }
+// Where a column's nodes are. They go from the level `top` to just above `bottom`. A cell is its
+// level plus `base`, but from the level `adopted` on, it's its level plus `adopted_base`.
+data Column { base: i32 = 0, adopted_base: i32 = 0, top: u8 = 0, adopted: u8 = 0, bottom: u8 = 0 }
 
 inline fn Column.cell_at(self, level: Int) -> Cell {
   Cell(level + if level < @adopted { @base } else { @adopted_base })
@@ -50,7 +50,13 @@ fn Forest.new(site: Site, plane: Plane, inner: [u8], outer: [u8], spare: Size = 
       spot = plane.spot(x, y)
       var top = inner[spot]
       while top < outer[spot] and site.columns[y * plane.width + x][top] == 0 { top += 1 }
-      columns[spot] = Column { base: i32(count - top), top, adopted: outer[spot] }
+      columns[spot] = Column {
+        base: i32(count - top),
+        top,
+        adopted: outer[spot],
+        bottom: outer[spot],
+      }
+
       count += outer[spot] - top
     }
 
@@ -132,6 +138,7 @@ fn Forest.adopt(edit self, below: Forest, paying: [Cell], core: Floors) -> Floor
 
   for spot in differences(core, pit) {
     @columns[spot].adopted_base = i32(@nodes.size - core[spot])
+    @columns[spot].bottom = pit[spot]
     @nodes.grow_by(pit[spot] - core[spot], Node {})
   }
 
@@ -163,7 +170,7 @@ pub fn solve(site: Site, reach: Reach, core: Floors, floors: Floors) -> Solution
     () => {
       var outside = Forest(site, reach.plane, core, floors)
       ore = outside.deal_outside(reach, core, floors)
-      paying = outside.settle(reach, :profits, floors, ore)
+      paying = outside.settle(reach, :profits, ore)
       (outside, paying)
     },
     () => {
@@ -178,7 +185,7 @@ pub fn solve(site: Site, reach: Reach, core: Floors, floors: Floors) -> Solution
   paying = try outer.1
   outside.refund(paying)
   var pit = inside.adopt(outside, paying, core)
-  _ = try inside.settle(reach, :debts, pit, inner.1)
+  _ = try inside.settle(reach, :debts, inner.1)
 
   for spot, edit floor in pit {
     top = inside.columns[spot].top

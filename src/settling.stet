@@ -23,9 +23,8 @@ type Round {
   sign: i8,
   tie: Int,
   // A cell's height is `first_height` plus `sign` times its level, so a search always looks for
-  // lower heights. `ends` has the level at each spot where the heights run out.
+  // lower heights.
   first_height: Int,
-  ends: List<i16>,
   // For each label, the lowest height at each spot of a sought cell with that label or a lower one.
   fields: List<List<u8>>,
   max_label: Int,
@@ -40,43 +39,46 @@ inline fn Round.height_of(self, level: Int) -> u8 { u8(@first_height + @sign * l
 inline fn Round.level_at(self, height: Int) -> Int { (height - @first_height) * @sign }
 inline fn Round.is_strong(self, balance: Int) -> Bool { @sign * balance + @tie > 0 }
 
+inline fn Round.is_sought(self, node: Node, label: Int) -> Bool {
+  node.sign == -@sign and node.label <= label
+}
+
 inline fn Round.add_strong_root(edit self, root: Cell, label: u8) {
   @strong_roots[label].push_back(root)
   @highest = max(@highest, label)
 }
 
 // Returns the height of the first sought cell from `start` on whose label is at most `label`.
-inline fn Forest.next_sought(self, round: Round, spot: Int, start: Int, label: Int) -> u8 {
-  (column, end) = (@columns[spot], Int(round.ends[spot]))
+inline fn Forest.first_sought(self, round: Round, spot: Int, start: Int, label: Int) -> u8 {
+  column = @columns[spot]
   var level = start
-  while level != end {
-    node = @nodes[column.cell_at(level)]
-    if node.sign == -round.sign and node.label <= label { return round.height_of(level) }
+  while column.top <= level < column.bottom {
+    if round.is_sought(@nodes[column.cell_at(level)], label) { return round.height_of(level) }
     level += round.sign
   }
 
   no_level
 }
 
-fn Forest.new_round(self, reach: Reach, seekers: Seekers, outer: [u8]) -> Round {
+fn Forest.new_round(self, reach: Reach, seekers: Seekers) -> Round {
   is_upward = seekers is :profits
   var round = Round {
     sign: seekers.sign,
     tie: seekers.tie,
-    first_height: if is_upward { 0 } else { Int(outer.max() else 0) - 1 },
-    ends: List.filled_by(outer.size, spot => {
-      top = @columns[spot].top
-      if is_upward { i16(outer[spot]) } else { i16(top) - 1 }
-    }),
+    first_height: if is_upward {
+      0
+    } else {
+      Int(@columns.map(column => column.bottom).max() else 0) - 1
+    },
     fields: [],
     // The fields may take about as much memory as the nodes.
     max_label: min(16 * (reach.upward.strips.size + 1), retired - 1),
     strong_roots: [Deque()],
   }
 
-  field = parallel.filled_by(outer.size, spot => {
-    top = @columns[spot].top
-    @next_sought(round, spot, if is_upward { Int(top) } else { Int(outer[spot]) - 1 }, 0)
+  field = parallel.filled_by(@columns.size, spot => {
+    column = @columns[spot]
+    @first_sought(round, spot, if is_upward { Int(column.top) } else { Int(column.bottom) - 1 }, 0)
   })
 
   round.fields.push(field)
@@ -147,13 +149,22 @@ inline fn Forest.push(edit self, edit round: Round, from: Cell, amount: Int) {
   if round.is_strong(root.amount) and not was_strong { round.add_strong_root(cell, root.label) }
 }
 
-// Takes a cell out of one label's count and field.
-inline fn Forest.leave_field(self, edit round: Round, node: Node, label: Int) {
-  if node.sign == round.sign or round.fields[label][node.spot] != round.height_of(node.level) {
-    return
+// Takes a cell out of one label's field.
+inline fn Forest.leave_field(self, edit round: Round, cell: Cell, label: Int) {
+  node = @nodes[cell]
+  height = round.height_of(node.level)
+  if node.sign == round.sign or round.fields[label][node.spot] != height { return }
+
+  // It's usually the next node that takes its place.
+  next = if @nodes.get(Int(cell) + round.sign) is some(neighbor)
+      and neighbor.spot == node.spot
+      and Int(neighbor.level) == Int(node.level) + round.sign
+      and round.is_sought(neighbor, label) {
+    height + 1
+  } else {
+    @first_sought(round, node.spot, Int(node.level) + round.sign, label)
   }
 
-  next = @next_sought(round, node.spot, Int(node.level) + round.sign, label)
   round.fields[label][node.spot] = next
 }
 
@@ -168,7 +179,7 @@ inline fn Forest.relabel(edit self, edit round: Round, cell: Cell) {
 
   round.label_counts[label] -= 1
   round.label_counts[label + 1] += 1
-  @leave_field(edit round, @nodes[cell], label)
+  @leave_field(edit round, cell, label)
 }
 
 // Looks for a merger among the tree's cells that have the root's label, and raises the label of
@@ -177,6 +188,9 @@ inline fn Forest.advance(edit self, edit round: Round, fan: Fan, root: Cell) {
   label = @nodes[root].label
   var cell = root
   loop {
+    @nodes.prefetch(@nodes[cell].first_child)
+    @nodes.prefetch(@nodes[cell].next_sibling)
+    @nodes.prefetch(Int(cell) + round.sign)
     target = @find_merger(round, fan, cell)
     if target != no_cell { return @merge(edit round, cell, target) }
     var next = @nodes[cell].first_child
@@ -199,7 +213,7 @@ fn Forest.retire(edit self, edit round: Round, root: Cell, edit settled: List<Ce
   while settled.get(at) is some(cell) {
     label = replace(edit @nodes[cell].label, retired)
     round.label_counts[label] -= 1
-    for field in Int(label)..round.fields.size { @leave_field(edit round, @nodes[cell], field) }
+    for field in Int(label)..round.fields.size { @leave_field(edit round, cell, field) }
     var child = @nodes[cell].first_child
     while child != no_cell {
       settled.push(child)
@@ -210,19 +224,13 @@ fn Forest.retire(edit self, edit round: Round, root: Cell, edit settled: List<Ce
   }
 }
 
-// Settles the cells above `outer`, which must all have the label 0, starting from the strong
+// Settles the cells, which must all have the label 0, starting from the strong
 // roots among them. Returns the cells that were left with a profit or a debt, or none if a label
 // grew too large. If no cell has the label below a tree's, it can never reach a weak one, so it's
 // done.
-simd fn Forest.settle(
-  edit self,
-  reach: Reach,
-  seekers: Seekers,
-  outer: [u8],
-  roots: [Cell],
-) -> List<Cell>? {
+simd fn Forest.settle(edit self, reach: Reach, seekers: Seekers, roots: [Cell]) -> List<Cell>? {
   fan = if seekers is :profits { reach.upward } else { reach.downward }
-  var round = @new_round(reach, seekers, outer), settled = List<Cell>()
+  var round = @new_round(reach, seekers), settled = List<Cell>()
   for root in roots { round.add_strong_root(root, 0) }
   while round.highest >= 0 {
     root = round.strong_roots[round.highest].pop_front() else {
