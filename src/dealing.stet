@@ -7,13 +7,9 @@
 part of forest
 
 // Columns are grouped in squares with this side, to remember where a search found nothing.
-const tile_side = 4
+const tile_side = 3
 
-// Ore is close to the wall for this many layers after its own, so only it can reach some of the
-// waste.
-const layers_near_wall = 3
-
-data Payer { cell: Cell, spot: Spot, tile: u32, level: u8, age: u8 = 0 }
+data Payer { cell: Cell, spot: Spot, tile: u32, level: u8 }
 
 type Deal {
   // If this is set, ore keeps what's too little for another cell. That's a reserve close to any
@@ -42,7 +38,12 @@ fn Forest.payer(self, plane: Plane, cell: Cell) -> Payer {
   Payer { cell, spot: node.spot, tile: u32(tile), level: node.level }
 }
 
-inline fn Node.is_unpaid(self) -> Bool { @amount < 0 }
+// Waste that a whole tree hangs from is left as it is, or the trees would be chained into huge
+// ones.
+inline fn Forest.takes_payment(self, cell: Cell) -> Bool {
+  payer = @nodes[cell].first_child
+  @nodes[cell].amount < 0 and (payer == no_cell or @nodes[payer].first_child == no_cell)
+}
 
 // Pays a column's cells in the layer, from `bottom` up. Returns false once the payer is done.
 inline fn Forest.pay_column(
@@ -54,7 +55,7 @@ inline fn Forest.pay_column(
 ) -> Bool {
   for level in reverse Int(deal.field[spot])..=bottom {
     cell = @cell_at(spot, level)
-    if not @nodes[cell].is_unpaid() { continue }
+    if not @takes_payment(cell) { continue }
     (money, cost) = (@nodes[payer].amount, -@nodes[cell].amount)
     if money > cost {
       @nodes[payer].amount = money - cost
@@ -89,7 +90,7 @@ inline fn Forest.spend(edit self, edit deal: Deal, fan: Fan, payer: Payer, outer
       has_more = @pay_column(edit deal, payer.cell, spot, bottom)
 
       var top = Int(deal.field[spot])
-      while top < end and not @nodes[@cell_at(spot, top)].is_unpaid() { top += 1 }
+      while top < end and not @takes_payment(@cell_at(spot, top)) { top += 1 }
       deal.field[spot] = if top < end { u8(top) } else { no_level }
       if not has_more { return false }
     }
@@ -100,12 +101,13 @@ inline fn Forest.spend(edit self, edit deal: Deal, fan: Fan, payer: Payer, outer
 
 // Deals with the cells between two pits, none of which may be linked yet.
 simd fn Forest.deal_layer(edit self, edit deal: Deal, reach: Reach, inner: [u8], outer: [u8]) {
-  var ore = List<Payer>(), waste = List<Cell>()
+  var waste = List<Cell>()
+  first_new = deal.payers.size
   spots = differences(inner, outer)
   for spot in spots {
     for level in reverse max(inner[spot], @columns[spot].top)..outer[spot] {
       cell = @cell_at(spot, level)
-      if @nodes[cell].sign > 0 { ore.push(@payer(reach.plane, cell)) }
+      if @nodes[cell].sign > 0 { deal.payers.push(@payer(reach.plane, cell)) }
       if @nodes[cell].sign < 0 {
         waste.push(cell)
         deal.field[spot] = level
@@ -113,22 +115,18 @@ simd fn Forest.deal_layer(edit self, edit deal: Deal, reach: Reach, inner: [u8],
     }
   }
 
-  // Shallow ore has the smallest cones, and so the least choice.
-  ore.sort_by_int(payer => Int(payer.level))
-  deal.payers.extend(ore)
   deal.unpaid_count = waste.size
   deal.idle_above.fill(0)
 
   var kept = 0
   for at in 0..deal.payers.size {
-    var payer = deal.payers[at]
-    is_near_wall = payer.age < layers_near_wall
-    if deal.unpaid_count > 0 and (is_near_wall or payer.level >= deal.idle_above[payer.tile]) {
+    // The layer's own ore is at the wall, and may be alone in reaching some of the waste.
+    payer = copy deal.payers[at]
+    if deal.unpaid_count > 0 and (at >= first_new or payer.level >= deal.idle_above[payer.tile]) {
       if not @spend(edit deal, reach.upward, payer, outer) { continue }
       deal.idle_above[payer.tile] = max(deal.idle_above[payer.tile], payer.level + 1)
     }
 
-    payer.age += u8(is_near_wall)
     deal.payers[kept] = payer
     kept += 1
   }
@@ -141,7 +139,7 @@ simd fn Forest.deal_layer(edit self, edit deal: Deal, reach: Reach, inner: [u8],
 }
 
 // Beyond this many columns from the core, the layers stop following its shape.
-const outer_layers = 40
+const outer_layers = 20
 
 // Spends the ore between the core and `floors`, as far out as it can. Returns the ore that has
 // money left.
