@@ -1,5 +1,6 @@
 // Writes a plan as a list of blocks, a depth map and a summary.
 import parallel
+import ./cone { Extent }
 import ./model { Model, Money, length_text }
 import ./plan { Plan }
 
@@ -27,48 +28,52 @@ inline fn add_money(edit out: List<u8>, units: Int) {
   )
 }
 
-// The lines for one level's blocks. `xs` and `ys` have each coordinate with the comma after it.
-fn level_lines(model: Model, plan: Plan, level: Int, xs: [Text], ys: [Text]) -> List<u8> {
-  z = length_text(model.grid.z_of(level))
-  var out = List<u8>(), acrosses = List<Int>(), values = List<Int>()
-  for row, y in ys {
-    // The values are far apart in memory, so they're fetched together.
-    acrosses.clear()
-    values.clear()
-    for across in 0..xs.size {
+// Returns each level's lines for some rows. `xs` and `zs` have each coordinate and the comma after
+// it.
+fn lines_by_level(
+  model: Model,
+  plan: Plan,
+  south: Int,
+  north: Int,
+  xs: [Text],
+  zs: [Text],
+) -> List<List<u8>> {
+  var levels = List.filled(zs.size, List<u8>())
+  for row in south..north {
+    y = "{length_text(model.grid.y_of(row))},"
+    for across, x in xs {
       at = row * xs.size + across
-      if not (0 <= level - model.grounds[at] < plan.dug[at]) { continue }
-      acrosses.push(across)
-      values.push(model.columns[at][level])
-    }
-
-    if values.is_empty() { continue }
-    y_and_z = "{y}{z},"
-    for at, value in values {
-      out.extend(xs[acrosses[at]])
-      out.extend(y_and_z)
-      add_money(edit out, value)
-      out.push('\n')
+      ground = model.grounds[at]
+      for below, value in model.blocks(at)[..plan.dug[at]] {
+        edit out = levels[ground + below]
+        out.extend(x)
+        out.extend(y)
+        out.extend(zs[ground + below])
+        add_money(edit out, value)
+        out.push('\n')
+      }
     }
   }
 
-  out
+  levels
 }
 
-// About this many cells are turned into text before it's written.
-const cells_per_batch = 1 << 18
+// The rows are turned into text in this many bands.
+const band_count = 32
 
 // The blocks go a level at a time from the top, so each comes after all that it depends on.
 pub fn write_blocks<E>(model: Model, plan: Plan, add: fn([u8]) fails E) {
-  xs = List.filled_by(model.extent.width, across => "{length_text(model.grid.x_of(across))},")
-  ys = List.filled_by(model.extent.length, row => "{length_text(model.grid.y_of(row))},")
+  Extent { width, length, levels } = model.extent
+  xs = List.filled_by(width, across => "{length_text(model.grid.x_of(across))},")
+  zs = List.filled_by(levels, level => "{length_text(model.grid.z_of(level))},")
+  rows = length.ceil_div(band_count)
+  bands = parallel.filled_by(length.ceil_div(rows), band => {
+    lines_by_level(model, plan, band * rows, min((band + 1) * rows, length), xs, zs)
+  })
+
   add("x,y,z,value\n")
-  batch = (cells_per_batch / model.columns.size + 1).round_up(4)
-  for first in 0..model.extent.levels by batch {
-    count = min(batch, model.extent.levels - first)
-    for lines in parallel.filled_by(count, at => level_lines(model, plan, first + at, xs, ys)) {
-      add(lines)
-    }
+  for level in 0..levels {
+    for band in bands { add(band[level]) }
   }
 }
 
