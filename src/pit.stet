@@ -17,8 +17,8 @@ pub fn best(site: Site) -> Pit {
   tested claim result.value >= 0
 
   proof digging_nothing_is_allowed(site, site.columns.map(_ => 0))
-  (deepest, guess) = parallel.both_complete(() => site.deepest_floors(), () => search.guess(site))
-  proposal = search.best(site, deepest, guess)
+  (guess, (deepest, scope)) = parallel.both_complete(() => search.guess(site), () => bounds(site))
+  proposal = search.best(site, deepest, scope, guess)
   (stands, most) = parallel.both_complete(
     () => site.check_walls(proposal.floors),
     () => ceiling.from_payments(
@@ -35,6 +35,12 @@ pub fn best(site: Site) -> Pit {
   if most != value { panic("the search couldn't show that its pit is the best") }
 
   Pit { floors: proposal.floors, value }
+}
+
+fn bounds(site: Site) -> (List<Int>, search.Scope?) {
+  deepest = site.deepest_floors()
+  scope = search.scope(site, deepest)
+  (deepest, scope)
 }
 
 proof fn digging_nothing_is_allowed(site: Site, floors: [Int]) {

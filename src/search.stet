@@ -46,9 +46,9 @@ fn add_column(edit coarse: [Int], cells: [Int]) {
   // Waste under a block's ore needn't be dug with it, so it's counted in the block below. Otherwise
   // a thin seam would look much poorer than it is.
   var carried = 0
-  for level, block in cells.chunks(scale).list() {
+  for level in 0..cells.size.ceil_div(scale) {
     var sum = 0, best = 0
-    for value in block {
+    for value in cells[level * scale..].first_items(scale) {
       // Ore is marked down by a sixteenth, which leaves out the parts of the pit that barely pay.
       sum += (value - max(value, 0) / 16) / 32
       best = max(best, sum)
@@ -71,6 +71,7 @@ fn coarser(site: Site) -> Site {
   columns = parallel.filled_by(extent.width * extent.length, at => {
     (west, south) = (at % extent.width * scale, at / extent.width * scale)
     var column = List<Int>()
+    column.reserve_exact(extent.levels)
     for y in south..min(south + scale, fine.length) {
       for from in y * fine.width + west..y * fine.width + min(west + scale, fine.width) {
         column.grow_to(site.limits[from].ceil_div(scale), 0)
@@ -93,7 +94,8 @@ pub fn guess(site: Site) -> List<Int>? {
   }
 
   coarse = coarser(site)
-  floors = best(coarse, coarse.deepest_floors(), guess(coarse)).floors
+  deepest = coarse.deepest_floors()
+  floors = best(coarse, deepest, scope(coarse, deepest), guess(coarse)).floors
   var guessed = List<Int>()
   for y in 0..extent.length {
     row = floors[y / scale * coarse.cone.extent.width..]
@@ -114,32 +116,42 @@ fn pit_of_ore(site: Site, plane: Plane, floors: [Int]) -> Floors {
   pit
 }
 
-fn core_of(site: Site, plane: Plane, deepest: [Int], guessed: [Int]) -> Floors {
-  var core = plane.floors(at => min(guessed[at], deepest[at]))
+// What the search needs apart from a guess. No cell below `floors` is in the cone of any ore.
+pub type Scope { reach: Reach, floors: Floors }
+
+// Returns none if the site needs the plain search. `deepest` is its deepest floors.
+pub fn scope(site: Site, deepest: [Int]) -> Scope? {
+  within = try reach.of(site.cone)
+  Scope { floors: pit_of_ore(site, within.plane, deepest), reach: within }
+}
+
+fn Scope.core_of(self, site: Site, guessed: [Int]) -> Floors {
+  plane = @reach.plane
+  var core = plane.floors(at => guessed[at])
   for turn in 0..guess_margin { core = plane.narrowed(core, turn) }
+  for spot, edit floor in core { floor = min(floor, @floors[spot]) }
   pit_of_ore(site, plane, plane.by_column(core))
 }
 
 // Returns none if the site isn't one that this search can finish.
-fn search_from(site: Site, deepest: [Int], take within: Reach, core: Floors) -> Proposal? {
-  plane = within.plane
-  floors = pit_of_ore(site, plane, deepest)
-  solution = try forest.solve(site, within, core, floors)
+fn Scope.search(take self, site: Site, core: Floors) -> Proposal? {
+  plane = copy @reach.plane
+  solution = try forest.solve(site, @reach, core, @floors)
   var pit = copy solution.ore_floors
   plane.close(site.cone, edit pit)
   Proposal {
     floors: plane.by_column(pit),
-    paid_above: plane.by_column(floors),
-    evidence: :links(solution, within),
+    paid_above: plane.by_column(@floors),
+    evidence: :links(solution, @reach),
   }
 }
 
 // Returns the best pit, and the smallest if several tie. `deepest` is the site's deepest floors.
 // `guessed` only affects how long that takes.
-pub fn best(site: Site, deepest: [Int], guessed: List<Int>?) -> Proposal {
-  if guessed is some(floors) and reach.of(site.cone) is some(within) {
-    core = core_of(site, within.plane, deepest, floors)
-    if search_from(site, deepest, within, core) is some(proposal) { return proposal }
+pub fn best(site: Site, deepest: [Int], take found: Scope?, guessed: List<Int>?) -> Proposal {
+  if guessed is some(floors) and take found is some(within) {
+    core = within.core_of(site, floors)
+    if within.search(site, core) is some(proposal) { return proposal }
   }
 
   plain = pseudoflow.search(site, deepest)
