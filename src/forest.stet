@@ -127,9 +127,8 @@ fn Forest.refund(edit self, cells: [Cell]) {
   }
 }
 
-// Takes over the trees of `paying` from the forest below this one, and returns the pit that has
-// both.
-fn Forest.adopt(edit self, below: Forest, paying: [Cell], core: Floors) -> Floors {
+// Takes over the trees of `paying` from the forest below this one.
+fn Forest.adopt(edit self, below: Forest, paying: [Cell], core: Floors) {
   var pit = copy core
   for cell in paying {
     node = below.nodes[cell]
@@ -152,12 +151,10 @@ fn Forest.adopt(edit self, below: Forest, paying: [Cell], core: Floors) -> Floor
     parent = below.nodes[node.parent]
     @attach(own, @cell_at(parent.spot, parent.level))
   }
-
-  pit
 }
 
 // The lowest ore of the best pit in each column, and the links that show that it's the best.
-pub type Solution { pub readonly ore_floors: Floors, inside: Forest, outside: Forest }
+pub type Solution { pub readonly ore_floors: Floors, inside: Forest, outside: List<List<Payment>> }
 
 // Finds the best pit among those above `floors`, and the smallest if several tie. Returns none if
 // the labels ran out. `core` is a guess at a pit that's inside that one. Both must be closed.
@@ -184,22 +181,33 @@ pub fn solve(site: Site, reach: Reach, core: Floors, floors: Floors) -> Solution
   var outside = take outer.0, inside = take inner.0
   paying = try outer.1
   outside.refund(paying)
-  var pit = inside.adopt(outside, paying, core)
-  _ = try inside.settle(reach, :debts, inner.1)
+  inside.adopt(outside, paying, core)
 
-  for spot, edit floor in pit {
-    top = inside.columns[spot].top
-    while floor > top and not inside.nodes[inside.cell_at(spot, floor - 1)].is_paying_ore() {
-      floor -= 1
-    }
+  // The other cells outside are done with, and their payments take much less room than their nodes.
+  (dropped, payments) = parallel.both_complete(
+    () => inside.settle(reach, :debts, inner.1),
+    () => List.filled_by(outside.batch_count(), batch => {
+      var some_payments = outside.payments(site, reach, batch, skips_retired: true)
+      some_payments.shrink_to_fit()
+      some_payments
+    }),
+  )
 
-    if floor <= top { floor = 0 }
-  }
-
-  Solution { ore_floors: pit, inside, outside }
+  _ = try dropped
+  ore_floors = parallel.filled_by(inside.columns.size, spot => inside.ore_floor(spot))
+  Solution { ore_floors, inside, outside: payments }
 }
 
-fn Node.is_paying_ore(self) -> Bool { @sign > 0 and @label != retired }
+// The level just under the lowest ore at a spot that hasn't been dropped, or 0 if there's none.
+fn Forest.ore_floor(self, spot: Int) -> u8 {
+  column = @columns[spot]
+  for level in reverse column.top..column.bottom {
+    node = @nodes[column.cell_at(level)]
+    if node.sign > 0 and node.label != retired { return level + 1 }
+  }
+
+  0
+}
 
 fn Node.point(self, reach: Reach) -> Point {
   (x, y) = reach.plane.coordinates(@spot)
@@ -210,33 +218,35 @@ fn Node.point(self, reach: Reach) -> Point {
 pub const batch_size = 4096
 
 fn Forest.batch_count(self) -> Size { @nodes.size.ceil_div(batch_size) }
-pub fn Solution.batch_count(self) -> Size { @inside.batch_count() + @outside.batch_count() }
+pub fn Solution.batch_count(self) -> Size { @outside.size + @inside.batch_count() }
+
+pub fn Solution.payments(self, site: Site, reach: Reach, batch: Int) -> List<Payment> {
+  if batch < @outside.size { return @outside[batch] }
+  @inside.payments(site, reach, batch - @outside.size, skips_retired: false)
+}
 
 // Returns some of the links' money, in legs that go up the site's cone.
-pub fn Solution.payments(self, site: Site, reach: Reach, batch: Int) -> List<Payment> {
-  is_inside = batch < @inside.batch_count()
-  forest = if is_inside { @inside } else { @outside }
-  first = (if is_inside { batch } else { batch - @inside.batch_count() }) * batch_size
+fn Forest.payments(
+  self,
+  site: Site,
+  reach: Reach,
+  batch: Int,
+  skips_retired: Bool,
+) -> List<Payment> {
+  width = reach.plane.width
   var payments = List<Payment>()
   payments.reserve(batch_size + batch_size / 2)
-  for node in forest.nodes[first..].first_items(batch_size) {
-    // What was retired outside has been adopted inside.
-    if is_inside or node.label != retired {
-      forest.pay_link(node, site, reach, payment => payments.push(payment))
-    }
+  for node in @nodes[batch * batch_size..].first_items(batch_size) {
+    if node.parent == no_cell or node.amount == 0 { continue }
+    if skips_retired and node.label == retired { continue }
+    (child, parent) = (node.point(reach), @nodes[node.parent].point(reach))
+    (ore, waste) = if node.sign > 0 { (child, parent) } else { (parent, child) }
+    reach.route(site.cone, ore, waste, (from, to) => payments.push(Payment {
+      from: Place { column: u32(from.y * width + from.x), level: u32(from.level) },
+      to: Place { column: u32(to.y * width + to.x), level: u32(to.level) },
+      amount: node.amount,
+    }))
   }
 
   payments
-}
-
-inline fn Forest.pay_link(self, node: Node, site: Site, reach: Reach, pay: fn(Payment)) {
-  if node.parent == no_cell or node.amount == 0 { return }
-  (child, parent) = (node.point(reach), @nodes[node.parent].point(reach))
-  (ore, waste) = if node.sign > 0 { (child, parent) } else { (parent, child) }
-  width = reach.plane.width
-  reach.route(site.cone, ore, waste, (from, to) => pay(Payment {
-    from: Place { column: u32(from.y * width + from.x), level: u32(from.level) },
-    to: Place { column: u32(to.y * width + to.x), level: u32(to.level) },
-    amount: node.amount,
-  }))
 }

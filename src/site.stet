@@ -3,6 +3,7 @@
 // A pit is given by its floors: for each column, the number of cells that are gone from the top of
 // the grid. So nothing can be undercut. A cell of air is like any other, and is worth nothing.
 import parallel
+import cpu/simd512
 import ./cone { Cone, Depth }
 
 // The columns go from west to east in rows, which go from south to north. Each lists the values of
@@ -71,6 +72,7 @@ pub fn Site.check_walls(self, floors: [Int]) -> Bool {
 
 // Tests the whole row against one part of the cone at a time.
 simd fn Site.walls_stand_in_row(self, floors: [Depth], y: Int) -> Bool {
+  simd512.enable()
   (width, reach_x, reach_y) = (@cone.extent.width, @cone.reach_x, @cone.reach_y)
   row = floors[y * width..(y + 1) * width]
   spans = spans_below(row)
