@@ -18,15 +18,33 @@ inline fn Run.position(self, at: Int) -> Position {
   }
 }
 
+// The most blocks that a batch may have.
+pub const max_batch = 1 << 20
+
+// Most values fit in half the room. Those in `narrow` that are less than this are positions in
+// `wide`, counted from the least i32.
+const least_narrow = Int(i32.min_value()) + max_batch
+
 // Some blocks, in the order of the file.
-pub type Batch { runs: List<Run> = [], values: List<Int> = [] }
+pub type Batch { runs: List<Run> = [], narrow: List<i32> = [], wide: List<Int> = [] }
+
+inline fn Batch.packed(edit self, value: Int) -> i32 {
+  if least_narrow <= value <= i32.max_value() { return i32(value) }
+  @wide.push(value)
+  i32(Int(i32.min_value()) + @wide.size - 1)
+}
+
+inline fn Batch.unpacked(self, narrow: i32) -> Int {
+  if narrow >= least_narrow { narrow } else { @wide[Int(narrow) - i32.min_value()] }
+}
 
 pub fn Batch.new() -> Batch { Batch {} }
-pub fn Batch.count(self) -> Size { @values.size }
+pub fn Batch.count(self) -> Size { @narrow.size }
 
 // The lists have an item for each block.
-pub fn Batch.of(acrosses: [i32], rows: [i32], levels: [i32], take values: List<Int>) -> Batch {
+pub fn Batch.of(acrosses: [i32], rows: [i32], levels: [i32], values: [Int]) -> Batch {
   require acrosses.size == values.size, rows.size == values.size, levels.size == values.size
+  require values.size <= max_batch
 
   var runs = List<Run>(), first = 0
   while first < values.size {
@@ -49,11 +67,17 @@ pub fn Batch.of(acrosses: [i32], rows: [i32], levels: [i32], take values: List<I
     first = end
   }
 
-  Batch { runs, values }
+  var batch = Batch { runs }, narrow = List<i32>.filled(values.size, 0)
+  for at, value in values { narrow[at] = batch.packed(value) }
+  batch.narrow = narrow
+  batch
 }
 
 pub fn Batch.add(edit self, position: Position, value: Int) {
-  @values.push(value)
+  require @count() < max_batch
+
+  narrow = @packed(value)
+  @narrow.push(narrow)
   if edit @runs.last() is some(run) and run.count < max_run {
     if run.count == 1 { run.aim_at(position) }
     if run.position(run.count) == position {
@@ -109,6 +133,8 @@ pub fn stack(batches: [Batch], origin: Position, extent: Extent) -> Stacks fails
   })
 
   var stacks = Stacks { columns: [], grounds: [] }
+  stacks.columns.reserve_exact(extent.width * extent.length)
+  stacks.grounds.reserve_exact(extent.width * extent.length)
   for band in take bands {
     Stacks { columns, grounds } = take band else fail first_misplaced(batches, origin, extent)
     stacks.columns.append(columns)
@@ -130,8 +156,8 @@ fn stack_band(batches: [Batch], origin: Position, extent: Extent) -> Stacks? {
         column = Int(position.row - origin.row) * extent.width + position.across - origin.across
         var at = column * extent.levels + position.level - origin.level
         stride = (run.north * extent.width + run.east) * extent.levels + run.down
-        for value in batch.values[first + start..first + end] {
-          if replace(edit cells[at], value) != unlisted { return none }
+        for narrow in batch.narrow[first + start..first + end] {
+          if replace(edit cells[at], batch.unpacked(narrow)) != unlisted { return none }
           at += stride
         }
       }

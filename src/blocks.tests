@@ -3,7 +3,16 @@ import random
 const origin = Position { across: -3, row: -150, level: 7 }
 
 fn stacked(blocks: [(Position, Int)], extent: Extent) -> Stacks {
-  batches = blocks.chunks(400).map(chunk => {
+  batches = blocks.chunks(401).map(chunk => {
+    if chunk[0].1 % 2 == 0 {
+      return Batch.of(
+        chunk.map(block => block.0.across),
+        chunk.map(block => block.0.row),
+        chunk.map(block => block.0.level),
+        chunk.map(block => block.1),
+      )
+    }
+
     var batch = Batch()
     for (position, value) in chunk { batch.add(position, value) }
     batch
@@ -14,6 +23,12 @@ fn stacked(blocks: [(Position, Int)], extent: Extent) -> Stacks {
 
 fn at(across: Int, row: Int, level: Int) -> Position {
   Position { across: i32(across - 3), row: i32(row - 150), level: i32(level + 7) }
+}
+
+// Some are at the edges of what's kept in 32 bits.
+fn any_value(edit rng: random.Rng) -> Int {
+  near = [0, least_narrow, Int(i32.min_value()), Int(i32.max_value()), -(1 << 61)]
+  near[rng.below(near.size)] + rng.between(-2, 2)
 }
 
 test "the order of the blocks makes no difference" (seed: u64) {
@@ -27,7 +42,7 @@ test "the order of the blocks makes no difference" (seed: u64) {
       rng.choice([(0, 0), (1, 2), (2, 3)]) else (0, 0)
     }
 
-    cells = List.filled_by(end, level => if level < ground { 0 } else { rng.between(-9, 9) })
+    cells = List.filled_by(end, level => if level < ground { 0 } else { any_value(edit rng) })
     for level in ground..end {
       blocks.push((at(column % 2, column / 2, level), cells[level]))
     }

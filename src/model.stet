@@ -120,6 +120,7 @@ pub fn Reader.add_line(edit self, line: [u8]) {
   }
 
   value = @read_value()
+  if @batches[@batches.size - 1].count() == blocks.max_batch { @batches.push(Batch()) }
   @batches[@batches.size - 1].add(position, value.units)
 }
 
