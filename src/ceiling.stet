@@ -5,47 +5,205 @@
 // can be worth more than all the cells that still have money. So payments give a ceiling whoever
 // chose them, and a pit that reaches it is the best.
 import parallel
-import ./site { Site, is_inside, worth }
+import ./site { Site, column_worth, is_inside, worth }
 
 pub data Place { column: u32, level: u32 }
 pub data Payment { from: Place, to: Place, amount: Int }
 
-// A payment, by its cells' positions in the ledger.
-data Transfer { from: u32, to: u32, amount: Int }
-
-// A column's entries in the ledger are from `starts[column]` to the next column's start.
-fn entry_of(starts: [u32], place: Place) -> u32? {
-  if place.column >= starts.size - 1 { return none }
-  (start, end) = (starts[place.column], starts[place.column + 1])
-  if place.level < end - start { start + place.level } else { none }
+// The ledger has what some cells have gained. A column's entries are for its highest cells, and go
+// from its start to the next column's.
+spec fn is_ledger(starts: [u32], gains: [Int]) -> Bool {
+  starts.size > 0 and every at, start in starts {
+    start <= gains.size and every later in at..starts.size { start <= starts[later] }
+  }
 }
 
-// Returns none if a payment doesn't go up a cone, between cells that are in the ledger.
-fn transfers_for(site: Site, starts: [u32], payments: [Payment]) -> List<Transfer>? {
-  var transfers = List<Transfer>()
-  transfers.reserve_exact(payments.size)
-  for payment in payments {
-    Payment { from, to, amount } = payment
-    transfers.push(Transfer {
-      from: try entry_of(starts, from),
-      to: try entry_of(starts, to),
-      amount,
-    })
+fn has_entry(starts: [u32], place: Place) -> Bool {
+  place.column < starts.size - 1
+    and Int(starts[place.column]) + place.level < starts[Int(place.column) + 1]
+}
 
-    if amount < 0 or Int(from.level) - Int(to.level) < site.rise(from.column, to.column) {
-      return none
+fn goes_up_the_cone(site: Site, starts: [u32], payment: Payment) -> Bool {
+  (from, to) = (payment.from, payment.to)
+  payment.amount >= 0
+    and starts.size == site.columns.size + 1
+    and has_entry(starts, from)
+    and has_entry(starts, to)
+    and Int(from.level) - Int(to.level) >= site.rise(from.column, to.column)
+}
+
+fn if_valid(site: Site, starts: [u32], take payments: List<Payment>) -> List<Payment>? {
+  claim if result is some(valid) {
+    every payment in valid { goes_up_the_cone(site, starts, payment) }
+  }
+
+  if payments.all(payment => goes_up_the_cone(site, starts, payment)) { payments } else { none }
+}
+
+spec fn first_gains(entries: [Int], floor: Int) -> Int {
+  column_worth(entries, min(floor, entries.size))
+}
+
+spec fn column_gain(starts: [u32], gains: [Int], floors: [Int], at: Int) -> Int {
+  if 0 <= at < starts.size - 1 and at < floors.size and starts[at] <= starts[at + 1] <= gains.size {
+    first_gains(gains[starts[at]..starts[at + 1]], floors[at])
+  } else {
+    0
+  }
+}
+
+// What the cells of a pit have gained.
+spec fn pit_gain(starts: [u32], gains: [Int], floors: [Int]) -> Int {
+  range_list(0, floors.size).sum(at => column_gain(starts, gains, floors, at))
+}
+
+spec fn no_pit_loses(site: Site, starts: [u32], gains: [Int]) -> Bool {
+  is_ledger(starts, gains) and every floors: List<Int> {
+    if site.allows(floors) { pit_gain(starts, gains, floors) >= 0 }
+  }
+}
+
+spec fn share(floors: [Int], place: Place, amount: Int) -> Int {
+  if place.level < (floors.get(place.column) else 0) { amount } else { 0 }
+}
+
+// Changing one entry changes the gain of just the pits that have its cell.
+proof fn one_entry_changed(
+  starts: [u32],
+  before: [Int],
+  after: [Int],
+  place: Place,
+  amount: Int,
+  floors: [Int],
+) {
+  require is_ledger(starts, before), has_entry(starts, place), floors.size == starts.size - 1
+  require after == before.with_item_at(
+    Int(starts[place.column]) + place.level,
+    before[Int(starts[place.column]) + place.level] + amount,
+  )
+  claim pit_gain(starts, after, floors)
+    == pit_gain(starts, before, floors) + share(floors, place, amount)
+
+  prove every at in 0..floors.size {
+    at == place.column or after[starts[at]..starts[at + 1]] == before[starts[at]..starts[at + 1]]
+  }
+
+  entries = before[starts[place.column]..starts[Int(place.column) + 1]]
+  prove after[starts[place.column]..starts[Int(place.column) + 1]]
+    == entries.with_item_at(place.level, entries[place.level] + amount)
+  prove column_gain(starts, after, floors, place.column)
+    == column_gain(starts, before, floors, place.column) + share(floors, place, amount)
+  sum_differs_at(
+    range_list(0, floors.size),
+    place.column,
+    at => column_gain(starts, before, floors, at),
+    at => column_gain(starts, after, floors, at),
+  )
+}
+
+inline fn credit(starts: [u32], edit gains: [Int], place: Place, amount: Int) {
+  proved require is_ledger(starts, gains) and has_entry(starts, place)
+  claim is_ledger(starts, gains)
+  claim every floors: List<Int> {
+    if floors.size == starts.size - 1 {
+      pit_gain(starts, gains, floors)
+        == pit_gain(starts, old gains, floors) + share(floors, place, amount)
+    }
+  } by {
+    if floors.size == starts.size - 1 {
+      one_entry_changed(starts, old gains, gains, place, amount, floors)
     }
   }
 
-  transfers
+  gains[Int(starts[place.column]) + place.level] += amount
 }
 
-// Adds up what's positive among some cells, once the first of them have gained `gains`.
-fn money_left(cells: [Int], gains: [Int]) -> Int {
+fn pay_all(site: Site, starts: [u32], edit gains: [Int], payments: [Payment]) {
+  proved require no_pit_loses(site, starts, gains)
+  proved require every payment in payments { goes_up_the_cone(site, starts, payment) }
+  claim no_pit_loses(site, starts, gains)
+
+  for payment in payments {
+    invariant no_pit_loses(site, starts, gains)
+
+    credit(starts, edit gains, payment.from, -payment.amount)
+    credit(starts, edit gains, payment.to, payment.amount)
+  }
+}
+
+// Adds up what's positive among a column's first `deepest` cells, with what they've gained.
+fn money_left(column: [Int], entries: [Int], deepest: Int) -> Int {
+  proved require 0 <= deepest <= column.size
+  claim every floor in 0..=deepest {
+    column_worth(column, floor) + first_gains(entries, floor) <= result
+  }
+
   var total = 0
-  for level, value in cells { total += max(value + (gains.get(level) else 0), 0) }
+  for level in 0..deepest {
+    invariant every floor in 0..=level {
+      column_worth(column, floor) + first_gains(entries, floor) <= total
+    }
+
+    total += max(column[level] + (entries.get(level) else 0), 0)
+  }
 
   total
+}
+
+proof fn add_up(site: Site, starts: [u32], gains: [Int], floors: [Int], left: [Int], count: Int) {
+  require 0 <= count <= left.size, left.size == site.columns.size, floors.size == left.size
+  require every at, money in left {
+    column_worth(site.columns[at], floors[at]) + column_gain(starts, gains, floors, at) <= money
+  }
+
+  claim range_list(0, count).sum(at => column_worth(site.columns[at], floors.get(at) else 0))
+      + range_list(0, count).sum(at => column_gain(starts, gains, floors, at))
+    <= left[..count].sum()
+  decreases count
+
+  if count > 0 { add_up(site, starts, gains, floors, left, count - 1) }
+}
+
+fn total_left(site: Site, deepest: [Int], starts: [u32], gains: [Int]) -> Int {
+  proved require site.is_in_bounds(deepest), starts.size == deepest.size + 1
+  proved require no_pit_loses(site, starts, gains)
+  claim every floors: List<Int> {
+    if site.allows(floors) and is_inside(floors, deepest) { worth(site.columns, floors) <= result }
+  }
+
+  left = parallel.filled_by(deepest.size, at => {
+    money_left(site.columns[at], gains[starts[at]..starts[at + 1]], deepest[at])
+  })
+
+  prove every floors: List<Int> {
+    if site.allows(floors) and is_inside(floors, deepest) {
+      worth(site.columns, floors) <= left.sum()
+    }
+  } by {
+    if site.allows(floors) and is_inside(floors, deepest) {
+      add_up(site, starts, gains, floors, left, left.size)
+    }
+  }
+
+  left.sum()
+}
+
+fn starts_for(counts: [Int]) -> List<u32> {
+  claim result.size == counts.size + 1
+  claim every at, start in result {
+    every later in at..result.size { start <= result[later] }
+  }
+
+  var starts: List<u32> = [0]
+  for at, count in counts { starts.push(starts[at] + u32(count)) }
+  starts
+}
+
+proof fn nothing_is_gained(starts: [u32], gains: [Int], floors: [Int]) {
+  require every gain in gains { gain == 0 }
+  claim pit_gain(starts, gains, floors) == 0
+
+  prove every at in 0..floors.size { column_gain(starts, gains, floors, at) == 0 }
 }
 
 // This many batches are checked at once.
@@ -60,8 +218,9 @@ pub fn from_payments(
   batch_count: Size,
   batch: pure fn(Int) -> List<Payment>,
 ) -> Int? {
-  require deepest.size == site.columns.size, paid_above.size == site.columns.size
-  tested claim if result is some(ceiling) {
+  proved require site.is_in_bounds(deepest)
+  require paid_above.size == deepest.size
+  claim if result is some(ceiling) {
     every floors: List<Int> {
       if site.allows(floors) and is_inside(floors, deepest) {
         worth(site.columns, floors) <= ceiling
@@ -69,23 +228,24 @@ pub fn from_payments(
     }
   }
 
-  var starts: List<u32> = [0]
-  for at, floor in deepest { starts.push(starts[at] + u32(min(floor, paid_above[at]))) }
-
+  starts = starts_for(paid_above)
   var gains = List.filled(starts[deepest.size], 0)
-  for first in 0..batch_count by batches_at_once {
+  prove every floors: List<Int> { pit_gain(starts, gains, floors) == 0 } by {
+    nothing_is_gained(starts, gains, floors)
+  }
+
+  for turn in 0..batch_count.ceil_div(batches_at_once) {
+    invariant no_pit_loses(site, starts, gains)
+
+    first = turn * batches_at_once
     count = min(batches_at_once, batch_count - first)
-    for checked in parallel.filled_by(count, at => transfers_for(site, starts, batch(first + at))) {
-      for transfer in try checked {
-        gains[transfer.from] -= transfer.amount
-        gains[transfer.to] += transfer.amount
-      }
+    for checked in parallel.filled_by(count, at => if_valid(site, starts, batch(first + at))) {
+      invariant no_pit_loses(site, starts, gains)
+
+      payments = checked else return none
+      pay_all(site, starts, edit gains, payments)
     }
   }
 
-  parallel
-    .filled_by(deepest.size, at => {
-      money_left(site.columns[at][..deepest[at]], gains[starts[at]..starts[at + 1]])
-    })
-    .sum()
+  total_left(site, deepest, starts, gains)
 }

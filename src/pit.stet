@@ -7,14 +7,14 @@ import ./site { Site, worth }
 pub data Pit { floors: List<Int>, value: Int }
 
 pub fn best(site: Site) -> Pit {
-  tested claim site.allows(result.floors)
-  tested claim result.value == worth(site.columns, result.floors)
-  tested claim every other: List<Int> {
+  claim site.allows(result.floors)
+  claim result.value == worth(site.columns, result.floors)
+  claim every other: List<Int> {
     if site.allows(other) { worth(site.columns, other) <= result.value }
   }
 
   // The planner is never told to dig at a loss.
-  tested claim result.value >= 0
+  claim result.value >= 0
 
   proof digging_nothing_is_allowed(site, site.columns.map(_ => 0))
   (guess, (deepest, scope)) = parallel.both_complete(() => search.guess(site), () => bounds(site))

@@ -25,5 +25,20 @@ pub fn make(model: Model, slopes: Slopes, is_clear: [Bool]) -> Plan {
   cone = Cone(slopes, model.grid.size, model.extent)
   best = pit.best(Site { cone, columns: model.columns, limits })
   dug = List.filled_by(model.columns.size, at => max(best.floors[at] - model.grounds[at], 0))
+  prove every at, count in dug {
+    column_worth(model.blocks(at), count) == column_worth(model.columns[at], best.floors[at])
+  } by {
+    air_is_worthless(model.columns[at], model.grounds[at], best.floors[at])
+  }
+
   Plan { dug, value: Money.units(best.value) }
+}
+
+proof fn air_is_worthless(column: [Int], ground: Size, floor: Int) {
+  require ground <= column.size, 0 <= floor <= column.size
+  require every level in 0..ground { column[level] == 0 }
+  claim column_worth(column[ground..], max(floor - ground, 0)) == column_worth(column, floor)
+  decreases floor
+
+  if floor > 0 { air_is_worthless(column, ground, floor - 1) }
 }
