@@ -161,13 +161,13 @@ pub type Solution { pub readonly ore_floors: Floors, inside: Forest, outside: Li
 //
 // The pit is found among those that contain the core, which can only make it too large. Then the
 // parts of it that don't pay are dropped. So a bad guess only costs time.
-pub fn solve(site: Site, reach: Reach, core: Floors, floors: Floors) -> Solution? {
+pub fn solve(site: Site, reach: Reach, core: Floors, floors: Floors, max_label: u8) -> Solution? {
   surface = reach.plane.filled(0)
   (outer, inner) = parallel.both_complete(
     () => {
       var outside = Forest(site, reach.plane, core, floors)
       ore = outside.deal_outside(reach, core, floors)
-      paying = outside.settle(reach, :profits, ore)
+      paying = outside.settle(reach, :profits, ore, max_label)
       (outside, paying)
     },
     () => {
@@ -185,7 +185,7 @@ pub fn solve(site: Site, reach: Reach, core: Floors, floors: Floors) -> Solution
 
   // The other cells outside are done with, and their payments take much less room than their nodes.
   (dropped, payments) = parallel.both_complete(
-    () => inside.settle(reach, :debts, inner.1),
+    () => inside.settle(reach, :debts, inner.1, max_label),
     () => List.filled_by(outside.batch_count(), batch => {
       var some_payments = outside.payments(site, reach, batch, skips_retired: true)
       some_payments.shrink_to_fit()

@@ -117,12 +117,15 @@ fn pit_of_ore(site: Site, plane: Plane, floors: [Int]) -> Floors {
 }
 
 // What the search needs apart from a guess. No cell below `floors` is in the cone of any ore.
-pub type Scope { reach: Reach, floors: Floors }
+pub type Scope { reach: Reach, floors: Floors, max_label: u8 }
 
 // Returns none if the site needs the plain search. `deepest` is its deepest floors.
 pub fn scope(site: Site, deepest: [Int]) -> Scope? {
   within = try reach.of(site.cone)
-  Scope { floors: pit_of_ore(site, within.plane, deepest), reach: within }
+
+  // Each label takes a byte or two for each column, which shouldn't come to more than the nodes do.
+  max_label = u8(min(16 * (site.cone.extent.levels + 1), forest.highest_label))
+  Scope { floors: pit_of_ore(site, within.plane, deepest), reach: within, max_label }
 }
 
 fn Scope.core_of(self, site: Site, guessed: [Int]) -> Floors {
@@ -136,7 +139,7 @@ fn Scope.core_of(self, site: Site, guessed: [Int]) -> Floors {
 // Returns none if the site isn't one that this search can finish.
 fn Scope.search(take self, site: Site, core: Floors) -> Proposal? {
   plane = copy @reach.plane
-  solution = try forest.solve(site, @reach, core, @floors)
+  solution = try forest.solve(site, @reach, core, @floors, @max_label)
   var pit = copy solution.ore_floors
   plane.close(site.cone, edit pit)
   Proposal {

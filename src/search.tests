@@ -1,7 +1,7 @@
 import random
 import ./ceiling
 import ./cone { Extent }
-import ./samples { random_site }
+import ./samples { random_site, section }
 
 type Side = Int where 1 <= it <= 12
 
@@ -30,5 +30,30 @@ test "a site that's large enough to guess at gets the plain search's pit" (seed:
   deepest = site.deepest_floors()
   expect guess(site) is not none
   expect best(site, deepest, scope(site, deepest), guess(site)).floors
+    == pseudoflow.search(site, deepest).floors
+}
+
+test "the plain search takes over if the labels run out" {
+  site = section([[-2], [-2, 5], [-2, 5], [-2], [-2, 1], [-2]])
+  deepest = site.deepest_floors()
+  within = Scope { ..(scope(site, deepest) else panic("the cone has no dents")), max_label: 1 }
+  guessed = each(deepest, deepest.map(_ => 0))
+  expect within.search(site, pit_of_ore(site, within.reach.plane, guessed)) is none
+  expect best(site, deepest, within, guessed).floors == [1, 2, 2, 1, 0, 0]
+}
+
+test "the plain search takes a site that's too deep for a byte" {
+  site = section(List.filled(20, List.filled(299, -1) + [400_000]))
+  deepest = site.deepest_floors()
+  expect guess(site) is none and scope(site, deepest) is none
+  expect best(site, deepest, none, none).floors == deepest
+}
+
+test "the deepest site that fits in a byte gets the plain search's pit" {
+  site =
+    section(List.filled_by(3, x => List.filled_by(reach.max_levels, level => (x + level) % 5 - 1)))
+  deepest = site.deepest_floors()
+  within = scope(site, deepest) else panic("the cone has no dents")
+  expect within.search(site, each(within.floors, within.reach.plane.filled(0)))?.floors
     == pseudoflow.search(site, deepest).floors
 }

@@ -19,6 +19,8 @@ table Seekers | sign: i8 | tie: Int {
 // The label of a cell whose side of the pit's wall is known.
 const retired: u8 = 255
 
+pub const highest_label = 254
+
 type Round {
   sign: i8,
   tie: Int,
@@ -27,7 +29,6 @@ type Round {
   first_height: Int,
   // For each label, the lowest height at each spot of a sought cell with that label or a lower one.
   fields: List<List<u8>>,
-  max_label: Int,
   // Label 0 is never taken to have run out, so its cells aren't counted.
   label_counts: [Int; 256] = [0; 256],
   // The roots of the strong trees, by label. There's none above `highest`.
@@ -60,7 +61,7 @@ inline fn Forest.first_sought(self, round: Round, spot: Int, start: Int, label: 
   no_level
 }
 
-fn Forest.new_round(self, reach: Reach, seekers: Seekers) -> Round {
+fn Forest.new_round(self, seekers: Seekers) -> Round {
   is_upward = seekers is :profits
   var round = Round {
     sign: seekers.sign,
@@ -71,8 +72,6 @@ fn Forest.new_round(self, reach: Reach, seekers: Seekers) -> Round {
       Int(@columns.map(column => column.bottom).max() else 0) - 1
     },
     fields: [],
-    // The fields may take about as much memory as the nodes.
-    max_label: min(16 * (reach.upward.strips.size + 1), retired - 1),
     strong_roots: [Deque()],
   }
 
@@ -228,9 +227,15 @@ fn Forest.retire(edit self, edit round: Round, root: Cell, edit settled: List<Ce
 // roots among them. Returns the cells that were left with a profit or a debt, or none if a label
 // grew too large. If no cell has the label below a tree's, it can never reach a weak one, so it's
 // done.
-simd fn Forest.settle(edit self, reach: Reach, seekers: Seekers, roots: [Cell]) -> List<Cell>? {
+simd fn Forest.settle(
+  edit self,
+  reach: Reach,
+  seekers: Seekers,
+  roots: [Cell],
+  max_label: u8,
+) -> List<Cell>? {
   fan = if seekers is :profits { reach.upward } else { reach.downward }
-  var round = @new_round(reach, seekers), settled = List<Cell>()
+  var round = @new_round(seekers), settled = List<Cell>()
   for root in roots { round.add_strong_root(root, 0) }
   while round.highest >= 0 {
     root = round.strong_roots[round.highest].pop_front() else {
@@ -240,7 +245,7 @@ simd fn Forest.settle(edit self, reach: Reach, seekers: Seekers, roots: [Cell]) 
 
     if round.highest > 1 and round.label_counts[round.highest - 1] == 0 {
       @retire(edit round, root, edit settled)
-    } else if round.highest < round.max_label {
+    } else if round.highest < max_label {
       @advance(edit round, fan, root)
     } else {
       return none
