@@ -13,7 +13,7 @@ pub type Cells {
 // `text` begins and ends with a line feed. Returns none unless each line between them is a valid
 // row of `cell_count` cells.
 pub fn split(text: [u8], cell_count: Size) -> Cells? {
-  require text.size > 0, cell_count > 1
+  require text.starts_with("\n"), text.ends_with("\n"), cell_count > 1
 
   (line_feeds, quotes, is_ordinary) = survey(text)
   if not is_ordinary and not (text.utf8() is not none and has_no_bare_return(text)) { return none }

@@ -156,8 +156,13 @@ fn Forest.adopt(edit self, below: Forest, paying: [Cell], core: Floors) {
 // The lowest ore of the best pit in each column, and the links that show that it's the best.
 pub type Solution { pub readonly ore_floors: Floors, inside: Forest, outside: List<List<Payment>> }
 
+// Debts are added together as they're settled. The sum of a model's profits is bounded, but that of
+// its losses isn't. With this much more than the profits, twice any flow still fits in an Int.
+const max_debt = 1 << 59
+
 // Finds the best pit among those above `floors`, and the smallest if several tie. Returns none if
-// the labels ran out. `core` is a guess at a pit that's inside that one. Both must be closed.
+// the labels ran out or the debts are too large. `core` is a guess at a pit that's inside that one.
+// Both must be closed.
 //
 // The pit is found among those that contain the core, which can only make it too large. Then the
 // parts of it that don't pay are dropped. So a bad guess only costs time.
@@ -180,6 +185,7 @@ pub fn solve(site: Site, reach: Reach, core: Floors, floors: Floors, max_label: 
 
   var outside = take outer.0, inside = take inner.0
   paying = try outer.1
+  if inner.1.sum(root => -i128(inside.nodes[root].amount)) > max_debt { return none }
   outside.refund(paying)
   inside.adopt(outside, paying, core)
 

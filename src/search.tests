@@ -57,3 +57,30 @@ test "the deepest site that fits in a byte gets the plain search's pit" {
   expect within.search(site, each(within.floors, within.reach.plane.filled(0)))?.floors
     == pseudoflow.search(site, deepest).floors
 }
+
+test "the largest profits and losses that a model may have don't overflow" (seed: u64) {
+  small = random_site(seed, Extent { width: 11, length: 10, levels: 6 })
+  var rng = random.new(seed)
+  largest = 4_000_000_000_000_000_000
+  unit = largest / (small.columns.sum(column => column.sum(value => max(value, 0))) + 4)
+  loss_share = rng.float() * each(0.02, 0.5)
+  columns = small.columns.map(column => column.map(value => {
+    if rng.chance(loss_share) { -largest } else { value * unit }
+  }))
+
+  site = Site { ..small, columns: Frozen.of(columns) }
+  deepest = site.deepest_floors()
+  found = best(site, deepest, scope(site, deepest), each(deepest, deepest.map(_ => 0)))
+  expect found.floors == pseudoflow.search(site, deepest).floors
+  most = ceiling.from_payments(site, deepest, found.paid_above, found.batch_count(), batch => {
+    found.payments(site, batch)
+  })
+
+  expect most == site.value_of(found.floors)
+}
+
+test "losses that would overflow together are left to the plain search" {
+  site = section([List.filled(3, -4_000_000_000_000_000_000) + [5]])
+  within = scope(site, site.deepest_floors()) else panic("the cone has no dents")
+  expect within.search(site, within.floors) is none
+}
