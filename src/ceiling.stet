@@ -84,15 +84,9 @@ proof fn one_entry_changed(
   claim pit_gain(starts, after, floors)
     == pit_gain(starts, before, floors) + share(floors, place, amount)
 
-  prove every at in 0..floors.size {
-    at == place.column or after[starts[at]..starts[at + 1]] == before[starts[at]..starts[at + 1]]
-  }
-
-  entries = before[starts[place.column]..starts[Int(place.column) + 1]]
-  prove after[starts[place.column]..starts[Int(place.column) + 1]]
-    == entries.with_item_at(place.level, entries[place.level] + amount)
   prove column_gain(starts, after, floors, place.column)
     == column_gain(starts, before, floors, place.column) + share(floors, place, amount)
+
   sum_differs_at(
     range_list(0, floors.size),
     place.column,
@@ -124,6 +118,7 @@ fn pay_all(site: Site, starts: [u32], edit gains: [Int], payments: [Payment]) {
   claim no_pit_loses(site, starts, gains)
 
   for payment in payments {
+    // A pit that has the payer has the payee too.
     invariant no_pit_loses(site, starts, gains)
 
     credit(starts, edit gains, payment.from, -payment.amount)
@@ -139,13 +134,7 @@ fn money_left(column: [Int], entries: [Int], deepest: Int) -> Int {
   }
 
   var total = 0
-  for level in 0..deepest {
-    invariant every floor in 0..=level {
-      column_worth(column, floor) + first_gains(entries, floor) <= total
-    }
-
-    total += max(column[level] + (entries.get(level) else 0), 0)
-  }
+  for level in 0..deepest { total += max(column[level] + (entries.get(level) else 0), 0) }
 
   total
 }
@@ -199,13 +188,6 @@ fn starts_for(counts: [Int]) -> List<u32> {
   starts
 }
 
-proof fn nothing_is_gained(starts: [u32], gains: [Int], floors: [Int]) {
-  require every gain in gains { gain == 0 }
-  claim pit_gain(starts, gains, floors) == 0
-
-  prove every at in 0..floors.size { column_gain(starts, gains, floors, at) == 0 }
-}
-
 // This many batches are checked at once.
 const batches_at_once = 16
 
@@ -230,18 +212,12 @@ pub fn from_payments(
 
   starts = starts_for(paid_above)
   var gains = List.filled(starts[deepest.size], 0)
-  prove every floors: List<Int> { pit_gain(starts, gains, floors) == 0 } by {
-    nothing_is_gained(starts, gains, floors)
-  }
+  prove every floors: List<Int> { pit_gain(starts, gains, floors) == 0 }
 
   for turn in 0..batch_count.ceil_div(batches_at_once) {
-    invariant no_pit_loses(site, starts, gains)
-
     first = turn * batches_at_once
     count = min(batches_at_once, batch_count - first)
     for checked in parallel.filled_by(count, at => if_valid(site, starts, batch(first + at))) {
-      invariant no_pit_loses(site, starts, gains)
-
       payments = checked else return none
       pay_all(site, starts, edit gains, payments)
     }

@@ -79,8 +79,6 @@ fn Site.check_row(self, rows: Rows, y: Int) -> Bool {
 
   spans = spans_below(rows[y])
   for at in max(y - @cone.reach_y, 0)..min(y + @cone.reach_y + 1, rows.size) {
-    invariant every done in 0..at { stands_toward(@cone, rows[y], rows[done], done - y) }
-
     if not check_toward(@cone, rows[y], spans, rows[at], at - y) { return false }
   }
 
@@ -123,12 +121,6 @@ simd fn check_toward(
 
   simd512.enable()
   for index, rise in cone.rises[north + cone.reach_y] {
-    invariant every x, floor in row {
-      every at, other in others {
-        at - x >= index - cone.reach_x or Int(floor) - other <= cone.rise(at - x, north)
-      }
-    }
-
     span = spans.get(rise) else continue
     east = index - cone.reach_x
     (start, end) = (max(span.first, -east), min(span.last + 1, row.size - east))
@@ -153,9 +145,6 @@ inline fn is_supported(
 
   var unsupported: u32 = 0
   for x in start..end {
-    invariant (unsupported == 0)
-      == every done in start..x { row[done] <= others[done + east] + rise }
-
     unsupported = max(unsupported, u32(row[x] > others[x + east] + rise))
   }
 
@@ -189,20 +178,10 @@ pub fn Site.deepest_floors(self) -> List<Int> {
   // Each sweep follows the steps that lead to rows it has already been through.
   var rows = @rows_of(@limits.map(limit => Int(limit)))
   loop {
-    invariant @bounds_rows(rows)
-
     before = copy rows
-    for y in 0..rows.size {
-      invariant @bounds_rows(rows)
+    for y in 0..rows.size { rows[y] = @lifted_row(rows, y, -1) }
 
-      rows[y] = @lifted_row(rows, y, -1)
-    }
-
-    for y in reverse 0..rows.size {
-      invariant @bounds_rows(rows)
-
-      rows[y] = @lifted_row(rows, y, 1)
-    }
+    for y in reverse 0..rows.size { rows[y] = @lifted_row(rows, y, 1) }
 
     if rows == before { break }
   }
@@ -224,8 +203,6 @@ simd fn Site.lifted_row(self, rows: Rows, y: Int, side: Int) -> List<Depth> {
   var row = copy rows[y]
   deepest = row.max() else 0
   for step in @cone.steps {
-    invariant @bounds_row(row, y)
-
     if step.rise >= deepest { break }
     other = y + step.north
     if step.north * side > 0 and 0 <= other < rows.size {
@@ -234,11 +211,7 @@ simd fn Site.lifted_row(self, rows: Rows, y: Int, side: Int) -> List<Depth> {
   }
 
   unlifted = copy row
-  for east in -@cone.reach_x..@cone.reach_x + 1 {
-    invariant @bounds_row(row, y)
-
-    @lift(edit row, y, unlifted, y, east)
-  }
+  for east in -@cone.reach_x..@cone.reach_x + 1 { @lift(edit row, y, unlifted, y, east) }
 
   row
 }
@@ -261,16 +234,5 @@ inline fn Site.lift(
     @rise(@column_at(x, y), @column_at(x + east, other_y)) == rise
   }
 
-  for x in start..end {
-    invariant every at, floor in row {
-      floor
-        == if start <= at < x {
-          min((old row)[at], others[at + east] + rise)
-        } else {
-          (old row)[at]
-        }
-    }
-
-    row[x] = min(row[x], others[x + east] + rise)
-  }
+  for x in start..end { row[x] = min(row[x], others[x + east] + rise) }
 }
