@@ -1,4 +1,5 @@
-// Searches for the most valuable pit with Hochbaum's pseudoflow algorithm for minimum cuts.
+// Searches for the most valuable pit with Hochbaum's pseudoflow algorithm for minimum cuts. This is
+// the plain search, which takes any site. search.stet has a faster one, and is tested against this.
 //
 // Ore pays for the waste in its cone. Cells that share costs form a tree, in which money flows up
 // each link from the lower cell to the higher, and whatever is left over or still owed sits at the
