@@ -38,30 +38,46 @@ pub type Cone {
 // A center that's on the cone's surface is inside it. This keeps rounding from pushing it out.
 const tolerance = 1e-9
 
-// Returns the fewest levels up at which the center of a block in that column is inside the cone.
-fn first_level_inside(
-  slopes: Slopes,
-  size: BlockSize,
-  east: Int,
-  north: Int,
-  levels: Count,
-) -> Depth {
-  if east == 0 and north == 0 { return 0 }
+// How many levels the steepest wall climbs from a block's center to that of another column.
+fn climb(slopes: Slopes, size: BlockSize, east: Int, north: Int) -> F64 {
   (x, y) = (F64(east) * size.x, F64(north) * size.y)
-  height = (x * x + y * y).sqrt() * slopes.angle_toward(x, y).to_radians().tan()
+  (x * x + y * y).sqrt() * slopes.angle_toward(x, y).to_radians().tan() / size.z
+}
+
+// Whether `rise` is the first level that's at or above a wall's `height`, or the grid's top if none
+// is. So the wall is never too steep, and never flatter than it has to be.
+spec fn is_first_level(rise: Int, height: F64, levels: Count) -> Bool {
+  1 <= rise <= max(levels, 1)
+    and (rise >= levels or not (F64(rise) < height * (1.0 - tolerance)))
+    and (rise == 1 or F64(rise - 1) < height)
+}
+
+fn first_level(height: F64, levels: Count) -> Depth {
+  claim is_first_level(result, height, levels)
 
   // Even the flattest wall has to rise, and anything above the grid is as good as its top.
-  u32(max((height / size.z * (1.0 - tolerance)).ceil().to_int_clamped(0, levels), 1))
+  u32(max((height * (1.0 - tolerance)).ceil().to_int_clamped(0, levels), 1))
 }
 
 pub fn Cone.new(slopes: Slopes, size: BlockSize, extent: Extent) -> Cone {
+  claim result.extent == extent and result.rise(0, 0) == 0
+
+  // That no block beyond the reach is in the cone is only tested.
+  claim every north in -result.reach_y..=result.reach_y {
+    every east in -result.reach_x..=result.reach_x {
+      (east == 0 and north == 0)
+        or is_first_level(result.rise(east, north), climb(slopes, size, east, north), extent.levels)
+    }
+  }
+
   // No cone spreads further than this before it leaves the top of the grid.
   radius = F64(extent.levels) * size.z / slopes.flattest().to_radians().tan()
   reach_x = (radius / size.x).ceil().to_int_clamped(0, extent.width)
   reach_y = (radius / size.y).ceil().to_int_clamped(0, extent.length)
   rises = List.filled_by(2 * reach_y + 1, row => {
     List.filled_by(2 * reach_x + 1, at => {
-      first_level_inside(slopes, size, at - reach_x, row - reach_y, extent.levels)
+      if at == reach_x and row == reach_y { return 0 }
+      first_level(climb(slopes, size, at - reach_x, row - reach_y), extent.levels)
     })
   })
 

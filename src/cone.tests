@@ -41,6 +41,38 @@ test "at 45 degrees, four levels take only the four neighbors and four diagonal 
 type Degrees = Int where 1 <= it <= 90
 type Meters = Int where 1 <= it <= 4
 
+// The limit at an azimuth, from those at 10, 135 and 270 degrees.
+fn limit_at(angles: [Degrees; 3], azimuth: F64) -> F64 {
+  turned = if azimuth < 10.0 { azimuth + 360.0 } else { azimuth }
+  side = Int(turned >= 135.0) + Int(turned >= 270.0)
+  (from, to) = [(10.0, 135.0), (135.0, 270.0), (270.0, 370.0)][side]
+  (F64(angles[side]) * (to - turned) + F64(angles[(side + 1) % 3]) * (turned - from)) / (to - from)
+}
+
+test "a block is in the cone just if it's seen at the limit or above" (
+  angles: [Degrees; 3],
+  sides: [Meters; 3],
+) {
+  size = BlockSize { x: F64(sides[0]), y: F64(sides[1]), z: F64(sides[2]) }
+  levels = each(2, 5, 30)
+  cone = cone_of("10={angles[0]},SE={angles[1]},W={angles[2]}", size, levels)
+  for east in -11..=11 {
+    for north in -8..=8 {
+      (x, y) = (F64(east) * size.x, F64(north) * size.y)
+      limit = limit_at(angles, x.atan2(y).to_degrees())
+      for up in 1..levels {
+        seen_at = (F64(up) * size.z).atan2(x.hypot(y)).to_degrees()
+        expect (up >= cone.rise(east, north)) == (seen_at > limit - 1e-10)
+      }
+    }
+  }
+}
+
+test "a center that's a hair under the cone's surface is outside it" {
+  expect cone_of("45.000001", cube, 20).rise(3, 4) == 6
+  expect cone_of(each("45", "44.999999"), cube, 20).rise(3, 4) == 5
+}
+
 test "chains of steps cover the whole cone" (angles: [Degrees; 3], sides: [Meters; 3]) {
   size = BlockSize { x: F64(sides[0]), y: F64(sides[1]), z: F64(sides[2]) }
   cone = cone_of("10={angles[0]},SE={angles[1]},W={angles[2]}", size, 10)
