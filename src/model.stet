@@ -38,7 +38,8 @@ pub data Model {
   grounds: List<Size>,
   rounded_values: Int,
 }
-  where grounds.size == columns.size,
+  where columns.size == extent.width * extent.length,
+    grounds.size == columns.size,
     every at, ground in grounds { ground <= columns[at].size and is_air(columns[at][..ground]) }
 
 fn is_air(cells: [Int]) -> Bool { cells.all(value => value == 0) }

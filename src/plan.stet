@@ -2,36 +2,114 @@
 import ./cone { Cone }
 import ./model { Model, Money }
 import ./pit
-import ./site { Site, column_worth }
+import ./site { Site, column_worth, worth }
 import ./slopes { Slopes }
 
 // `dug` has the number of blocks to dig from the top of each of the model's columns.
 pub data Plan { dug: List<Int>, value: Money }
 
+// Whether `floors` is a shell that the planner could dig down to, in cells from the top of the
+// grid. It may take all of a clear column, and only the air of any other. Its walls stand
+// everywhere.
+pub spec fn is_shell(model: Model, cone: Cone, is_clear: [Bool], floors: [Int]) -> Bool {
+  floors.size == model.columns.size
+    and is_clear.size == floors.size
+    and every from, floor in floors {
+      0 <= floor <= model.columns[from].size
+        and (is_clear[from] or floor <= model.grounds[from])
+        and every to, other in floors { floor - other <= rise(model, cone, from, to) }
+    }
+}
+
+// How many levels up the cone of a block in one column enters another.
+pub spec fn rise(model: Model, cone: Cone, from: Int, to: Int) -> Int {
+  width = model.extent.width
+  cone.rise(to % width - from % width, to / width - from / width)
+}
+
+// The number of a column's blocks that are above a shell.
+pub spec fn blocks_above(model: Model, floors: [Int], at: Int) -> Int {
+  max((floors.get(at) else 0) - (model.grounds.get(at) else 0), 0)
+}
+
+pub spec fn value_above(model: Model, floors: [Int]) -> Int {
+  range_list(0, model.columns.size)
+    .sum(at => column_worth(model.blocks(at), blocks_above(model, floors, at)))
+}
+
 // `is_clear` says which columns may be dug.
 pub fn make(model: Model, slopes: Slopes, is_clear: [Bool]) -> Plan {
   require is_clear.size == model.columns.size
+  spec walls = Cone(slopes, model.grid.size, model.extent)
   claim result.dug.size == model.columns.size
   claim every at, count in result.dug { 0 <= count <= model.blocks(at).size }
   claim every at, count in result.dug { is_clear[at] or count == 0 }
   claim result.value.units
     == range_list(0, model.columns.size).sum(at => column_worth(model.blocks(at), result.dug[at]))
 
+  // The plan digs down to a shell, and no other shell is worth more.
+  claim any floors: List<Int> {
+    is_shell(model, walls, is_clear, floors)
+      and every at, count in result.dug { count == blocks_above(model, floors, at) }
+  }
+
+  claim every floors: List<Int> {
+    if is_shell(model, walls, is_clear, floors) { value_above(model, floors) <= result.value.units }
+  }
+
+  // No rock is left standing in the cone of a block that's dug, and the plan never loses money.
+  claim every from, count in result.dug {
+    count == 0 or every to, other in result.dug {
+      (model.grounds[from] + count) - (model.grounds[to] + other) <= rise(model, walls, from, to)
+    }
+  }
+
+  claim result.value >= 0
+
   // A cone may pass through the air above any column, even one in the setback.
   limits = List.filled_by(model.columns.size, at => {
     if is_clear[at] { Size(model.columns[at].size) } else { model.grounds[at] }
   })
 
-  cone = Cone(slopes, model.grid.size, model.extent)
-  best = pit.best(Site { cone, columns: model.columns, limits })
-  dug = List.filled_by(model.columns.size, at => max(best.floors[at] - model.grounds[at], 0))
-  prove every at, count in dug {
-    column_worth(model.blocks(at), count) == column_worth(model.columns[at], best.floors[at])
+  site = Site { cone: Cone(slopes, model.grid.size, model.extent), columns: model.columns, limits }
+  prove every floors: List<Int> {
+    is_shell(model, walls, is_clear, floors) == site.allows(floors)
   } by {
-    air_is_worthless(model.columns[at], model.grounds[at], best.floors[at])
+    shells_are_pits(model, is_clear, site, floors)
   }
 
+  prove every floors: List<Int> {
+    if site.allows(floors) { value_above(model, floors) == worth(site.columns, floors) }
+  } by {
+    shells_are_pits(model, is_clear, site, floors)
+  }
+
+  best = pit.best(site)
+  dug = List.filled_by(model.columns.size, at => max(best.floors[at] - model.grounds[at], 0))
+  prove is_shell(model, walls, is_clear, best.floors)
+  prove every at, count in dug { count == blocks_above(model, best.floors, at) }
   Plan { dug, value: Money.units(best.value) }
+}
+
+// The site allows just the model's shells, and gives each its value.
+proof fn shells_are_pits(model: Model, is_clear: [Bool], site: Site, floors: [Int]) {
+  require site.columns == model.columns, site.cone.extent == model.extent
+  require is_clear.size == model.columns.size
+  require every at, limit in site.limits {
+    limit == if is_clear[at] { model.columns[at].size } else { model.grounds[at] }
+  }
+
+  claim is_shell(model, site.cone, is_clear, floors) == site.allows(floors)
+  claim if site.allows(floors) { value_above(model, floors) == worth(site.columns, floors) }
+
+  if site.allows(floors) {
+    prove every at, floor in floors {
+      column_worth(model.blocks(at), blocks_above(model, floors, at))
+        == column_worth(model.columns[at], floor)
+    } by {
+      air_is_worthless(model.columns[at], model.grounds[at], floor)
+    }
+  }
 }
 
 proof fn air_is_worthless(column: [Int], ground: Size, floor: Int) {
