@@ -10,6 +10,22 @@ import ./site { Site, column_worth, is_inside, worth }
 pub data Place { column: u32, level: u32 }
 pub data Payment { from: Place, to: Place, amount: Int }
 
+// `paying_floors` are just under each column's lowest cell that still has money.
+pub data Ceiling { value: Int, paying_floors: List<Int> }
+
+pub fn has_cell(floors: [Int], place: Place) -> Bool {
+  place.level < (floors.get(place.column) else 0)
+}
+
+// Whether a pit has the payee if it has the payer, and gets no money from outside.
+pub spec fn honors(floors: [Int], payment: Payment) -> Bool {
+  if has_cell(floors, payment.from) {
+    has_cell(floors, payment.to)
+  } else {
+    payment.amount == 0 or not has_cell(floors, payment.to)
+  }
+}
+
 // The ledger has what some cells have gained. A column's entries are for its highest cells, and go
 // from its start to the next column's.
 spec fn is_ledger(starts: [u32], gains: [Int]) -> Bool {
@@ -63,8 +79,17 @@ spec fn no_pit_loses(site: Site, starts: [u32], gains: [Int]) -> Bool {
   }
 }
 
+// Whether every allowed pit that doesn't honor one of the payments has gained.
+spec fn others_gain(site: Site, starts: [u32], gains: [Int], payments: [Payment]) -> Bool {
+  every floors: List<Int> {
+    if site.allows(floors) and pit_gain(starts, gains, floors) <= 0 {
+      every payment in payments { honors(floors, payment) }
+    }
+  }
+}
+
 spec fn share(floors: [Int], place: Place, amount: Int) -> Int {
-  if place.level < (floors.get(place.column) else 0) { amount } else { 0 }
+  if has_cell(floors, place) { amount } else { 0 }
 }
 
 // Changing one entry changes the gain of just the pits that have its cell.
@@ -116,65 +141,105 @@ fn pay_all(site: Site, starts: [u32], edit gains: [Int], payments: [Payment]) {
   proved require no_pit_loses(site, starts, gains)
   proved require every payment in payments { goes_up_the_cone(site, starts, payment) }
   claim no_pit_loses(site, starts, gains)
+  claim others_gain(site, starts, gains, payments)
 
-  for payment in payments {
+  for at, payment in payments {
     // A pit that has the payer has the payee too.
     invariant no_pit_loses(site, starts, gains)
+    invariant others_gain(site, starts, gains, payments[..at])
 
     credit(starts, edit gains, payment.from, -payment.amount)
     credit(starts, edit gains, payment.to, payment.amount)
   }
 }
 
+// The money that's left in a column, all of which is above `floor`.
+data Money { total: Int, floor: Int }
+
 // Adds up what's positive among a column's first `deepest` cells, with what they've gained.
-fn money_left(column: [Int], entries: [Int], deepest: Int) -> Int {
+fn money_left(column: [Int], entries: [Int], deepest: Int) -> Money {
   proved require 0 <= deepest <= column.size
   claim every floor in 0..=deepest {
-    column_worth(column, floor) + first_gains(entries, floor) <= result
+    column_worth(column, floor) + first_gains(entries, floor) + Int(floor < result.floor)
+      <= result.total
   }
 
-  var total = 0
-  for level in 0..deepest { total += max(column[level] + (entries.get(level) else 0), 0) }
+  var total = 0, lowest = 0
+  for level in 0..deepest {
+    invariant 0 <= lowest <= level
+    invariant every floor in 0..=level {
+      column_worth(column, floor) + first_gains(entries, floor) + Int(floor < lowest) <= total
+    }
 
-  total
+    money = column[level] + (entries.get(level) else 0)
+    total += max(money, 0)
+    if money > 0 { lowest = level + 1 }
+  }
+
+  Money { total, floor: lowest }
 }
 
-proof fn add_up(site: Site, starts: [u32], gains: [Int], floors: [Int], left: [Int], count: Int) {
+proof fn add_up(site: Site, starts: [u32], gains: [Int], floors: [Int], left: [Money], count: Int) {
   require 0 <= count <= left.size, left.size == site.columns.size, floors.size == left.size
   require every at, money in left {
-    column_worth(site.columns[at], floors[at]) + column_gain(starts, gains, floors, at) <= money
+    column_worth(site.columns[at], floors[at])
+        + column_gain(starts, gains, floors, at)
+        + Int(floors[at] < money.floor)
+      <= money.total
   }
 
-  claim range_list(0, count).sum(at => column_worth(site.columns[at], floors.get(at) else 0))
-      + range_list(0, count).sum(at => column_gain(starts, gains, floors, at))
-    <= left[..count].sum()
+  spec missed = left[..count].sum(money => money.total)
+    - range_list(0, count).sum(at => column_worth(site.columns[at], floors.get(at) else 0))
+    - range_list(0, count).sum(at => column_gain(starts, gains, floors, at))
+  claim missed >= 0
+  claim missed > 0 or every at in 0..count { left[at].floor <= floors[at] }
+
   decreases count
 
   if count > 0 { add_up(site, starts, gains, floors, left, count - 1) }
 }
 
-fn total_left(site: Site, deepest: [Int], starts: [u32], gains: [Int]) -> Int {
+// Whether a pit is worth no more than the ceiling, and less unless it has all the money that's left
+// and honors the trail.
+pub spec fn Ceiling.bounds(self, site: Site, trail: [Payment], floors: [Int]) -> Bool {
+  worth(site.columns, floors) < @value
+    or (worth(site.columns, floors) == @value
+      and is_inside(@paying_floors, floors)
+      and every payment in trail { honors(floors, payment) })
+}
+
+fn total_left(
+  site: Site,
+  deepest: [Int],
+  starts: [u32],
+  gains: [Int],
+  trail: [Payment],
+) -> Ceiling {
   proved require site.is_in_bounds(deepest), starts.size == deepest.size + 1
-  proved require no_pit_loses(site, starts, gains)
+  proved require no_pit_loses(site, starts, gains), others_gain(site, starts, gains, trail)
+  claim result.paying_floors.size == deepest.size
   claim every floors: List<Int> {
-    if site.allows(floors) and is_inside(floors, deepest) { worth(site.columns, floors) <= result }
+    if site.allows(floors) and is_inside(floors, deepest) { result.bounds(site, trail, floors) }
   }
 
   left = parallel.filled_by(deepest.size, at => {
     money_left(site.columns[at], gains[starts[at]..starts[at + 1]], deepest[at])
   })
 
+  ceiling = Ceiling {
+    value: left.sum(money => money.total),
+    paying_floors: left.map(money => money.floor),
+  }
+
   prove every floors: List<Int> {
-    if site.allows(floors) and is_inside(floors, deepest) {
-      worth(site.columns, floors) <= left.sum()
-    }
+    if site.allows(floors) and is_inside(floors, deepest) { ceiling.bounds(site, trail, floors) }
   } by {
     if site.allows(floors) and is_inside(floors, deepest) {
       add_up(site, starts, gains, floors, left, left.size)
     }
   }
 
-  left.sum()
+  ceiling
 }
 
 fn starts_for(counts: [Int]) -> List<u32> {
@@ -192,21 +257,21 @@ fn starts_for(counts: [Int]) -> List<u32> {
 const batches_at_once = 16
 
 // Returns the ceiling for pits that are no deeper than `deepest`, or none if a payment is invalid.
-// The payments are `batch(0)` to `batch(batch_count - 1)`, and have to stay above `paid_above`.
+// The payments are `batch(0)` to `batch(batch_count - 1)` and then the trail, and have to stay
+// above `paid_above`.
 pub fn from_payments(
   site: Site,
   deepest: [Int],
   paid_above: [Int],
+  trail: [Payment],
   batch_count: Size,
   batch: pure fn(Int) -> List<Payment>,
-) -> Int? {
+) -> Ceiling? {
   proved require site.is_in_bounds(deepest)
   require paid_above.size == deepest.size
   claim if result is some(ceiling) {
-    every floors: List<Int> {
-      if site.allows(floors) and is_inside(floors, deepest) {
-        worth(site.columns, floors) <= ceiling
-      }
+    ceiling.paying_floors.size == deepest.size and every floors: List<Int> {
+      if site.allows(floors) and is_inside(floors, deepest) { ceiling.bounds(site, trail, floors) }
     }
   }
 
@@ -223,5 +288,7 @@ pub fn from_payments(
     }
   }
 
-  total_left(site, deepest, starts, gains)
+  if not trail.all(payment => goes_up_the_cone(site, starts, payment)) { return none }
+  pay_all(site, starts, edit gains, trail)
+  total_left(site, deepest, starts, gains, trail)
 }

@@ -10,7 +10,8 @@ fn pay(from: (u32, u32), to: (u32, u32), amount: Int) -> Payment {
 
 fn ceiling_after(payments: [Payment]) -> Int? {
   site = section([[-2], [-3, 10], [-1, 4], []])
-  from_payments(site, [1, 2, 1, 0], [1, 2, 2, 0], payments.size, at => [payments[at]])
+  (batched, trail) = each((payments, payments[..0]), (payments[..0], payments))
+  from_payments(site, [1, 2, 1, 0], [1, 2, 2, 0], trail, batched.size, at => [batched[at]])?.value
 }
 
 test "each payment for overburden lowers the ceiling, and ore that's out of reach doesn't count" {

@@ -221,7 +221,7 @@ fn Node.point(self, reach: Reach) -> Point {
 }
 
 // The links are turned into payments this many at a time.
-pub const batch_size = 4096
+const batch_size = 4096
 
 fn Forest.batch_count(self) -> Size { @nodes.size.ceil_div(batch_size) }
 pub fn Solution.batch_count(self) -> Size { @outside.size + @inside.batch_count() }
@@ -231,7 +231,7 @@ pub fn Solution.payments(self, site: Site, reach: Reach, batch: Int) -> List<Pay
   @inside.payments(site, reach, batch - @outside.size, skips_retired: false)
 }
 
-// Returns some of the links' money, in legs that go up the site's cone.
+// Returns some of the links' money.
 fn Forest.payments(
   self,
   site: Site,
@@ -239,20 +239,57 @@ fn Forest.payments(
   batch: Int,
   skips_retired: Bool,
 ) -> List<Payment> {
-  width = reach.plane.width
   var payments = List<Payment>()
   payments.reserve(batch_size + batch_size / 2)
   for node in @nodes[batch * batch_size..].first_items(batch_size) {
     if node.parent == no_cell or node.amount == 0 { continue }
     if skips_retired and node.label == retired { continue }
-    (child, parent) = (node.point(reach), @nodes[node.parent].point(reach))
-    (ore, waste) = if node.sign > 0 { (child, parent) } else { (parent, child) }
-    reach.route(site.cone, ore, waste, (from, to) => payments.push(Payment {
-      from: Place { column: u32(from.y * width + from.x), level: u32(from.level) },
-      to: Place { column: u32(to.y * width + to.x), level: u32(to.level) },
-      amount: node.amount,
-    }))
+    @add_legs(site, reach, node, edit payments)
   }
 
   payments
+}
+
+// Adds the money of the link from a node to its parent, in legs that go up the site's cone.
+inline fn Forest.add_legs(
+  self,
+  site: Site,
+  reach: Reach,
+  node: Node,
+  edit payments: List<Payment>,
+) {
+  width = reach.plane.width
+  (child, parent) = (node.point(reach), @nodes[node.parent].point(reach))
+  (ore, waste) = if node.sign > 0 { (child, parent) } else { (parent, child) }
+  reach.route(site.cone, ore, waste, (from, to) => payments.push(Payment {
+    from: Place { column: u32(from.y * width + from.x), level: u32(from.level) },
+    to: Place { column: u32(to.y * width + to.x), level: u32(to.level) },
+    amount: node.amount,
+  }))
+}
+
+// Returns the links that lead from a root to each column's lowest ore, in that order. They're taken
+// out of the batches, so each is only paid once.
+pub fn Solution.take_trail(edit self, site: Site, reach: Reach) -> List<Payment> {
+  var trail = List<Payment>(), path = List<Cell>()
+  for spot, floor in @ore_floors {
+    if floor == 0 { continue }
+    var cell = @inside.cell_at(spot, floor - 1)
+    while @inside.nodes[cell].parent != no_cell {
+      path.push(cell)
+      cell = @inside.nodes[cell].parent
+    }
+
+    while path.pop() is some(child) {
+      (first, sign) = (trail.size, @inside.nodes[child].sign)
+      @inside.add_legs(site, reach, @inside.nodes[child], edit trail)
+      if trail.size > first + 1 {
+        trail[first..].sort_by_int(leg => Int(leg.from.level) * sign)
+      }
+
+      @inside.nodes[child].parent = no_cell
+    }
+  }
+
+  trail
 }

@@ -1,8 +1,9 @@
-// The search proposes a pit, and two small proved checks decide whether it's the answer.
+// The search proposes a pit, and three small proved checks decide whether it's the answer.
 import parallel
 import ./ceiling
 import ./search
-import ./site { Site, worth }
+import ./site { Site, is_inside, worth }
+import ./ties
 
 pub data Pit { floors: List<Int>, value: Int }
 
@@ -11,6 +12,13 @@ pub fn best(site: Site) -> Pit {
   claim result.value == worth(site.columns, result.floors)
   claim every other: List<Int> {
     if site.allows(other) { worth(site.columns, other) <= result.value }
+  }
+
+  // Every pit that ties with it contains it.
+  claim every other: List<Int> {
+    if site.allows(other) and worth(site.columns, other) == result.value {
+      is_inside(result.floors, other)
+    }
   }
 
   // The planner is never told to dig at a loss.
@@ -25,6 +33,7 @@ pub fn best(site: Site) -> Pit {
       site,
       deepest,
       proposal.paid_above,
+      proposal.trail,
       proposal.batch_count(),
       batch => { proposal.payments(site, batch) },
     ),
@@ -32,7 +41,11 @@ pub fn best(site: Site) -> Pit {
 
   if not stands { panic("the search found a pit that isn't allowed") }
   value = site.value_of(proposal.floors)
-  if most != value { panic("the search couldn't show that its pit is the best") }
+  limit = most else panic("the search made a payment that isn't valid")
+  if limit.value != value { panic("the search couldn't show that its pit is the best") }
+  if not ties.check_smallest(site, proposal.floors, limit, proposal.trail) {
+    panic("the search couldn't show that its pit is the smallest of those that tie")
+  }
 
   Pit { floors: proposal.floors, value }
 }

@@ -57,6 +57,14 @@ pub fn make(model: Model, slopes: Slopes, is_clear: [Bool]) -> Plan {
     if is_shell(model, walls, is_clear, floors) { value_above(model, floors) <= result.value.units }
   }
 
+  // Any shell that ties with it has all of its blocks.
+  claim every floors: List<Int> {
+    if is_shell(model, walls, is_clear, floors)
+        and value_above(model, floors) == result.value.units {
+      every at, count in result.dug { count <= blocks_above(model, floors, at) }
+    }
+  }
+
   // No rock is left standing in the cone of a block that's dug, and the plan never loses money.
   claim every from, count in result.dug {
     count == 0 or every to, other in result.dug {

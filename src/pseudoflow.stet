@@ -265,19 +265,27 @@ fn Forest.place_of(self, cell: Cell) -> Place {
   Place { column: u32(Int(cell) / @levels), level: u32(@level_of(cell)) }
 }
 
+// Lists each tree's links from its root outward.
 fn Forest.payments(self) -> List<Payment> {
-  var payments = List<Payment>()
-  for cell, node in @nodes {
-    if node.parent == no_cell or node.amount == 0 { continue }
-    (child, parent) = (@place_of(u32(cell)), @place_of(node.parent))
-    (from, to) = if child.level > parent.level { (child, parent) } else { (parent, child) }
-    payments.push(Payment { from, to, amount: node.amount })
+  var payments = List<Payment>(), waiting = List<Cell>()
+  for root, node in @nodes {
+    if node.parent == no_cell { waiting.push(u32(root)) }
+    while waiting.pop() is some(cell) {
+      var next = @nodes[cell].first_child
+      while next != no_cell {
+        (child, parent) = (@place_of(next), @place_of(cell))
+        (from, to) = if child.level > parent.level { (child, parent) } else { (parent, child) }
+        payments.push(Payment { from, to, amount: @nodes[next].amount })
+        waiting.push(next)
+        next = @nodes[next].next_sibling
+      }
+    }
   }
 
   payments
 }
 
-// A pit, and the payments that show that no other is worth more.
+// A pit, and the payments that show that no other is worth more, or as much and smaller.
 pub data Proposal { floors: List<Int>, payments: List<Payment> }
 
 // Returns the best pit, and the smallest if several tie. `deepest` is the site's deepest floors.

@@ -2,7 +2,7 @@
 import parallel
 import ./ceiling { Payment }
 import ./cone { Extent }
-import ./forest { Solution, batch_size }
+import ./forest { Solution }
 import ./plane { Floors, Plane }
 import ./pseudoflow
 import ./reach { Reach }
@@ -17,27 +17,22 @@ const min_cells_to_guess = 4000
 // The guess is narrowed by this many columns, to get inside its own errors.
 const guess_margin = 3
 
-type Evidence = links(Solution, Reach) | listed(List<Payment>)
-
 // A pit, and the payments that show that no other is worth more. None goes below `paid_above`.
+// Those in `trail` also show that it's the smallest, and any others come in batches from `links`.
 pub type Proposal {
   pub readonly floors: List<Int>,
   pub readonly paid_above: List<Int>,
-  evidence: Evidence,
+  pub readonly trail: List<Payment>,
+  links: (Solution, Reach)?,
 }
 
 pub fn Proposal.batch_count(self) -> Size {
-  match @evidence {
-    :links(solution, _) => solution.batch_count()
-    :listed(payments) => payments.size.ceil_div(batch_size)
-  }
+  if @links is some((solution, _)) { solution.batch_count() } else { 0 }
 }
 
 pub fn Proposal.payments(self, site: Site, batch: Int) -> List<Payment> {
-  match @evidence {
-    :links(solution, within) => solution.payments(site, within, batch)
-    :listed(payments) => copy payments[batch * batch_size..].first_items(batch_size)
-  }
+  (solution, within) = @links else panic("there are no batches")
+  solution.payments(site, within, batch)
 }
 
 // Adds a column's cells to those of the coarse column that it's in. They're scaled down, so that no
@@ -139,13 +134,14 @@ fn Scope.core_of(self, site: Site, guessed: [Int]) -> Floors {
 // Returns none if the site isn't one that this search can finish.
 fn Scope.search(take self, site: Site, core: Floors) -> Proposal? {
   plane = copy @reach.plane
-  solution = try forest.solve(site, @reach, core, @floors, @max_label)
+  var solution = try forest.solve(site, @reach, core, @floors, @max_label)
   var pit = copy solution.ore_floors
   plane.close(site.cone, edit pit)
   Proposal {
     floors: plane.by_column(pit),
     paid_above: plane.by_column(@floors),
-    evidence: :links(solution, @reach),
+    trail: solution.take_trail(site, @reach),
+    links: (solution, @reach),
   }
 }
 
@@ -158,5 +154,5 @@ pub fn best(site: Site, deepest: [Int], take found: Scope?, guessed: List<Int>?)
   }
 
   plain = pseudoflow.search(site, deepest)
-  Proposal { floors: plain.floors, paid_above: deepest, evidence: :listed(plain.payments) }
+  Proposal { floors: plain.floors, paid_above: deepest, trail: plain.payments, links: none }
 }

@@ -2,8 +2,23 @@ import random
 import ./ceiling
 import ./cone { Extent }
 import ./samples { random_site, section }
+import ./ties
 
 type Side = Int where 1 <= it <= 12
+
+fn expect_evidence(site: Site, deepest: [Int], found: Proposal) {
+  most = ceiling.from_payments(
+    site,
+    deepest,
+    found.paid_above,
+    found.trail,
+    found.batch_count(),
+    batch => { found.payments(site, batch) },
+  ) else panic("a payment is invalid")
+
+  expect most.value == site.value_of(found.floors)
+  expect ties.check_smallest(site, found.floors, most, found.trail)
+}
 
 test "any guess leads to the plain search's pit" (seed: u64, width: Side, levels: Side) {
   site = random_site(seed, Extent { width, length: 9, levels })
@@ -17,11 +32,17 @@ test "any guess leads to the plain search's pit" (seed: u64, width: Side, levels
     core = pit_of_ore(site, within.reach.plane, floors)
     found = within.search(site, core) else panic("the labels are small")
     expect found.floors == expected
-    most = ceiling.from_payments(site, deepest, found.paid_above, found.batch_count(), batch => {
-      found.payments(site, batch)
-    })
+    expect_evidence(site, deepest, found)
+  }
+}
 
-    expect most == site.value_of(expected)
+test "both searches show that their pit is the smallest, where many tie" (seed: u64) {
+  varied = random_site(seed, Extent { width: 9, length: 8, levels: 5 })
+  columns = varied.columns.map(column => column.map(value => (value + 1).clamp(-1, 2)))
+  site = Site { ..varied, columns: Frozen.of(columns) }
+  deepest = site.deepest_floors()
+  for guessed in [none, some(deepest), some(deepest.map(_ => 0))] {
+    expect_evidence(site, deepest, best(site, deepest, scope(site, deepest), guessed))
   }
 }
 
@@ -72,11 +93,7 @@ test "the largest profits and losses that a model may have don't overflow" (seed
   deepest = site.deepest_floors()
   found = best(site, deepest, scope(site, deepest), each(deepest, deepest.map(_ => 0)))
   expect found.floors == pseudoflow.search(site, deepest).floors
-  most = ceiling.from_payments(site, deepest, found.paid_above, found.batch_count(), batch => {
-    found.payments(site, batch)
-  })
-
-  expect most == site.value_of(found.floors)
+  expect_evidence(site, deepest, found)
 }
 
 test "losses that would overflow together are left to the plain search" {
