@@ -51,7 +51,45 @@ fn through(corners: [Point]) -> Boundary {
     }
   }
 
+  if not winds_once(edges) {
+    fail BadInput { message: "the boundary crosses itself at a corner, or goes around twice" }
+  }
+
   Boundary { edges }
+}
+
+// Whether the line goes around all that it encloses once, and in the same direction. One that only
+// touches itself does. Between two corners' rows, each stretch from west to east shows one region.
+fn winds_once(edges: [Edge]) -> Bool {
+  waiting = edges.sorted_by(edge => edge.bounds().low.y)
+  rows = edges.map(edge => edge.from.y).sorted_by(y => y)
+  var active = List<Edge>(), next = 0, least = 0, most = 0
+  for row in 1..rows.size {
+    y = (rows[row - 1] + rows[row]) / 2.0
+    while waiting.get(next) is some(edge) and edge.bounds().low.y <= y {
+      active.push(edge)
+      next += 1
+    }
+
+    active.retain(edge => edge.passes(y))
+    active.sort_by(edge => edge.x_at(y))
+    var turns = 0
+    for at in 1..active.size {
+      turns += if active[at - 1].to.y > y { 1 } else { -1 }
+      if active[at].x_at(y) - active[at - 1].x_at(y) > tolerance {
+        (least, most) = (min(least, turns), max(most, turns))
+      }
+    }
+  }
+
+  most - least <= 1
+}
+
+// Whether the edge crosses a row. An end that's on the row counts as south of it.
+fn Edge.passes(self, y: F64) -> Bool { (@from.y <= y) != (@to.y <= y) }
+
+fn Edge.x_at(self, y: F64) -> F64 {
+  @from.x + (y - @from.y) / (@to.y - @from.y) * (@to.x - @from.x)
 }
 
 fn Edge.describe(self) -> Text {
@@ -112,13 +150,7 @@ fn Boundary.centers_inside(self, grid: Grid, extent: Extent) -> List<Bool> {
   var inside = List<Bool>()
   for row in 0..extent.length {
     y = grid.y_of(row)
-    crossings = @edges
-      .filter(edge => (edge.from.y <= y) != (edge.to.y <= y))
-      .map(
-        edge => edge.from.x
-          + (y - edge.from.y) / (edge.to.y - edge.from.y) * (edge.to.x - edge.from.x)
-      )
-      .sorted_by(x => x)
+    crossings = @edges.filter(edge => edge.passes(y)).map(edge => edge.x_at(y)).sorted_by(x => x)
     for across in 0..extent.width {
       inside.push(crossings.partition_point(x => x < grid.x_of(across)) % 2 == 1)
     }

@@ -41,6 +41,27 @@ test "a line that doesn't enclose one property is refused" {
   }
 }
 
+test "a line that crosses itself at a corner or along a side is refused" {
+  corners = each(
+    "0,0 5,5 10,10 10,0 0,10",
+    "0,0 5,5 10,10 10,0 5,5 0,10",
+    "0,0 4,5 6,5 10,10 10,0 6,5 4,5 0,10",
+    "0,0 5,4 5,6 10,10 0,10 5,6 5,4 10,0",
+    "0,0 9,0 0,9 0,0 9,0 0,9",
+  )
+
+  expect read_corners(corners) fails BadInput {
+    message: "the boundary crosses itself at a corner, or goes around twice",
+  }
+}
+
+test "a line may touch itself, as it does to leave out a parcel in the middle" {
+  keyhole = "0,0 60,0 60,50 0,50 0,0 20,20 20,30 40,30 40,20 20,20"
+  expect drawn(keyhole, 0.0) == "###### ###### ##..## #.#### .#####"
+  pinched = "0,0 30,0 30,20 60,20 60,50 30,50 30,20 0,20"
+  expect drawn(pinched, 0.0) == "...### ...### ...### ###... ###..."
+}
+
 // The angle that the boundary sweeps out, as seen from a point, is a full turn if it's inside.
 fn surrounds(corners: [Point], x: F64, y: F64) -> Bool {
   var swept = 0.0
