@@ -120,11 +120,15 @@ fn Edge.distance_to(self, point: Point) -> F64 {
   (x - share * run_x).hypot(y - share * run_y)
 }
 
-fn Rectangle.distance_to(self, other: Rectangle) -> F64 {
-  gap_x = max(max(other.low.x - @high.x, @low.x - other.high.x), 0.0)
-  gap_y = max(max(other.low.y - @high.y, @low.y - other.high.y), 0.0)
-  gap_x.hypot(gap_y)
+fn Rectangle.gap_x(self, other: Rectangle) -> F64 {
+  max(max(other.low.x - @high.x, @low.x - other.high.x), 0.0)
 }
+
+fn Rectangle.gap_y(self, other: Rectangle) -> F64 {
+  max(max(other.low.y - @high.y, @low.y - other.high.y), 0.0)
+}
+
+fn Rectangle.distance_to(self, other: Rectangle) -> F64 { @gap_x(other).hypot(@gap_y(other)) }
 
 // Unless they meet, a rectangle and an edge are nearest at a corner of one or an end of the other.
 fn Rectangle.is_near(self, edge: Edge, setback: Setback) -> Bool {
@@ -147,6 +151,8 @@ fn footprint(grid: Grid, across: Int, row: Int) -> Rectangle {
 
 // A center is inside if the boundary crosses its row an odd number of times to the west of it.
 fn Boundary.centers_inside(self, grid: Grid, extent: Extent) -> List<Bool> {
+  claim result.size == extent.width * extent.length
+
   var inside = List<Bool>()
   for row in 0..extent.length {
     y = grid.y_of(row)
@@ -159,33 +165,99 @@ fn Boundary.centers_inside(self, grid: Grid, extent: Extent) -> List<Bool> {
   inside
 }
 
-// Returns a range of places along an axis that includes all the cells between two distances from
-// the first cell's center.
-fn places_between(low: F64, high: F64, side: F64, count: Int) -> (Int, Int) {
-  ((low / side - 1.0).to_int_clamped(0, count), (high / side + 2.0).to_int_clamped(0, count))
+// Whether a side of the property comes within the setback of a column.
+fn rules_out(edge: Edge, setback: Setback, grid: Grid, across: Int, row: Int) -> Bool {
+  (column, bounds) = (footprint(grid, across, row), edge.bounds())
+  column.gap_x(bounds) <= setback
+    and column.gap_y(bounds) <= setback
+    and column.is_near(edge, setback)
+}
+
+// Returns the range of places that a side could rule out, along one axis.
+inline fn places_near(count: Size, is_near: fn(Int) -> Bool) -> (Int, Int) {
+  var start = 0, end = Int(count)
+  while start < end and not is_near(start) { start += 1 }
+  while start < end and not is_near(end - 1) { end -= 1 }
+  (start, end)
+}
+
+data Window { west: Int, east: Int, south: Int, north: Int }
+
+fn window_around(edge: Edge, setback: Setback, grid: Grid, extent: Extent) -> Window {
+  claim 0 <= result.west <= result.east <= extent.width
+  claim 0 <= result.south <= result.north <= extent.length
+  claim every row in 0..extent.length {
+    every across in 0..extent.width {
+      if rules_out(edge, setback, grid, across, row) {
+        result.west <= across < result.east and result.south <= row < result.north
+      }
+    }
+  }
+
+  bounds = edge.bounds()
+  (west, east) =
+    places_near(extent.width, across => footprint(grid, across, 0).gap_x(bounds) <= setback)
+  (south, north) =
+    places_near(extent.length, row => footprint(grid, 0, row).gap_y(bounds) <= setback)
+  Window { west, east, south, north }
+}
+
+fn rule_out(edit is_clear: [Bool], edge: Edge, setback: Setback, grid: Grid, extent: Extent) {
+  require is_clear.size == extent.width * extent.length
+  spec out = range_list(0, is_clear.size)
+    .map(at => rules_out(edge, setback, grid, at % extent.width, at / extent.width))
+  claim every at, is_left in is_clear { is_left == ((old is_clear)[at] and not out[at]) }
+
+  width = extent.width
+  Window { west, east, south, north } = window_around(edge, setback, grid, extent)
+  prove every at in 0..is_clear.size {
+    0 <= at / width < extent.length
+      and if out[at] { west <= at % width < east and south <= at / width < north } else { true }
+  }
+
+  for row in south..north {
+    invariant every at, is_left in is_clear {
+      is_left == ((old is_clear)[at] and not (at / width < row and out[at]))
+    }
+
+    for across in west..east {
+      invariant every at, is_left in is_clear {
+        is_left
+          == ((old is_clear)[at]
+            and not ((at / width < row or (at / width == row and at % width < across)) and out[at]))
+      }
+
+      at = row * width + across
+      prove at / width == row and at % width == across
+      if is_clear[at] and rules_out(edge, setback, grid, across, row) { is_clear[at] = false }
+    }
+  }
 }
 
 // Says of each column whether all of it is inside the boundary and at least `setback` from it.
 pub fn Boundary.clear_columns(self, setback: Setback, grid: Grid, extent: Extent) -> List<Bool> {
+  spec inside = @centers_inside(grid, extent)
+  claim result.size == extent.width * extent.length
+
+  // No side is overlooked, and no column is ruled out for any other reason.
+  claim every at, is_clear in result {
+    is_clear
+      == (inside[at] and not any edge in @edges {
+        rules_out(edge, setback, grid, at % extent.width, at / extent.width)
+      })
+  }
+
   var is_clear = @centers_inside(grid, extent)
-  for edge in @edges {
-    Rectangle { low, high } = edge.bounds()
-    (west, east) =
-      places_between(low.x - setback - grid.x, high.x + setback - grid.x, grid.size.x, extent.width)
-    (south, north) = places_between(
-      low.y - setback - grid.y,
-      high.y + setback - grid.y,
-      grid.size.y,
-      extent.length,
-    )
-    for row in south..north {
-      for across in west..east {
-        at = row * extent.width + across
-        if is_clear[at] and footprint(grid, across, row).is_near(edge, setback) {
-          is_clear[at] = false
-        }
-      }
+  for done, edge in @edges {
+    invariant is_clear.size == extent.width * extent.length
+    invariant every at, is_left in is_clear {
+      is_left
+        == (inside[at] and not any earlier in @edges[..done] {
+          rules_out(earlier, setback, grid, at % extent.width, at / extent.width)
+        })
     }
+
+    rule_out(edit is_clear, edge, setback, grid, extent)
   }
 
   is_clear

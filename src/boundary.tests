@@ -74,18 +74,27 @@ fn surrounds(corners: [Point], x: F64, y: F64) -> Bool {
   swept.abs() > 3.0
 }
 
-test "matches a walk along the boundary in small steps" (seed: u64) {
-  var rng = random.new(seed)
-  corners = List.filled_by(7, at => {
+fn random_corners(edit rng: random.Rng) -> List<Point> {
+  List.filled_by(7, at => {
     (turn, radius) = (tau * (F64(at) + rng.float()) / 7.0, 5.0 + 45.0 * rng.float())
     Point { x: 500_030.0 + radius * turn.cos(), y: 7_000_030.0 + radius * turn.sin() }
   })
+}
 
+const map_grid = Grid {
+  x: 500_000.0,
+  y: 7_000_000.0,
+  z: 0.0,
+  size: BlockSize { x: 8.0, y: 12.0, z: 1.0 },
+}
+
+const map_extent = Extent { width: 8, length: 6, levels: 1 }
+
+test "matches a walk along the boundary in small steps" (seed: u64) {
+  var rng = random.new(seed)
+  corners = random_corners(edit rng)
   setback = 0.1 + 12.0 * rng.float()
-  grid = Grid { x: 500_000.0, y: 7_000_000.0, z: 0.0, size: BlockSize { x: 8.0, y: 12.0, z: 1.0 } }
-  extent = Extent { width: 8, length: 6, levels: 1 }
-
-  for at, is_clear in through(corners).clear_columns(setback, grid, extent) {
+  for at, is_clear in through(corners).clear_columns(setback, map_grid, map_extent) {
     (x, y) = (500_000.0 + 8.0 * F64(at % 8), 7_000_000.0 + 12.0 * F64(at / 8))
     var nearest = F64.infinity()
     for side, from in corners {
@@ -103,5 +112,39 @@ test "matches a walk along the boundary in small steps" (seed: u64) {
     } else {
       expect not surrounds(corners, x, y) or nearest < setback + 0.25
     }
+  }
+}
+
+// The distance from a block of 8 by 12 to a side only falls and then rises along the side, so its
+// least can be closed in on.
+fn least_distance(from: Point, to: Point, x: F64, y: F64) -> F64 {
+  var low = 0.0, high = 1.0, least = F64.infinity()
+  for _ in 0..60 {
+    shares = [(2.0 * low + high) / 3.0, (low + 2.0 * high) / 3.0]
+    distances = shares.map(share => {
+      gap_x = (from.x - x + (to.x - from.x) * share).abs() - 4.0
+      gap_y = (from.y - y + (to.y - from.y) * share).abs() - 6.0
+      max(gap_x, 0.0).hypot(max(gap_y, 0.0))
+    })
+
+    if distances[0] < distances[1] { high = shares[1] } else { low = shares[0] }
+    least = min(least, distances[0])
+  }
+
+  least
+}
+
+test "a column is clear until the setback is just its distance from the boundary" (seed: u64) {
+  var rng = random.new(seed)
+  corners = random_corners(edit rng)
+  line = through(corners)
+  for at in rng.below(7)..48 by 7 {
+    (x, y) = (500_000.0 + 8.0 * F64(at % 8), 7_000_000.0 + 12.0 * F64(at / 8))
+    distances =
+      List.filled_by(7, side => least_distance(corners[side], corners[(side + 1) % 7], x, y))
+    room = distances.min() else panic("there are seven sides")
+    expect line.clear_columns(room, map_grid, map_extent)[at]
+      == (room > 0.0 and surrounds(corners, x, y))
+    expect not line.clear_columns(room + 2e-6, map_grid, map_extent)[at]
   }
 }
