@@ -1,4 +1,6 @@
 // The blocks as they're read, before the size of the grid is known, and stacking them in columns.
+part stacking
+
 import parallel
 import ./cone { Extent }
 
@@ -90,8 +92,8 @@ inline fn pack(edit wide: List<Value>, value: Int) -> i32 {
   i32(Int(i32.min_value()) + wide.size - 1)
 }
 
-inline fn Batch.unpacked(self, narrow: i32) -> Int {
-  if narrow >= least_narrow { narrow } else { @wide[Int(narrow) - i32.min_value()] }
+inline fn unpack(wide: [Value], narrow: i32) -> Int {
+  if narrow >= least_narrow { narrow } else { wide[Int(narrow) - i32.min_value()] }
 }
 
 pub fn Batch.new() -> Batch {
@@ -185,115 +187,44 @@ fn Run.aim_at(edit self, next: Position) {
   @down = i8((Int(next.level) - @start.level).sign())
 }
 
-// Returns the least of the blocks' positions along an axis, and how many there are from it to the
-// greatest.
-pub fn span(batches: [Batch], along: fn(Position) -> i32) -> (Int, Int) {
-  var least = Int.max_value(), greatest = Int.min_value()
-  for batch in batches {
-    for run in batch.runs {
-      (first, last) = (Int(along(run.start)), Int(along(run.position(run.count - 1))))
-      (least, greatest) = (min(least, min(first, last)), max(greatest, max(first, last)))
+// All the blocks of some batches, in the order of the file.
+pub spec fn listed_in(batches: [Batch]) -> [Block] {
+  last = batches.last() else return []
+  listed_in(batches[..batches.size - 1]) + last.listed
+}
+
+pub spec fn is_between(low: Position, position: Position, high: Position) -> Bool {
+  low.across <= position.across <= high.across
+    and low.row <= position.row <= high.row
+    and low.level <= position.level <= high.level
+}
+
+inline fn combined(a: Position, b: Position, choose: fn(i32, i32) -> i32) -> Position {
+  Position {
+    across: choose(a.across, b.across),
+    row: choose(a.row, b.row),
+    level: choose(a.level, b.level),
+  }
+}
+
+// Returns the least and the greatest of the blocks' positions along each axis.
+pub fn corners(batches: [Batch]) -> (Position, Position) {
+  claim every block in listed_in(batches) { is_between(result.0, block.position, result.1) }
+
+  var low = Position { across: i32.max_value(), row: i32.max_value(), level: i32.max_value() }
+  var high = Position { across: i32.min_value(), row: i32.min_value(), level: i32.min_value() }
+  for done, batch in batches {
+    invariant every block in listed_in(batches[..done]) { is_between(low, block.position, high) }
+
+    for n, run in batch.runs {
+      invariant every block in listed_in(batches[..done]) { is_between(low, block.position, high) }
+      invariant every at in 0..batch.firsts[n] { is_between(low, batch.listed[at].position, high) }
+
+      last = run.position(run.count - 1)
+      low = combined(low, combined(run.start, last, min), min)
+      high = combined(high, combined(run.start, last, max), max)
     }
   }
 
-  (least, greatest - least + 1)
-}
-
-// Each column's cells from the top of the grid down, of which the first `grounds[at]` are air.
-pub data Stacks { columns: List<List<Int>>, grounds: List<Size> }
-
-// A column's next block is at `level`, and should be at `expected`.
-pub data Misplaced { across: Int, row: Int, level: Int, expected: Int }
-
-// The rows are stacked in this many bands, each of which is small enough to stay in the cache.
-const band_count = 48
-
-// `origin` is the position of the grid's first cell, and the grid has to hold every block.
-pub fn stack(batches: [Batch], origin: Position, extent: Extent) -> Stacks fails Misplaced {
-  rows = extent.length.ceil_div(band_count)
-  bands = parallel.filled_by(extent.length.ceil_div(rows), band => {
-    band_origin = Position { ..origin, row: i32(origin.row + band * rows) }
-    stack_band(batches, band_origin, Extent {
-      ..extent,
-      length: min(rows, extent.length - band * rows),
-    })
-  })
-
-  var stacks = Stacks { columns: [], grounds: [] }
-  stacks.columns.reserve_exact(extent.width * extent.length)
-  stacks.grounds.reserve_exact(extent.width * extent.length)
-  for band in take bands {
-    Stacks { columns, grounds } = take band else fail first_misplaced(batches, origin, extent)
-    stacks.columns.append(columns)
-    stacks.grounds.append(grounds)
-  }
-
-  stacks
-}
-
-// Stacks the blocks that are in some rows. Returns none if one is listed twice or is missing.
-fn stack_band(batches: [Batch], origin: Position, extent: Extent) -> Stacks? {
-  var cells = List.filled(extent.width * extent.length * extent.levels, unlisted)
-  for batch in batches {
-    var first = 0
-    for run in batch.runs {
-      (start, end) = run.within_rows(origin.row, extent.length)
-      if start < end {
-        position = run.position(start)
-        column = Int(position.row - origin.row) * extent.width + position.across - origin.across
-        var at = column * extent.levels + position.level - origin.level
-        stride = (run.north * extent.width + run.east) * extent.levels + run.down
-        for narrow in batch.narrow[first + start..first + end] {
-          if replace(edit cells[at], batch.unpacked(narrow)) != unlisted { return none }
-          at += stride
-        }
-      }
-
-      first += run.count
-    }
-  }
-
-  var stacks = Stacks { columns: [], grounds: [] }
-  for at in 0..cells.size by extent.levels {
-    edit column = cells[at..at + extent.levels]
-    ground = column.find_where(value => value != unlisted) else 0
-    end = (column.find_last_where(value => value != unlisted) else -1) + 1
-    column[..ground].fill(0)
-    if column[..end].has(unlisted) { return none }
-    stacks.columns.push(copy column[..end])
-    stacks.grounds.push(ground)
-  }
-
-  stacks
-}
-
-// Returns the range of the run's blocks that are in `count` rows from `south`.
-inline fn Run.within_rows(self, south: Int, count: Int) -> (Int, Int) {
-  row = @start.row - south
-  match @north {
-    0 => (0, if 0 <= row < count { Int(@count) } else { 0 })
-    1 => (max(-row, 0), min(count - row, @count))
-    else => (max(row - count + 1, 0), min(row + 1, @count))
-  }
-}
-
-// Finds the highest block that doesn't continue its column, and the first in the file of those.
-fn first_misplaced(batches: [Batch], origin: Position, extent: Extent) -> Misplaced {
-  var positions = List<Position>()
-  for batch in batches {
-    for run in batch.runs {
-      for at in 0..run.count { positions.push(run.position(at)) }
-    }
-  }
-
-  positions.sort_by_int(position => Int(position.level))
-  var next_levels = List<Int?>.filled(extent.width * extent.length, none)
-  for position in positions {
-    (across, row) = (Int(position.across) - origin.across, Int(position.row) - origin.row)
-    level = Int(position.level) - origin.level
-    expected = replace(edit next_levels[row * extent.width + across], level + 1) else level
-    if level != expected { return Misplaced { across, row, level, expected } }
-  }
-
-  panic("a band found a misplaced block")
+  (low, high)
 }

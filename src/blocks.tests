@@ -18,7 +18,7 @@ fn stacked(blocks: [(Position, Int)], extent: Extent) -> Stacks {
     batch
   })
 
-  stack(batches, origin, extent)
+  stack(batches, Frame { origin, extent })
 }
 
 fn at(across: Int, row: Int, level: Int) -> Position {

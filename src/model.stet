@@ -1,7 +1,7 @@
 // The planner's block model: its rows are put on a grid, and the ground is found above each column.
 part pieces
 
-import ./blocks { Batch, Misplaced, Position }
+import ./blocks { Batch, Frame, Misplaced, Position }
 import ./cells { Cells, powers_of_ten }
 import ./cone { BlockSize, Extent, max_count }
 import ./input { BadInput, Coordinate, Table }
@@ -140,15 +140,19 @@ pub fn Reader.finish(take self) -> Model {
   if not @unfinished.is_empty() { @add_line(replace(edit @unfinished, [])) }
   @file.end()
   if @batches.is_empty() { fail BadInput { message: "there are no blocks" } }
-  (west, width) = blocks.span(@batches, position => position.across)
-  (south, length) = blocks.span(@batches, position => position.row)
-  (top, levels) = blocks.span(@batches, position => position.level)
+  (low, high) = blocks.corners(@batches)
+  (west, width) = (Int(low.across), Int(high.across) - low.across + 1)
+  (south, length) = (Int(low.row), Int(high.row) - low.row + 1)
+  (top, levels) = (Int(low.level), Int(high.level) - low.level + 1)
   check_size(width, length, levels, @batches.sum(batch => batch.count()))
 
   extent = Extent { width: width + 2, length: length + 2, levels }
   grid = Grid { ..@grid, x: @grid.x_of(west - 1), y: @grid.y_of(south - 1), z: @grid.z_of(top) }
   origin = Position { across: i32(west - 1), row: i32(south - 1), level: i32(top) }
-  stacks = blocks.stack(@batches, origin, extent) catch block { fail describe(grid, block) }
+  stacks = blocks.stack(@batches, Frame { origin, extent }) catch block {
+    fail describe(grid, block)
+  }
+
   var columns = take stacks.columns, grounds = take stacks.grounds
   guess_ground(edit columns, edit grounds, extent.width)
   Model { grid, extent, columns: Frozen.of(columns), grounds, rounded_values: @rounded_values }
