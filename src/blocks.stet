@@ -193,6 +193,16 @@ pub spec fn listed_in(batches: [Batch]) -> [Block] {
   listed_in(batches[..batches.size - 1]) + last.listed
 }
 
+pub fn append(edit batches: List<Batch>, position: Position, value: Int) {
+  claim listed_in(batches) == listed_in(old batches) + [Block { position, value }]
+
+  if (batches.last()?.count() else max_batch) >= max_batch { batches.push(Batch()) }
+  prove listed_in(batches) == listed_in(old batches)
+  spec earlier = batches[..batches.size - 1]
+  batches[batches.size - 1].add(position, value)
+  prove batches[..batches.size - 1] == earlier
+}
+
 pub spec fn is_between(low: Position, position: Position, high: Position) -> Bool {
   low.across <= position.across <= high.across
     and low.row <= position.row <= high.row

@@ -1,7 +1,7 @@
 // The planner's block model: its rows are put on a grid, and the ground is found above each column.
 part pieces
 
-import ./blocks { Batch, Frame, Misplaced, Position }
+import ./blocks { Batch, Block, Frame, Misplaced, Position }
 import ./cells { Cells, powers_of_ten }
 import ./cone { BlockSize, Extent, max_count }
 import ./input { BadInput, Coordinate, Table }
@@ -109,10 +109,7 @@ pub fn Reader.add_line(edit self, line: [u8]) {
   }
 
   (x, y, z) = (@file.coordinate(0), @file.coordinate(1), @file.coordinate(2))
-  if @batches.is_empty() {
-    @grid = Grid { x, y, z, size: @grid.size }
-    @batches.push(Batch())
-  }
+  if @batches.is_empty() { @grid = Grid { x, y, z, size: @grid.size } }
 
   position = Position {
     across: @blocks_in(0, x - @grid.x, @grid.size.x),
@@ -121,8 +118,7 @@ pub fn Reader.add_line(edit self, line: [u8]) {
   }
 
   value = @read_value()
-  if @batches[@batches.size - 1].count() == blocks.max_batch { @batches.push(Batch()) }
-  @batches[@batches.size - 1].add(position, value.units)
+  blocks.append(edit @batches, position, value.units)
 }
 
 // Memory goes by the size of the grid, which one mistyped coordinate could make enormous.
@@ -140,22 +136,48 @@ pub fn Reader.finish(take self) -> Model {
   if not @unfinished.is_empty() { @add_line(replace(edit @unfinished, [])) }
   @file.end()
   if @batches.is_empty() { fail BadInput { message: "there are no blocks" } }
-  (low, high) = blocks.corners(@batches)
-  (west, width) = (Int(low.across), Int(high.across) - low.across + 1)
-  (south, length) = (Int(low.row), Int(high.row) - low.row + 1)
-  (top, levels) = (Int(low.level), Int(high.level) - low.level + 1)
-  check_size(width, length, levels, @batches.sum(batch => batch.count()))
+  lay_out(@batches, @grid, @rounded_values)
+}
+
+// The grid whose first cell is at `origin` on this one.
+fn Grid.moved_to(self, origin: Position) -> Grid {
+  Grid { ..self, x: @x_of(origin.across), y: @y_of(origin.row), z: @z_of(origin.level) }
+}
+
+// Whether the model's blocks are just those that were listed, each once and in its own cell.
+spec fn Model.has_just(self, listed: [Block], origin: Position) -> Bool {
+  frame = Frame { origin, extent: @extent }
+  (every block in listed { frame.has(block.position) })
+    and frame.holds(@columns, @grounds, listed)
+    and frame.has_no_repeat(listed)
+}
+
+// The blocks' positions are on the grid `anchor`.
+fn lay_out(batches: [Batch], anchor: Grid, rounded_values: Int) -> Model {
+  claim if succeeds {
+    any origin: Position {
+      result.has_just(blocks.listed_in(batches), origin)
+        and identical(result.grid, anchor.moved_to(origin))
+    }
+  }
+
+  (low, high) = blocks.corners(batches)
+  (width, length) = (Int(high.across) - low.across + 1, Int(high.row) - low.row + 1)
+  levels = Int(high.level) - low.level + 1
+  check_size(width, length, levels, batches.sum(batch => batch.count()))
 
   extent = Extent { width: width + 2, length: length + 2, levels }
-  grid = Grid { ..@grid, x: @grid.x_of(west - 1), y: @grid.y_of(south - 1), z: @grid.z_of(top) }
-  origin = Position { across: i32(west - 1), row: i32(south - 1), level: i32(top) }
-  stacks = blocks.stack(@batches, Frame { origin, extent }) catch block {
+  origin = Position { across: low.across - 1, row: low.row - 1, level: low.level }
+  grid = anchor.moved_to(origin)
+  stacks = blocks.stack(batches, Frame { origin, extent }) catch block {
     fail describe(grid, block)
   }
 
   var columns = take stacks.columns, grounds = take stacks.grounds
   guess_ground(edit columns, edit grounds, extent.width)
-  Model { grid, extent, columns: Frozen.of(columns), grounds, rounded_values: @rounded_values }
+  model = Model { grid, extent, columns: Frozen.of(columns), grounds, rounded_values }
+  prove model.has_just(blocks.listed_in(batches), origin)
+  model
 }
 
 // Says what's wrong when a column's next block isn't at the level that it should be.
@@ -173,14 +195,26 @@ fn describe(grid: Grid, block: Misplaced) -> BadInput {
 // Gives each undescribed column the ground of the nearest described one, counting along rows and
 // across them, and of the highest if several are as near.
 fn guess_ground(edit columns: [List<Int>], edit grounds: [Size], width: Int) {
-  var distances = columns.map(column => if column.is_empty() { columns.size } else { 0 })
+  require grounds.size == columns.size
+  claim keeps_blocks(old columns, old grounds, columns, grounds)
+
+  var distances = columns.map(column => Size(if column.is_empty() { columns.size } else { 0 }))
   for at in 0..columns.size {
+    invariant keeps_blocks(old columns, old grounds, columns, grounds) and columns == old columns
+    invariant distances.size == columns.size
+      and every other, column in old columns { column.is_empty() or distances[other] == 0 }
+
     if distances[at] == 0 { continue }
     if at % width > 0 { take_if_nearer(edit grounds, edit distances, at, at - 1) }
     if at >= width { take_if_nearer(edit grounds, edit distances, at, at - width) }
   }
 
   for at in reverse 0..columns.size {
+    invariant keeps_blocks(old columns, old grounds, columns, grounds)
+      and every other in 0..at { columns[other] == (old columns)[other] }
+    invariant distances.size == columns.size
+      and every other, column in old columns { column.is_empty() or distances[other] == 0 }
+
     if distances[at] == 0 { continue }
     if at % width < width - 1 { take_if_nearer(edit grounds, edit distances, at, at + 1) }
     if at + width < columns.size { take_if_nearer(edit grounds, edit distances, at, at + width) }
@@ -188,7 +222,26 @@ fn guess_ground(edit columns: [List<Int>], edit grounds: [Size], width: Int) {
   }
 }
 
-fn take_if_nearer(edit grounds: [Size], edit distances: [Int], at: Int, neighbor: Int) {
+// Whether the described columns are as they were, and the others still have no blocks.
+spec fn keeps_blocks(
+  before: [List<Int>],
+  old_grounds: [Size],
+  after: [List<Int>],
+  grounds: [Size],
+) -> Bool {
+  after.size == before.size
+    and grounds.size == before.size
+    and old_grounds.size == before.size
+    and every at, column in before {
+      if column.is_empty() {
+        after[at].size <= grounds[at]
+      } else {
+        after[at] == column and grounds[at] == old_grounds[at]
+      }
+    }
+}
+
+fn take_if_nearer(edit grounds: [Size], edit distances: [Size], at: Int, neighbor: Int) {
   if (distances[neighbor] + 1, grounds[neighbor]) < (distances[at], grounds[at]) {
     distances[at] = distances[neighbor] + 1
     grounds[at] = grounds[neighbor]
