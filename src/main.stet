@@ -7,7 +7,7 @@ import ./boundary { Boundary, Setback }
 import ./cone { BlockSize, Length }
 import ./input { BadInput }
 import ./model { Model, Piece }
-import ./plan { Plan }
+import ./plan
 import ./report
 import ./slopes
 
@@ -121,12 +121,12 @@ fn prepare_folder(options: Options) {
 
 // The old results go first and the summary comes last. So whenever a run stops, the folder's files
 // describe one pit, and they're all there if the summary is.
-fn save(folder: Path, deposit: Model, best: Plan) {
+fn save(folder: Path, results: report.Files) {
   _lock = io.lock("{folder}/")
   for name in output_names { io.remove("{folder}/{name}") }
-  io.save_with("{folder}/blocks.csv", add => report.write_blocks(deposit, best, add))
-  io.save_with("{folder}/depth.asc", add => report.write_depths(deposit, best, add))
-  io.save("{folder}/summary.txt", report.summary(deposit, best))
+  io.save_with("{folder}/blocks.csv", add => for piece in results.blocks { add(piece) })
+  io.save("{folder}/depth.asc", results.depths)
+  io.save("{folder}/summary.txt", results.summary)
 }
 
 fn print_notes(deposit: Model, is_clear: [Bool]) {
@@ -159,9 +159,9 @@ fn run(options: Options) {
   }
 
   print_notes(deposit, is_clear)
-  best = plan.make(deposit, limits, is_clear)
-  save(options.out.path(), deposit, best)
-  io.with_stdout(add => add(report.summary(deposit, best)))
+  results = report.files(deposit, plan.make(deposit, limits, is_clear))
+  save(options.out.path(), results)
+  io.with_stdout(add => add(results.summary))
 }
 
 fn report_error(exit_code: u8, message: Str) -> u8 {

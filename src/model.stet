@@ -40,7 +40,16 @@ pub data Model {
 }
   where columns.size == extent.width * extent.length,
     grounds.size == columns.size,
-    every at, ground in grounds { ground <= columns[at].size and is_air(columns[at][..ground]) }
+    every at, ground in grounds {
+      ground <= columns[at].size <= extent.levels and is_air(columns[at][..ground])
+    },
+    every at, ground in grounds { ground == columns[at].size or is_inside_ring(extent, at) }
+
+fn is_inside_ring(extent: Extent, at: Size) -> Bool {
+  extent.width > 0
+    and 0 < at % extent.width < extent.width - 1
+    and 0 < at / extent.width < extent.length - 1
+}
 
 fn is_air(cells: [Int]) -> Bool { cells.all(value => value == 0) }
 

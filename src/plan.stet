@@ -8,6 +8,13 @@ import ./slopes { Slopes }
 // `dug` has the number of blocks to dig from the top of each of the model's columns.
 pub data Plan { dug: List<Int>, value: Money }
 
+// Whether the plan digs only the model's blocks, and its value is their sum.
+pub spec fn Plan.is_for(self, model: Model) -> Bool {
+  @dug.size == model.columns.size
+    and (every at, count in @dug { 0 <= count <= model.blocks(at).size })
+    and @value.units == range_list(0, @dug.size).sum(at => column_worth(model.blocks(at), @dug[at]))
+}
+
 // Whether `floors` is a shell that the planner could dig down to, in cells from the top of the
 // grid. It may take all of a clear column, and only the air of any other. Its walls stand
 // everywhere.
@@ -41,11 +48,8 @@ pub spec fn value_above(model: Model, floors: [Int]) -> Int {
 pub fn make(model: Model, slopes: Slopes, is_clear: [Bool]) -> Plan {
   require is_clear.size == model.columns.size
   spec walls = Cone(slopes, model.grid.size, model.extent)
-  claim result.dug.size == model.columns.size
-  claim every at, count in result.dug { 0 <= count <= model.blocks(at).size }
+  claim result.is_for(model)
   claim every at, count in result.dug { is_clear[at] or count == 0 }
-  claim result.value.units
-    == range_list(0, model.columns.size).sum(at => column_worth(model.blocks(at), result.dug[at]))
 
   // The plan digs down to a shell, and no other shell is worth more.
   claim any floors: List<Int> {

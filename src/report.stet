@@ -1,110 +1,135 @@
 // Writes a plan as a list of blocks, a depth map and a summary.
+part block_list, depth_map
+
 import parallel
 import ./cone { Extent }
 import ./model { Model, Money, length_text }
 import ./plan { Plan }
+import ./site { column_worth }
 
-// The depth map's value where the model has no blocks.
-const no_data = "-9999"
+// The list of blocks is in pieces, to be saved one after another.
+pub data Files { blocks: List<List<u8>>, depths: List<u8>, summary: Text }
 
-fn money_text(amount: Money) -> Text { amount.text().without_trailing_zeros() }
+pub fn files(model: Model, plan: Plan) -> Files {
+  proved require plan.is_for(model)
+  spec names = Labels(model)
+  spec levels = range_list(0, model.extent.levels)
+  spec columns = range_list(0, model.columns.size)
 
-// Adds what `money_text` gives for this many of Money's units.
-inline fn add_money(edit out: List<u8>, units: Int) {
-  if units < 0 { out.push('-') }
-  (whole, fraction) = (units.abs() / 10_000, units.abs() % 10_000)
-  out.extend_number(whole, 10)
-  if fraction == 0 { return }
-  digits = [fraction / 1000, fraction / 100 % 10, fraction / 10 % 10, fraction % 10]
-  out.extend([
-    '.',
-    '0' + u8(digits[0]),
-    '0' + u8(digits[1]),
-    '0' + u8(digits[2]),
-    '0' + u8(digits[3]),
-  ])
-  out.truncate(
-    out.size - Int(fraction % 10 == 0) - Int(fraction % 100 == 0) - Int(fraction % 1000 == 0)
+  // The list has a line for each block that's dug, a level at a time from the top.
+  claim joined(result.blocks)
+    == blocks_header.bytes
+      + levels.flat_map(level => lines(model, plan, names, level, 0, columns.size))
+
+  // The map has the depth of each column's dug blocks.
+  claim result.depths
+    == map_header(model).bytes + map_rows(model, plan, names, model.extent.length - 2)
+
+  // The summary has the number of lines in the list, the greatest depth, and the list's total.
+  claim result.summary == summary(
+    model,
+    levels.sum(level => columns.sum(at => Int(is_dug(model, plan, at, level)))),
+    plan.dug.max() else 0,
+    Money.units(levels.sum(level => columns.sum(at => dug_value(model, plan, at, level)))),
   )
-}
 
-// Returns each level's lines for some rows. `xs` and `zs` have each coordinate and the comma after
-// it.
-fn lines_by_level(
-  model: Model,
-  plan: Plan,
-  south: Int,
-  north: Int,
-  xs: [Text],
-  zs: [Text],
-) -> List<List<u8>> {
-  var levels = List.filled(zs.size, List<u8>())
-  for row in south..north {
-    y = "{length_text(model.grid.y_of(row))},"
-    for across, x in xs {
-      at = row * xs.size + across
-      ground = model.grounds[at]
-      for below, value in model.blocks(at)[..plan.dug[at]] {
-        edit out = levels[ground + below]
-        out.extend(x)
-        out.extend(y)
-        out.extend(zs[ground + below])
-        add_money(edit out, value)
-        out.push('\n')
-      }
-    }
+  proof levels_add_up(model, plan)
+  labels = Labels(model)
+  Files {
+    blocks: block_list(model, plan, labels),
+    depths: depth_map(model, plan, labels),
+    summary: summary(model, plan.dug.sum(), plan.dug.max() else 0, plan.value),
   }
-
-  levels
 }
 
-// The rows are turned into text in this many bands.
-const band_count = 32
+fn summary(model: Model, count: Int, deepest: Int, total: Money) -> Text {
+  "blocks to dig: {count}\n"
+    + "greatest depth: {depth_text(model, deepest)}\n"
+    + "total value: {money_text(total)}\n"
+}
 
-// The blocks go a level at a time from the top, so each comes after all that it depends on.
-pub fn write_blocks<E>(model: Model, plan: Plan, add: fn([u8]) fails E) {
+spec fn is_dug(model: Model, plan: Plan, at: Int, level: Int) -> Bool {
+  0 <= level - (model.grounds.get(at) else 0) < (plan.dug.get(at) else 0)
+}
+
+spec fn dug_value(model: Model, plan: Plan, at: Int, level: Int) -> Int {
+  if is_dug(model, plan, at, level) and model.columns.get(at) is some(column) {
+    column.get(level) else 0
+  } else {
+    0
+  }
+}
+
+// Each coordinate with the comma after it, and the depth of each number of blocks.
+data Labels { xs: List<Text>, ys: List<Text>, zs: List<Text>, depths: List<Text> }
+
+fn Labels.new(model: Model) -> Labels {
   Extent { width, length, levels } = model.extent
-  xs = List.filled_by(width, across => "{length_text(model.grid.x_of(across))},")
-  zs = List.filled_by(levels, level => "{length_text(model.grid.z_of(level))},")
-  rows = length.ceil_div(band_count)
-  bands = parallel.filled_by(length.ceil_div(rows), band => {
-    lines_by_level(model, plan, band * rows, min((band + 1) * rows, length), xs, zs)
-  })
-
-  add("x,y,z,value\n")
-  for level in 0..levels {
-    for band in bands { add(band[level]) }
+  Labels {
+    xs: List.filled_by(width, across => "{length_text(model.grid.x_of(across))},"),
+    ys: List.filled_by(length, row => "{length_text(model.grid.y_of(row))},"),
+    zs: List.filled_by(levels, level => "{length_text(model.grid.z_of(level))},"),
+    depths: List.filled_by(levels + 1, blocks => depth_text(model, blocks)),
   }
+}
+
+spec fn label(texts: [Text], at: Int) -> [u8] {
+  if texts.get(at) is some(text) { text.bytes } else { [] }
 }
 
 fn depth_text(model: Model, blocks: Int) -> Text { length_text(F64(blocks) * model.grid.size.z) }
+fn money_text(amount: Money) -> Text { amount.text().without_trailing_zeros() }
 
-// An Esri ASCII grid, north row first, without the ring around the model. Its `dx` and `dy` for
-// cells that aren't square are GDAL's extension.
-pub fn write_depths<E>(model: Model, plan: Plan, add: fn([u8]) fails E) {
-  (width, length, size) = (model.extent.width, model.extent.length, model.grid.size)
-  add("ncols {width - 2}\nnrows {length - 2}\n")
-  add("xllcorner {length_text(model.grid.x + size.x / 2.0)}\n")
-  add("yllcorner {length_text(model.grid.y + size.y / 2.0)}\n")
-  add(if size.x == size.y { "cellsize {size.x}\n" } else { "dx {size.x}\ndy {size.y}\n" })
-  add("NODATA_value {no_data}\n")
-  depths = List.filled_by((plan.dug.max() else 0) + 1, blocks => depth_text(model, blocks))
-  var line = ""
-  for row in reverse 1..length - 1 {
-    line.clear()
-    for across in 1..width - 1 {
-      at = row * width + across
-      if model.blocks(at).is_empty() { line.add(no_data) } else { line.add(depths[plan.dug[at]]) }
-      line.push(if across == width - 2 { '\n' } else { ' ' })
-    }
+// Going a level at a time, as the list does, gives each column's depth, and the plan's totals.
+pub proof fn levels_add_up(model: Model, plan: Plan) {
+  require plan.is_for(model)
 
-    add(line)
+  spec levels = range_list(0, model.extent.levels)
+  spec columns = range_list(0, model.columns.size)
+  claim every at, count in plan.dug {
+    count == levels.count(level => is_dug(model, plan, at, level))
   }
+
+  claim plan.dug.sum()
+    == levels.sum(level => columns.sum(at => Int(is_dug(model, plan, at, level))))
+  claim plan.value.units
+    == levels.sum(level => columns.sum(at => dug_value(model, plan, at, level)))
+
+  prove every at, count in plan.dug {
+    count == levels.count(level => is_dug(model, plan, at, level))
+      and count == levels.sum(level => Int(is_dug(model, plan, at, level)))
+      and column_worth(model.blocks(at), count)
+        == levels.sum(level => dug_value(model, plan, at, level))
+  } by {
+    column_adds_up(model, plan, at, model.extent.levels)
+  }
+
+  sum_by_rows_or_columns(
+    levels,
+    columns,
+    (level, at) => Int(is_dug(model, plan, at, level)),
+    level => columns.sum(at => Int(is_dug(model, plan, at, level))),
+    at => plan.dug.get(at) else 0,
+  )
+  sum_by_rows_or_columns(
+    levels,
+    columns,
+    (level, at) => dug_value(model, plan, at, level),
+    level => columns.sum(at => dug_value(model, plan, at, level)),
+    at => column_worth(model.blocks(at), plan.dug[at]),
+  )
 }
 
-pub fn summary(model: Model, plan: Plan) -> Text {
-  deepest = plan.dug.max() else panic("a model has columns")
-  "blocks to dig: {plan.dug.sum()}\n"
-    + "greatest depth: {depth_text(model, deepest)}\n"
-    + "total value: {money_text(plan.value)}\n"
+proof fn column_adds_up(model: Model, plan: Plan, at: Size, bottom: Size) {
+  require plan.is_for(model), at < model.columns.size
+
+  spec count = min(max(bottom - model.grounds[at], 0), plan.dug[at])
+  claim range_list(0, bottom).count(level => is_dug(model, plan, at, level)) == count
+  claim range_list(0, bottom).sum(level => Int(is_dug(model, plan, at, level))) == count
+  claim range_list(0, bottom).sum(level => dug_value(model, plan, at, level))
+    == column_worth(model.blocks(at), count)
+
+  decreases bottom
+
+  if bottom > 0 { column_adds_up(model, plan, at, bottom - 1) }
 }

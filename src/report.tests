@@ -14,22 +14,20 @@ fn sample_plan() -> Plan {
 }
 
 test "the blocks are listed from the top down" {
-  var out = List<u8>()
-  write_blocks(sample(0.1), sample_plan(), bytes => out.extend(bytes))
+  out = files(sample(0.1), sample_plan()).blocks.flat_map(piece => piece)
   expect out.utf8() == "x,y,z,value\n0.2,0,2.5,-1.25\n0.2,0,0,7\n0.3,0,0,100\n"
 }
 
 test "depths are measured from each column's own ground, with north at the top" {
   (size_y, header) =
     each((0.1, "yllcorner -0.05\ncellsize 0.1"), (4.0, "yllcorner -2\ndx 0.1\ndy 4"))
-  var out = List<u8>()
-  write_depths(sample(size_y), sample_plan(), bytes => out.extend(bytes))
+  out = files(sample(size_y), sample_plan()).depths
   expect out.utf8()
     == "ncols 2\nnrows 2\nxllcorner 0.15\n{header}\nNODATA_value -9999\n0 -9999\n5 2.5\n"
 }
 
 test "the summary" {
-  expect summary(sample(0.1), sample_plan())
+  expect files(sample(0.1), sample_plan()).summary
     == "blocks to dig: 3\ngreatest depth: 5\ntotal value: 105.75\n"
 }
 

@@ -1,0 +1,161 @@
+// The list of blocks to dig, which is turned into text on all cores.
+part of report
+
+// This many of Money's units, without trailing zeros.
+spec fn money_bytes(units: Int) -> [u8] {
+  text = fixed_point_text(units, 4)
+  zeros = Int(units % 10 == 0) + Int(units % 100 == 0) + Int(units % 1000 == 0)
+  text[..max(text.size - if units % 10_000 == 0 { 5 } else { zeros }, 0)]
+}
+
+inline fn add_money(edit out: List<u8>, units: Int) {
+  claim out == old out + money_bytes(units)
+
+  if units < 0 { out.push('-') }
+  (whole, fraction) = (units.abs() / 10_000, units.abs() % 10_000)
+  out.extend_number(whole, 10)
+  if fraction == 0 { return }
+  digits = [fraction / 1000, fraction / 100 % 10, fraction / 10 % 10, fraction % 10]
+  out.extend([
+    '.',
+    '0' + u8(digits[0]),
+    '0' + u8(digits[1]),
+    '0' + u8(digits[2]),
+    '0' + u8(digits[3]),
+  ])
+  out.truncate(
+    out.size - Int(fraction % 10 == 0) - Int(fraction % 100 == 0) - Int(fraction % 1000 == 0)
+  )
+}
+
+const blocks_header = "x,y,z,value\n"
+
+// A block's line, or nothing if it isn't dug.
+spec fn line(model: Model, plan: Plan, labels: Labels, level: Int, at: Int) -> [u8] {
+  width = model.extent.width
+  if width == 0 or not is_dug(model, plan, at, level) { return [] }
+  label(labels.xs, at % width)
+    + label(labels.ys, at / width)
+    + label(labels.zs, level)
+    + money_bytes(dug_value(model, plan, at, level))
+    + ['\n']
+}
+
+// One level's lines for the columns from `first` to just before `end`.
+spec fn lines(model: Model, plan: Plan, labels: Labels, level: Int, first: Int, end: Int) -> [u8] {
+  range_list(first, end).flat_map(at => line(model, plan, labels, level, at))
+}
+
+spec fn joined(pieces: [List<u8>]) -> [u8] { pieces.flat_map(piece => piece) }
+
+// Adds a column's line to each level at which it's dug.
+inline fn add_column(edit levels: [List<u8>], model: Model, plan: Plan, labels: Labels, at: Size) {
+  proved require plan.is_for(model)
+  claim every level, out in levels {
+    out == (old levels)[level] + line(model, plan, labels, level, at)
+  }
+
+  (x, y) = (labels.xs[at % model.extent.width], labels.ys[at / model.extent.width])
+  ground = model.grounds[at]
+  for below, value in model.blocks(at)[..plan.dug[at]] {
+    invariant every level, out in levels {
+      out
+        == (old levels)[level]
+          + if level < ground + below { line(model, plan, labels, level, at) } else { [] }
+    }
+
+    prove is_dug(model, plan, at, ground + below)
+      and dug_value(model, plan, at, ground + below) == value
+    edit out = levels[ground + below]
+    out.extend(x)
+    out.extend(y)
+    out.extend(labels.zs[ground + below])
+    add_money(edit out, value)
+    out.push('\n')
+  }
+}
+
+fn lines_by_level(
+  model: Model,
+  plan: Plan,
+  labels: Labels,
+  first: Size,
+  end: Size,
+) -> List<List<u8>> {
+  proved require plan.is_for(model), first <= end
+  claim result.size == model.extent.levels
+  claim every level, out in result { out == lines(model, plan, labels, level, first, end) }
+
+  var levels = List.filled(model.extent.levels, List<u8>())
+  for at in first..end {
+    invariant levels.size == model.extent.levels
+    invariant every level, out in levels { out == lines(model, plan, labels, level, first, at) }
+
+    add_column(edit levels, model, plan, labels, at)
+  }
+
+  levels
+}
+
+// The columns are turned into text in this many bands.
+const band_count = 32
+
+// The blocks go a level at a time from the top, so each comes after all that it depends on.
+fn block_list(model: Model, plan: Plan, labels: Labels) -> List<List<u8>> {
+  proved require plan.is_for(model)
+  claim joined(result)
+    == blocks_header.bytes + range_list(0, model.extent.levels)
+      .flat_map(level => lines(model, plan, labels, level, 0, model.columns.size))
+
+  starts = List.filled_by(band_count + 1, band => Size(model.columns.size * band / band_count))
+  prove every band in 0..band_count { starts[band] <= starts[band + 1] }
+  var bands = parallel.filled_by(
+    band_count,
+    band => lines_by_level(model, plan, labels, starts[band], starts[band + 1]),
+  )
+  spec written = bands
+  prove every band, pieces in written {
+    pieces.size == model.extent.levels and every level, piece in pieces {
+      piece == lines(model, plan, labels, level, starts[band], starts[band + 1])
+    }
+  }
+
+  var pieces: List<List<u8>> = [copy blocks_header.bytes]
+  for level in 0..model.extent.levels {
+    invariant joined(pieces)
+      == blocks_header.bytes + range_list(0, level)
+        .flat_map(done => lines(model, plan, labels, done, 0, model.columns.size))
+    invariant bands.size == band_count and every band, left in bands {
+      left.size == model.extent.levels
+        and every later in level..left.size { left[later] == written[band][later] }
+    }
+
+    spec above = joined(pieces)
+    for band in 0..band_count {
+      invariant joined(pieces) == above + lines(model, plan, labels, level, 0, starts[band])
+      invariant bands.size == band_count and every other, left in bands {
+        left.size == model.extent.levels and every later in level + Int(other < band)..left.size {
+          left[later] == written[other][later]
+        }
+      }
+
+      proof lines_join(model, plan, labels, level, starts[band], starts[band + 1])
+      pieces.push(replace(edit bands[band][level], []))
+    }
+  }
+
+  pieces
+}
+
+proof fn lines_join(model: Model, plan: Plan, labels: Labels, level: Int, middle: Size, end: Size) {
+  require middle <= end
+  claim lines(model, plan, labels, level, 0, end)
+    == lines(model, plan, labels, level, 0, middle) + lines(model, plan, labels, level, middle, end)
+
+  range_list_join(0, middle, end)
+  flat_map_join(
+    range_list(0, middle),
+    range_list(middle, end),
+    at => line(model, plan, labels, level, at),
+  )
+}

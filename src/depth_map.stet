@@ -1,0 +1,55 @@
+// The depth map, as an Esri ASCII grid.
+part of report
+
+// The value where the model has no blocks.
+const no_data = "-9999"
+
+// `dx` and `dy` for cells that aren't square are GDAL's extension.
+fn map_header(model: Model) -> Text {
+  size = model.grid.size
+  "ncols {model.extent.width - 2}\nnrows {model.extent.length - 2}\n"
+    + "xllcorner {length_text(model.grid.x + size.x / 2.0)}\n"
+    + "yllcorner {length_text(model.grid.y + size.y / 2.0)}\n"
+    + (if size.x == size.y { "cellsize {size.x}\n" } else { "dx {size.x}\ndy {size.y}\n" })
+    + "NODATA_value {no_data}\n"
+}
+
+// A column's depth, and what comes after it.
+spec fn map_cell(model: Model, plan: Plan, labels: Labels, across: Int, row: Int) -> [u8] {
+  at = row * model.extent.width + across
+  is_described = 0 <= at < model.columns.size and model.grounds[at] < model.columns[at].size
+  depth = if is_described { label(labels.depths, plan.dug.get(at) else 0) } else { no_data.bytes }
+  depth + [if across == model.extent.width - 2 { '\n' } else { ' ' }]
+}
+
+// The first `count` rows from the north, without the ring around the model.
+spec fn map_rows(model: Model, plan: Plan, labels: Labels, count: Int) -> [u8] {
+  range_list(0, count).flat_map(n => {
+    range_list(1, model.extent.width - 1)
+      .flat_map(across => map_cell(model, plan, labels, across, model.extent.length - 2 - n))
+  })
+}
+
+fn depth_map(model: Model, plan: Plan, labels: Labels) -> List<u8> {
+  claim result == map_header(model).bytes + map_rows(model, plan, labels, model.extent.length - 2)
+
+  Extent { width, length, .. } = model.extent
+  var out = map_header(model).into_bytes()
+  spec header = out
+  for n in 0..length - 2 {
+    invariant out == header + map_rows(model, plan, labels, n)
+
+    row = length - 2 - n
+    spec before = out
+    for across in 1..width - 1 {
+      invariant out
+        == before + range_list(1, across).flat_map(done => map_cell(model, plan, labels, done, row))
+
+      at = row * width + across
+      out.extend(if model.blocks(at).is_empty() { no_data } else { labels.depths[plan.dug[at]] })
+      out.push(if across == width - 2 { '\n' } else { ' ' })
+    }
+  }
+
+  out
+}
