@@ -32,9 +32,11 @@ Options is cli.Cli {
   out as "--out FOLDER"
 }
 
-type Failure = bad_input(Text) | bad_option(Text)
+// Only `save` changes a file, and only `run` calls it.
+claim never uses files except [files.read, io.make_folders, save]
+claim never uses save except [run]
 
-const output_names: List<Text> = ["summary.txt", "depth.asc", "blocks.csv"]
+type Failure = bad_input(Text) | bad_option(Text)
 
 fn parse_block_size(text: Str) -> BlockSize? {
   var sides = List<Length>()
@@ -101,32 +103,68 @@ fn read_boundary(file: cli.File) -> Boundary {
   }
 }
 
-fn would_overwrite(folder: Path, file: cli.File) -> Bool {
-  for name in output_names {
-    if io.is_same_file("{folder}/{name}", file.path()) { return true }
-  }
+// Where the results go.
+data Outputs { folder: Path, summary: Path, depths: Path, blocks: Path }
 
-  false
+spec fn Outputs.has(self, path: Path) -> Bool {
+  path == @summary or path == @depths or path == @blocks
+}
+
+// Whether the system has said that this isn't the input file, under any name.
+spec fn is_other_file(path: Path, input: cli.File) -> Bool {
+  any io.is_same_file(output, other) returned false { output == path and other == input.path() }
+}
+
+spec fn Outputs.spare(self, input: cli.File) -> Bool {
+  is_other_file(@summary, input) and is_other_file(@depths, input) and is_other_file(@blocks, input)
+}
+
+fn Outputs.would_overwrite(self, input: cli.File) -> Bool {
+  claim if succeeds and not result { @spare(input) }
+
+  io.is_same_file(@summary, input.path())
+    or io.is_same_file(@depths, input.path())
+    or io.is_same_file(@blocks, input.path())
 }
 
 // This comes before the search, so that a mistake in --out doesn't waste it.
-fn prepare_folder(options: Options) {
+fn prepare_folder(options: Options) -> Outputs {
+  claim if succeeds {
+    result.spare(options.model) and if options.boundary is some(file) { result.spare(file) }
+  }
+
   folder = options.out.path()
   io.make_folders(folder)
-  if would_overwrite(folder, options.model)
-      or (options.boundary is some(file) and would_overwrite(folder, file)) {
+  outputs = Outputs {
+    folder,
+    summary: "{folder}/summary.txt",
+    depths: "{folder}/depth.asc",
+    blocks: "{folder}/blocks.csv",
+  }
+
+  if outputs.would_overwrite(options.model)
+      or (options.boundary is some(file) and outputs.would_overwrite(file)) {
     fail Failure.bad_option("--out: the results would overwrite an input file")
   }
+
+  outputs
 }
 
 // The old results go first and the summary comes last. So whenever a run stops, the folder's files
 // describe one pit, and they're all there if the summary is.
-fn save(folder: Path, results: report.Files) {
-  _lock = io.lock("{folder}/")
-  for name in output_names { io.remove("{folder}/{name}") }
-  io.save_with("{folder}/blocks.csv", add => for piece in results.blocks { add(piece) })
-  io.save("{folder}/depth.asc", results.depths)
-  io.save("{folder}/summary.txt", results.summary)
+fn save(outputs: Outputs, results: report.Files) {
+  claim never uses files except [io.lock, io.remove, io.save, io.save_with]
+  claim before io.remove(path, _) { outputs.has(path) }
+  claim before io.save(path, _, _) { outputs.has(path) }
+  claim before io.save_with(path, _, _) { outputs.has(path) }
+
+  _lock = io.lock("{outputs.folder}/")
+  io.remove(outputs.summary)
+  io.remove(outputs.depths)
+  io.remove(outputs.blocks)
+  io.save_with(outputs.blocks, add => for piece in results.blocks { add(piece) })
+  io.save(outputs.depths, results.depths)
+  io.save(outputs.summary, results.summary)
 }
 
 fn print_notes(deposit: Model, is_clear: [Bool]) {
@@ -142,6 +180,25 @@ fn print_notes(deposit: Model, is_clear: [Bool]) {
 }
 
 fn run(options: Options) {
+  // An input is never removed or overwritten.
+  claim before save(outputs, _) {
+    outputs.spare(options.model) and if options.boundary is some(file) { outputs.spare(file) }
+  }
+
+  // The plan is made with the setback that was given, measured on the model's own grid.
+  claim before plan.make(deposit, _, is_clear) {
+    if options.setback is some(setback) {
+      any Boundary.clear_columns(_, width, grid, extent) returned found {
+        found == is_clear
+          and identical(width, setback)
+          and identical(grid, deposit.grid)
+          and extent == deposit.extent
+      }
+    } else {
+      every is_open in is_clear { is_open }
+    }
+  }
+
   size = parse_block_size(options.block_size)
     else fail Failure.bad_option("--block-size: give one length or three, from 0.001 to 1e9")
   limits = slopes.parse(options.slopes) catch e {
@@ -150,7 +207,7 @@ fn run(options: Options) {
 
   property: Boundary? = if options.boundary is some(file) { read_boundary(file) } else { none }
   deposit = read_model(options.model, size, options.value_column)
-  prepare_folder(options)
+  outputs = prepare_folder(options)
 
   is_clear = if property is some(line) and options.setback is some(setback) {
     line.clear_columns(setback, deposit.grid, deposit.extent)
@@ -160,7 +217,7 @@ fn run(options: Options) {
 
   print_notes(deposit, is_clear)
   results = report.files(deposit, plan.make(deposit, limits, is_clear))
-  save(options.out.path(), results)
+  save(outputs, results)
   io.with_stdout(add => add(results.summary))
 }
 

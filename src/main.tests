@@ -118,7 +118,9 @@ test "two runs into one folder act as if one ran after the other" with scenarios
   with_tool(() => check_concurrent(basic, "{basic} --boundary line.csv --setback 10"))
 }
 
-fn results() -> List<Text?> { output_names.map(name => read_file("out/{name}")) }
+fn results() -> List<Text?> {
+  ["summary.txt", "depth.asc", "blocks.csv"].map(name => read_file("out/{name}"))
+}
 
 test "whatever fails, the folder never mixes two pits" with scenarios {
   with_tool(() => {

@@ -14,6 +14,16 @@ code=0
 [ "$code" = 2 ]
 diff model.csv results/blocks.csv
 
+# Nor can an input that's linked to one of them.
+for flag in -s -P; do
+  rm -f linked.csv
+  ln "$flag" results/blocks.csv linked.csv
+  code=0
+  "$PROGRAM" linked.csv --block-size 10 --slopes 45 --out results 2> errors || code=$?
+  [ "$code" = 2 ]
+  diff model.csv linked.csv
+done
+
 # A file that's read on several cores gives what a pipe does, and its mistakes have the right line.
 awk 'BEGIN { print "x,y,z,value"; for (n = 0; n < 90000; n++)
   print n % 100 "," int(n / 100) % 100 "," int(n / 10000) "," n * 7919 % 1009 / 4 - 200 }' > long.csv
