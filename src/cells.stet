@@ -1,5 +1,7 @@
 // Finds the cells in many lines of CSV at once, and reads plain decimals from them. It only takes
 // lines whose every comma and line feed ends a cell. The CSV library reads the rest.
+part decimals
+
 import masks
 
 // Cell `n` is between the separators at `ends[n]` and `ends[n + 1]`.
@@ -107,8 +109,15 @@ pub fn Cells.trimmed(self, cell: Size) -> Str {
   (unquoted.utf8() else panic("it was cut from UTF-8 at ASCII")).trim()
 }
 
-// Whether two cells are the same. It may say no if they're long, or near the end of the text.
+// Whether two cells and their separators are the same. It may say no if they're long, or near the
+// end of the text.
 pub inline fn Cells.are_same(self, earlier: Size, cell: Size) -> Bool {
+  claim if result {
+    every at in 0..Int(@ends[cell + 1]) - @ends[cell] {
+      @text[@ends[earlier] + 1 + at] == @text[@ends[cell] + 1 + at]
+    }
+  }
+
   (from, start, end) = (Size(@ends[earlier]) + 1, Size(@ends[cell]) + 1, Size(@ends[cell + 1]))
   if start + 16 > @text.size { return false }
   (a, b) = (@text[from..from + 16], @text[start..start + 16])
@@ -123,47 +132,6 @@ pub const powers_of_ten = [1, 10, 100, 1000, 10_000, 100_000, 1_000_000, 10_000_
 // Reads a cell such as -12.50, with one to eight digits before any point and up to seven after it.
 // Returns none for any other, and may for one at the start of the text.
 pub inline fn Cells.decimal(self, cell: Size) -> Scaled? {
-  (sign_at, end) = @bounds(cell)
-  is_negative = @text[sign_at] == '-'
-  start = sign_at + Int(is_negative)
-  if start < 8 or start >= end { return none }
-
-  last = digits_before(@text, end, min(end - start, 8))
-  if non_digits(last) == 0 and end - start <= 8 {
-    return Scaled { digits: signed(value_of(last), is_negative), places: 0 }
-  }
-
-  places = non_digits(last).leading_zeros() / 8
-  point = end - places - 1
-  if places > 7 or @text[point] != '.' or not (1 <= point - start <= 8) { return none }
-  whole = digits_before(@text, point, point - start)
-  if non_digits(whole) != 0 { return none }
-  fraction = last & ~(u64.max_value() >> (8 * places))
-  digits = value_of(whole) * powers_of_ten[places] + value_of(fraction)
-  Scaled { digits: signed(digits, is_negative), places }
-}
-
-inline fn signed(magnitude: Int, is_negative: Bool) -> Int {
-  magnitude * (1 - 2 * Int(is_negative))
-}
-
-// Returns the `count` bytes before `end` as digits from 0 to 9, after leading zeros. The first is
-// the word's lowest byte.
-inline fn digits_before(text: [u8], end: Size, count: Int) -> u64 {
-  require 1 <= count <= 8
-
-  (text.load_le64(end - 8) ^ 0x3030_3030_3030_3030) & (u64.max_value() <<% (64 - 8 * count))
-}
-
-// Sets the top bit of each byte that's more than 9.
-inline fn non_digits(word: u64) -> u64 {
-  (((word & 0x7f7f_7f7f_7f7f_7f7f) + 0x7676_7676_7676_7676) | word) & 0x8080_8080_8080_8080
-}
-
-// Each product joins neighboring groups of digits, and what it carries out of the word isn't
-// needed.
-inline fn value_of(digits: u64) -> Int {
-  pairs = ((digits *% (1 + (10 << 8))) >> 8) & 0x00ff_00ff_00ff_00ff
-  fours = ((pairs *% (1 + (100 << 16))) >> 16) & 0x0000_ffff_0000_ffff
-  Int((fours *% (1 + (10_000 << 32))) >> 32)
+  (start, end) = @bounds(cell)
+  decimal_in(@text, start, end)
 }
