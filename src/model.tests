@@ -1,3 +1,4 @@
+import decimal
 import sim
 
 fn read_rows(rows: Str) -> Model {
@@ -131,4 +132,48 @@ test "profits that only overflow across pieces are refused at their line" {
   expect reader.add_piece(Piece(copy "\n0,0,5,2e14\n".bytes, reader.layout())) fails BadInput {
     message: "line 7: the profits add up to more than 4e14, so give them in a larger unit",
   }
+}
+
+// Reads a block at the origin and then one more, which can be parsed with its piece or as a line.
+fn read_second(row: Str, side: cone.Length, is_fast: Bool) -> Model {
+  var reader = Reader(BlockSize { x: side, y: side, z: side }, "value")
+  reader.add_piece(Piece(copy "note,x,y,z,value\nfirst,0,0,0,1".bytes, none))
+  reader.add_piece(Piece(copy "\n".bytes, none))
+  piece = Piece(copy "\nthe second,{row}\n".bytes, if is_fast { reader.layout() } else { none })
+  was_parsed = piece.rows is not none
+  reader.add_piece(piece)
+  expect was_parsed == is_fast
+  reader.finish()
+}
+
+test "a value is the same with any number of places, on either path" (digits: i32) {
+  places = each(0..8)
+  cell = decimal.text(digits, places)
+  model = read_second("0,0,-1,{cell}", 1.0, is_fast: each(true, false))
+  expect model.blocks(4) == [10_000, Int(digits).mul_div(10_000, 10.pow(places), :half_even) else 0]
+  expect model.rounded_values == Int(Int(digits) * 10_000 % 10.pow(places) != 0)
+}
+
+test "a coordinate is placed with any number of places, on either path" {
+  // A tenth of it, or ten times it, would be on the grid too.
+  (places, is_fast) = (each(0..8), each(true, false))
+  x = if places == 0 { "10" } else { "10.{"0".repeat(places)}" }
+  expect read_second("{x},0,0,2", 1.0, is_fast).extent.width == 13
+}
+
+test "a center may be off the grid by 1% of a side and no more, on either path" {
+  (axis, sign, is_fast) = (each(0..3), each("", "-"), each(true, false))
+  (near, far) = each(("10.0999", "10.1001"), ("9.9001", "9.8999"))
+  rows = [near, far].map(
+    place => List.filled_by(3, at => if at == axis { "{sign}{place}" } else { "0" }).join(",")
+  )
+  expect read_second("{rows[0]},2", 10.0, is_fast).columns.count(column => column.has(20_000)) == 1
+  expect read_second("{rows[1]},2", 10.0, is_fast) fails BadInput { .. }
+}
+
+test "a grid is refused just when it's too sparse or too large" {
+  expect check_size(998, 998, 11, 10_000) succeeds
+  expect check_size(998, 998, 11, 9999) fails BadInput { .. }
+  expect check_size(1022, 1022, 1024, 1 << 29) succeeds
+  expect check_size(1022, 1022, 1025, 1 << 29) fails BadInput { .. }
 }
