@@ -58,14 +58,6 @@ inline fn add_column(edit levels: [List<u8>], model: Model, plan: Plan, labels: 
   (x, y) = (labels.xs[at % model.extent.width], labels.ys[at / model.extent.width])
   ground = model.grounds[at]
   for below, value in model.blocks(at)[..plan.dug[at]] {
-    invariant every level, out in levels {
-      out
-        == (old levels)[level]
-          + if level < ground + below { line(model, plan, labels, level, at) } else { [] }
-    }
-
-    prove is_dug(model, plan, at, ground + below)
-      and dug_value(model, plan, at, ground + below) == value
     edit out = levels[ground + below]
     out.extend(x)
     out.extend(y)
@@ -87,12 +79,7 @@ fn lines_by_level(
   claim every level, out in result { out == lines(model, plan, labels, level, first, end) }
 
   var levels = List.filled(model.extent.levels, List<u8>())
-  for at in first..end {
-    invariant levels.size == model.extent.levels
-    invariant every level, out in levels { out == lines(model, plan, labels, level, first, at) }
-
-    add_column(edit levels, model, plan, labels, at)
-  }
+  for at in first..end { add_column(edit levels, model, plan, labels, at) }
 
   levels
 }
@@ -108,7 +95,6 @@ fn block_list(model: Model, plan: Plan, labels: Labels) -> List<List<u8>> {
       .flat_map(level => lines(model, plan, labels, level, 0, model.columns.size))
 
   starts = List.filled_by(band_count + 1, band => Size(model.columns.size * band / band_count))
-  prove every band in 0..band_count { starts[band] <= starts[band + 1] }
   var bands = parallel.filled_by(
     band_count,
     band => lines_by_level(model, plan, labels, starts[band], starts[band + 1]),
@@ -122,14 +108,6 @@ fn block_list(model: Model, plan: Plan, labels: Labels) -> List<List<u8>> {
 
   var pieces: List<List<u8>> = [copy blocks_header.bytes]
   for level in 0..model.extent.levels {
-    invariant joined(pieces)
-      == blocks_header.bytes + range_list(0, level)
-        .flat_map(done => lines(model, plan, labels, done, 0, model.columns.size))
-    invariant bands.size == band_count and every band, left in bands {
-      left.size == model.extent.levels
-        and every later in level..left.size { left[later] == written[band][later] }
-    }
-
     spec above = joined(pieces)
     for band in 0..band_count {
       invariant joined(pieces) == above + lines(model, plan, labels, level, 0, starts[band])
@@ -153,9 +131,4 @@ proof fn lines_join(model: Model, plan: Plan, labels: Labels, level: Int, middle
     == lines(model, plan, labels, level, 0, middle) + lines(model, plan, labels, level, middle, end)
 
   range_list_join(0, middle, end)
-  flat_map_join(
-    range_list(0, middle),
-    range_list(middle, end),
-    at => line(model, plan, labels, level, at),
-  )
 }

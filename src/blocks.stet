@@ -125,7 +125,6 @@ pub fn Batch.of(acrosses: [i32], rows: [i32], levels: [i32], values: [Int]) -> B
     invariant are_traced(runs, firsts, listed)
       and firsts[runs.size] == first
       and 0 <= first <= values.size
-    invariant every start in firsts { 0 <= start <= first }
 
     var run = Run {
       start: Position { across: acrosses[first], row: rows[first], level: levels[first] },
@@ -138,14 +137,12 @@ pub fn Batch.of(acrosses: [i32], rows: [i32], levels: [i32], values: [Int]) -> B
         and Int(acrosses[end]) - acrosses[end - 1] == run.east
         and Int(rows[end]) - rows[end - 1] == run.north
         and Int(levels[end]) - levels[end - 1] == run.down {
-      invariant first < end <= limit
       invariant every at in first..end { run.is_at(at - first, listed[at].position) }
 
       end += 1
     }
 
     run.count = u8(end - first)
-    prove run.traces(listed, first)
     runs.push(run)
     spec firsts = firsts + [end]
     first = end
@@ -197,10 +194,7 @@ pub fn append(edit batches: List<Batch>, position: Position, value: Int) {
   claim listed_in(batches) == listed_in(old batches) + [Block { position, value }]
 
   if (batches.last()?.count() else max_batch) >= max_batch { batches.push(Batch()) }
-  prove listed_in(batches) == listed_in(old batches)
-  spec earlier = batches[..batches.size - 1]
   batches[batches.size - 1].add(position, value)
-  prove batches[..batches.size - 1] == earlier
 }
 
 pub spec fn is_between(low: Position, position: Position, high: Position) -> Bool {
@@ -227,7 +221,6 @@ pub fn corners(batches: [Batch]) -> (Position, Position) {
     invariant every block in listed_in(batches[..done]) { is_between(low, block.position, high) }
 
     for n, run in batch.runs {
-      invariant every block in listed_in(batches[..done]) { is_between(low, block.position, high) }
       invariant every at in 0..batch.firsts[n] { is_between(low, batch.listed[at].position, high) }
 
       last = run.position(run.count - 1)

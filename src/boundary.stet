@@ -210,10 +210,6 @@ fn rule_out(edit is_clear: [Bool], edge: Edge, setback: Setback, grid: Grid, ext
 
   width = extent.width
   Window { west, east, south, north } = window_around(edge, setback, grid, extent)
-  prove every at in 0..is_clear.size {
-    0 <= at / width < extent.length
-      and if out[at] { west <= at % width < east and south <= at / width < north } else { true }
-  }
 
   for row in south..north {
     invariant every at, is_left in is_clear {
@@ -221,14 +217,7 @@ fn rule_out(edit is_clear: [Bool], edge: Edge, setback: Setback, grid: Grid, ext
     }
 
     for across in west..east {
-      invariant every at, is_left in is_clear {
-        is_left
-          == ((old is_clear)[at]
-            and not ((at / width < row or (at / width == row and at % width < across)) and out[at]))
-      }
-
       at = row * width + across
-      prove at / width == row and at % width == across
       if is_clear[at] and rules_out(edge, setback, grid, across, row) { is_clear[at] = false }
     }
   }
@@ -249,7 +238,6 @@ pub fn Boundary.clear_columns(self, setback: Setback, grid: Grid, extent: Extent
 
   var is_clear = @centers_inside(grid, extent)
   for done, edge in @edges {
-    invariant is_clear.size == extent.width * extent.length
     invariant every at, is_left in is_clear {
       is_left
         == (inside[at] and not any earlier in @edges[..done] {

@@ -166,11 +166,6 @@ fn money_left(column: [Int], entries: [Int], deepest: Int) -> Money {
 
   var total = 0, lowest = 0
   for level in 0..deepest {
-    invariant 0 <= lowest <= level
-    invariant every floor in 0..=level {
-      column_worth(column, floor) + first_gains(entries, floor) + Int(floor < lowest) <= total
-    }
-
     money = column[level] + (entries.get(level) else 0)
     total += max(money, 0)
     if money > 0 { lowest = level + 1 }

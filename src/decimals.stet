@@ -37,7 +37,6 @@ inline fn decimal_in(text: [u8], sign_at: Size, end: Size) -> Scaled? {
 
   last = digits_before(text, end, min(end - start, 8))
   if non_digits(last) == 0 and end - start <= 8 {
-    proof word_spells(text, end, end - start, last)
     return Scaled { digits: signed(value_of(last), is_negative), places: 0 }
   }
 
@@ -47,10 +46,11 @@ inline fn decimal_in(text: [u8], sign_at: Size, end: Size) -> Scaled? {
   whole = digits_before(text, point, point - start)
   if non_digits(whole) != 0 { return none }
   fraction = last_digits(last, places)
+
+  // Each word is worth what its own digits spell.
   proof word_spells(text, point, point - start, whole)
   proof word_spells(text, end, places, fraction)
   digits = value_of(whole) * powers_of_ten[places] + value_of(fraction)
-  prove powers_of_ten[places] == pow10(places) by { cases places }
   Scaled { digits: signed(digits, is_negative), places }
 }
 
@@ -84,16 +84,7 @@ proof fn word_spells(text: [u8], end: Int, count: Int, word: u64) {
   require has_bytes(word, text, end, count), is_all_digits(word)
   claim are_digits(text, end - count, end) and number_in(word) == number_before(text, end, count)
 
-  prove every byte: u8 {
-    if (byte ^ '0') <= 9 { Int(byte ^ '0') == byte - '0' }
-  }
-
   prove every lane in 8 - count..8 { byte_of(word, lane) == text[end - 8 + lane] - '0' }
-  prove every at in end - count..end { byte_of(word, at - end + 8) == text[at] - '0' }
-  prove number_in(word) == number_before(text, end, count) by {
-    cases count
-    unfold number_before(text, end, count) 9
-  }
 }
 
 inline fn last_digits(word: u64, count: Int) -> u64 {

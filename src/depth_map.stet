@@ -35,10 +35,7 @@ fn depth_map(model: Model, plan: Plan, labels: Labels) -> List<u8> {
 
   Extent { width, length, .. } = model.extent
   var out = map_header(model).into_bytes()
-  spec header = out
   for n in 0..length - 2 {
-    invariant out == header + map_rows(model, plan, labels, n)
-
     row = length - 2 - n
     spec before = out
     for across in 1..width - 1 {

@@ -184,9 +184,7 @@ fn lay_out(batches: [Batch], anchor: Grid, rounded_values: Int) -> Model {
 
   var columns = take stacks.columns, grounds = take stacks.grounds
   guess_ground(edit columns, edit grounds, extent.width)
-  model = Model { grid, extent, columns: Frozen.of(columns), grounds, rounded_values }
-  prove model.has_just(blocks.listed_in(batches), origin)
-  model
+  Model { grid, extent, columns: Frozen.of(columns), grounds, rounded_values }
 }
 
 // Says what's wrong when a column's next block isn't at the level that it should be.
@@ -209,7 +207,6 @@ fn guess_ground(edit columns: [List<Int>], edit grounds: [Size], width: Int) {
 
   var distances = columns.map(column => Size(if column.is_empty() { columns.size } else { 0 }))
   for at in 0..columns.size {
-    invariant keeps_blocks(old columns, old grounds, columns, grounds) and columns == old columns
     invariant distances.size == columns.size
       and every other, column in old columns { column.is_empty() or distances[other] == 0 }
 
@@ -219,11 +216,6 @@ fn guess_ground(edit columns: [List<Int>], edit grounds: [Size], width: Int) {
   }
 
   for at in reverse 0..columns.size {
-    invariant keeps_blocks(old columns, old grounds, columns, grounds)
-      and every other in 0..at { columns[other] == (old columns)[other] }
-    invariant distances.size == columns.size
-      and every other, column in old columns { column.is_empty() or distances[other] == 0 }
-
     if distances[at] == 0 { continue }
     if at % width < width - 1 { take_if_nearer(edit grounds, edit distances, at, at + 1) }
     if at + width < columns.size { take_if_nearer(edit grounds, edit distances, at, at + width) }

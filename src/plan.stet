@@ -92,8 +92,6 @@ pub fn make(model: Model, slopes: Slopes, is_clear: [Bool]) -> Plan {
 
   prove every floors: List<Int> {
     if site.allows(floors) { value_above(model, floors) == worth(site.columns, floors) }
-  } by {
-    shells_are_pits(model, is_clear, site, floors)
   }
 
   best = pit.best(site)
@@ -118,17 +116,6 @@ proof fn shells_are_pits(model: Model, is_clear: [Bool], site: Site, floors: [In
     prove every at, floor in floors {
       column_worth(model.blocks(at), blocks_above(model, floors, at))
         == column_worth(model.columns[at], floor)
-    } by {
-      air_is_worthless(model.columns[at], model.grounds[at], floor)
     }
   }
-}
-
-proof fn air_is_worthless(column: [Int], ground: Size, floor: Int) {
-  require ground <= column.size, 0 <= floor <= column.size
-  require every level in 0..ground { column[level] == 0 }
-  claim column_worth(column[ground..], max(floor - ground, 0)) == column_worth(column, floor)
-  decreases floor
-
-  if floor > 0 { air_is_worthless(column, ground, floor - 1) }
 }

@@ -95,6 +95,7 @@ pub fn stack(batches: [Batch], frame: Frame) -> Stacks fails Misplaced {
   stacks.columns.reserve_exact(width * length)
   stacks.grounds.reserve_exact(width * length)
   for done, band in take bands {
+    // The rows to the south of this band are done.
     invariant frame.rows(0, starts[done]).holds(stacks.columns, stacks.grounds, blocks)
     invariant frame.rows(0, starts[done]).has_no_repeat(blocks)
 
@@ -131,11 +132,6 @@ proof fn bands_join(
   require south.holds(first.columns, first.grounds, blocks),
     north.holds(second.columns, second.grounds, blocks)
   claim whole.holds(first.columns + second.columns, first.grounds + second.grounds, blocks)
-
-  prove every block in blocks {
-    whole.column_of(block.position) == south.column_of(block.position)
-      and whole.column_of(block.position) == first.columns.size + north.column_of(block.position)
-  }
 }
 
 spec fn Frame.cell_of(self, position: Position) -> Int {
@@ -172,22 +168,15 @@ fn stack_band(batches: [Batch], band: Frame) -> Stacks? {
   Extent { width, length, levels } = band.extent
   var cells = List.filled(width * length * levels, unlisted)
   for done, batch in batches {
-    invariant cells.size == width * length * levels
-    invariant band.is_filled(cells, blocks, listed_in(batches[..done]).size)
-
     spec before = listed_in(batches[..done]).size
     proof lists_in_order(batches, done + 1)
-    prove every at, block in batch.listed { blocks[before + at] == block }
     var first = 0
     for n, run in batch.runs {
-      invariant cells.size == width * length * levels and first == batch.firsts[n]
+      // The cells have just the blocks that come before this run in the file.
       invariant band.is_filled(cells, blocks, before + first)
+      invariant cells.size == width * length * levels and first == batch.firsts[n]
 
       values = batch.narrow[first..first + run.count]
-      prove run.traces(blocks, before + first)
-      prove every at, narrow in values {
-        stands_for(batch.wide, narrow, blocks[before + first + at].value)
-      }
 
       spec progress = Progress { blocks, count: before + first }
       if not band.put_run(edit cells, run, values, batch.wide, proof_only(progress)) { return none }
@@ -229,9 +218,6 @@ inline fn Frame.put_run(
   claim if result { @is_filled(cells, blocks, first + run.count) }
 
   (start, end) = run.within_rows(@origin.row, @extent.length)
-  prove every n in first..first + run.count {
-    @has_row(blocks[n].position) == (start <= n - first < end)
-  }
 
   if start >= end { return true }
 
@@ -243,21 +229,11 @@ inline fn Frame.put_run(
     invariant @is_filled(cells, blocks, first + step)
     invariant step == end or at == @cell_of(blocks[first + step].position)
 
-    spec was = cells
     if replace(edit cells[at], unpack(wide, values[step])) != unlisted { return false }
-    proof one_more(self, was, cells, blocks, first + step)
     at += stride
   }
 
   true
-}
-
-proof fn one_more(band: Frame, before: [Int], after: [Int], blocks: [Block], count: Int) {
-  require band.is_filled(before, blocks, count), count < blocks.size
-  require band.has_row(blocks[count].position), blocks[count].value != unlisted
-  require before.get(band.cell_of(blocks[count].position)) == unlisted
-  require after == before.with_item_at(band.cell_of(blocks[count].position), blocks[count].value)
-  claim band.is_filled(after, blocks, count + 1)
 }
 
 // Returns the range of the run's blocks that are in `count` rows from `south`.
@@ -279,8 +255,6 @@ fn cut_columns(cells: [Int], count: Size, levels: Size) -> Stacks? {
 
   var stacks = Stacks { columns: [], grounds: [] }
   for at in 0..count {
-    invariant stacks.columns.size == at and are_cut_from(cells, levels, stacks)
-
     (column, ground) = try cut_column(cells[at * levels..(at + 1) * levels])
     stacks.columns.push(column)
     stacks.grounds.push(ground)

@@ -27,7 +27,7 @@ fn follow(site: Site, ceiling: Ceiling, trail: [Payment]) -> List<Int> {
 
   var needed = copy ceiling.paying_floors
   for payment in trail {
-    invariant needed.size == ceiling.paying_floors.size
+    // A pit that ties honors the payment, so if it has one end, it has the other.
     invariant every other: List<Int> {
       if may_tie(site, ceiling, trail, other) { is_inside(needed, other) }
     }
@@ -90,10 +90,6 @@ pub fn check_smallest(site: Site, floors: [Int], ceiling: Ceiling, trail: [Payme
   verdicts =
     parallel.filled_by(floors.size, at => floors[at] <= needed[at] or check_held(site, floors, at))
   if verdicts.has(false) { return false }
-
-  prove every at, floor in floors {
-    verdicts[at] and (floor <= needed[at] or is_held(site, floors, at))
-  }
 
   prove every other: List<Int> {
     if may_tie(site, ceiling, trail, other) { is_inside(floors, other) }

@@ -230,9 +230,6 @@ inline fn Site.lift(
 
   rise = Depth(@cone.rise(east, other_y - y))
   (start, end) = (max(-east, 0), min(row.size - east, row.size))
-  prove every x in start..end {
-    @rise(@column_at(x, y), @column_at(x + east, other_y)) == rise
-  }
 
   for x in start..end { row[x] = min(row[x], others[x + east] + rise) }
 }
