@@ -8,7 +8,9 @@
 - **Which direction does a wall have?** We take the side of the pit that it stands on: the north
   wall rises toward the north. A report that gives dip directions is 180 degrees away from that.
 - **What lies outside the model?** We take it to be rock that can't be dug, as high as the nearest
-  column of the model. Otherwise a pit could end in a vertical wall at the model's edge.
+  column of the model. Otherwise a pit could end in a vertical wall at the model's edge. Walls are
+  only measured to the first ring of columns outside, so a flat limit that holds over just a few
+  degrees of azimuth can miss rock that's further out.
 - **Does a wall's limit hold where the wall is in the air?** We say yes: the pit is a shell that
   meets the limits everywhere, and what lies between it and the ground is dug. This only costs
   value where a natural cliff is steeper than the limits and the limits differ by direction.
@@ -30,8 +32,9 @@
   of a side, and is then moved onto it, for the setback and in the results too.
 - A block that's listed twice, or is missing between two others in its column, is refused. List a
   void with a value of 0.
-- Values are rounded to four decimal places, with a note on standard error if any changed. A single
-  loss, or the sum of all profits, above 4e14 is refused.
+- Values are rounded to four decimal places, with a note on standard error if any changed. One that
+  needs rounding is only read to about 16 digits. A single loss, or the sum of all profits, above
+  4e14 is refused.
 - Coordinates are within 1e9 of zero, and a block's side is at least 0.001.
 - A grid of more than 2^30 cells is refused. So is one with more than ten million cells plus 100 for
   each listed block, since a mistyped coordinate is then the likely cause.
