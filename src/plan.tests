@@ -48,3 +48,14 @@ test "rock that the model doesn't describe isn't dug, and holds up what's under 
   expect dug_in("9 9 . 9 9 9\n9 9 . 9 9 9") == [1, 1, 0, 1, 2, 1]
   expect dug_in("9 9 9 9 9\n9 . 9 9 9\n9 . 9 9 9") == [1, 1, 2, 2, 1]
 }
+
+test "a hillside isn't undercut, even where it's further out than the next column" {
+  // Two columns north of the ore, the ground is two levels higher, and it goes on to the east. Due
+  // northeast of the ore, it's seen at 35.3 degrees.
+  var reader = Reader(BlockSize { x: 1.0, y: 1.0, z: 1.0 }, "value")
+  for line in "x,y,z,value 0,0,0,9 0,1,0,-1 0,2,2,-1".words() { reader.add_line(line) }
+  deposit = reader.finish()
+  (limit, is_dug) = each((30, false), (36, true))
+  walls = slopes.parse("N=60,NE={limit},E=60")
+  expect make(deposit, walls, deposit.grounds.map(_ => true)).dug.sum() == Int(is_dug)
+}
