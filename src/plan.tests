@@ -1,3 +1,4 @@
+import random
 import ./cone { BlockSize }
 import ./model { Reader }
 import ./slopes
@@ -58,4 +59,48 @@ test "a hillside isn't undercut, even where it's further out than the next colum
   (limit, is_dug) = each((30, false), (36, true))
   walls = slopes.parse("N=60,NE={limit},E=60")
   expect make(deposit, walls, deposit.grounds.map(_ => true)).dug.sum() == Int(is_dug)
+}
+
+test "ore is dug just if no rock outside the model is seen above the limit" (seed: u64) {
+  var rng = random.new(seed)
+  (width, length) = (rng.between(1, 4), rng.between(1, 4))
+  size = BlockSize { x: 1.0 + rng.float(), y: 1.0 + rng.float(), z: 1.0 }
+  limits = List.filled_by(8, n => "{45 * n + rng.below(45)}={20.0 + 60.0 * rng.float()}")
+  walls = slopes.parse(limits.join(","))
+
+  // It's all ore, so the pit is as deep as its walls allow.
+  heights = List.filled_by(length, _ => List.filled_by(width, _ => rng.between(3, 6)))
+  var reader = Reader(size, "value")
+  reader.add_line("x,y,z,value")
+  for y, row in heights {
+    for x, height in row {
+      for z in 0..height { reader.add_line("{F64(x) * size.x},{F64(y) * size.y},{z},1") }
+    }
+  }
+
+  deposit = reader.finish()
+  dug = make(deposit, walls, deposit.grounds.map(_ => true)).dug
+  var room = deposit.columns.map(column => Size(column.size))
+
+  // At 20 degrees, no cone spreads as far as 15 columns.
+  for y in 0..length {
+    for x in 0..width {
+      for other_y in y - 15..=y + 15 {
+        for other_x in x - 15..=x + 15 {
+          if 0 <= other_x < width and 0 <= other_y < length { continue }
+          (east, north) = (F64(other_x - x) * size.x, F64(other_y - y) * size.y)
+          top = heights[other_y.clamp(0, length - 1)][other_x.clamp(0, width - 1)] - 1
+          for z in 0..top {
+            seen_at = F64(top - z).atan2(east.hypot(north)).to_degrees()
+            if seen_at < walls.angle_toward(east, north) { break }
+            edit limit = room[(y + 1) * (width + 2) + x + 1]
+            limit = min(limit, deposit.extent.levels - z - 1)
+          }
+        }
+      }
+    }
+  }
+
+  site = Site { cone: Cone(walls, size, deposit.extent), columns: deposit.columns, limits: room }
+  for at, floor in site.deepest_floors() { expect dug[at] == max(floor - deposit.grounds[at], 0) }
 }

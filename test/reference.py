@@ -6,6 +6,7 @@ as one that's too lax. It runs in an empty folder.
 
 For a longer search, give the first seed and how many to try.
 """
+import functools
 import math
 import os
 import random
@@ -97,16 +98,24 @@ def best_pit(blocks, width, length, size, slopes, clear):
     tops = {(i, j): k for i, j, k in sorted(blocks)}
     heights = range(min(k for _, _, k in blocks), max(tops.values()) + 1)
     columns = [(i, j) for i in range(-1, width + 1) for j in range(-1, length + 1)]
+    radius = len(heights) * size[2] / math.tan(math.radians(min(angle for _, angle in slopes)))
+    shifts = [range(-math.ceil(radius / side), math.ceil(radius / side) + 1) for side in size[:2]]
     rises = {(i, j): next((up for up in range(1, len(heights))
                            if is_in_cone(slopes, i * size[0], j * size[1], up * size[2])), math.inf)
-             for i in range(-width - 1, width + 2) for j in range(-length - 1, length + 2)}
+             for i in shifts[0] for j in shifts[1]}
     rises = [(i, j, up) for (i, j), up in rises.items() if up < math.inf]
+
+    @functools.cache
+    def ground(i, j):
+        return -min((abs(i - a) + abs(j - b), -top) for (a, b), top in tops.items())[1]
+
     values = {}
     for i, j in columns:
-        ground = -min((abs(i - a) + abs(j - b), -top) for (a, b), top in tops.items())[1]
+        # Up to this height, a block's cone has rock that the model doesn't list.
+        held = max((ground(i + a, j + b) - up for a, b, up in rises if (i + a, j + b) not in tops), default=-1)
         for k in heights:
-            may_dig = (i, j, k) in blocks and clear(i, j)
-            values[i, j, k] = blocks[i, j, k] if may_dig else 0 if k > ground else -10 ** 30
+            may_dig = (i, j, k) in blocks and clear(i, j) and k > held
+            values[i, j, k] = blocks[i, j, k] if may_dig else 0 if k > ground(i, j) else -10 ** 30
     needs = {(i, j, k): [cell for a, b, up in rises if (cell := (i + a, j + b, k + up)) in values]
              for i, j, k in values}
     return smallest_best_closure(values, needs) & set(blocks)
