@@ -8,9 +8,7 @@
 - **Which direction does a wall have?** We take the side of the pit that it stands on: the north
   wall rises toward the north. A report that gives dip directions is 180 degrees away from that.
 - **What lies outside the model?** We take it to be rock that can't be dug, as high as the nearest
-  column of the model. Otherwise a pit could end in a vertical wall at the model's edge. Walls are
-  only measured to the first ring of columns outside, so a flat limit that holds over just a few
-  degrees of azimuth can miss rock that's further out.
+  column of the model. Otherwise a pit could end in a vertical wall at the model's edge.
 - **Does a wall's limit hold where the wall is in the air?** We say yes: the pit is a shell that
   meets the limits everywhere, and what lies between it and the ground is dug. This only costs
   value where a natural cliff is steeper than the limits and the limits differ by direction.
@@ -26,6 +24,9 @@
 ## Other rules
 - Of several pits with the same value, the smallest is chosen. If nothing pays, the pit is empty.
 - A block whose center is exactly on a cone's surface is in the cone.
+- Where no block is listed, the nearest column is counted in steps along x and y, whatever the
+  blocks' sides, and the highest wins a tie.
+- Rock outside the model is measured up to 1,000 columns from a block, along x and along y.
 - A block may touch the setback, to within a millionth of a unit of length.
 - The setback is measured on the map, and only protects rock. A cone may pass through the air over it.
 - The grid is anchored on the model's first block. Another block's center may be off the grid by 1%

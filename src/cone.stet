@@ -59,6 +59,11 @@ fn first_level(height: F64, levels: Count) -> Depth {
   u32(max((height * (1.0 - tolerance)).ceil().to_int_clamped(0, levels), 1))
 }
 
+// No cone spreads further than this before it leaves the top of the grid.
+fn top_radius(slopes: Slopes, size: BlockSize, levels: Count) -> F64 {
+  F64(levels) * size.z / slopes.flattest().to_radians().tan()
+}
+
 pub fn Cone.new(slopes: Slopes, size: BlockSize, extent: Extent) -> Cone {
   claim result.extent == extent and result.rise(0, 0) == 0
 
@@ -70,8 +75,7 @@ pub fn Cone.new(slopes: Slopes, size: BlockSize, extent: Extent) -> Cone {
     }
   }
 
-  // No cone spreads further than this before it leaves the top of the grid.
-  radius = F64(extent.levels) * size.z / slopes.flattest().to_radians().tan()
+  radius = top_radius(slopes, size, extent.levels)
   reach_x = (radius / size.x).ceil().to_int_clamped(0, extent.width)
   reach_y = (radius / size.y).ceil().to_int_clamped(0, extent.length)
   rises = List.filled_by(2 * reach_y + 1, row => {
@@ -94,6 +98,20 @@ pub fn Cone.on_grid(self, extent: Extent) -> Cone { Cone(@slopes, @size, extent)
 pub fn Cone.rise(self, east: Shift, north: Shift) -> Int {
   if east.abs() > @reach_x or north.abs() > @reach_y { return @extent.levels }
   @rises[north + @reach_y][east + @reach_x]
+}
+
+// The same for a column that may be far outside the grid. It's worked out on each call.
+pub fn Cone.far_rise(self, east: Int, north: Int) -> Int {
+  first_level(climb(@slopes, @size, east, north), @extent.levels)
+}
+
+// How many columns the cone may spread along x and y on a grid with no sides, up to `most`.
+pub fn Cone.spread(self, most: Count) -> (Int, Int) {
+  radius = top_radius(@slopes, @size, @extent.levels)
+  (
+    (radius / @size.x).ceil().to_int_clamped(0, most),
+    (radius / @size.y).ceil().to_int_clamped(0, most),
+  )
 }
 
 // A step from a block to one that it depends on, in another column.

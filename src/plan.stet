@@ -1,6 +1,7 @@
 // Turns the planner's model into a site, and the site's best pit back into the planner's blocks.
 import ./cone { Cone }
 import ./model { Model, Money }
+import ./outside
 import ./pit
 import ./site { Site, column_worth, worth }
 import ./slopes { Slopes }
@@ -16,13 +17,20 @@ pub spec fn Plan.is_for(self, model: Model) -> Bool {
 }
 
 // Whether `floors` is a shell that the planner could dig down to, in cells from the top of the
-// grid. It may take all of a clear column, and only the air of any other. Its walls stand
-// everywhere.
-pub spec fn is_shell(model: Model, cone: Cone, is_clear: [Bool], floors: [Int]) -> Bool {
+// grid. It may take a clear column down to `room`, which is what the rock outside allows, and only
+// the air of any other. Its walls stand everywhere.
+pub spec fn is_shell(
+  model: Model,
+  cone: Cone,
+  is_clear: [Bool],
+  room: [Size],
+  floors: [Int],
+) -> Bool {
   floors.size == model.columns.size
     and is_clear.size == floors.size
+    and room.size == floors.size
     and every from, floor in floors {
-      0 <= floor <= model.columns[from].size
+      0 <= floor <= room[from]
         and (is_clear[from] or floor <= model.grounds[from])
         and every to, other in floors { floor - other <= rise(model, cone, from, to) }
     }
@@ -48,22 +56,25 @@ pub spec fn value_above(model: Model, floors: [Int]) -> Int {
 pub fn make(model: Model, slopes: Slopes, is_clear: [Bool]) -> Plan {
   require is_clear.size == model.columns.size
   spec walls = Cone(slopes, model.grid.size, model.extent)
+  spec room = outside.floors(model, walls)
   claim result.is_for(model)
   claim every at, count in result.dug { is_clear[at] or count == 0 }
 
   // The plan digs down to a shell, and no other shell is worth more.
   claim any floors: List<Int> {
-    is_shell(model, walls, is_clear, floors)
+    is_shell(model, walls, is_clear, room, floors)
       and every at, count in result.dug { count == blocks_above(model, floors, at) }
   }
 
   claim every floors: List<Int> {
-    if is_shell(model, walls, is_clear, floors) { value_above(model, floors) <= result.value.units }
+    if is_shell(model, walls, is_clear, room, floors) {
+      value_above(model, floors) <= result.value.units
+    }
   }
 
   // Any shell that ties with it has all of its blocks.
   claim every floors: List<Int> {
-    if is_shell(model, walls, is_clear, floors)
+    if is_shell(model, walls, is_clear, room, floors)
         and value_above(model, floors) == result.value.units {
       every at, count in result.dug { count <= blocks_above(model, floors, at) }
     }
@@ -78,16 +89,19 @@ pub fn make(model: Model, slopes: Slopes, is_clear: [Bool]) -> Plan {
 
   claim result.value >= 0
 
+  cone = Cone(slopes, model.grid.size, model.extent)
+  deepest = outside.floors(model, cone)
+
   // A cone may pass through the air above any column, even one in the setback.
   limits = List.filled_by(model.columns.size, at => {
-    if is_clear[at] { Size(model.columns[at].size) } else { model.grounds[at] }
+    if is_clear[at] { deepest[at] } else { model.grounds[at] }
   })
 
-  site = Site { cone: Cone(slopes, model.grid.size, model.extent), columns: model.columns, limits }
+  site = Site { cone, columns: model.columns, limits }
   prove every floors: List<Int> {
-    is_shell(model, walls, is_clear, floors) == site.allows(floors)
+    is_shell(model, walls, is_clear, room, floors) == site.allows(floors)
   } by {
-    shells_are_pits(model, is_clear, site, floors)
+    shells_are_pits(model, is_clear, room, site, floors)
   }
 
   prove every floors: List<Int> {
@@ -96,20 +110,21 @@ pub fn make(model: Model, slopes: Slopes, is_clear: [Bool]) -> Plan {
 
   best = pit.best(site)
   dug = List.filled_by(model.columns.size, at => max(best.floors[at] - model.grounds[at], 0))
-  prove is_shell(model, walls, is_clear, best.floors)
+  prove is_shell(model, walls, is_clear, room, best.floors)
   prove every at, count in dug { count == blocks_above(model, best.floors, at) }
   Plan { dug, value: Money.units(best.value) }
 }
 
 // The site allows just the model's shells, and gives each its value.
-proof fn shells_are_pits(model: Model, is_clear: [Bool], site: Site, floors: [Int]) {
+proof fn shells_are_pits(model: Model, is_clear: [Bool], room: [Size], site: Site, floors: [Int]) {
   require site.columns == model.columns, site.cone.extent == model.extent
-  require is_clear.size == model.columns.size
+  require is_clear.size == model.columns.size, room.size == model.columns.size
+  require every at, floor in room { model.grounds[at] <= floor }
   require every at, limit in site.limits {
-    limit == if is_clear[at] { model.columns[at].size } else { model.grounds[at] }
+    limit == if is_clear[at] { room[at] } else { model.grounds[at] }
   }
 
-  claim is_shell(model, site.cone, is_clear, floors) == site.allows(floors)
+  claim is_shell(model, site.cone, is_clear, room, floors) == site.allows(floors)
   claim if site.allows(floors) { value_above(model, floors) == worth(site.columns, floors) }
 
   if site.allows(floors) {
