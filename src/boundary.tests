@@ -62,6 +62,19 @@ test "a line may touch itself, as it does to leave out a parcel in the middle" {
   expect drawn(pinched, 0.0) == "...### ...### ...### ###... ###..."
 }
 
+test "a corner may touch a slanted side, in map coordinates" {
+  // The fourth corner is exactly halfway between the first two.
+  side = "559770.55,7083544.4 561141.29,7083617.04"
+  expect read_corners(
+    "{side} 561141.29,7084544.4 560455.92,7083580.72 559770.55,7084544.4"
+  ) succeeds
+}
+
+test "corners in a line are refused, in map coordinates" {
+  corners = "559770.55,7083544.4 561141.29,7083617.04 560455.92,7083580.72"
+  expect read_corners(corners) fails BadInput { .. }
+}
+
 // The angle that the boundary sweeps out, as seen from a point, is a full turn if it's inside.
 fn surrounds(corners: [Point], x: F64, y: F64) -> Bool {
   var swept = 0.0
