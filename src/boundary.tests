@@ -1,3 +1,4 @@
+import decimal
 import math { tau }
 import random
 import ./cone { BlockSize }
@@ -73,6 +74,33 @@ test "a corner may touch a slanted side, in map coordinates" {
 test "corners in a line are refused, in map coordinates" {
   corners = "559770.55,7083544.4 561141.29,7083617.04 560455.92,7083580.72"
   expect read_corners(corners) fails BadInput { .. }
+}
+
+fn is_accepted(corners: [Text]) -> Bool {
+  _ = read_corners(corners.join(" ")) catch BadInput(_) { return false }
+  true
+}
+
+test "a shape is accepted or refused alike, however it's moved, turned or stretched" (seed: u64) {
+  var rng = random.new(seed)
+  for _ in 0..30 {
+    // On so few points, sides often touch or overlap, and floats are exact.
+    shape = List.filled_by(rng.between(3, 7), _ => (rng.below(4), rng.below(3)))
+
+    // These are in hundredths. A small tilt leaves sides that run almost along a row.
+    furthest = rng.choice([100, 700_000_000, 99_000_000_000]) else panic("there are three")
+    (west, south) = (rng.below(furthest), rng.below(furthest))
+    tilt = rng.choice([3, 100_000]) else panic("there are two")
+    (wide, tall) = (rng.between(100, 100_000), rng.between(100, 100_000))
+    (lean, climb) = (rng.below(tilt), rng.below(tilt))
+    mapped = shape.map(((x, y)) => {
+      [west + wide * x - lean * y, south + climb * x + tall * y]
+        .map(n => decimal.text(n, 2))
+        .join(",")
+    })
+
+    expect is_accepted(mapped) == is_accepted(shape.map(((x, y)) => "{x},{y}"))
+  }
 }
 
 // The angle that the boundary sweeps out, as seen from a point, is a full turn if it's inside.
