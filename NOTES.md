@@ -39,7 +39,8 @@
 - Coordinates are within 1e9 of zero, and a block's side is at least 0.001.
 - A grid of more than 2^30 cells is refused. So is one with more than ten million cells plus 100 for
   each listed block, since a mistyped coordinate is then the likely cause.
-- A boundary is one closed line. It may touch itself, but one that crosses itself, even at a corner,
-  or goes around twice is refused. One that leaves no block to dig gets a note on standard error.
+- A boundary is one closed line. It may touch itself, to within a millionth of a unit of length. One
+  that crosses itself, even at a corner, goes around twice or encloses nothing is refused. One that
+  leaves no block to dig gets a note on standard error.
 - A run that fails while saving may leave some of the result files missing. The set is complete if
   summary.txt is there.

@@ -5,7 +5,8 @@ import ./model { Grid, length_text }
 
 pub type Setback = F64 where 0.0 <= it <= 1e9
 
-// A block may touch the setback. This keeps rounding from turning a touch into an overlap.
+// A block may touch the setback, and the boundary may touch itself. This keeps rounding from
+// turning a touch into an overlap.
 const tolerance = 1e-6
 
 data Point { x: F64, y: F64 }
@@ -36,10 +37,6 @@ fn through(corners: [Point]) -> Boundary {
     to: corners[(at + 1) % corners.size],
   })
 
-  if edges.all(edge => edge.side_of(corners[0]) == 0.0) {
-    fail BadInput { message: "a boundary needs three corners that aren't in a line" }
-  }
-
   // Corners that are out of order would otherwise describe a different property.
   edges.sort_by(edge => edge.bounds().low.x)
   for at, edge in edges {
@@ -51,16 +48,19 @@ fn through(corners: [Point]) -> Boundary {
     }
   }
 
-  if not winds_once(edges) {
-    fail BadInput { message: "the boundary crosses itself at a corner, or goes around twice" }
+  match count_turns(edges) {
+    0 => fail BadInput { message: "the boundary doesn't enclose any ground" }
+    1 => Boundary { edges }
+    else => fail BadInput {
+      message: "the boundary crosses itself at a corner, or goes around twice",
+    }
   }
-
-  Boundary { edges }
 }
 
-// Whether the line goes around all that it encloses once, and in the same direction. One that only
-// touches itself does. Between two corners' rows, each stretch from west to east shows one region.
-fn winds_once(edges: [Edge]) -> Bool {
+// The most times that the line goes around any region clockwise, plus the most the other way.
+// That's 1 for a line that only touches itself. Between two corners' rows, each stretch from west
+// to east shows one region.
+fn count_turns(edges: [Edge]) -> Int {
   waiting = edges.sorted_by(edge => edge.bounds().low.y)
   rows = edges.map(edge => edge.from.y).sorted_by(y => y)
   var active = List<Edge>(), next = 0, least = 0, most = 0
@@ -75,14 +75,16 @@ fn winds_once(edges: [Edge]) -> Bool {
     active.sort_by(edge => edge.x_at(y))
     var turns = 0
     for at in 1..active.size {
-      turns += if active[at - 1].to.y > y { 1 } else { -1 }
-      if active[at].x_at(y) - active[at - 1].x_at(y) > tolerance {
+      (west, east) = (active[at - 1], active[at])
+      turns += if west.to.y > y { 1 } else { -1 }
+      if not west.touches(Point { x: east.x_at(y), y })
+          and not east.touches(Point { x: west.x_at(y), y }) {
         (least, most) = (min(least, turns), max(most, turns))
       }
     }
   }
 
-  most - least <= 1
+  most - least
 }
 
 // Whether the edge crosses a row. An end that's on the row counts as south of it.
@@ -108,8 +110,12 @@ fn Edge.side_of(self, point: Point) -> F64 {
   (@to.x - @from.x) * (point.y - @from.y) - (@to.y - @from.y) * (point.x - @from.x)
 }
 
+fn Edge.touches(self, point: Point) -> Bool { @distance_to(point) <= tolerance }
+
 fn Edge.separates_ends_of(self, other: Edge) -> Bool {
   @side_of(other.from) * @side_of(other.to) < 0.0
+    and not @touches(other.from)
+    and not @touches(other.to)
 }
 
 fn Edge.distance_to(self, point: Point) -> F64 {
