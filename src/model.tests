@@ -28,6 +28,10 @@ test "values are exact to four places, and the ones that are rounded are counted
   expect model.rounded_values == 1
 }
 
+test "a value that needs rounding keeps its other digits" {
+  expect read_rows("0,0,0,123456789012345.67891").blocks(4) == [1_234_567_890_123_456_789]
+}
+
 type Place = Int where 0 <= it < 6
 
 test "undescribed ground is as high as the nearest column" (places: [(Place, Place, Place); 4]) {
