@@ -1,4 +1,5 @@
 import decimal
+import random
 import sim
 
 fn read_rows(rows: Str) -> Model {
@@ -156,6 +157,28 @@ test "a value is the same with any number of places, on either path" (digits: i3
   model = read_second("0,0,-1,{cell}", 1.0, is_fast: each(true, false))
   expect model.blocks(4) == [10_000, Int(digits).mul_div(10_000, 10.pow(places), :half_even) else 0]
   expect model.rounded_values == Int(Int(digits) * 10_000 % 10.pow(places) != 0)
+}
+
+test "a value of any length is rounded to the nearest, however it's written" (seed: u64) {
+  var rng = random.new(seed)
+  units = rng.below(max_money.units / 10.pow(rng.below(19)))
+
+  // The digits after the fourth place, and whether they round it up.
+  zeros = "0".repeat(rng.below(30))
+  (rest, goes_up) = each(
+    (zeros, false),
+    ("0{zeros}9", false),
+    ("4{zeros.replace("0", "9")}", false),
+    ("5{zeros}", units % 2 == 1),
+    ("5{zeros}1", true),
+    ("6", true),
+  )
+
+  (sign, factor) = each(("", 1), ("-", -1))
+  for cell in ["{decimal.text(units, 4)}{rest}", "{units}{rest}e-{4 + rest.size}"] {
+    expect parse_money("{sign}{cell}")
+      == (Money.units(factor * (units + Int(goes_up))), rest != zeros)
+  }
 }
 
 test "a coordinate is placed with any number of places, on either path" {
