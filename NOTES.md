@@ -33,9 +33,8 @@
   of a side, and is then moved onto it, for the setback and in the results too.
 - A block that's listed twice, or is missing between two others in its column, is refused. List a
   void with a value of 0.
-- Values are rounded to four decimal places, with a note on standard error if any changed. One that
-  needs rounding is only read to about 16 digits. A single loss, or the sum of all profits, above
-  4e14 is refused.
+- Values are rounded to four decimal places, and a half to the even side, with a note on standard
+  error if any changed. A single loss, or the sum of all profits, above 4e14 is refused.
 - Coordinates are within 1e9 of zero, and a block's side is at least 0.001.
 - A grid of more than 2^30 cells is refused. So is one with more than ten million cells plus 100 for
   each listed block, since a mistyped coordinate is then the likely cause.

@@ -1,6 +1,7 @@
 // The planner's block model: its rows are put on a grid, and the ground is found above each column.
 part pieces
 
+import decimal
 import ./blocks { Batch, Block, Frame, Misplaced, Position }
 import ./cells { Cells, powers_of_ten }
 import ./cone { BlockSize, Extent, max_count }
@@ -89,10 +90,24 @@ fn Reader.blocks_in(self, axis: Size, distance: F64, side: F64) -> i32 {
   )
 }
 
+// Reads a number that has too many places. It goes by the digits, since a float would lose some,
+// and a half goes to the even side.
+fn round_money(cell: Str) -> Money? {
+  written = try decimal.split(cell)
+  (digits, scale) = written.significant()
+  kept = digits.size + scale + Money.places
+  if digits.is_empty() or kept < 0 { return Money.units(0) }
+
+  rest = try digits.slice(kept, digits.size)
+  lower = if kept == 0 { 0 } else { try digits[..kept].to_int() }
+  units = try lower.checked_add(Int(rest > "5" or (rest == "5" and lower % 2 == 1)))
+  Money.units(if written.is_negative { -units } else { units })
+}
+
 // Returns the value, and whether it had to be rounded.
 fn parse_money(cell: Str) -> (Money, Bool)? {
   exact = Money.read(cell)
-  value = exact else try Money.from_float(try cell.to_float(), :half_even)
+  value = exact else try round_money(cell)
   if -max_money <= value <= max_money { (value, exact is none) } else { none }
 }
 

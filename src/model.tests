@@ -33,6 +33,10 @@ test "a value that needs rounding keeps its other digits" {
   expect read_rows("0,0,0,123456789012345.67891").blocks(4) == [1_234_567_890_123_456_789]
 }
 
+test "a value with an extreme exponent may still be zero" {
+  expect read_rows("0,0,0,{each("9e-400", "0e99999999999999999999")}").blocks(4) == [0]
+}
+
 type Place = Int where 0 <= it < 6
 
 test "undescribed ground is as high as the nearest column" (places: [(Place, Place, Place); 4]) {
@@ -64,6 +68,8 @@ test "a model that isn't one grid is refused" {
 test "values that could overflow are refused" {
   expect complaint("0,0,0,rich") == "line 2: value is \"rich\", which isn't a number"
   expect complaint("0,0,0,{each("-1e30", "-4.1e14", "5e14")}").ends_with("between -4e14 and 4e14")
+  long = each("400000000000000.00006", "922337203685477.58079", "-99999999999999999999.00001")
+  expect complaint("0,0,0,{long}").ends_with("between -4e14 and 4e14")
   expect complaint("0,0,0,{each("nan", "inf")}").starts_with("line 2: value is")
   expect complaint("0,0,0,4e14\n0,0,5,-4e14\n0,0,10,1").starts_with("line 4: the profits add up")
 }
