@@ -45,10 +45,11 @@ fn climb(slopes: Slopes, size: BlockSize, east: Int, north: Int) -> F64 {
 }
 
 // Whether `rise` is the first level that's at or above a wall's `height`, or the grid's top if none
-// is. So the wall is never too steep, and never flatter than it has to be.
+// is. So the wall is never too steep, and never flatter than it has to be. The margin is written
+// out, so that a change to `tolerance` can't loosen the claim.
 spec fn is_first_level(rise: Int, height: F64, levels: Count) -> Bool {
   1 <= rise <= max(levels, 1)
-    and (rise >= levels or not (F64(rise) < height * (1.0 - tolerance)))
+    and (rise >= levels or not (F64(rise) < height * (1.0 - 1e-9)))
     and (rise == 1 or F64(rise - 1) < height)
 }
 
