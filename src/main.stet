@@ -199,6 +199,17 @@ fn run(options: Options) {
     }
   }
 
+  // What's saved is the report of a plan that was made with the given slopes, unchanged.
+  claim before save(_, results) {
+    any report.files(deposit, chosen) returned written {
+      written == results and any plan.make(planned, limits, _) returned made {
+        made == chosen and identical(planned, deposit) and any slopes.parse(text) returned parsed {
+          text == options.slopes and identical(parsed, limits)
+        }
+      }
+    }
+  }
+
   size = parse_block_size(options.block_size)
     else fail Failure.bad_option("--block-size: give one length or three, from 0.001 to 1e9")
   limits = slopes.parse(options.slopes) catch e {
