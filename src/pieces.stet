@@ -15,11 +15,13 @@ data Rows { batch: Batch, profit: Money, rounded_values: Int }
 // `rows` has the lines between the first line feed and the last, if they could be parsed.
 pub type Piece { bytes: List<u8>, rows: Rows? }
 
+fn last_line_feed(bytes: [u8]) -> Size { bytes.find_last('\n') else panic("there's a first one") }
+
 pub fn Piece.new(take bytes: List<u8>, layout: Layout?) -> Piece {
   require bytes.size <= max_piece_size
 
   rows = if layout is some(known) and bytes.find('\n') is some(first) {
-    parse_rows(bytes[first..(bytes.find_last('\n') else first) + 1], known)
+    parse_rows(bytes[first..last_line_feed(bytes) + 1], known)
   } else {
     none
   }
@@ -105,7 +107,7 @@ pub fn Reader.layout(self) -> Layout? {
 pub fn Reader.add_piece(edit self, take piece: Piece) {
   Piece { bytes, rows } = take piece
   first = bytes.find('\n') else return @unfinished.extend(bytes)
-  last = bytes.find_last('\n') else first
+  last = last_line_feed(bytes)
   @unfinished.extend(bytes[..first])
   @add_raw_line(replace(edit @unfinished, copy bytes[last + 1..]))
   if first == last { return }

@@ -26,7 +26,7 @@ fn Fan.new(cone: Cone, plane: Plane, rise: fn(Int, Int) -> Int) -> Fan {
     row = List.filled_by(2 * cone.reach_x + 1, at => u8(rise(at - cone.reach_x, north)))
     for level, edit strips in fan.strips {
       first = row.find_where(needed => needed <= level) else continue
-      last = row.find_last_where(needed => needed <= level) else continue
+      last = row.find_last_where(needed => needed <= level) else panic("there's a first one")
       for at in first..=last by lanes {
         offset = i32(north * plane.stride + at - cone.reach_x)
         strips.push(Strip { offset, first_rise: u32(fan.rises.size + at) })
