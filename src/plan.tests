@@ -104,3 +104,20 @@ test "ore is dug just if no rock outside the model is seen above the limit" (see
   site = Site { cone: Cone(walls, size, deposit.extent), columns: deposit.columns, limits: room }
   for at, floor in site.deepest_floors() { expect dug[at] == max(floor - deposit.grounds[at], 0) }
 }
+
+test "a wall that's in the air can hold back ore under a cliff" {
+  // The cliff's top is seen at 53 degrees, due north. It's in the cone of some air to the
+  // northeast.
+  var reader = Reader(BlockSize { x: 1.0, y: 1.0, z: 1.0 }, "value")
+  reader.add_line("x,y,z,value")
+  for y in -5..=5 {
+    for x in -10..=10 {
+      reader.add_line("{x},{y},{if (x, y) == (0, 3) { 4 } else { 0 }},{Int((x, y) == (0, 0))}")
+    }
+  }
+
+  deposit = reader.finish()
+  is_clear = deposit.grounds.map(ground => ground > 0)
+  (walls, is_dug) = each(("60", true), ("N=60,NE=30,E=60,W=60,NW=30", false))
+  expect make(deposit, slopes.parse(walls), is_clear).dug.sum() == Int(is_dug)
+}
