@@ -217,9 +217,7 @@ pub fn corners(batches: [Batch]) -> (Position, Position) {
 
   var low = Position { across: i32.max_value(), row: i32.max_value(), level: i32.max_value() }
   var high = Position { across: i32.min_value(), row: i32.min_value(), level: i32.min_value() }
-  for done, batch in batches {
-    invariant every block in listed_in(batches[..done]) { is_between(low, block.position, high) }
-
+  for batch in batches {
     for n, run in batch.runs {
       invariant every at in 0..batch.firsts[n] { is_between(low, batch.listed[at].position, high) }
 
