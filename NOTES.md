@@ -1,19 +1,6 @@
 # Notes
 
 ## Open questions about the spec
-- **How is a wall made of blocks measured?** Every bench face is vertical, so no pit could meet a
-  limit at the scale of one block. We measure between block centers, as mining packages do. So
-  between any two columns, the pit's floor can drop by more than the angle gives over that distance,
-  but always by less than one bench more. The excess doesn't add up along a wall.
-- **Which direction does a wall have?** We take the side of the pit that it stands on: the north
-  wall rises toward the north. A report that gives dip directions is 180 degrees away from that.
-- **What lies outside the model?** We take it to be rock that can't be dug, as high as the nearest
-  column of the model. Otherwise a pit could end in a vertical wall at the model's edge.
-- **Does a wall's limit hold where the wall is in the air?** We say yes: the pit is a shell that
-  meets the limits everywhere, and what lies between it and the ground is dug. This only costs
-  value where a natural cliff is steeper than the limits and the limits differ by direction. Ore
-  can then stay put though its own cone has no rock. With limits from 35 to 60 degrees, a trial
-  under a cliff of eight benches lost 0.7%. The alternative is to measure only from rock to rock.
 - **Should a block size that's too small be refused?** Blocks of 20 by 20 that are given as 10 by 10
   still fit a grid, with unlisted columns between them. We accept that, and the pit is then tiny or
   empty, with no warning. The alternative is to refuse a model in which no two columns are neighbors.
@@ -33,6 +20,15 @@
 6. My input files are never overwritten.
 
 ## Other rules
+- Walls are measured between block centers. So between any two columns, the pit's floor can drop by
+  more than the angle gives over that distance, but always by less than one bench more. The excess
+  doesn't add up along a wall.
+- A wall's direction is the side of the pit that it stands on: N is the north wall, which rises
+  toward the north. A report that gives dip directions is 180 degrees away from that.
+- Outside the model is rock that can't be dug, as high as the nearest column of the model.
+- A wall's limit holds in the air too: the pit is a shell that meets the limits everywhere, and what
+  lies between it and the ground is dug. So where a natural cliff is steeper than the limits and the
+  limits differ by direction, ore can stay put though its own cone has no rock.
 - Of several pits with the same value, the smallest is chosen. If nothing pays, the pit is empty.
 - A block whose center is exactly on a cone's surface is in the cone.
 - Where no block is listed, the nearest column is counted in steps along x and y, whatever the
