@@ -153,3 +153,27 @@ test "a damaged input is planned or refused, and never crashes" (position: u16, 
       or (result.exit_code == 1 and result.stderr.starts_with("pit: {name}: "))
   })
 }
+
+// One level of ten by ten blocks that are each worth 1, planned within a boundary.
+fn plan_within(corners: Str, setback: Int) -> CommandResult {
+  rows = List.filled_by(100, at => "{at % 10 * 10 + 5},{at / 10 * 10 + 5},5,1\n")
+  write_file("model.csv", "x,y,z,value\n" + rows.join(""))
+  write_file("line.csv", "x,y {corners} ".replace(" ", "\n"))
+  run_command("{basic} --boundary line.csv --setback {setback}")
+}
+
+test "the land between parcels isn't dug" with scenarios {
+  with_tool(() => {
+    parcels = "20,20 0,20 0,0 20,0 20,20 80,20 80,0 100,0 100,20 80,20"
+      + " 50,80 60,80 60,100 40,100 40,80 50,80"
+    expect plan_within(parcels, 0)
+      == CommandResult { stdout: "blocks to dig: 12\ngreatest depth: 10\ntotal value: 12\n" }
+  })
+}
+
+test "a hole has a setback, and nothing joins it to its parcel" with scenarios {
+  with_tool(() => {
+    expect plan_within("0,0 100,0 100,100 0,100 0,0 40,40 60,40 60,60 40,60 40,40", 10)
+      == CommandResult { stdout: "blocks to dig: 48\ngreatest depth: 10\ntotal value: 48\n" }
+  })
+}
