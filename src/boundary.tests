@@ -81,25 +81,27 @@ fn is_accepted(corners: [Text]) -> Bool {
   true
 }
 
+// Moves, turns and stretches a shape to decimal map coordinates.
+fn on_a_map(edit rng: random.Rng, shape: [(Int, Int)]) -> List<Text> {
+  // These are in hundredths. A small tilt leaves sides that run almost along a row.
+  furthest = rng.choice([100, 700_000_000, 99_000_000_000]) else panic("there are three")
+  (west, south) = (rng.below(furthest), rng.below(furthest))
+  tilt = rng.choice([3, 100_000]) else panic("there are two")
+  (wide, tall) = (rng.between(100, 100_000), rng.between(100, 100_000))
+  (lean, climb) = (rng.below(tilt), rng.below(tilt))
+  shape.map(((x, y)) => {
+    [west + wide * x - lean * y, south + climb * x + tall * y]
+      .map(n => decimal.text(n, 2))
+      .join(",")
+  })
+}
+
 test "a shape is accepted or refused alike, however it's moved, turned or stretched" (seed: u64) {
   var rng = random.new(seed)
   for _ in 0..30 {
     // On so few points, sides often touch or overlap, and floats are exact.
     shape = List.filled_by(rng.between(3, 7), _ => (rng.below(4), rng.below(3)))
-
-    // These are in hundredths. A small tilt leaves sides that run almost along a row.
-    furthest = rng.choice([100, 700_000_000, 99_000_000_000]) else panic("there are three")
-    (west, south) = (rng.below(furthest), rng.below(furthest))
-    tilt = rng.choice([3, 100_000]) else panic("there are two")
-    (wide, tall) = (rng.between(100, 100_000), rng.between(100, 100_000))
-    (lean, climb) = (rng.below(tilt), rng.below(tilt))
-    mapped = shape.map(((x, y)) => {
-      [west + wide * x - lean * y, south + climb * x + tall * y]
-        .map(n => decimal.text(n, 2))
-        .join(",")
-    })
-
-    expect is_accepted(mapped) == is_accepted(shape.map(((x, y)) => "{x},{y}"))
+    expect is_accepted(on_a_map(edit rng, shape)) == is_accepted(shape.map(((x, y)) => "{x},{y}"))
   }
 }
 
@@ -187,5 +189,61 @@ test "a column is clear until the setback is just its distance from the boundary
     expect line.clear_columns(room, map_grid, map_extent)[at]
       == (room > 0.0 and surrounds(corners, x, y))
     expect not line.clear_columns(room + 2e-6, map_grid, map_extent)[at]
+  }
+}
+
+// A rectangle, a right triangle or a diamond, which may have a spur that encloses nothing. Its
+// corners are whole numbers from 0 to 6, and its sides run along the axes or at 45 degrees.
+fn lattice_shape(edit rng: random.Rng) -> List<(Int, Int)> {
+  (x, y, wide, tall) = (rng.below(3), rng.below(3), rng.between(1, 4), rng.between(1, 4))
+  half = rng.between(1, 2)
+  var corners: List<(Int, Int)> = match rng.below(4) {
+    0 => [(x, y), (x + wide, y), (x, y + wide)]
+    1 => [(x + half, y), (x + 2 * half, y + half), (x + half, y + 2 * half), (x, y + half)]
+    else => [(x, y), (x + wide, y), (x + wide, y + tall), (x, y + tall)]
+  }
+
+  if rng.chance(0.2) { corners = [(corners[0].0, 0)] + corners + [corners[0]] }
+  corners
+}
+
+// The same ground as a closed line, which runs either way from any corner but a spur's.
+fn closed_line(edit rng: random.Rng, shape: [(Int, Int)]) -> List<(Int, Int)> {
+  starts = shape.filter(corner => shape.count(other => other == corner) == 1)
+  first = shape.find(starts[rng.below(starts.size)]) else panic("it's one of them")
+  corners = List.filled_by(shape.size + 1, at => shape[(first + at) % shape.size])
+  if rng.chance(0.5) { corners.reversed() } else { corners }
+}
+
+// The diagonals cut each unit square in four, and no side enters one of those quarters.
+fn quarters_in(shape: [(Int, Int)]) -> Set<Int> {
+  corners = shape.map(((x, y)) => Point { x: F64(x), y: F64(y) })
+  var inside = Set<Int>()
+  for at in 0..4 * 36 {
+    (east, north) = [(0.5, 0.2), (0.8, 0.5), (0.5, 0.8), (0.2, 0.5)][at % 4]
+    if surrounds(corners, F64(at / 4 % 6) + east, F64(at / 24) + north) { inside.add(at) }
+  }
+
+  inside
+}
+
+test "lines are accepted just if any two are apart, or one is inside a larger one" (seed: u64) {
+  var rng = random.new(seed)
+  for _ in 0..10 {
+    var shapes = List.filled_by(rng.between(2, 3), _ => lattice_shape(edit rng))
+    if rng.chance(0.1) { shapes.push(shapes[0]) }
+    grounds = shapes.map(shape => quarters_in(shape))
+    var is_valid = true
+    for at, ground in grounds {
+      for other in grounds[..at] {
+        if ground.has_any(other) and ground.has_all(other) == other.has_all(ground) {
+          is_valid = false
+        }
+      }
+    }
+
+    corners = shapes.flat_map(shape => closed_line(edit rng, shape))
+    expect is_accepted(corners.map(((x, y)) => "{x},{y}")) == is_valid
+    expect is_accepted(on_a_map(edit rng, corners)) == is_valid
   }
 }

@@ -49,17 +49,37 @@ def enters(start, end, low, high):
     return first < last
 
 
-def is_clear(corners, setback, low, high):
+def is_clear(lines, setback, low, high):
     box = [low, (high[0], low[1]), high, (low[0], high[1])]
-    middle, swept = complex(low[0] + high[0], low[1] + high[1]) / 2, 0
-    for start, end in zip(corners, corners[1:] + corners[:1]):
-        gaps = [squared_distance(corner, start, end) for corner in box]
-        gaps += [squared_distance(start, box[n - 1], box[n]) for n in range(4)]
-        if enters(start, end, low, high) or min(gaps) < setback ** 2:
-            return False
-        turn = (complex(*end) - middle) / (complex(*start) - middle)
-        swept += math.atan2(turn.imag, turn.real)
-    return abs(swept) > math.pi
+    middle, around = complex(low[0] + high[0], low[1] + high[1]) / 2, 0
+    for corners in lines:
+        swept = 0
+        for start, end in zip(corners, corners[1:] + corners[:1]):
+            gaps = [squared_distance(corner, start, end) for corner in box]
+            gaps += [squared_distance(start, box[n - 1], box[n]) for n in range(4)]
+            if enters(start, end, low, high) or min(gaps) < setback ** 2:
+                return False
+            turn = (complex(*end) - middle) / (complex(*start) - middle)
+            swept += math.atan2(turn.imag, turn.real)
+        around += abs(swept) > math.pi
+    return around % 2 == 1
+
+
+def parcels(rng, width, length, size):
+    """Rectangles on half blocks, any two of which are apart, touch, or lie one inside the other."""
+    lines, grounds = [], []
+    while len(lines) < 2 or rng.random() < 0.9:
+        (west, east), (south, north) = (
+            sorted(rng.sample(range(-3, 2 * count + 2), 2)) if lines or rng.random() < 0.5 else (-3, 2 * count + 1)
+            for count in (width, length))
+        ground = {(i, j) for i in range(west, east) for j in range(south, north)}
+        if all(not ground & other or ground < other or ground > other for other in grounds):
+            corners = [(i * size[0] // 2, j * size[1] // 2)
+                       for i, j in [(west, south), (east, south), (east, north), (west, north)]]
+            first = rng.randrange(4)
+            lines.append((corners[first:] + corners[:first])[::rng.choice([1, -1])])
+            grounds.append(ground)
+    return rng.sample(lines, len(lines))
 
 
 def smallest_best_closure(values, needs):
@@ -125,7 +145,7 @@ def text(number):
     return format(Decimal(number).normalize() + 0, "f")
 
 
-def check(seed):
+def check(seed, has_parcels):
     rng = random.Random(seed)
 
     # One in ten has enough cells for the fast search.
@@ -159,19 +179,25 @@ def check(seed):
 
     command = [os.environ["PROGRAM"], "model.csv", "--block-size", ",".join(map(str, size)), "--out", "out",
                "--slopes", ",".join(f"{azimuth}={angle}" for azimuth, angle in slopes)]
-    corners, setback = [], rng.choice([0, size[0], size[1] // 2, rng.randint(1, 9)])
-    if rng.random() < 0.6:
+    lines, setback = [], rng.choice([0, size[0], size[1] // 2, rng.randint(1, 9)])
+    if has_parcels:
+        lines, setback = parcels(rng, width, length, size), rng.choice([0, 0, 1, setback])
+        rows = [corner for corners in lines for corner in corners + corners[:1]]
+    elif rng.random() < 0.6:
         # The corners are on half blocks, so that sides often just touch a block or its setback.
+        corners = []
         for i, j in [(1, 0), (1, 1), (0, 1), (-1, 1), (-1, 0), (-1, -1), (0, -1), (1, -1)]:
             reach = rng.choice([1, 1, 1.5, 0.6])
             corners.append(((width - 1 + i * math.ceil(reach * width)) * size[0] // 2,
                             (length - 1 + j * math.ceil(reach * length)) * size[1] // 2))
+        lines, rows = [corners], corners[::rng.choice([1, -1])]
+    if lines:
         with open("line.csv", "w") as file:
-            file.write("x,y\n" + "".join(f"{west + x},{south + y}\n" for x, y in corners[::rng.choice([1, -1])]))
+            file.write("x,y\n" + "".join(f"{west + x},{south + y}\n" for x, y in rows))
         command += ["--boundary", "line.csv", "--setback", str(setback)]
 
-    cleared = {(i, j) for i in range(width) for j in range(length) if not corners or is_clear(
-        corners, setback, *((i * size[0] + n * size[0] // 2, j * size[1] + n * size[1] // 2) for n in (-1, 1)))}
+    cleared = {(i, j) for i in range(width) for j in range(length) if not lines or is_clear(
+        lines, setback, *((i * size[0] + n * size[0] // 2, j * size[1] + n * size[1] // 2) for n in (-1, 1)))}
     pit = best_pit(blocks, width, length, size, slopes, lambda i, j: (i, j) in cleared)
     depths = {(i, j): 0 for i, j, _ in blocks}
     for i, j, _ in pit:
@@ -195,6 +221,7 @@ def check(seed):
     return len(pit) > 0
 
 
-dug = sum(check(seed) for seed in range(FIRST, FIRST + COUNT))
-print(f"{COUNT} deposits match, and {dug} of them have a pit")
-assert dug > COUNT // 2
+for has_parcels, count in [(False, COUNT), (True, COUNT // 3)]:
+    dug = sum(check(seed, has_parcels) for seed in range(FIRST, FIRST + count))
+    print(f"{count} deposits match, and {dug} of them have a pit")
+    assert dug > count // 2
