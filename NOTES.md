@@ -4,16 +4,17 @@
 - **Should a block size that's too small be refused?** Blocks of 20 by 20 that are given as 10 by 10
   still fit a grid, with unlisted columns between them. We accept that, and the pit is then tiny or
   empty, with no warning. The alternative is to refuse a model in which no two columns are neighbors.
-- **Is the line that joins a hole or a second parcel to the boundary a property line?** We say yes,
-  so it has a setback, and the blocks on it stay even if that's 0. The alternative is to accept
-  several closed lines.
+- **Should a boundary file be refused if it has a closed line and then rows that don't close?** It's
+  read as one line, as the owner asked. But if the last parcel just lacks its closing row, that can
+  take in the land between the parcels, with no warning.
 - **Is a block that's listed above the ground with a value of 0 air?** We say no, since rock may be
   worth 0. So it counts in the depth, and in the setback it holds back the ore under it. The
   alternative is a column that marks air.
 
 ## Rules that must always hold
 1. No wall is steeper than its direction allows, however tall it is, and nothing is undercut.
-2. Nothing in the setback or outside the property is dug, not even a corner of a block.
+2. Nothing is dug outside my parcels, in a hole, or in any line's setback, not even a corner of a
+   block.
 3. No other pit that keeps rules 1 and 2, in the air too, is worth more.
 4. The blocks to dig, the depth map and the total all describe the same pit.
 5. A model that can't be read as one grid is refused, and never guessed at.
@@ -46,8 +47,10 @@
 - Coordinates are within 1e9 of zero, and a block's side is at least 0.001.
 - A grid of more than 2^30 cells is refused. So is one with more than ten million cells plus 100 for
   each listed block, since a mistyped coordinate is then the likely cause.
-- A boundary is one closed line. It may touch itself, to within a millionth of a unit of length. One
-  that crosses itself, even at a corner, goes around twice or encloses nothing is refused. One that
-  leaves no block to dig gets a note on standard error.
+- A boundary's line may touch itself or another, and comes back to its first corner, to within a
+  millionth of a unit of length. One that crosses itself, even at a corner, goes around twice or
+  encloses nothing is refused. A boundary that leaves no block to dig gets a note on standard error.
+- Two lines are compared by the ground that they enclose, so a spur of one may cross the other.
+- A block that a line runs through stays, even with a setback of 0 and my parcels on both sides.
 - A run that fails while saving may leave some of the result files missing. The set is complete if
   summary.txt is there.

@@ -1,4 +1,6 @@
-// The property line, and which columns are far enough inside it to be dug.
+// The property's lines, and which columns are far enough inside them to be dug.
+part parcels
+
 import ./cone { Extent }
 import ./input { BadInput, Table }
 import ./model { Grid, length_text }
@@ -11,9 +13,11 @@ const tolerance = 1e-6
 
 data Point { x: F64, y: F64 }
 data Rectangle { low: Point, high: Point }
-data Edge { from: Point, to: Point }
 
-// A closed line that doesn't cross itself.
+// `line` is the number of the closed line that it's a side of.
+data Edge { from: Point, to: Point, line: Size }
+
+// The sides of one or more closed lines. The property is the ground inside an odd number of them.
 pub type Boundary { edges: List<Edge> }
 
 pub type Reader { file: Table, corners: List<Point> = [] }
@@ -32,38 +36,68 @@ pub fn Reader.finish(self) -> Boundary {
 }
 
 fn through(corners: [Point]) -> Boundary {
+  if split_closed(corners) is some(parts) and parts.size > 1 {
+    var lines = List<Line>()
+    for at, closed in parts { lines.push(Line(at + 1, closed)) }
+    check_nesting(edit lines)
+    return Boundary { edges: lines.flat_map(line => line.edges) }
+  }
+
+  Boundary { edges: checked_edges(corners, 1) }
+}
+
+// Returns the sides of one closed line, which has to enclose some ground and not cross itself.
+fn checked_edges(corners: [Point], line: Size) -> List<Edge> {
   var edges = List.filled_by(corners.size, at => Edge {
     from: corners[at],
     to: corners[(at + 1) % corners.size],
+    line,
   })
 
   // Corners that are out of order would otherwise describe a different property.
   edges.sort_by(edge => edge.bounds().low.x)
-  for at, edge in edges {
-    for other in edges[at + 1..] {
-      if other.bounds().low.x > edge.bounds().high.x { break }
-      if edge.separates_ends_of(other) and other.separates_ends_of(edge) {
-        fail BadInput { message: "the side {edge.describe()} crosses the side {other.describe()}" }
-      }
-    }
-  }
+  each_crossing(edges, (edge, other) => {
+    fail BadInput { message: "the side {edge.describe()} crosses the side {other.describe()}" }
+  })
 
   match count_turns(edges) {
     0 => fail BadInput { message: "the boundary doesn't enclose any ground" }
-    1 => Boundary { edges }
+    1 => edges
     else => fail BadInput {
       message: "the boundary crosses itself at a corner, or goes around twice",
     }
   }
 }
 
+// The edges have to be in the order of their west ends.
+fn each_crossing<E>(edges: [Edge], visit: fn(Edge, Edge) fails E) {
+  for at, edge in edges {
+    for other in edges[at + 1..] {
+      if other.bounds().low.x > edge.bounds().high.x { break }
+      if edge.separates_ends_of(other) and other.separates_ends_of(edge) { visit(edge, other) }
+    }
+  }
+}
+
 // The most times that the line goes around any region clockwise, plus the most the other way.
-// That's 1 for a line that only touches itself. Between two corners' rows, each stretch from west
-// to east shows one region.
+// That's 1 for a line that only touches itself.
 fn count_turns(edges: [Edge]) -> Int {
+  var turns = 0, least = 0, most = 0
+  sweep(edges, edges.map(edge => edge.from.y), (edge, has_ground_beyond) => {
+    turns += if edge.to.y > edge.from.y { 1 } else { -1 }
+    if has_ground_beyond { (least, most) = (min(least, turns), max(most, turns)) }
+  })
+
+  most - least
+}
+
+// Goes from west to east, halfway between each of `rows` and the next. It visits each edge that it
+// passes, and says whether there's ground between that one and the next. If no edges end or cross
+// between the rows, that shows every region.
+fn sweep(edges: [Edge], take rows: List<F64>, visit: fn(Edge, Bool)) {
   waiting = edges.sorted_by(edge => edge.bounds().low.y)
-  rows = edges.map(edge => edge.from.y).sorted_by(y => y)
-  var active = List<Edge>(), next = 0, least = 0, most = 0
+  rows.sort_by(y => y)
+  var active = List<Edge>(), next = 0
   for row in 1..rows.size {
     y = (rows[row - 1] + rows[row]) / 2.0
     while waiting.get(next) is some(edge) and edge.bounds().low.y <= y {
@@ -73,18 +107,13 @@ fn count_turns(edges: [Edge]) -> Int {
 
     active.retain(edge => edge.passes(y))
     active.sort_by(edge => edge.x_at(y))
-    var turns = 0
-    for at in 1..active.size {
-      (west, east) = (active[at - 1], active[at])
-      turns += if west.to.y > y { 1 } else { -1 }
-      if not west.touches(Point { x: east.x_at(y), y })
-          and not east.touches(Point { x: west.x_at(y), y }) {
-        (least, most) = (min(least, turns), max(most, turns))
-      }
+    for at, west in active {
+      has_ground_beyond = active.get(at + 1) is some(east)
+        and not west.touches(Point { x: east.x_at(y), y })
+        and not east.touches(Point { x: west.x_at(y), y })
+      visit(west, has_ground_beyond)
     }
   }
-
-  most - least
 }
 
 // Whether the edge crosses a row. An end that's on the row counts as south of it.
@@ -94,9 +123,8 @@ fn Edge.x_at(self, y: F64) -> F64 {
   @from.x + (y - @from.y) / (@to.y - @from.y) * (@to.x - @from.x)
 }
 
-fn Edge.describe(self) -> Text {
-  [@from, @to].map(end => "({length_text(end.x)}, {length_text(end.y)})").join(" to ")
-}
+fn Point.describe(self) -> Text { "({length_text(@x)}, {length_text(@y)})" }
+fn Edge.describe(self) -> Text { "{@from.describe()} to {@to.describe()}" }
 
 fn Edge.bounds(self) -> Rectangle {
   Rectangle {
@@ -155,7 +183,7 @@ fn footprint(grid: Grid, across: Int, row: Int) -> Rectangle {
   }
 }
 
-// A center is inside if the boundary crosses its row an odd number of times to the west of it.
+// A center is inside if the lines cross its row an odd number of times to the west of it.
 fn Boundary.centers_inside(self, grid: Grid, extent: Extent) -> List<Bool> {
   claim result.size == extent.width * extent.length
 

@@ -9,6 +9,11 @@ fn read_corners(corners: Str) -> Boundary {
   reader.finish()
 }
 
+fn complaint(corners: Str) -> Text {
+  _ = read_corners(corners) catch e { return e.message }
+  "none"
+}
+
 // Draws the clear columns of a grid that covers 0 to 60 by 0 to 50, a row at a time from the north.
 fn drawn(corners: Str, setback: Setback) -> Text {
   grid = Grid { x: 5.0, y: 5.0, z: 0.0, size: BlockSize { x: 10.0, y: 10.0, z: 10.0 } }
@@ -57,10 +62,48 @@ test "a line that crosses itself at a corner or along a side is refused" {
 }
 
 test "a line may touch itself, as it does to leave out a parcel in the middle" {
-  keyhole = "0,0 60,0 60,50 0,50 0,0 20,20 20,30 40,30 40,20 20,20"
+  keyhole = "60,0 60,50 0,50 0,0 20,20 20,30 40,30 40,20 20,20 0,0"
   expect drawn(keyhole, 0.0) == "###### ###### ##..## #.#### .#####"
   pinched = "0,0 30,0 30,20 60,20 60,50 30,50 30,20 0,20"
   expect drawn(pinched, 0.0) == "...### ...### ...### ###... ###..."
+}
+
+const outline = "0,0 60,0 60,50 0,50 0,0"
+const hole = "20,20 20,30 40,30 40,20 20,20"
+
+test "the property is the ground inside an odd number of closed lines" {
+  expect drawn(each("{outline} {hole}", "{hole} {outline}"), 0.0)
+    == "###### ###### ##..## ###### ######"
+  expect drawn("{hole} {outline} 10,10 50,10 50,40 10,40 10,10", 0.0)
+    == "###### #....# #.##.# #....# ######"
+}
+
+test "a side that two parcels share has the setback" {
+  halves = "0,0 30,0 30,50 0,50 0,0 30,0 60,0 60,50 30,50 30,0"
+  expect drawn(halves, 0.0) == "###### ###### ###### ###### ######"
+  expect drawn(halves, 1.0) == "...... .#..#. .#..#. .#..#. ......"
+}
+
+test "a line ends when it comes back, and rows that are left over make the file one line" {
+  expect drawn("0,0 {outline} 20,20 {hole}", 0.0) == "###### ###### ##..## ###### ######"
+  expect drawn("{outline} {hole} 0,0", 0.0) == "###### ###### ##..## #.#### .#####"
+}
+
+test "a refusal names the closed lines that are at fault" {
+  (first, second) =
+    ("closed line 1, which starts at (0, 0)", "closed line 2, which starts at (60, 0)")
+  expect complaint("{outline} 60,0 70,0 60,0")
+    == "in {second}, the boundary doesn't enclose any ground"
+  expect complaint("{outline} 60,0 30,0 0,0 0,50 60,50 60,0")
+    == "{first}, and {second}, enclose the same ground"
+  expect complaint("{outline} 60,0 70,0 70,50 50,50 50,0 60,0")
+    == "{first}, and {second}, overlap, and neither is wholly inside the other"
+}
+
+test "lines that overlap only in a few rows are refused" {
+  expect complaint("0,0 10,100 -5,100 0,0 50,0 55,100 9.9,100 50,0").ends_with("inside the other")
+  expect complaint("0,0 1,0 101,100 100,100 0,0 20,0 21,0 21,100 20,100 20,0")
+    .ends_with("inside the other")
 }
 
 test "a corner may touch a slanted side, in map coordinates" {

@@ -16,7 +16,7 @@ data Options {
   model: cli.File,  // CSV with each block's center and profit: x, y, z, value
   block_size: Text,  // a block's sides, as 10,10,5, or one number for a cube
   slopes: Text,  // steepest wall angles in degrees, as N=45,120=38,W=50, or one for all walls
-  boundary: cli.File?,  // CSV with the property's corners in order: x, y
+  boundary: cli.File?,  // CSV with the corners of each parcel and hole in order: x, y
   setback: Setback?,  // how far inside the boundary digging has to stay
   value_column: Text = "value",  // the model's column of profits
   out: cli.File,  // the folder for blocks.csv, depth.asc and summary.txt

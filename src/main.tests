@@ -177,3 +177,11 @@ test "a hole has a setback, and nothing joins it to its parcel" with scenarios {
       == CommandResult { stdout: "blocks to dig: 48\ngreatest depth: 10\ntotal value: 48\n" }
   })
 }
+
+test "parcels that overlap are refused" with scenarios {
+  with_tool(() => {
+    result = plan_within("0,0 60,0 60,100 0,100 0,0 40,0 100,0 100,100 40,100 40,0", 0)
+    expect result.exit_code == 1 and result.stdout == ""
+    expect result.stderr.starts_with("pit: line.csv: closed line 1, which starts at (0, 0), and")
+  })
+}

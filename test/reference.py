@@ -68,9 +68,9 @@ def is_clear(lines, setback, low, high):
 def parcels(rng, width, length, size):
     """Rectangles on half blocks, any two of which are apart, touch, or lie one inside the other."""
     lines, grounds = [], []
-    while len(lines) < 2 or rng.random() < 0.9:
+    while len(lines) < 2 or rng.random() < 0.8:
         (west, east), (south, north) = (
-            sorted(rng.sample(range(-3, 2 * count + 2), 2)) if lines or rng.random() < 0.5 else (-3, 2 * count + 1)
+            sorted(rng.sample(range(-3, 2 * count + 2), 2)) if lines or rng.random() < 0.2 else (-3, 2 * count + 1)
             for count in (width, length))
         ground = {(i, j) for i in range(west, east) for j in range(south, north)}
         if all(not ground & other or ground < other or ground > other for other in grounds):
