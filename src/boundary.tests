@@ -290,3 +290,11 @@ test "lines are accepted just if any two are apart, or one is inside a larger on
     expect is_accepted(on_a_map(edit rng, corners)) == is_valid
   }
 }
+
+test "sides that run along a row may touch, to within rounding" {
+  expect complaint("0,0 9,0 9,0.30000000000000004 0,0.30000000000000004 0,0 0,0.3 9,0.3 9,9 0,0.3")
+    == "none"
+  expect complaint(
+    "9,9 0,9 0,0.3 3,0.3 3,5 6,5 6,0.1 3,0.1 3,0.30000000000000004 0,0.30000000000000004 0,0 9,0"
+  ) == "none"
+}
