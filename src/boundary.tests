@@ -298,3 +298,17 @@ test "sides that run along a row may touch, to within rounding" {
     "9,9 0,9 0,0.3 3,0.3 3,5 6,5 6,0.1 3,0.1 3,0.30000000000000004 0,0.30000000000000004 0,0 9,0"
   ) == "none"
 }
+
+test "moving each corner by much less than a millionth doesn't change the verdict" (seed: u64) {
+  var rng = random.new(seed)
+  for _ in 0..30 {
+    var corners = List.filled_by(rng.between(3, 7), _ => (rng.below(4), rng.below(3)))
+    if rng.chance(0.5) {
+      shapes = List.filled_by(2, _ => lattice_shape(edit rng))
+      corners = shapes.flat_map(shape => closed_line(edit rng, shape))
+    }
+
+    moved = corners.map(((x, y)) => "{F64(x) + 1e-7 * rng.float()},{F64(y) + 1e-7 * rng.float()}")
+    expect is_accepted(moved) == is_accepted(corners.map(((x, y)) => "{x},{y}"))
+  }
+}
