@@ -99,6 +99,8 @@ fn sweep(edges: [Edge], take rows: List<F64>, visit: fn(Edge, Bool)) {
   rows.sort_by(y => y)
   var active = List<Edge>(), next = 0
   for row in 1..rows.size {
+    // So thin a strip is only rounding, between sides that touch along a row.
+    if rows[row] - rows[row - 1] <= tolerance { continue }
     y = (rows[row - 1] + rows[row]) / 2.0
     while waiting.get(next) is some(edge) and edge.bounds().low.y <= y {
       active.push(edge)
