@@ -185,3 +185,42 @@ test "parcels that overlap are refused" with scenarios {
     expect result.stderr.starts_with("pit: line.csv: closed line 1, which starts at (0, 0), and")
   })
 }
+
+test "air that's listed in the setback doesn't hold back the ore under it" with scenarios {
+  with_tool(() => {
+    write_file(
+      "model.csv",
+      """
+        x,y,z,Rock,value
+        5,5,15,air,0
+        15,5,15,air,
+        25,5,15,"air",0
+        5,15,15, air ,0
+        15,15,15,air,-99
+        25,15,15,air,n/a
+        5,25,15,air,0
+        15,25,15,air,0
+        25,25,15,air,0
+        5,5,5,waste,-10
+        15,5,5,waste,-10
+        25,5,5,waste,-10
+        5,15,5,waste,-10
+        15,15,5,ore,100
+        25,15,5,waste,-10
+        5,25,5,waste,-10
+        15,25,5,waste,-10
+        25,25,5,waste,-10
+        """,
+    )
+    write_file("line.csv", "x,y\n0,0\n30,0\n30,30\n0,30\n")
+    expect run_command("{basic} --boundary line.csv --setback 10 --air rock=air")
+      == CommandResult { stdout: "blocks to dig: 1\ngreatest depth: 10\ntotal value: 100\n" }
+  })
+}
+
+test "air between two blocks is a gap" with scenarios {
+  with_tool(() => {
+    write_file("model.csv", "x,y,z,rock,value\n5,5,25,waste,-1\n5,5,15,air,0\n5,5,5,ore,9\n")
+    expect is_refused("{basic} --air rock=air", 1, "no block is listed at 5, 5, 15")
+  })
+}
