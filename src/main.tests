@@ -1,4 +1,5 @@
 // These tests run the real main on a simulated machine.
+import random
 import sim
 import server/scenarios { CommandResult, check_concurrent, read_file, run_command, write_file }
 
@@ -222,5 +223,35 @@ test "air between two blocks is a gap" with scenarios {
   with_tool(() => {
     write_file("model.csv", "x,y,z,rock,value\n5,5,25,waste,-1\n5,5,15,air,0\n5,5,5,ore,9\n")
     expect is_refused("{basic} --air rock=air", 1, "no block is listed at 5, 5, 15")
+  })
+}
+
+test "the results are those of the model without its air rows" (seed: u64) with scenarios {
+  with_tool(() => {
+    var rng = random.new(seed)
+    (column, at, mark) =
+      each(("ROCK", 3, "air"), ("rock", 3, ""), ("value", 4, "-99"), ("x", 0, "a=b"))
+    rock = deposit().lines()[1..].map(row => row.split(',').map(cell => "{cell}"))
+    var rows = rock.map(cells => "{cells[..3].join(",")},Air,{cells[3]}")
+    write_file("model.csv", "x,y,z,rock,value\n" + rows.join("\n"))
+    command = "{basic} --boundary line.csv --setback 10"
+    (printed, saved) = (run_command(command), results())
+
+    // Air may be anywhere: over the ground, off the grid, on a block, or nowhere at all.
+    for _ in 0..rng.between(1, 30) {
+      var cells = [
+        "25",
+        "25",
+        sim.one_of(["105", "95", "3.3", "1e9", "n/a"]),
+        "ore",
+        sim.one_of(["0", "4e14", "0.00001", ""]),
+      ].map(cell => "{cell}")
+      cells[at] = sim.one_of([mark, " {mark}\t", "\"{mark}\"", "\" {mark} \""])
+      rows.insert(if rng.chance(0.2) { 0 } else { rng.between(0, rows.size) }, cells.join(","))
+    }
+
+    write_file("model.csv", "x,y,z,rock,value\n" + rows.join("\n"))
+    expect run_command("{command} --air {column}={mark}") == printed
+    expect printed.exit_code == 0 and results() == saved
   })
 }

@@ -167,9 +167,11 @@ def check(seed, has_parcels):
             for k in range(rng.randrange(top) if rng.random() < 0.05 else 0, top):
                 blocks[i, j, k] = rng.randint(1, richest) if rng.random() < ore_share else -rng.randint(0, 2)
 
+    def center(cell):
+        return ",".join(text(start + n * side) for start, n, side in zip((west, south, bottom), cell, size))
+
     def line(cell):
-        center = (start + n * side for start, n, side in zip((west, south, bottom), cell, size))
-        return ",".join(map(text, [*center, blocks[cell] * unit])) + "\n"
+        return f"{center(cell)},{text(blocks[cell] * unit)}\n"
 
     order = rng.sample(list(blocks), len(blocks))
     weights = [weight * rng.randint(-1, 1) for weight in rng.sample([1, 100, 10_000], 3)]
@@ -213,11 +215,22 @@ def check(seed, has_parcels):
         "summary.txt": f"blocks to dig: {len(pit)}\ngreatest depth: {max(depths.values())}\n"
                        f"total value: {text(sum(blocks[cell] for cell in pit) * unit)}\n",
     }
-    run = subprocess.run(command, capture_output=True, text=True)
-    assert (run.returncode, run.stdout) == (0, expected["summary.txt"]), (seed, run, expected["summary.txt"])
-    for name, contents in expected.items():
-        with open(f"out/{name}") as file:
-            assert file.read() == contents, (seed, name)
+
+    def compare(options):
+        run = subprocess.run(command + options, capture_output=True, text=True)
+        assert (run.returncode, run.stdout) == (0, expected["summary.txt"]), (seed, run, expected["summary.txt"])
+        for name, contents in expected.items():
+            with open(f"out/{name}") as file:
+                assert file.read() == contents, (seed, name)
+
+    compare([])
+
+    # An export of the whole grid, and a level more, has to give the same pit.
+    whole = [(i, j, k) for k in reversed(range(levels + 1)) for j in range(length) for i in range(width)]
+    with open("model.csv", "w") as model:
+        model.write("density,x,y,z,value\n" + "".join(
+            f"2.7,{line(cell)}" if cell in blocks else f"0,{center(cell)},0\n" for cell in whole))
+    compare(["--air", "density=0"])
     return len(pit) > 0
 
 
