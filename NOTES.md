@@ -7,9 +7,6 @@
 - **Should a boundary file be refused if it has a closed line and then rows that don't close?** It's
   read as one line, as the owner asked. But if the last parcel just lacks its closing row, that can
   take in the land between the parcels, with no warning.
-- **Is a block that's listed above the ground with a value of 0 air?** We say no, since rock may be
-  worth 0. So it counts in the depth, and in the setback it holds back the ore under it. The
-  alternative is a column that marks air.
 
 ## Rules that must always hold
 1. No wall is steeper than its direction allows, however tall it is, and nothing is undercut.
@@ -19,6 +16,8 @@
 4. The blocks to dig, the depth map and the total all describe the same pit.
 5. A model that can't be read as one grid is refused, and never guessed at.
 6. My input files are never overwritten.
+7. With `--air`, all three results are byte for byte those of the same model with its air rows
+   deleted.
 
 ## Other rules
 - Walls are measured between block centers. So between any two columns, the pit's floor can drop by
@@ -40,7 +39,8 @@
 - The grid is anchored on the model's first block. Another block's center may be off the grid by 1%
   of a side, and is then moved onto it, for the setback and in the results too.
 - A block that's listed twice, or is missing between two others in its column, is refused. List a
-  void with a value of 0.
+  void with a value of 0, and don't mark it as air.
+- A column that's all air is one where no block is listed, so it's taken for rock that can't be dug.
 - Values are rounded to four decimal places, and a half to the even side, with a note on standard
   error if any changed. A single loss, or the sum of all profits, above 4e14 is refused.
 - Input files have to be UTF-8, even in the columns that are ignored.

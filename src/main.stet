@@ -6,7 +6,7 @@ import system
 import ./boundary { Boundary, Setback }
 import ./cone { BlockSize, Length }
 import ./input { BadInput }
-import ./model { Model, Piece }
+import ./model { Air, Model, Piece }
 import ./plan
 import ./report
 import ./slopes
@@ -19,6 +19,7 @@ data Options {
   boundary: cli.File?,  // CSV with the corners of each parcel and hole in order: x, y
   setback: Setback?,  // how far inside the boundary digging has to stay
   value_column: Text = "value",  // the model's column of profits
+  air: Text?,  // which of the model's rows are air, as rock=air or density=0
   out: cli.File,  // the folder for blocks.csv, depth.asc and summary.txt
 } where (boundary is none) == (setback is none), "--boundary and --setback go together"
 
@@ -29,6 +30,7 @@ Options is cli.Cli {
   boundary as "--boundary FILE",
   setback as "--setback DISTANCE",
   value_column as "--value-column NAME",
+  air as "--air COLUMN=TEXT",
   out as "--out FOLDER"
 }
 
@@ -46,6 +48,12 @@ fn parse_block_size(text: Str) -> BlockSize? {
     [x, y, z] => BlockSize { x, y, z }
     else => none
   }
+}
+
+fn parse_air(text: Str) -> Air {
+  (column, rest) = text.cut('=')
+  if rest is some(mark) and not column.is_blank() { return Air { column, mark } }
+  fail Failure.bad_option("--air: give a column and the text that marks air, as in rock=air")
 }
 
 // A piece this large, and the positions of its cells, stay in a core's cache.
@@ -79,9 +87,9 @@ fn read_pieces(path: Path, take start: model.Reader) -> model.Reader {
   reader
 }
 
-fn read_model(file: cli.File, size: BlockSize, value_column: Str) -> Model {
+fn read_model(file: cli.File, size: BlockSize, value_column: Str, air: Air?) -> Model {
   {
-    read_pieces(file.path(), model.Reader(size, value_column)).finish()
+    read_pieces(file.path(), model.Reader(size, value_column, air)).finish()
   } catch e {
     match e {
       BadInput(mistake) => fail Failure.bad_input("{file.text()}: {mistake.message}")
@@ -167,7 +175,11 @@ fn save(outputs: Outputs, results: report.Files) {
   io.save(outputs.summary, results.summary)
 }
 
-fn print_notes(deposit: Model, is_clear: [Bool]) {
+fn print_notes(deposit: Model, air: Air?, is_clear: [Bool]) {
+  if air is not none and deposit.air_rows == 0 {
+    io.print_error("pit: note: no row matches --air, so every row is read as rock")
+  }
+
   if deposit.rounded_values > 0 {
     io.print_error("pit: note: values rounded to four decimal places: {deposit.rounded_values}")
   }
@@ -216,8 +228,9 @@ fn run(options: Options) {
     fail Failure.bad_option("--slopes: {e.message()}")
   }
 
+  air: Air? = if options.air is some(text) { parse_air(text) } else { none }
   property: Boundary? = if options.boundary is some(file) { read_boundary(file) } else { none }
-  deposit = read_model(options.model, size, options.value_column)
+  deposit = read_model(options.model, size, options.value_column, air)
   outputs = prepare_folder(options)
 
   is_clear = if property is some(line) and options.setback is some(setback) {
@@ -226,7 +239,7 @@ fn run(options: Options) {
     List.filled(deposit.columns.size, true)
   }
 
-  print_notes(deposit, is_clear)
+  print_notes(deposit, air, is_clear)
   results = report.files(deposit, plan.make(deposit, limits, is_clear))
   save(outputs, results)
   io.with_stdout(add => add(results.summary))

@@ -219,6 +219,40 @@ test "air that's listed in the setback doesn't hold back the ore under it" with 
   })
 }
 
+test "--air needs a column that the model has, and gets a note if it matches nothing"
+    with scenarios {
+  with_tool(() => {
+    expect is_refused("{basic} --air {each("rock", "=air", "=")}", 2, "--air: give a column")
+    expect is_refused("{basic} --air rock=air", 1, "line 1: the header has no column named rock")
+    expect run_command("{basic} --air lean=-1.0") == CommandResult {
+      stdout: run_command(basic).stdout,
+      stderr: "pit: note: no row matches --air, so every row is read as rock\n",
+    }
+  })
+}
+
+test "air rows still count as lines, and need all their cells" with scenarios {
+  with_tool(() => {
+    air = "x,y,z,rock,value\n,,,air,\n"
+    for (rest, message) in [
+      ("", "there are no blocks"),
+      (",,,air\n", "line 3: there are 4 cells"),
+      ("5,5,5,ore,?\n", "line 3: value is"),
+    ] {
+      write_file("model.csv", air + rest)
+      expect is_refused("{basic} --air rock=air", 1, message)
+    }
+  })
+}
+
+test "without --air, a block that's worth 0 is rock" with scenarios {
+  with_tool(() => {
+    write_file("model.csv", "x,y,z,rock,value\n5,5,15,air,0\n5,5,5,ore,9\n")
+    expect run_command("model.csv --block-size 10 --slopes 90 --out out")
+      == CommandResult { stdout: "blocks to dig: 2\ngreatest depth: 20\ntotal value: 9\n" }
+  })
+}
+
 test "air between two blocks is a gap" with scenarios {
   with_tool(() => {
     write_file("model.csv", "x,y,z,rock,value\n5,5,25,waste,-1\n5,5,15,air,0\n5,5,5,ore,9\n")

@@ -38,6 +38,7 @@ pub data Model {
   columns: Frozen<List<List<Int>>>,
   grounds: List<Size>,
   rounded_values: Int,
+  air_rows: Int,
 }
   where columns.size == extent.width * extent.length,
     grounds.size == columns.size,
@@ -61,20 +62,28 @@ pub fn Model.blocks(self, at: Size) -> [Int] {
   @columns[at][@grounds[at]..]
 }
 
+// A row is air if its cell in `column` is `mark`.
+pub data Air { column: Text, mark: Text }
+
 pub type Reader {
+  // Its columns are x, y, z, the value, and the one that marks air, if there's an `air_mark`.
   file: Table,
+  air_mark: Text?,
   // It's anchored on the first block.
   grid: Grid,
   batches: List<Batch> = [],
   profit: Money = 0,
   rounded_values: Int = 0,
+  air_rows: Int = 0,
   // The start of a line whose end is in a later piece.
   unfinished: List<u8> = [],
   has_started: Bool = false,
 }
 
-pub fn Reader.new(size: BlockSize, value_column: Str) -> Reader {
-  Reader { file: Table(["x", "y", "z", value_column]), grid: Grid { x: 0.0, y: 0.0, z: 0.0, size } }
+pub fn Reader.new(size: BlockSize, value_column: Str, air: Air? = none) -> Reader {
+  var names: List<Text> = ["x", "y", "z", value_column]
+  if air is some(given) { names.push(given.column) }
+  Reader { file: Table(names), air_mark: air?.mark, grid: Grid { x: 0.0, y: 0.0, z: 0.0, size } }
 }
 
 // Returns how many blocks make up a distance along one axis.
@@ -132,6 +141,11 @@ pub fn Reader.add_line(edit self, line: [u8]) {
     return
   }
 
+  if @air_mark is some(mark) and @file.cell(4) == mark {
+    @air_rows += 1
+    return
+  }
+
   (x, y, z) = (@file.coordinate(0), @file.coordinate(1), @file.coordinate(2))
   if @batches.is_empty() { @grid = Grid { x, y, z, size: @grid.size } }
 
@@ -160,7 +174,7 @@ pub fn Reader.finish(take self) -> Model {
   if not @unfinished.is_empty() { @add_line(replace(edit @unfinished, [])) }
   @file.end()
   if @batches.is_empty() { fail BadInput { message: "there are no blocks" } }
-  lay_out(@batches, @grid, @rounded_values)
+  lay_out(@batches, @grid, @rounded_values, @air_rows)
 }
 
 // The grid whose first cell is at `origin` on this one.
@@ -177,7 +191,7 @@ spec fn Model.has_just(self, listed: [Block], origin: Position) -> Bool {
 }
 
 // The blocks' positions are on the grid `anchor`.
-fn lay_out(batches: [Batch], anchor: Grid, rounded_values: Int) -> Model {
+fn lay_out(batches: [Batch], anchor: Grid, rounded_values: Int, air_rows: Int) -> Model {
   claim if succeeds {
     any origin: Position {
       result.has_just(blocks.listed_in(batches), origin)
@@ -199,7 +213,7 @@ fn lay_out(batches: [Batch], anchor: Grid, rounded_values: Int) -> Model {
 
   var columns = take stacks.columns, grounds = take stacks.grounds
   guess_ground(edit columns, edit grounds, extent.width)
-  Model { grid, extent, columns: Frozen.of(columns), grounds, rounded_values }
+  Model { grid, extent, columns: Frozen.of(columns), grounds, rounded_values, air_rows }
 }
 
 // Says what's wrong when a column's next block isn't at the level that it should be.

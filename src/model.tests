@@ -76,7 +76,7 @@ test "values that could overflow are refused" {
 
 fn outcome(read: fn() -> Model fails BadInput) -> Text {
   model = read() catch e { return e.message }
-  "{model.grid} {model.extent} {model.columns.value} {model.grounds} {model.rounded_values}"
+  "{model.grid} {model.extent} {model.columns.value} {model.grounds} {model.rounded_values} {model.air_rows}"
 }
 
 // A cell as exports write it, or now and then as they shouldn't.
@@ -108,7 +108,18 @@ fn any_spelling(number: Int, oddness: Int) -> Text {
 test "pieces that are cut anywhere read as the lines do" (cuts: List<u8>) {
   (oddness, ending) = (sim.one_of([0, 3, 10, 40]), sim.one_of(["\n", "\r\n"]))
   var text = sim.one_of(["", "\u{feff}"]) + "z,note,x,y,value"
+  air: Air? = if Sim.below(2) == 0 { Air { column: "note", mark: "0" } } else { none }
   for at in 0..36 {
+    while air is not none and Sim.below(10) < (if at % 12 == 0 { 9 } else { 3 }) {
+      mark = if Sim.below(1000) < oddness {
+        any_spelling(0, 1000)
+      } else {
+        sim.one_of(["0", " 0", "\"0\""])
+      }
+
+      text.add("{ending}15,{mark},512000,0,{sim.one_of(["0", "", "n/a", "4e14"])}")
+    }
+
     numbers = [5 * (at % 3), 1, 512_000 + 10 * (at / 9), -20 * (at / 3 % 3), Sim.below(9999) - 5000]
     text.add(ending + numbers.map(number => any_spelling(number, oddness)).join(","))
     if Sim.below(1000) < oddness { text.add(ending) }
@@ -117,13 +128,13 @@ test "pieces that are cut anywhere read as the lines do" (cuts: List<u8>) {
   text.add(sim.one_of(["", ending]))
   size = BlockSize { x: 10.0, y: 20.0, z: 5.0 }
   by_lines = outcome(() => {
-    var reader = Reader(size, "value")
+    var reader = Reader(size, "value", air)
     for line in text.lines() { reader.add_line(line) }
     reader.finish()
   })
 
   by_pieces = outcome(() => {
-    var reader = Reader(size, "value"), at = 0
+    var reader = Reader(size, "value", air), at = 0
     for cut in [80] + cuts.map(cut => Int(cut)) + [text.size] {
       end = min(at + cut, text.size)
       reader.add_piece(Piece(copy text.bytes[at..end], reader.layout()))

@@ -7,10 +7,10 @@ part of model
 // The CSV library refuses a row that's longer than this, so no piece may hold one.
 pub const max_piece_size = 1 << 20
 
-// What the header and the first block have settled. `positions` are those of x, y, z and the value.
-pub data Layout { cell_count: Size, positions: List<Size>, grid: Grid }
+// What the header and the first block have settled. `positions` are those of the reader's columns.
+pub data Layout { cell_count: Size, positions: List<Size>, air_mark: Text?, grid: Grid }
 
-data Rows { batch: Batch, profit: Money, rounded_values: Int }
+data Rows { batch: Batch, profit: Money, rounded_values: Int, air_rows: Size }
 
 // `rows` has the lines between the first line feed and the last, if they could be parsed.
 pub type Piece { bytes: List<u8>, rows: Rows? }
@@ -50,19 +50,36 @@ inline fn quick_place(found: Cells, cell: Size, origin: F64, blocks_per_unit: F6
   i32(try whole.to_int(-max_count, max_count))
 }
 
+// Returns the first cell of each row that isn't air.
+fn block_rows(found: Cells, layout: Layout) -> List<u32> {
+  var firsts = List.filled_by(found.row_count, row => u32(row * found.cell_count))
+  if layout.air_mark is some(mark) {
+    firsts.retain(first => found.trimmed(first + layout.positions[4]) != mark)
+  }
+
+  firsts
+}
+
 // Returns each row's place along an axis, whose coordinates are the cells at `position`.
-simd fn places_along(found: Cells, position: Size, origin: F64, side: F64) -> List<i32>? {
-  var places = List<i32>.filled(found.row_count, 0), place: i32 = 0, cell = position
-  (blocks_per_unit, cell_count) = (1.0 / side, found.cell_count)
+simd fn places_along(
+  found: Cells,
+  firsts: [u32],
+  position: Size,
+  origin: F64,
+  side: F64,
+) -> List<i32>? {
+  var places = List<i32>.filled(firsts.size, 0), place: i32 = 0, earlier: Size = 0
+  blocks_per_unit = 1.0 / side
   for row, edit slot in places {
     // Usually, two of the coordinates are the same as in the line before.
-    if row == 0 or not found.are_same(cell - cell_count, cell) {
+    cell = firsts[row] + position
+    if row == 0 or not found.are_same(earlier, cell) {
       place = quick_place(found, cell, origin, blocks_per_unit)
         else try exact_place(found, cell, origin, side)
     }
 
     slot = place
-    cell += cell_count
+    earlier = cell
   }
 
   places
@@ -70,9 +87,11 @@ simd fn places_along(found: Cells, position: Size, origin: F64, side: F64) -> Li
 
 simd fn parse_rows(text: [u8], layout: Layout) -> Rows? {
   found = try cells.split(text, layout.cell_count)
-  var values = List.filled(found.row_count, 0), profit = 0, rounded_values = 0
-  var cell = layout.positions[3]
-  for edit units in values {
+  firsts = block_rows(found, layout)
+  var values = List.filled(firsts.size, 0), profit = 0, rounded_values = 0
+  position = layout.positions[3]
+  for row, edit units in values {
+    cell = firsts[row] + position
     units = if found.decimal(cell) is some(number) and number.places <= 4 {
       number.digits * powers_of_ten[4 - number.places]
     } else {
@@ -83,24 +102,33 @@ simd fn parse_rows(text: [u8], layout: Layout) -> Rows? {
 
     profit += max(units, 0)
     if profit > max_money.units { return none }
-    cell += layout.cell_count
   }
 
   (grid, positions) = (layout.grid, layout.positions)
   batch = Batch.of(
-    try places_along(found, positions[0], grid.x, grid.size.x),
-    try places_along(found, positions[1], grid.y, grid.size.y),
-    try places_along(found, positions[2], grid.z, -grid.size.z),
+    try places_along(found, firsts, positions[0], grid.x, grid.size.x),
+    try places_along(found, firsts, positions[1], grid.y, grid.size.y),
+    try places_along(found, firsts, positions[2], grid.z, -grid.size.z),
     values,
   )
 
-  Rows { batch, profit: Money.units(profit), rounded_values }
+  Rows {
+    batch,
+    profit: Money.units(profit),
+    rounded_values,
+    air_rows: found.row_count - firsts.size,
+  }
 }
 
 // Returns none until the first block has been read.
 pub fn Reader.layout(self) -> Layout? {
   if @batches.is_empty() { return none }
-  Layout { cell_count: @file.cell_count, positions: @file.positions, grid: @grid }
+  Layout {
+    cell_count: @file.cell_count,
+    positions: @file.positions,
+    air_mark: @air_mark,
+    grid: @grid,
+  }
 }
 
 // Adds the next piece of the file.
@@ -113,7 +141,8 @@ pub fn Reader.add_piece(edit self, take piece: Piece) {
   if first == last { return }
 
   if take rows is some(parsed) and not @file.is_mid_row() and @profit + parsed.profit <= max_money {
-    @file.skip_lines(parsed.batch.count())
+    @file.skip_lines(parsed.batch.count() + parsed.air_rows)
+    @air_rows += parsed.air_rows
     @profit += parsed.profit
     @rounded_values += parsed.rounded_values
     @batches.push(take parsed.batch)

@@ -36,4 +36,17 @@ code=0
 [ "$code" = 1 ]
 grep -q 'line 54321: value is' errors
 
+# Air before, among and after its blocks changes nothing but the numbers of their lines.
+with_air() {
+  awk 'NR == 2 { for (n = 0; n < 200000; n++) print "0,0," n ",n/a" }
+    { print } NR > 1 && NR % 3 == 0 { print ",,, n/a" }' "$1" > airy.csv
+  "$PROGRAM" airy.csv --block-size 1 --slopes 45 --air value=n/a --out from_airy > printed
+}
+with_air long.csv
+diff -r from_file from_airy
+code=0
+with_air damaged.csv 2> errors || code=$?
+[ "$code" = 1 ]
+grep -q 'line 272427: value is' errors
+
 "$PROGRAM" --help | grep -q usage
