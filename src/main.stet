@@ -59,7 +59,11 @@ fn parse_air(text: Str) -> Air {
 // A piece this large, and the positions of its cells, stay in a core's cache.
 const piece_size = 256 * 1024
 
-// Reads the header and the first block in order, and then as much as it can on all cores.
+// While there has only been air, this many pieces are read at a time. Those that come after the
+// first block, in its round, are left to be read a line at a time.
+const air_round = 8
+
+// Reads the header, and then as much as it can on all cores.
 fn read_pieces(path: Path, take start: model.Reader) -> model.Reader {
   var reader = start
   file: io.File? = if io.stat(path)?.kind == :file { io.open(path) } else { none }
@@ -68,10 +72,13 @@ fn read_pieces(path: Path, take start: model.Reader) -> model.Reader {
     reader.add_piece(Piece(bytes, none))
   }
 
-  layout = reader.layout()
-  if file is some(opened) and input.size() is some(size) and size - input.position() >= piece_size {
-    starts =
-      List.filled_by((size - input.position()) / piece_size, n => input.position() + n * piece_size)
+  while file is some(opened)
+      and input.size() is some(size)
+      and size - input.position() >= piece_size {
+    layout = reader.layout()
+    left = (size - input.position()) / piece_size
+    count = if layout?.grid is none { min(left, air_round) } else { left }
+    starts = List.filled_by(count, n => input.position() + n * piece_size)
     reader = cores.fold(
       starts,
       :in_order,
@@ -83,7 +90,7 @@ fn read_pieces(path: Path, take start: model.Reader) -> model.Reader {
     _ = input.seek(input.position() + starts.size * piece_size)
   }
 
-  while input.next() is some(bytes) { reader.add_piece(Piece(bytes, layout)) }
+  while input.next() is some(bytes) { reader.add_piece(Piece(bytes, reader.layout())) }
   reader
 }
 

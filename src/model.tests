@@ -156,6 +156,19 @@ test "profits that only overflow across pieces are refused at their line" {
   }
 }
 
+test "air that comes before the first block is parsed with its piece, and doesn't place the grid" {
+  size = BlockSize { x: 1.0, y: 1.0, z: 1.0 }
+  var reader = Reader(size, "value", Air { column: "value", mark: "" })
+  reader.add_piece(Piece(copy "x,y,z,value\n0,0,9,".bytes, none))
+  piece = Piece(copy "\n0,0,8,\n0,0,7,\n0,0,6,".bytes, reader.layout())
+  expect piece.rows is not none
+  reader.add_piece(piece)
+  reader.add_piece(Piece(copy "\n0.5,0,5,3\n".bytes, reader.layout()))
+  model = reader.finish()
+  expect model.grid == Grid { x: -0.5, y: -1.0, z: 5.0, size }
+  expect model.blocks(4) == [30_000] and model.air_rows == 4
+}
+
 // Reads a block at the origin and then one more, which can be parsed with its piece or as a line.
 fn read_second(row: Str, side: cone.Length, is_fast: Bool) -> Model {
   var reader = Reader(BlockSize { x: side, y: side, z: side }, "value")

@@ -8,7 +8,8 @@ part of model
 pub const max_piece_size = 1 << 20
 
 // What the header and the first block have settled. `positions` are those of the reader's columns.
-pub data Layout { cell_count: Size, positions: List<Size>, air_mark: Text?, grid: Grid }
+// There's no grid until that block, and only lines of air can be parsed without one.
+pub data Layout { cell_count: Size, positions: List<Size>, air_mark: Text?, grid: Grid? }
 
 data Rows { batch: Batch, profit: Money, rounded_values: Int, air_rows: Size }
 
@@ -88,10 +89,15 @@ simd fn places_along(
 simd fn parse_rows(text: [u8], layout: Layout) -> Rows? {
   found = try cells.split(text, layout.cell_count)
   firsts = block_rows(found, layout)
+  air_rows = found.row_count - firsts.size
+  if firsts.is_empty() {
+    return Rows { batch: Batch(), profit: 0, rounded_values: 0, air_rows }
+  }
+
+  (grid, positions) = (try layout.grid, layout.positions)
   var values = List.filled(firsts.size, 0), profit = 0, rounded_values = 0
-  position = layout.positions[3]
   for row, edit units in values {
-    cell = firsts[row] + position
+    cell = firsts[row] + positions[3]
     units = if found.decimal(cell) is some(number) and number.places <= 4 {
       number.digits * powers_of_ten[4 - number.places]
     } else {
@@ -104,7 +110,6 @@ simd fn parse_rows(text: [u8], layout: Layout) -> Rows? {
     if profit > max_money.units { return none }
   }
 
-  (grid, positions) = (layout.grid, layout.positions)
   batch = Batch.of(
     try places_along(found, firsts, positions[0], grid.x, grid.size.x),
     try places_along(found, firsts, positions[1], grid.y, grid.size.y),
@@ -112,22 +117,17 @@ simd fn parse_rows(text: [u8], layout: Layout) -> Rows? {
     values,
   )
 
-  Rows {
-    batch,
-    profit: Money.units(profit),
-    rounded_values,
-    air_rows: found.row_count - firsts.size,
-  }
+  Rows { batch, profit: Money.units(profit), rounded_values, air_rows }
 }
 
-// Returns none until the first block has been read.
+// Returns none until the header has been read.
 pub fn Reader.layout(self) -> Layout? {
-  if @batches.is_empty() { return none }
+  if @file.positions.is_empty() { return none }
   Layout {
     cell_count: @file.cell_count,
     positions: @file.positions,
     air_mark: @air_mark,
-    grid: @grid,
+    grid: if @batches.is_empty() { none } else { @grid },
   }
 }
 
@@ -143,6 +143,7 @@ pub fn Reader.add_piece(edit self, take piece: Piece) {
   if take rows is some(parsed) and not @file.is_mid_row() and @profit + parsed.profit <= max_money {
     @file.skip_lines(parsed.batch.count() + parsed.air_rows)
     @air_rows += parsed.air_rows
+    if parsed.batch.count() == 0 { return }
     @profit += parsed.profit
     @rounded_values += parsed.rounded_values
     @batches.push(take parsed.batch)
