@@ -289,3 +289,25 @@ test "the results are those of the model without its air rows" (seed: u64) with 
     expect printed.exit_code == 0 and results() == saved
   })
 }
+
+test "blocks that are two sides apart are refused, and the old results stay" with scenarios {
+  with_tool(() => {
+    _ = run_command(basic)
+    saved = results()
+    rows = List.filled_by(18, at => {
+      "{10 + at % 3 * 20},{10 + at / 3 % 3 * 20},{15 - at / 9 * 10},{if at == 13 { 100 } else { -1 }}\n"
+    })
+
+    write_file("model.csv", "x,y,z,value\n" + rows.join(""))
+    expect is_refused(basic, 1, "block size")
+    expect results() == saved
+  })
+}
+
+test "a model may skip some places along an axis" with scenarios {
+  with_tool(() => {
+    write_file("model.csv", "x,y,z,value\n5,5,5,5\n15,5,5,-1\n35,5,5,7\n")
+    expect run_command(basic)
+      == CommandResult { stdout: "blocks to dig: 2\ngreatest depth: 10\ntotal value: 12\n" }
+  })
+}
