@@ -204,6 +204,9 @@ fn run(options: Options) {
     outputs.spare(options.model) and if options.boundary is some(file) { outputs.spare(file) }
   }
 
+  // A model whose blocks are further apart than their size is never planned.
+  claim before plan.make(deposit, _, _) { deposit.fits_block_size() }
+
   // The plan is made with the setback that was given, measured on the model's own grid.
   claim before plan.make(deposit, _, is_clear) {
     if options.setback is some(setback) {

@@ -1,5 +1,5 @@
 // The planner's block model: its rows are put on a grid, and the ground is found above each column.
-part pieces
+part pieces, spacing
 
 import decimal
 import ./blocks { Batch, Block, Frame, Misplaced, Position }
