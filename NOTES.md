@@ -1,9 +1,6 @@
 # Notes
 
 ## Open questions about the spec
-- **Should a block size that's too small be refused?** Blocks of 20 by 20 that are given as 10 by 10
-  still fit a grid, with unlisted columns between them. We accept that, and the pit is then tiny or
-  empty, with no warning. The alternative is to refuse a model in which no two columns are neighbors.
 - **Should a boundary file be refused if it has a closed line and then rows that don't close?** It's
   read as one line, as the owner asked. But if the last parcel just lacks its closing row, that can
   take in the land between the parcels, with no warning.
@@ -41,6 +38,8 @@
 - A block that's listed twice, or is missing between two others in its column, is refused. List a
   void with a value of 0, and don't mark it as air.
 - A column that's all air is one where no block is listed, so it's taken for rock that can't be dug.
+- The blocks' spacing is measured once they're on the grid, and without the air. If the block size is
+  too small along both x and y, the message is about x.
 - Values are rounded to four decimal places, and a half to the even side, with a note on standard
   error if any changed. A single loss, or the sum of all profits, above 4e14 is refused.
 - Input files have to be UTF-8, even in the columns that are ignored.

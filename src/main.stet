@@ -95,8 +95,12 @@ fn read_pieces(path: Path, take start: model.Reader) -> model.Reader {
 }
 
 fn read_model(file: cli.File, size: BlockSize, value_column: Str, air: Air?) -> Model {
+  claim if succeeds { result.fits_block_size() }
+
   {
-    read_pieces(file.path(), model.Reader(size, value_column, air)).finish()
+    deposit = read_pieces(file.path(), model.Reader(size, value_column, air)).finish()
+    deposit.check_block_size()
+    deposit
   } catch e {
     match e {
       BadInput(mistake) => fail Failure.bad_input("{file.text()}: {mistake.message}")

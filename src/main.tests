@@ -311,3 +311,18 @@ test "a model may skip some places along an axis" with scenarios {
       == CommandResult { stdout: "blocks to dig: 2\ngreatest depth: 10\ntotal value: 12\n" }
   })
 }
+
+test "a model's other faults come before its block size, and air doesn't fill its places"
+    with scenarios {
+  with_tool(() => {
+    (row, message) = each(
+      ("5,5,5,1", "listed twice"),
+      ("5,5,25,1", "no block is listed"),
+      ("900005,900005,5,1", "a coordinate or the block size must be wrong"),
+      ("15,5,5,air", "along x is 20"),
+    )
+
+    write_file("model.csv", "x,y,z,value\n5,5,5,1\n25,5,5,1\n{row}\n")
+    expect is_refused("{basic} --air value=air", 1, message)
+  })
+}

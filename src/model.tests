@@ -234,3 +234,20 @@ test "a grid is refused just when it's too sparse or too large" {
   expect check_size(1022, 1022, 1024, 1 << 29) succeeds
   expect check_size(1022, 1022, 1025, 1 << 29) fails BadInput { .. }
 }
+
+fn size_complaint(rows: Str) -> Text {
+  read_rows(rows).check_block_size() catch e { return e.message }
+  "none"
+}
+
+test "too small a block size is refused with its axis and the smallest spacing" {
+  expect size_complaint("0,0,0,1\n70,0,0,1\n40,20,0,1")
+    == "the smallest spacing of the blocks along x is 30, so a block size of 10 is too small"
+  expect size_complaint("0,0,0,1\n10,40.1,0,1")
+    == "the smallest spacing of the blocks along y is 40, so a block size of 20 is too small"
+}
+
+test "one place is enough, and places that are a side apart needn't have neighboring blocks" {
+  expect size_complaint(each("0,0,0,1", "0,0,0,1\n0,20,50,1", "0,0,0,1\n10,60,0,1\n50,20,0,1"))
+    == "none"
+}
