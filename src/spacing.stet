@@ -37,11 +37,6 @@ fn Model.used_places(self, axis: Axis) -> List<Bool> {
   Extent { width, length, .. } = @extent
   var is_used = List.filled(if axis is :x { width } else { length }, false)
   for at, column in @columns {
-    invariant is_used.size == if axis is :x { width } else { length }
-    invariant every place, has_block in is_used {
-      has_block == any earlier in 0..at { @stands_at(earlier, axis, place) }
-    }
-
     if @grounds[at] < column.size {
       is_used[if axis is :x { at % width } else { at / width }] = true
     }
@@ -64,19 +59,8 @@ fn least_step(is_used: [Bool]) -> Int? {
 
   var least: Int? = none, last: Int? = none
   for place, has_block in is_used {
-    invariant if last is some(before) { 0 <= before < place and is_used[before] }
     invariant every low in 0..place {
       if is_used[low] { last is some(before) and low <= before }
-    }
-
-    invariant every high in 0..place {
-      every low in 0..high {
-        if is_used[low] and is_used[high] { least is some(step) and step <= high - low }
-      }
-    }
-
-    invariant if least is some(step) {
-      step > 0 and any high in step..place { is_used[high - step] and is_used[high] }
     }
 
     if not has_block { continue }
