@@ -72,8 +72,9 @@ simd fn places_along(
   var places = List<i32>.filled(firsts.size, 0), place: i32 = 0, earlier: Size = 0
   blocks_per_unit = 1.0 / side
   for row, edit slot in places {
-    // Usually, two of the coordinates are the same as in the line before.
     cell = firsts[row] + position
+
+    // Usually, two of the coordinates are the same as in the block before.
     if row == 0 or not found.are_same(earlier, cell) {
       place = quick_place(found, cell, origin, blocks_per_unit)
         else try exact_place(found, cell, origin, side)
