@@ -1,20 +1,20 @@
 # Notes
 
 ## Open questions about the spec
-- **Should a boundary file be refused if it has a closed line and then rows that don't close?** It's
-  read as one line, as the owner asked. But if the last parcel just lacks its closing row, that can
-  take in the land between the parcels, with no warning.
+None.
 
 ## Rules that must always hold
 1. No wall is steeper than its direction allows, however tall it is, and nothing is undercut.
 2. Nothing is dug outside my parcels, in a hole, or in any line's setback, not even a corner of a
    block.
 3. No other pit that keeps rules 1 and 2, in the air too, is worth more.
-4. The blocks to dig, the depth map and the total all describe the same pit.
+4. All the results agree. The blocks to dig, the depth map and the total describe the same pit, which
+   is the one at factor 1 in pits.csv and shells.csv, and those two describe the same pits.
 5. A model that can't be read as one grid is refused, and never guessed at.
 6. My input files are never overwritten.
-7. With `--air`, all three results are byte for byte those of the same model with its air rows
-   deleted.
+7. With `--air`, all the results are byte for byte those of the same model with its air rows deleted.
+8. Each factor's pit is exactly what a plain run gives on that factor's values.
+9. Each pit contains every pit of a lower factor.
 
 ## Other rules
 - Walls are measured between block centers. So between any two columns, the pit's floor can drop by
@@ -42,6 +42,14 @@
   too small along both x and y, the message is about x.
 - Values are rounded to four decimal places, and a half to the even side, with a note on standard
   error if any changed. A single loss, or the sum of all profits, above 4e14 is refused.
+- A revenue, a cost or a tonnage is rounded before it's held to the range 0 to 1e13, so -0.00001 is 0.
+  The note counts each one that changed.
+- The profits that may not sum to over 4e14 at a factor are those of all the blocks, dug or not.
+  Revenues, costs and tonnes may sum to more, outside pits.csv.
+- Spaces around the names in `--economics` and the numbers in `--factors` are ignored. Two names that
+  differ only in case are the same column. The tonnes may be in any column, even one of those three.
+- A factor's decimal places go by its value, so 0.50000 and 5e-1 are both 0.5. The 200 factors are
+  counted without repeats, and with 1.
 - Input files have to be UTF-8, even in the columns that are ignored.
 - Coordinates are within 1e9 of zero, and a block's side is at least 0.001.
 - A grid of more than 2^30 cells is refused. So is one with more than ten million cells plus 100 for
@@ -49,6 +57,8 @@
 - A boundary's line may touch itself or another, and comes back to its first corner, to within a
   millionth of a unit of length. One that crosses itself, even at a corner, goes around twice or
   encloses nothing is refused. A boundary that leaves no block to dig gets a note on standard error.
+- Rows at the end of a boundary that repeat the last closed line's last corner, to within a millionth,
+  are ignored. Anywhere else, the row after a closed line starts another line, which has to close.
 - Two lines are compared by the ground that they enclose, so a spur of one may cross the other.
 - A block that a line runs through stays, even with a setback of 0 and my parcels on both sides.
 - A run that fails while saving may leave some of the result files missing. The set is complete if
