@@ -36,7 +36,8 @@ pub fn Reader.finish(self) -> Boundary {
 }
 
 fn through(corners: [Point]) -> Boundary {
-  if split_closed(corners) is some(parts) and parts.size > 1 {
+  parts = split_closed(corners)
+  if parts.size > 1 {
     var lines = List<Line>()
     for at, closed in parts { lines.push(Line(at + 1, closed)) }
     check_nesting(edit lines)

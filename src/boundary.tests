@@ -53,7 +53,7 @@ test "a line that crosses itself at a corner or along a side is refused" {
     "0,0 5,5 10,10 10,0 5,5 0,10",
     "0,0 4,5 6,5 10,10 10,0 6,5 4,5 0,10",
     "0,0 5,4 5,6 10,10 0,10 5,6 5,4 10,0",
-    "0,0 9,0 0,9 0,0 9,0 0,9",
+    "3,0 9,0 0,9 0,0 9,0 0,9 0,0",
   )
 
   expect read_corners(corners) fails BadInput {
@@ -84,9 +84,31 @@ test "a side that two parcels share has the setback" {
   expect drawn(halves, 1.0) == "...... .#..#. .#..#. .#..#. ......"
 }
 
-test "a line ends when it comes back, and rows that are left over make the file one line" {
+test "a line ends when it comes back after leaving" {
   expect drawn("0,0 {outline} 20,20 {hole}", 0.0) == "###### ###### ##..## ###### ######"
-  expect drawn("{outline} {hole} 0,0", 0.0) == "###### ###### ##..## #.#### .#####"
+}
+
+test "rows that don't close after a closed line are refused, by the first one's corner" {
+  (rest, count, corner) = each(
+    ("20,20 20,30 40,30 40,20", 1, "(20, 20)"),
+    ("{hole} 0,0", 2, "(0, 0)"),
+    ("{hole} 20,20 20,20.00001", 2, "(20, 20)"),
+    ("0,0 {hole}", 1, "(0, 0)"),
+  )
+
+  expect complaint("{outline} {rest}")
+    == "after closed line {count}, the line that starts at {corner} never comes back to that corner"
+}
+
+test "a line can't start at a corner that it visits twice" {
+  expect complaint("30,20 60,20 60,50 30,50 30,20 0,20 0,0 30,0").contains("starts at (0, 20)")
+  expect complaint("0,0 9,0 0,9 0,0 9,0 0,9").contains("starts at (9, 0)")
+}
+
+test "rows that just repeat the last corner change nothing" {
+  expect drawn("{outline} 0,0 0,0", 0.0) == "###### ###### ###### ###### ######"
+  expect drawn("{outline} {hole} {each("20,20", "20,20 20.0000001,20")}", 0.0)
+    == "###### ###### ##..## ###### ######"
 }
 
 test "a refusal names the closed lines that are at fault" {

@@ -172,6 +172,16 @@ test "the land between parcels isn't dug" with scenarios {
   })
 }
 
+test "a last parcel that lacks its closing row is refused" with scenarios {
+  with_tool(() => {
+    parcels =
+      "20,20 0,20 0,0 20,0 20,20 80,20 80,0 100,0 100,20 80,20" + " 50,80 60,80 60,100 40,100 40,80"
+    result = plan_within(parcels, 0)
+    expect result.exit_code == 1 and result.stdout == ""
+    expect result.stderr.starts_with("pit: line.csv: ") and result.stderr.contains("(50, 80)")
+  })
+}
+
 test "a hole has a setback, and nothing joins it to its parcel" with scenarios {
   with_tool(() => {
     expect plan_within("0,0 100,0 100,100 0,100 0,0 40,40 60,40 60,60 40,60 40,40", 10)

@@ -1,12 +1,14 @@
 // A boundary file with several closed lines: where each ends, and which may go together.
 part of boundary
 
-// Returns none unless every corner is in a line that has come back to its first.
-fn split_closed(corners: [Point]) -> List<List<Point>>? {
+fn Point.is_at(self, other: Point) -> Bool { (@x - other.x).hypot(@y - other.y) <= tolerance }
+
+// Returns the lines that come back to their first corners. If there are any, the rows that are left
+// over may only repeat the last one's last corner.
+fn split_closed(corners: [Point]) -> List<List<Point>> {
   var lines = List<List<Point>>(), start = 0, has_left = false
   for at, corner in corners {
-    first = corners[start]
-    if (corner.x - first.x).hypot(corner.y - first.y) > tolerance {
+    if not corner.is_at(corners[start]) {
       has_left = true
     } else if has_left {
       lines.push(copy corners[start..at + 1])
@@ -14,7 +16,14 @@ fn split_closed(corners: [Point]) -> List<List<Point>>? {
     }
   }
 
-  if start == corners.size { lines } else { none }
+  if start > 0 and not corners[start..].all(corner => corner.is_at(corners[start - 1])) {
+    fail BadInput {
+      message: "after closed line {lines.size}, the line that starts at {corners[start].describe()} "
+        + "never comes back to that corner",
+    }
+  }
+
+  lines
 }
 
 // One of several closed lines, which is a valid boundary by itself.
