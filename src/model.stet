@@ -10,7 +10,16 @@ import ./input { BadInput, Coordinate, Table }
 pub type Money = Decimal(4)
 
 // No block's loss, nor the profit of all the ore, may be more than this. So no sum overflows.
-const max_money: Money = 400_000_000_000_000
+pub const max_money: Money = 400_000_000_000_000
+
+// The most that a block's revenue, cost or tonnage may be.
+const max_amount: Money = 10_000_000_000_000
+
+// What a column of numbers has: each block's profit or loss, or an amount such as its revenue.
+pub table Quantity | least: Money | most: Money | range: Str {
+  profit           | -max_money   | max_money   | "between -4e14 and 4e14"
+  amount           | 0            | max_amount  | "between 0 and 1e13"
+}
 
 // How far a center may be from its place on the grid, in blocks. Exports often round coordinates.
 const max_misfit = 0.01
@@ -66,12 +75,15 @@ pub fn Model.blocks(self, at: Size) -> [Int] {
 pub data Air { column: Text, mark: Text }
 
 pub type Reader {
-  // Its columns are x, y, z, the value, and the one that marks air, if there's an `air_mark`.
+  // Its columns are x, y, z, one for each layer, and the one that marks air, if there's an
+  // `air_mark`.
   file: Table,
+  quantity: Quantity,
   air_mark: Text?,
   // It's anchored on the first block.
   grid: Grid,
-  batches: List<Batch> = [],
+  // Each layer has all the blocks, with their numbers from one of the file's columns.
+  layers: List<List<Batch>>,
   profit: Money = 0,
   rounded_values: Int = 0,
   air_rows: Int = 0,
@@ -81,10 +93,30 @@ pub type Reader {
 }
 
 pub fn Reader.new(size: BlockSize, value_column: Str, air: Air? = none) -> Reader {
-  var names: List<Text> = ["x", "y", "z", value_column]
-  if air is some(given) { names.push(given.column) }
-  Reader { file: Table(names), air_mark: air?.mark, grid: Grid { x: 0.0, y: 0.0, z: 0.0, size } }
+  Reader.of(size, :profit, [value_column], air)
 }
+
+pub fn Reader.of(
+  size: BlockSize,
+  quantity: Quantity,
+  columns: List<Text>,
+  air: Air? = none,
+) -> Reader {
+  require columns.size > 0
+
+  var names: List<Text> = ["x", "y", "z"]
+  names.extend(columns)
+  if air is some(given) { names.push(given.column) }
+  Reader {
+    file: Table(names),
+    quantity,
+    air_mark: air?.mark,
+    grid: Grid { x: 0.0, y: 0.0, z: 0.0, size },
+    layers: columns.map(_ => List<Batch>()),
+  }
+}
+
+fn Reader.has_blocks(self) -> Bool { not @layers[0].is_empty() }
 
 // Returns how many blocks make up a distance along one axis.
 fn Reader.blocks_in(self, axis: Size, distance: F64, side: F64) -> i32 {
@@ -114,20 +146,20 @@ fn round_money(cell: Str) -> Money? {
 }
 
 // Returns the value, and whether it had to be rounded.
-fn parse_money(cell: Str) -> (Money, Bool)? {
+fn parse_money(cell: Str, quantity: Quantity) -> (Money, Bool)? {
   exact = Money.read(cell)
   value = exact else try round_money(cell)
-  if -max_money <= value <= max_money { (value, exact is none) } else { none }
+  if quantity.least <= value <= quantity.most { (value, exact is none) } else { none }
 }
 
-fn Reader.read_value(edit self) -> Money {
-  (value, is_rounded) = parse_money(@file.cell(3)) else {
-    is_number = @file.cell(3).to_float() is not none
-    fail @file.bad_cell(3, if is_number { "between -4e14 and 4e14" } else { "a number" })
+fn Reader.read_value(edit self, which: Size) -> Money {
+  (value, is_rounded) = parse_money(@file.cell(which), @quantity) else {
+    is_number = @file.cell(which).to_float() is not none
+    fail @file.bad_cell(which, if is_number { @quantity.range } else { "a number" })
   }
 
   @rounded_values += Int(is_rounded)
-  if value > 0 { @profit += value }
+  if @quantity is :profit and value > 0 { @profit += value }
   if @profit > max_money {
     fail @file.mistake("the profits add up to more than 4e14, so give them in a larger unit")
   }
@@ -141,13 +173,13 @@ pub fn Reader.add_line(edit self, line: [u8]) {
     return
   }
 
-  if @air_mark is some(mark) and @file.cell(4) == mark {
+  if @air_mark is some(mark) and @file.cell(3 + @layers.size) == mark {
     @air_rows += 1
     return
   }
 
   (x, y, z) = (@file.coordinate(0), @file.coordinate(1), @file.coordinate(2))
-  if @batches.is_empty() { @grid = Grid { x, y, z, size: @grid.size } }
+  if not @has_blocks() { @grid = Grid { x, y, z, size: @grid.size } }
 
   position = Position {
     across: @blocks_in(0, x - @grid.x, @grid.size.x),
@@ -155,8 +187,10 @@ pub fn Reader.add_line(edit self, line: [u8]) {
     level: @blocks_in(2, @grid.z - z, @grid.size.z),
   }
 
-  value = @read_value()
-  blocks.append(edit @batches, position, value.units)
+  for layer in 0..@layers.size {
+    value = @read_value(3 + layer)
+    blocks.append(edit @layers[layer], position, value.units)
+  }
 }
 
 // Memory goes by the size of the grid, which one mistyped coordinate could make enormous.
@@ -170,11 +204,20 @@ fn check_size(width: Int, length: Int, levels: Int, block_count: Int) {
   if cells > max_count { fail BadInput { message: "{spread}, which is too large" } }
 }
 
-pub fn Reader.finish(take self) -> Model {
+// Returns the model of the first column that was read.
+pub fn Reader.finish(take self) -> Model { @finish_all()[0] }
+
+// Returns a model for each column that was read. They differ only in their values.
+pub fn Reader.finish_all(take self) -> List<Model> {
   if not @unfinished.is_empty() { @add_line(replace(edit @unfinished, [])) }
   @file.end()
-  if @batches.is_empty() { fail BadInput { message: "there are no blocks" } }
-  lay_out(@batches, @grid, @rounded_values, @air_rows)
+  if not @has_blocks() { fail BadInput { message: "there are no blocks" } }
+  var models = List<Model>()
+  for batches in take @layers {
+    models.push(lay_out(batches, @grid, @rounded_values, @air_rows))
+  }
+
+  models
 }
 
 // The grid whose first cell is at `origin` on this one.

@@ -105,6 +105,17 @@ fn any_spelling(number: Int, oddness: Int) -> Text {
   ])
 }
 
+fn in_pieces(take start: Reader, text: Str, cuts: [u8]) -> Reader {
+  var reader = start, at = 0
+  for cut in [80] + cuts.map(cut => Int(cut)) + [text.size] {
+    end = min(at + cut, text.size)
+    reader.add_piece(Piece(copy text.bytes[at..end], reader.layout()))
+    at = end
+  }
+
+  reader
+}
+
 test "pieces that are cut anywhere read as the lines do" (cuts: List<u8>) {
   (oddness, ending) = (sim.one_of([0, 3, 10, 40]), sim.one_of(["\n", "\r\n"]))
   var text = sim.one_of(["", "\u{feff}"]) + "z,note,x,y,value"
@@ -133,18 +144,7 @@ test "pieces that are cut anywhere read as the lines do" (cuts: List<u8>) {
     reader.finish()
   })
 
-  by_pieces = outcome(() => {
-    var reader = Reader(size, "value", air), at = 0
-    for cut in [80] + cuts.map(cut => Int(cut)) + [text.size] {
-      end = min(at + cut, text.size)
-      reader.add_piece(Piece(copy text.bytes[at..end], reader.layout()))
-      at = end
-    }
-
-    reader.finish()
-  })
-
-  expect by_pieces == by_lines
+  expect outcome(() => in_pieces(Reader(size, "value", air), text, cuts).finish()) == by_lines
 }
 
 test "profits that only overflow across pieces are refused at their line" {
@@ -206,7 +206,7 @@ test "a value of any length is rounded to the nearest, however it's written" (se
 
   (sign, factor) = each(("", 1), ("-", -1))
   for cell in ["{decimal.text(units, 4)}{rest}", "{units}{rest}e-{4 + rest.size}"] {
-    expect parse_money("{sign}{cell}")
+    expect parse_money("{sign}{cell}", :profit)
       == (Money.units(factor * (units + Int(goes_up))), rest != zeros)
   }
 }
@@ -250,4 +250,63 @@ test "too small a block size is refused with its axis and the smallest spacing" 
 test "one place is enough, and places that are a side apart needn't have neighboring blocks" {
   expect size_complaint(each("0,0,0,1", "0,0,0,1\n0,20,50,1", "0,0,0,1\n10,60,0,1\n50,20,0,1"))
     == "none"
+}
+
+fn amounts_reader() -> Reader {
+  size = BlockSize { x: 1.0, y: 1.0, z: 1.0 }
+  Reader.of(size, :amount, ["a", "b"], Air { column: "rock", mark: "air" })
+}
+
+// Reads a block at the origin and then more rows, which can be parsed with their piece or as lines.
+fn read_amounts(rows: Str, is_fast: Bool) -> List<Model> {
+  var reader = amounts_reader()
+  reader.add_piece(Piece(copy "rock,x,y,z,B,A\nore,0,0,0,2,1\nair,,,,,".bytes, none))
+  reader.add_piece(Piece(copy "\n{rows}\n".bytes, if is_fast { reader.layout() } else { none }))
+  reader.finish_all()
+}
+
+test "each column of amounts gives a model, on either path" {
+  models = read_amounts(
+    "ore,0,0,-1,1e13,0.00015\nair,0,0,9,-99,\nore,0,0,-2,-0.00001,7.5",
+    each(true, false),
+  )
+  expect models.size == 2 and models[0].blocks(4) == [10_000, 2, 75_000]
+  expect models[1].blocks(4) == [20_000, 100_000_000_000_000_000, 0]
+  expect models.all(model => model.rounded_values == 2 and model.air_rows == 2)
+}
+
+test "an amount has to be from 0 to 1e13, on either path" {
+  (cell, expected) = each(
+    ("-0.0001", "between 0 and 1e13"),
+    ("10000000000000.0001", "between 0 and 1e13"),
+    ("", "a number"),
+  )
+
+  (name, cells) = each(("a", "1,{cell}"), ("b", "{cell},1"))
+  message = "line 4: {name} is \"{cell}\", which isn't {expected}"
+  expect outcome(() => read_amounts("waste,0,0,-1,{cells}", each(true, false))[0]) == message
+}
+
+test "amounts may add up to more than profits can" {
+  rows = List.filled_by(100, at => "ore,0,0,{at + 1},1e13,1e13").join("\n")
+  expect read_amounts(rows, each(true, false)) succeeds
+}
+
+test "amounts in pieces that are cut anywhere read as the lines do" (cuts: List<u8>) {
+  (oddness, layer) = (sim.one_of([0, 3, 10, 40]), Sim.below(2))
+  var text = "b,x,y,rock,z,a"
+  for at in 0..36 {
+    if Sim.below(4) == 0 { text.add("\n-99,0,0,air,9,") }
+    [a, b] = List.filled_by(2, _ => any_spelling(Sim.below(2000) - oddness, oddness))
+      else panic("there are two")
+    text.add("\n{b},{at / 9},{at / 3 % 3},ore,{at % 3},{a}")
+  }
+
+  by_lines = outcome(() => {
+    var reader = amounts_reader()
+    for line in text.lines() { reader.add_line(line) }
+    reader.finish_all()[layer]
+  })
+
+  expect outcome(() => in_pieces(amounts_reader(), text, cuts).finish_all()[layer]) == by_lines
 }

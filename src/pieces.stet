@@ -9,9 +9,23 @@ pub const max_piece_size = 1 << 20
 
 // What the header and the first block have settled. `positions` are those of the reader's columns.
 // There's no grid until that block, and only lines of air can be parsed without one.
-pub data Layout { cell_count: Size, positions: List<Size>, air_mark: Text?, grid: Grid? }
+pub data Layout {
+  cell_count: Size,
+  positions: List<Size>,
+  quantity: Quantity,
+  layer_count: Size,
+  air_mark: Text?,
+  grid: Grid?,
+}
 
-data Rows { batch: Batch, profit: Money, rounded_values: Int, air_rows: Size }
+// There's a batch of `count` blocks for each layer, unless the rows are all air.
+data Rows {
+  count: Size,
+  air_rows: Size,
+  batches: List<Batch> = [],
+  profit: Money = 0,
+  rounded_values: Int = 0,
+}
 
 // `rows` has the lines between the first line feed and the last, if they could be parsed.
 pub type Piece { bytes: List<u8>, rows: Rows? }
@@ -55,7 +69,8 @@ inline fn quick_place(found: Cells, cell: Size, origin: F64, blocks_per_unit: F6
 fn block_rows(found: Cells, layout: Layout) -> List<u32> {
   var firsts = List.filled_by(found.row_count, row => u32(row * found.cell_count))
   if layout.air_mark is some(mark) {
-    firsts.retain(first => found.trimmed(first + layout.positions[4]) != mark)
+    position = layout.positions[3 + layout.layer_count]
+    firsts.retain(first => found.trimmed(first + position) != mark)
   }
 
   firsts
@@ -87,38 +102,60 @@ simd fn places_along(
   places
 }
 
-simd fn parse_rows(text: [u8], layout: Layout) -> Rows? {
-  found = try cells.split(text, layout.cell_count)
-  firsts = block_rows(found, layout)
-  air_rows = found.row_count - firsts.size
-  if firsts.is_empty() {
-    return Rows { batch: Batch(), profit: 0, rounded_values: 0, air_rows }
+// Returns each row's number from the cells at `position`, and how many of them were rounded.
+simd fn values_in(
+  found: Cells,
+  firsts: [u32],
+  position: Size,
+  quantity: Quantity,
+) -> (List<Int>, Int)? {
+  var values = List.filled(firsts.size, 0), rounded_values = 0
+  least = quantity.least.units
+  for row, edit units in values {
+    cell = firsts[row] + position
+    if found.decimal(cell) is some(number) and number.places <= 4 {
+      // It has too few digits to be above the range.
+      units = number.digits * powers_of_ten[4 - number.places]
+      if units < least { return none }
+    } else {
+      (value, is_rounded) = try parse_money(found.trimmed(cell), quantity)
+      rounded_values += Int(is_rounded)
+      units = value.units
+    }
   }
 
-  (grid, positions) = (try layout.grid, layout.positions)
-  var values = List.filled(firsts.size, 0), profit = 0, rounded_values = 0
-  for row, edit units in values {
-    cell = firsts[row] + positions[3]
-    units = if found.decimal(cell) is some(number) and number.places <= 4 {
-      number.digits * powers_of_ten[4 - number.places]
-    } else {
-      (value, is_rounded) = try parse_money(found.trimmed(cell))
-      rounded_values += Int(is_rounded)
-      value.units
-    }
+  (values, rounded_values)
+}
 
+// Returns none if it's more than a model may have.
+fn total_profit(values: [Int]) -> Money? {
+  var profit = 0
+  for units in values {
     profit += max(units, 0)
     if profit > max_money.units { return none }
   }
 
-  batch = Batch.of(
-    try places_along(found, firsts, positions[0], grid.x, grid.size.x),
-    try places_along(found, firsts, positions[1], grid.y, grid.size.y),
-    try places_along(found, firsts, positions[2], grid.z, -grid.size.z),
-    values,
-  )
+  Money.units(profit)
+}
 
-  Rows { batch, profit: Money.units(profit), rounded_values, air_rows }
+simd fn parse_rows(text: [u8], layout: Layout) -> Rows? {
+  found = try cells.split(text, layout.cell_count)
+  firsts = block_rows(found, layout)
+  var rows = Rows { count: firsts.size, air_rows: found.row_count - firsts.size }
+  if firsts.is_empty() { return rows }
+
+  (grid, positions) = (try layout.grid, layout.positions)
+  xs = try places_along(found, firsts, positions[0], grid.x, grid.size.x)
+  ys = try places_along(found, firsts, positions[1], grid.y, grid.size.y)
+  zs = try places_along(found, firsts, positions[2], grid.z, -grid.size.z)
+  for position in positions[3..3 + layout.layer_count] {
+    (values, rounded_values) = try values_in(found, firsts, position, layout.quantity)
+    if layout.quantity is :profit { rows.profit += try total_profit(values) }
+    rows.rounded_values += rounded_values
+    rows.batches.push(Batch.of(xs, ys, zs, values))
+  }
+
+  rows
 }
 
 // Returns none until the header has been read.
@@ -127,8 +164,10 @@ pub fn Reader.layout(self) -> Layout? {
   Layout {
     cell_count: @file.cell_count,
     positions: @file.positions,
+    quantity: @quantity,
+    layer_count: @layers.size,
     air_mark: @air_mark,
-    grid: if @batches.is_empty() { none } else { @grid },
+    grid: if @has_blocks() { @grid } else { none },
   }
 }
 
@@ -142,13 +181,14 @@ pub fn Reader.add_piece(edit self, take piece: Piece) {
   if first == last { return }
 
   if take rows is some(parsed) and not @file.is_mid_row() and @profit + parsed.profit <= max_money {
-    @file.skip_lines(parsed.batch.count() + parsed.air_rows)
+    @file.skip_lines(parsed.count + parsed.air_rows)
     @air_rows += parsed.air_rows
-    if parsed.batch.count() == 0 { return }
     @profit += parsed.profit
     @rounded_values += parsed.rounded_values
-    @batches.push(take parsed.batch)
-    @batches.push(Batch())
+    for layer, batch in take parsed.batches {
+      @layers[layer].push(batch)
+      @layers[layer].push(Batch())
+    }
   } else {
     for line in bytes[first + 1..last].split('\n') { @add_raw_line(line) }
   }
