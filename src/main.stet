@@ -5,6 +5,7 @@ import io
 import system
 import ./boundary { Boundary, Setback }
 import ./cone { BlockSize, Length }
+import ./economics { Economics }
 import ./input { BadInput }
 import ./model { Air, Model, Piece }
 import ./plan
@@ -18,10 +19,13 @@ data Options {
   slopes: Text,  // steepest wall angles in degrees, as N=45,120=38,W=50, or one for all walls
   boundary: cli.File?,  // CSV with the corners of each parcel and hole in order: x, y
   setback: Setback?,  // how far inside the boundary digging has to stay
-  value_column: Text = "value",  // the model's column of profits
+  value_column: Text?,  // the model's column of profits, if it isn't named value
+  economics: Text?,  // the columns of each block's revenue and two costs, in place of its profit
   air: Text?,  // which of the model's rows are air, as rock=air or density=0
   out: cli.File,  // the folder for blocks.csv, depth.asc and summary.txt
-} where (boundary is none) == (setback is none), "--boundary and --setback go together"
+}
+  where (boundary is none) == (setback is none), "--boundary and --setback go together",
+    economics is none or value_column is none, "--economics takes the place of --value-column"
 
 Options is cli.Cli {
   model as "MODEL",
@@ -30,6 +34,7 @@ Options is cli.Cli {
   boundary as "--boundary FILE",
   setback as "--setback DISTANCE",
   value_column as "--value-column NAME",
+  economics as "--economics REVENUE,PROCESSING,MINING",
   air as "--air COLUMN=TEXT",
   out as "--out FOLDER"
 }
@@ -54,6 +59,16 @@ fn parse_air(text: Str) -> Air {
   (column, rest) = text.cut('=')
   if rest is some(mark) and not column.is_blank() { return Air { column, mark } }
   fail Failure.bad_option("--air: give a column and the text that marks air, as in rock=air")
+}
+
+// Where the blocks' values come from.
+type Valuation = profits(column: Text) | amounts(columns: List<Text>)
+
+fn parse_valuation(options: Options) -> Valuation {
+  text = options.economics else return :profits(options.value_column else "value")
+  columns = economics.parse_names(text)
+    else fail Failure.bad_option("--economics: give three different columns, as in rev,mill,mine")
+  :amounts(columns)
 }
 
 // A piece this large, and the positions of its cells, stay in a core's cache.
@@ -94,13 +109,36 @@ fn read_pieces(path: Path, take start: model.Reader) -> model.Reader {
   reader
 }
 
-fn read_model(file: cli.File, size: BlockSize, value_column: Str, air: Air?) -> Model {
-  claim if succeeds { result.fits_block_size() }
+// Returns the model at the base price, and any amounts that its values were worked out from.
+fn read_values(
+  path: Path,
+  size: BlockSize,
+  valuation: Valuation,
+  air: Air?,
+) -> (Model, Economics?) {
+  match valuation {
+    :profits(column) => (read_pieces(path, model.Reader(size, column, air)).finish(), none)
+    :amounts(columns) => {
+      layers = read_pieces(path, model.Reader.of(size, :amount, columns, air)).finish_all()
+      amounts = Economics { revenue: layers[0], processing: layers[1], mining: layers[2] }
+      amounts.check_profits(1)
+      (amounts.priced(1), amounts)
+    }
+  }
+}
+
+fn read_model(
+  file: cli.File,
+  size: BlockSize,
+  valuation: Valuation,
+  air: Air?,
+) -> (Model, Economics?) {
+  claim if succeeds { result.0.fits_block_size() }
 
   {
-    deposit = read_pieces(file.path(), model.Reader(size, value_column, air)).finish()
+    (deposit, amounts) = read_values(file.path(), size, valuation, air)
     deposit.check_block_size()
-    deposit
+    (deposit, amounts)
   } catch e {
     match e {
       BadInput(mistake) => fail Failure.bad_input("{file.text()}: {mistake.message}")
@@ -243,8 +281,9 @@ fn run(options: Options) {
   }
 
   air: Air? = if options.air is some(text) { parse_air(text) } else { none }
+  valuation = parse_valuation(options)
   property: Boundary? = if options.boundary is some(file) { read_boundary(file) } else { none }
-  deposit = read_model(options.model, size, options.value_column, air)
+  (deposit, _) = read_model(options.model, size, valuation, air)
   outputs = prepare_folder(options)
 
   is_clear = if property is some(line) and options.setback is some(setback) {

@@ -336,3 +336,24 @@ test "a model's other faults come before its block size, and air doesn't fill it
     expect is_refused("{basic} --air value=air", 1, message)
   })
 }
+
+const upright = "model.csv --block-size 10 --slopes 90 --economics rev,mill,mine --out out"
+
+fn write_amounts(rows: Str) { write_file("model.csv", "x,y,z,rev,mill,mine\n{rows}") }
+
+test "values may come from revenue and costs" with scenarios {
+  with_tool(() => {
+    write_amounts("5,5,35,30,20,5\n5,5,25,20,20,5\n5,5,15,200,20,5\n5,5,5,18,20,5\n")
+    expect run_command(upright)
+      == CommandResult { stdout: "blocks to dig: 3\ngreatest depth: 30\ntotal value: 175\n" }
+    expect read_file("out/blocks.csv") == "x,y,z,value\n5,5,35,5\n5,5,25,-5\n5,5,15,175\n"
+  })
+}
+
+test "--economics needs three columns that the model has, and no value column" with scenarios {
+  with_tool(() => {
+    expect is_refused("{basic} --economics rev,mill", 2, "--economics: give three")
+    expect is_refused("{upright} --value-column value", 2, "takes the place of --value-column")
+    expect is_refused(upright, 1, "line 1: the header has no column named rev")
+  })
+}
