@@ -51,7 +51,7 @@ pub fn Economics.check_profits(self, factor: Factor) {
 
   if profits.sum() > max_money.units {
     fail BadInput {
-      message: "at factor {factor.text().without_trailing_zeros()}, the profits add up to more than 4e14, "
+      message: "at factor {factors.text(factor)}, the profits add up to more than 4e14, "
         + "so give the revenue and costs in a larger unit",
     }
   }
