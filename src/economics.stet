@@ -6,7 +6,12 @@ import ./input { BadInput }
 import ./model { Model, max_money }
 
 // Each of these has the same blocks, with one of their amounts for a value.
-pub data Economics { revenue: Model, processing: Model, mining: Model }
+pub data Economics { revenue: Model, processing: Model, mining: Model, tonnes: Model? }
+
+// The layers are in the order of the fields.
+pub fn Economics.of(layers: [Model]) -> Economics {
+  Economics { revenue: layers[0], processing: layers[1], mining: layers[2], tonnes: layers.get(3) }
+}
 
 // Reads the three columns' names from REVENUE,PROCESSING,MINING.
 pub fn parse_names(text: Str) -> List<Text>? {
@@ -54,5 +59,31 @@ pub fn Economics.check_profits(self, factor: Factor) {
       message: "at factor {factors.text(factor)}, the profits add up to more than 4e14, "
         + "so give the revenue and costs in a larger unit",
     }
+  }
+}
+
+// What some blocks come to at the base price. Without a column of tonnes, each block counts as 1.
+pub data Totals { ore: i128 = 0, waste: i128 = 0, value: i128 = 0 }
+
+fn Economics.column_totals(self, at: Size, count: Int) -> Totals {
+  var totals = Totals {}
+  ground = @revenue.grounds[at]
+  for level in ground..ground + count {
+    (revenue, processing) = (@revenue.columns[at][level], @processing.columns[at][level])
+    weight = if @tonnes is some(tonnes) { tonnes.columns[at][level] } else { 10_000 }
+    if revenue > processing { totals.ore += weight } else { totals.waste += weight }
+    totals.value += block_value(1, revenue, processing, @mining.columns[at][level])
+  }
+
+  totals
+}
+
+// `dug` has the number of blocks to take from the top of each column.
+pub fn Economics.totals(self, dug: [Int]) -> Totals {
+  columns = parallel.filled_by(dug.size, at => @column_totals(at, dug[at]))
+  Totals {
+    ore: columns.sum(column => column.ore),
+    waste: columns.sum(column => column.waste),
+    value: columns.sum(column => column.value),
   }
 }

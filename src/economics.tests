@@ -6,8 +6,7 @@ fn column_of(blocks: Str) -> Economics {
   var reader = Reader.of(BlockSize { x: 1.0, y: 1.0, z: 1.0 }, :amount, ["r", "p", "m"])
   reader.add_line("x,y,z,r,p,m")
   for level, cells in blocks.words().list() { reader.add_line("0,0,{-level},{cells}") }
-  layers = reader.finish_all()
-  Economics { revenue: layers[0], processing: layers[1], mining: layers[2] }
+  Economics.of(reader.finish_all())
 }
 
 test "there have to be three different names" {

@@ -120,7 +120,7 @@ fn read_values(
     :profits(column) => (read_pieces(path, model.Reader(size, column, air)).finish(), none)
     :amounts(columns) => {
       layers = read_pieces(path, model.Reader.of(size, :amount, columns, air)).finish_all()
-      amounts = Economics { revenue: layers[0], processing: layers[1], mining: layers[2] }
+      amounts = Economics.of(layers)
       amounts.check_profits(1)
       (amounts.priced(1), amounts)
     }
