@@ -30,6 +30,13 @@ inline fn add_money(edit out: List<u8>, units: Int) {
 
 const blocks_header = "x,y,z,value\n"
 
+// What follows the value of a block that's this far below the ground.
+spec fn tag(labels: Labels, at: Int, below: Int) -> [u8] {
+  tags = labels.tags else return []
+  marks = tags.of_blocks.get(at) else return []
+  label(tags.texts, marks.get(below) else 0)
+}
+
 // A block's line, or nothing if it isn't dug.
 spec fn line(model: Model, plan: Plan, labels: Labels, level: Int, at: Int) -> [u8] {
   width = model.extent.width
@@ -38,6 +45,7 @@ spec fn line(model: Model, plan: Plan, labels: Labels, level: Int, at: Int) -> [
     + label(labels.ys, at / width)
     + label(labels.zs, level)
     + money_bytes(dug_value(model, plan, at, level))
+    + tag(labels, at, level - (model.grounds.get(at) else 0))
     + ['\n']
 }
 
@@ -63,6 +71,7 @@ inline fn add_column(edit levels: [List<u8>], model: Model, plan: Plan, labels: 
     out.extend(y)
     out.extend(labels.zs[ground + below])
     add_money(edit out, value)
+    if labels.tags is some(tags) { out.extend(tags.texts[tags.of_blocks[at][below]]) }
     out.push('\n')
   }
 }
@@ -88,10 +97,10 @@ fn lines_by_level(
 const band_count = 32
 
 // The blocks go a level at a time from the top, so each comes after all that it depends on.
-fn block_list(model: Model, plan: Plan, labels: Labels) -> List<List<u8>> {
+fn block_list(header: Str, model: Model, plan: Plan, labels: Labels) -> List<List<u8>> {
   proved require plan.is_for(model)
   claim joined(result)
-    == blocks_header.bytes + range_list(0, model.extent.levels)
+    == header.bytes + range_list(0, model.extent.levels)
       .flat_map(level => lines(model, plan, labels, level, 0, model.columns.size))
 
   starts = List.filled_by(band_count + 1, band => Size(model.columns.size * band / band_count))
@@ -106,7 +115,7 @@ fn block_list(model: Model, plan: Plan, labels: Labels) -> List<List<u8>> {
     }
   }
 
-  var pieces: List<List<u8>> = [copy blocks_header.bytes]
+  var pieces: List<List<u8>> = [copy header.bytes]
   for level in 0..model.extent.levels {
     spec above = joined(pieces)
     for band in 0..band_count {

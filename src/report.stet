@@ -1,9 +1,12 @@
 // Writes a plan as a list of blocks, a depth map and a summary.
-part block_list, depth_map
+part block_list, depth_map, pit_table
 
+import decimal
 import parallel
 import ./cone { Extent }
+import ./factors
 import ./model { Model, Money, length_text }
+import ./nested { Pits, Row }
 import ./plan { Plan }
 import ./site { column_worth }
 
@@ -36,7 +39,7 @@ pub fn files(model: Model, plan: Plan) -> Files {
   proof levels_add_up(model, plan)
   labels = Labels(model)
   Files {
-    blocks: block_list(model, plan, labels),
+    blocks: block_list(blocks_header, model, plan, labels),
     depths: depth_map(model, plan, labels),
     summary: summary(model, plan.dug.sum(), plan.dug.max() else 0, plan.value),
   }
@@ -60,8 +63,18 @@ spec fn dug_value(model: Model, plan: Plan, at: Int, level: Int) -> Int {
   }
 }
 
+// A cell that follows each block's value. `of_blocks` has a position in `texts` for each block
+// that's dug, by column and from the top down. Each text begins with its comma.
+data Tags { texts: List<Text>, of_blocks: List<List<u8>> }
+
 // Each coordinate with the comma after it, and the depth of each number of blocks.
-data Labels { xs: List<Text>, ys: List<Text>, zs: List<Text>, depths: List<Text> }
+data Labels {
+  xs: List<Text>,
+  ys: List<Text>,
+  zs: List<Text>,
+  depths: List<Text>,
+  tags: Tags? = none,
+}
 
 fn Labels.new(model: Model) -> Labels {
   Extent { width, length, levels } = model.extent

@@ -37,3 +37,44 @@ test "a value is written as Money writes it" (digits: i32) {
   add_money(edit out, units)
   expect out.utf8() == money_text(Money.units(units))
 }
+
+test "the table has a row for each factor, and each block has its first factor" {
+  empty = Row {
+    factor: 0.25,
+    blocks: 0,
+    deepest: 0,
+    ore: 0,
+    waste: 0,
+    value_at_factor: 0,
+    value: 0,
+  }
+
+  rows: List<Row> = [
+    empty,
+    Row { factor: 1, blocks: 1, deepest: 1, ore: 1, waste: 0, value_at_factor: 100, value: 100 },
+    Row {
+      factor: 10,
+      blocks: 3,
+      deepest: 2,
+      ore: 2,
+      waste: 1,
+      value_at_factor: 900.5,
+      value: 105.75,
+    },
+  ]
+
+  var first_rows = List.filled(16, List<u8>())
+  first_rows[5] = [2, 2]
+  first_rows[6] = [1]
+  out = nested_files(sample(0.1), Pits { rows, largest: sample_plan(), first_rows })
+  expect out.pits.lines()[1..]
+    == ["0.25,0,0,0,,0,0,0", "1,1,1,0,0,2.5,100,100", "10,3,2,1,0.5,5,900.5,105.75"]
+  expect out.shells.flat_map(piece => piece).utf8()
+    == "x,y,z,value,factor\n0.2,0,2.5,-1.25,10\n0.2,0,0,7,10\n0.3,0,0,100,1\n"
+}
+
+test "the strip ratio has two places, a half to the even side, however large it is" {
+  expect strip_ratio(1, 8) == "0.12" and strip_ratio(3, 8) == "0.38" and strip_ratio(2, 3) == "0.67"
+  expect strip_ratio(10, 1) == "10" and strip_ratio(1, 200) == "0" and strip_ratio(5, 0) == ""
+  expect strip_ratio(model.max_money, 0.0001) == "4000000000000000000"
+}
