@@ -6,8 +6,10 @@ import system
 import ./boundary { Boundary, Setback }
 import ./cone { BlockSize, Length }
 import ./economics { Economics }
+import ./factors { Factor, Factors }
 import ./input { BadInput }
 import ./model { Air, Model, Piece }
+import ./nested
 import ./plan
 import ./report
 import ./slopes
@@ -21,11 +23,15 @@ data Options {
   setback: Setback?,  // how far inside the boundary digging has to stay
   value_column: Text?,  // the model's column of profits, if it isn't named value
   economics: Text?,  // the columns of each block's revenue and two costs, in place of its profit
+  factors: Text?,  // price factors to plan a pit for, and ranges of them, as 0.3:0.9:0.1,1.25
+  tonnes_column: Text?,  // the column to add up for each pit's ore and waste, in place of a count
   air: Text?,  // which of the model's rows are air, as rock=air or density=0
-  out: cli.File,  // the folder for blocks.csv, depth.asc and summary.txt
+  out: cli.File,  // the folder for blocks.csv, depth.asc, summary.txt, pits.csv and shells.csv
 }
   where (boundary is none) == (setback is none), "--boundary and --setback go together",
-    economics is none or value_column is none, "--economics takes the place of --value-column"
+    economics is none or value_column is none, "--economics takes the place of --value-column",
+    factors is none or economics is not none, "--factors needs --economics",
+    tonnes_column is none or factors is not none, "--tonnes-column needs --factors"
 
 Options is cli.Cli {
   model as "MODEL",
@@ -35,6 +41,8 @@ Options is cli.Cli {
   setback as "--setback DISTANCE",
   value_column as "--value-column NAME",
   economics as "--economics REVENUE,PROCESSING,MINING",
+  factors as "--factors LIST",
+  tonnes_column as "--tonnes-column NAME",
   air as "--air COLUMN=TEXT",
   out as "--out FOLDER"
 }
@@ -61,14 +69,19 @@ fn parse_air(text: Str) -> Air {
   fail Failure.bad_option("--air: give a column and the text that marks air, as in rock=air")
 }
 
-// Where the blocks' values come from.
-type Valuation = profits(column: Text) | amounts(columns: List<Text>)
+fn parse_factors(text: Str) -> Factors {
+  factors.parse(text) catch e { fail Failure.bad_option("--factors: {e.message()}") }
+}
 
-fn parse_valuation(options: Options) -> Valuation {
+// Where the blocks' values come from. Amounts are priced at factors up to `highest`.
+type Valuation = profits(column: Text) | amounts(columns: List<Text>, highest: Factor)
+
+fn parse_valuation(options: Options, prices: Factors?) -> Valuation {
   text = options.economics else return :profits(options.value_column else "value")
-  columns = economics.parse_names(text)
+  var columns = economics.parse_names(text)
     else fail Failure.bad_option("--economics: give three different columns, as in rev,mill,mine")
-  :amounts(columns)
+  if options.tonnes_column is some(name) { columns.push(name) }
+  :amounts(columns, prices?.last() else 1)
 }
 
 // A piece this large, and the positions of its cells, stay in a core's cache.
@@ -118,10 +131,10 @@ fn read_values(
 ) -> (Model, Economics?) {
   match valuation {
     :profits(column) => (read_pieces(path, model.Reader(size, column, air)).finish(), none)
-    :amounts(columns) => {
+    :amounts(columns, highest) => {
       layers = read_pieces(path, model.Reader.of(size, :amount, columns, air)).finish_all()
       amounts = Economics.of(layers)
-      amounts.check_profits(1)
+      amounts.check_profits(highest)
       (amounts.priced(1), amounts)
     }
   }
@@ -161,10 +174,10 @@ fn read_boundary(file: cli.File) -> Boundary {
 }
 
 // Where the results go.
-data Outputs { folder: Path, summary: Path, depths: Path, blocks: Path }
+data Outputs { folder: Path, summary: Path, depths: Path, blocks: Path, pits: Path, shells: Path }
 
 spec fn Outputs.has(self, path: Path) -> Bool {
-  path == @summary or path == @depths or path == @blocks
+  path == @summary or path == @depths or path == @blocks or path == @pits or path == @shells
 }
 
 // Whether the system has said that this isn't the input file, under any name.
@@ -173,7 +186,11 @@ spec fn is_other_file(path: Path, input: cli.File) -> Bool {
 }
 
 spec fn Outputs.spare(self, input: cli.File) -> Bool {
-  is_other_file(@summary, input) and is_other_file(@depths, input) and is_other_file(@blocks, input)
+  is_other_file(@summary, input)
+    and is_other_file(@depths, input)
+    and is_other_file(@blocks, input)
+    and is_other_file(@pits, input)
+    and is_other_file(@shells, input)
 }
 
 fn Outputs.would_overwrite(self, input: cli.File) -> Bool {
@@ -182,6 +199,8 @@ fn Outputs.would_overwrite(self, input: cli.File) -> Bool {
   io.is_same_file(@summary, input.path())
     or io.is_same_file(@depths, input.path())
     or io.is_same_file(@blocks, input.path())
+    or io.is_same_file(@pits, input.path())
+    or io.is_same_file(@shells, input.path())
 }
 
 // This comes before the search, so that a mistake in --out doesn't waste it.
@@ -197,6 +216,8 @@ fn prepare_folder(options: Options) -> Outputs {
     summary: "{folder}/summary.txt",
     depths: "{folder}/depth.asc",
     blocks: "{folder}/blocks.csv",
+    pits: "{folder}/pits.csv",
+    shells: "{folder}/shells.csv",
   }
 
   if outputs.would_overwrite(options.model)
@@ -208,8 +229,8 @@ fn prepare_folder(options: Options) -> Outputs {
 }
 
 // The old results go first and the summary comes last. So whenever a run stops, the folder's files
-// describe one pit, and they're all there if the summary is.
-fn save(outputs: Outputs, results: report.Files) {
+// come from one run, and they're all there if the summary is.
+fn save(outputs: Outputs, results: report.Files, by_factor: report.NestedFiles?) {
   claim never uses files except [io.lock, io.remove, io.save, io.save_with]
   claim before io.remove(path, _) { outputs.has(path) }
   claim before io.save(path, _, _) { outputs.has(path) }
@@ -217,10 +238,19 @@ fn save(outputs: Outputs, results: report.Files) {
 
   _lock = io.lock("{outputs.folder}/")
   io.remove(outputs.summary)
+
+  // Most runs have neither of these to remove, and the next removal syncs the folder for them.
+  io.remove(outputs.pits, durable: false)
+  io.remove(outputs.shells, durable: false)
   io.remove(outputs.depths)
   io.remove(outputs.blocks)
   io.save_with(outputs.blocks, add => for piece in results.blocks { add(piece) })
   io.save(outputs.depths, results.depths)
+  if by_factor is some(files) {
+    io.save_with(outputs.shells, add => for piece in files.shells { add(piece) })
+    io.save(outputs.pits, files.pits)
+  }
+
   io.save(outputs.summary, results.summary)
 }
 
@@ -242,7 +272,7 @@ fn print_notes(deposit: Model, air: Air?, is_clear: [Bool]) {
 
 fn run(options: Options) {
   // An input is never removed or overwritten.
-  claim before save(outputs, _) {
+  claim before save(outputs, _, _) {
     outputs.spare(options.model) and if options.boundary is some(file) { outputs.spare(file) }
   }
 
@@ -264,7 +294,7 @@ fn run(options: Options) {
   }
 
   // What's saved is the report of a plan that was made with the given slopes, unchanged.
-  claim before save(_, results) {
+  claim before save(_, results, _) {
     any report.files(deposit, chosen) returned written {
       written == results and any plan.make(planned, limits, _) returned made {
         made == chosen and identical(planned, deposit) and any slopes.parse(text) returned parsed {
@@ -281,9 +311,10 @@ fn run(options: Options) {
   }
 
   air: Air? = if options.air is some(text) { parse_air(text) } else { none }
-  valuation = parse_valuation(options)
+  prices: Factors? = if options.factors is some(text) { parse_factors(text) } else { none }
+  valuation = parse_valuation(options, prices)
   property: Boundary? = if options.boundary is some(file) { read_boundary(file) } else { none }
-  (deposit, _) = read_model(options.model, size, valuation, air)
+  (deposit, amounts) = read_model(options.model, size, valuation, air)
   outputs = prepare_folder(options)
 
   is_clear = if property is some(line) and options.setback is some(setback) {
@@ -293,9 +324,22 @@ fn run(options: Options) {
   }
 
   print_notes(deposit, air, is_clear)
-  results = report.files(deposit, plan.make(deposit, limits, is_clear))
-  save(outputs, results)
-  io.with_stdout(add => add(results.summary))
+  base = plan.make(deposit, limits, is_clear)
+  var by_factor: report.NestedFiles? = none
+  if amounts is some(known) and prices is some(list) {
+    pits = nested.make(known, list, limits, is_clear, base) catch e {
+      fail Failure.bad_input("{options.model.text()}: {e.message}")
+    }
+
+    by_factor = report.nested_files(deposit, pits)
+  }
+
+  results = report.files(deposit, base)
+  save(outputs, results, by_factor)
+  io.with_stdout(add => {
+    add(results.summary)
+    if by_factor is some(files) { add("\n{files.pits}") }
+  })
 }
 
 fn report_error(exit_code: u8, message: Str) -> u8 {

@@ -105,7 +105,7 @@ test "each kind of mistake has its message and exit code" with scenarios {
 
 test "an input is never overwritten" with scenarios {
   with_tool(() => {
-    name = each("blocks.csv", "depth.asc", "summary.txt")
+    name = each("blocks.csv", "depth.asc", "summary.txt", "pits.csv", "shells.csv")
     write_file(name, deposit())
     expect is_refused("{name} --block-size 10 --slopes 45 --out .", 2, "would overwrite an input")
     write_file(name, "x,y\n0,0\n9,0\n0,9\n")
@@ -120,25 +120,29 @@ test "two runs into one folder act as if one ran after the other" with scenarios
 }
 
 fn results() -> List<Text?> {
-  ["summary.txt", "depth.asc", "blocks.csv"].map(name => read_file("out/{name}"))
+  ["summary.txt", "depth.asc", "blocks.csv", "pits.csv", "shells.csv"].map(
+    name => read_file("out/{name}")
+  )
+}
+
+fn check_never_mixed(first: Str, second: Str) {
+  _ = run_command(second)
+  newer = results()
+  _ = run_command(first)
+  older = results()
+
+  var exit_code = 0
+  simulate(() => { exit_code = run_command(second).exit_code })
+  left = results()
+  expect [older, newer].any(
+    whole => [0, 1, 2, 3, 4].all(at => left[at] is none or left[at] == whole[at])
+  )
+  expect left[0] is none or left == older or left == newer
+  expect exit_code != 0 or left == newer
 }
 
 test "whatever fails, the folder never mixes two pits" with scenarios {
-  with_tool(() => {
-    _ = run_command(basic)
-    newer = results()
-    _ = run_command("{basic} --boundary line.csv --setback 10")
-    older = results()
-
-    var exit_code = 0
-    simulate(() => { exit_code = run_command(basic).exit_code })
-    left = results()
-    expect [older, newer].any(
-      whole => [0, 1, 2].all(at => left[at] is none or left[at] == whole[at])
-    )
-    expect left[0] is none or left == older or left == newer
-    expect exit_code != 0 or left == newer
-  })
+  with_tool(() => check_never_mixed("{basic} --boundary line.csv --setback 10", basic))
 }
 
 test "a damaged input is planned or refused, and never crashes" (position: u16, new_byte: u8?)
@@ -355,5 +359,127 @@ test "--economics needs three columns that the model has, and no value column" w
     expect is_refused("{basic} --economics rev,mill", 2, "--economics: give three")
     expect is_refused("{upright} --value-column value", 2, "takes the place of --value-column")
     expect is_refused(upright, 1, "line 1: the header has no column named rev")
+  })
+}
+
+const priced = "model.csv --block-size 10 --slopes 45 --economics rev,mill,mine --out out"
+
+// Two levels of three rows. Only the lower level's middle row has any revenue.
+fn buried_row(revenues: [Int]) -> Text {
+  var rows = ""
+  for z in [15, 5] {
+    for y in [5, 15, 25] {
+      for at, revenue in revenues {
+        rows.add("{5 + 10 * at},{y},{z},{if (y, z) == (15, 5) { revenue } else { 0 }},20,10\n")
+      }
+    }
+  }
+
+  rows
+}
+
+// What a run with --factors prints. `rows` has spaces for line feeds.
+fn printed_pits(blocks: Int, depth: Int, value: Str, rows: Str) -> CommandResult {
+  CommandResult {
+    stdout: "blocks to dig: {blocks}\ngreatest depth: {depth}\ntotal value: {value}\n\n"
+      + "factor,blocks,ore,waste,strip_ratio,depth,value_at_factor,value {rows} ".replace(
+        " ",
+        "\n",
+      ),
+  }
+}
+
+test "writes a pit for each factor, which a run without --factors removes" with scenarios {
+  with_tool(() => {
+    write_amounts(buried_row([0, 100, 60, 0]))
+    rows = "0.8,0,0,0,,0,0,0 0.9,6,1,5,5,20,10,20 1,6,1,5,5,20,20,20 1.1,10,2,8,4,20,36,20"
+      + " 1.2,10,2,8,4,20,52,20"
+    printed = run_command("{priced} --factors 0.8:1.2:0.1")
+    expect printed == printed_pits(6, 20, "20", rows)
+    saved = results()
+    [some(summary), _, _, some(pits), some(shells)] = saved else panic("they were saved")
+    expect printed.stdout == "{summary}\n{pits}" and summary.lines().size == 3
+    expect shells.replace("\n", " ")
+      == "x,y,z,value,factor 15,5,15,-10,0.9 25,5,15,-10,1.1 5,15,15,-10,0.9 15,15,15,-10,0.9"
+        + " 25,15,15,-10,0.9 35,15,15,-10,1.1 15,25,15,-10,0.9 25,25,15,-10,1.1 15,15,5,70,0.9"
+        + " 25,15,5,30,1.1 "
+
+    expect run_command(priced) == CommandResult { stdout: summary }
+    expect results() == [saved[0], saved[1], saved[2], none, none]
+  })
+}
+
+test "each factor's pit keeps the setback, and leaves out the air" with scenarios {
+  with_tool(() => {
+    write_amounts("45,15,25,-99,,\n25,15,25,-99,n/a,0\n" + buried_row([0, 80, 80, 9000, 0]))
+    write_file("line.csv", "x,y\n-10,-10\n50,-10\n50,40\n-10,40\n")
+    options = "--boundary line.csv --setback 10 --factors 10,0.85:0.92:0.025 --air rev=-99"
+    rows = "0.85,0,0,0,,0,0,0 0.875,0,0,0,,0,0,0 0.9,10,2,8,4,20,4,20 1,10,2,8,4,20,20,20"
+      + " 10,10,2,8,4,20,1460,20"
+    expect run_command("{priced} {options}") == printed_pits(10, 20, "20", rows)
+  })
+}
+
+test "ore and waste may be in tonnes" with scenarios {
+  with_tool(() => {
+    blocks = "5,5,35,30,20,5,2000\n5,5,25,20,20,5,500\n5,5,15,200,20,5,2000\n"
+      + "5,5,5,18,20,5,2700.5\n15,5,35,100,0,300,1000\n"
+    write_file("model.csv", "x,y,z,rev,mill,mine,t\n{blocks}")
+    rows = "0.5,3,4000,500,0.12,30,65,175 1,3,4000,500,0.12,30,175,175"
+      + " 2,4,4000,3200.5,0.8,40,436,170 4,5,5000,3200.5,0.64,40,1072,-30"
+    expect run_command("{upright} --factors 2,0.5,4,0.50 --tonnes-column t")
+      == printed_pits(3, 30, "175", rows)
+  })
+}
+
+test "a product is rounded without a note" with scenarios {
+  with_tool(() => {
+    write_amounts("5,5,5,0.0005,0,0.0002\n15,5,5,0.0007,0,0.0003\n")
+    expect run_command("{priced} --factors 0.5")
+      == printed_pits(2, 10, "0.0007", "0.5,1,1,0,0,10,0.0001,0.0004 1,2,2,0,0,10,0.0007,0.0007")
+  })
+}
+
+test "--factors and --tonnes-column need the options before them" with scenarios {
+  with_tool(() => {
+    expect is_refused("{basic} --factors 0.5", 2, "--factors needs --economics")
+    expect is_refused("{priced} --tonnes-column t", 2, "--tonnes-column needs --factors")
+    expect is_refused("{priced} --factors 11", 2, "--factors: \"11\" isn't a number above 0")
+  })
+}
+
+test "bad amounts and sums are refused, and all five old results stay" with scenarios {
+  with_tool(() => {
+    write_amounts("5,5,5,50,20,5\n")
+    expect run_command("{upright} --factors 0.5").exit_code == 0
+    saved = results()
+    (cells, options, message) = each(
+      ("-99,20,5", "--factors 0.5", "line 3: rev is \"-99\""),
+      ("1,1,1", "--factors 2 --tonnes-column t", "line 1: the header has no column named t"),
+      ("1e13,0,0", "", "at factor 1, the profits add up"),
+      ("1e12,0,0", "--factors 10,2", "at factor 10, the profits add up"),
+      ("1e13,1e13,0", "--factors 1.1 --tonnes-column rev", "the waste of the pit at factor 1.1"),
+      ("1e13,1e13,1e13", "--factors 2.1", "the value of the pit at factor 2.1"),
+    )
+
+    write_amounts(
+      "5,5,5,50,20,5\n" + List.filled_by(100, at => "15,5,{5 - 10 * at},{cells}\n").join("")
+    )
+    expect is_refused("{upright} {options}", 1, "pit: model.csv: {message}")
+    expect results() == saved
+  })
+}
+
+test "whatever fails, the folder never mixes two runs' factors" with scenarios {
+  with_tool(() => {
+    write_amounts(buried_row([0, 100, 60, 0]))
+    check_never_mixed("{priced} --factors 2", each(upright, "{upright} --factors 3"))
+  })
+}
+
+test "two runs act as if one ran after the other, with factors too" with scenarios {
+  with_tool(() => {
+    write_amounts(buried_row([0, 100, 60, 0]))
+    check_concurrent("{priced} --factors 2", each(upright, "{upright} --factors 3"))
   })
 }
