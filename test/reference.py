@@ -1,11 +1,12 @@
 #!/usr/bin/env python3
 """Plans small random deposits with the built program, $PROGRAM, and again from README.md and
 NOTES.md alone: angles between block centers, the setback in exact fractions, and a textbook minimum
-cut. All three result files have to match, so a cone or a setback that's too strict shows as surely
+cut. All the result files have to match, so a cone or a setback that's too strict shows as surely
 as one that's too lax. It runs in an empty folder.
 
 For a longer search, give the first seed and how many to try.
 """
+import collections
 import functools
 import math
 import os
@@ -145,6 +146,41 @@ def text(number):
     return format(Decimal(number).normalize() + 0, "f")
 
 
+def in_order(pit):
+    return sorted(pit, key=lambda cell: (-cell[2], cell[1], cell[0]))
+
+
+def nested_case(rng, values, unit, bench, center, plan):
+    """Makes up amounts that come to these values at factor 1. Returns their model, the options, and
+    the two more results. Each factor is planned by itself."""
+    amounts = {}
+    for cell, value in values.items():
+        mining, processing = max(-value, 0) + rng.choice([0, 0, 1, 3]), rng.randint(0, 4)
+        revenue = value + mining + processing if value + mining else rng.randint(0, processing)
+        amounts[cell] = (revenue * unit, processing * unit, mining * unit, Decimal(rng.randint(0, 9)) / 8)
+    factors = [Decimal(factor) for factor in rng.sample(["0.0001", "0.25", "0.5", "0.9999", "1.5", "2", "10"], 3)]
+    has_tonnes = rng.random() < 0.5
+    options = ["--economics", "rev,mill,mine", "--factors", ",".join(map(text, factors))]
+
+    table, firsts = "factor,blocks,ore,waste,strip_ratio,depth,value_at_factor,value\n", {}
+    for factor in sorted(factors + [Decimal(1)]):
+        priced = {cell: max(round(factor * revenue, 4) - processing, 0) - mining
+                  for cell, (revenue, processing, mining, _) in amounts.items()}
+        pit = plan({cell: int(value * 10_000) for cell, value in priced.items()})
+        firsts = dict.fromkeys(pit, factor) | firsts
+        ore, waste = (sum(tonnes if has_tonnes else 1 for revenue, processing, _, tonnes in map(amounts.get, pit)
+                          if (revenue - processing > 0) == is_ore) for is_ore in (True, False))
+        ratio = text(Decimal(round(100 * Fraction(waste) / Fraction(ore))) / 100) if ore else ""
+        depth = max(collections.Counter(cell[:2] for cell in pit).values(), default=0) * bench
+        table += (f"{text(factor)},{len(pit)},{text(ore)},{text(waste)},{ratio},{depth},"
+                  f"{text(sum(priced[cell] for cell in pit))},{text(sum(values[cell] for cell in pit) * unit)}\n")
+
+    shells = "".join(f"{center(cell)},{text(values[cell] * unit)},{text(firsts[cell])}\n" for cell in in_order(pit))
+    rows = "".join(f"{center(cell)},{','.join(map(text, numbers))}\n" for cell, numbers in amounts.items())
+    return ("x,y,z,rev,mill,mine,t\n" + rows, options + ["--tonnes-column", "t"] * has_tonnes,
+            {"pits.csv": table, "shells.csv": "x,y,z,value,factor\n" + shells})
+
+
 def check(seed, has_parcels):
     rng = random.Random(seed)
 
@@ -200,14 +236,18 @@ def check(seed, has_parcels):
 
     cleared = {(i, j) for i in range(width) for j in range(length) if not lines or is_clear(
         lines, setback, *((i * size[0] + n * size[0] // 2, j * size[1] + n * size[1] // 2) for n in (-1, 1)))}
-    pit = best_pit(blocks, width, length, size, slopes, lambda i, j: (i, j) in cleared)
+
+    def plan(values):
+        return best_pit(values, width, length, size, slopes, lambda i, j: (i, j) in cleared)
+
+    pit = plan(blocks)
     depths = {(i, j): 0 for i, j, _ in blocks}
     for i, j, _ in pit:
         depths[i, j] += size[2]
 
     cell_size = f"cellsize {size[0]}" if size[0] == size[1] else f"dx {size[0]}\ndy {size[1]}"
     expected = {
-        "blocks.csv": "x,y,z,value\n" + "".join(map(line, sorted(pit, key=lambda c: (-c[2], c[1], c[0])))),
+        "blocks.csv": "x,y,z,value\n" + "".join(map(line, in_order(pit))),
         "depth.asc": f"ncols {width}\nnrows {length}\nxllcorner {text(west - size[0] // 2)}\n"
                      f"yllcorner {text(south - size[1] // 2)}\n{cell_size}\nNODATA_value -9999\n"
                      + "".join(" ".join(str(depths.get((i, j), -9999)) for i in range(width)) + "\n"
@@ -218,7 +258,9 @@ def check(seed, has_parcels):
 
     def compare(options):
         run = subprocess.run(command + options, capture_output=True, text=True)
-        assert (run.returncode, run.stdout) == (0, expected["summary.txt"]), (seed, run, expected["summary.txt"])
+        printed = "\n".join(expected[name] for name in ["summary.txt", "pits.csv"] if name in expected)
+        assert (run.returncode, run.stdout) == (0, printed), (seed, run, printed)
+        assert set(os.listdir("out")) == set(expected), seed
         for name, contents in expected.items():
             with open(f"out/{name}") as file:
                 assert file.read() == contents, (seed, name)
@@ -231,6 +273,13 @@ def check(seed, has_parcels):
         model.write("density,x,y,z,value\n" + "".join(
             f"2.7,{line(cell)}" if cell in blocks else f"0,{center(cell)},0\n" for cell in whole))
     compare(["--air", "density=0"])
+
+    # So do revenue and costs that come to the same values, beside the pits at other prices.
+    rows, options, more = nested_case(rng, {cell: blocks[cell] for cell in order}, unit, size[2], center, plan)
+    with open("model.csv", "w") as model:
+        model.write(rows)
+    expected.update(more)
+    compare(options)
     return len(pit) > 0
 
 
