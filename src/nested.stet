@@ -1,4 +1,5 @@
 // Plans a pit for each price factor, and finds the lowest factor at which each block is dug.
+import parallel
 import ./economics { Economics }
 import ./factors { Factor, Factors }
 import ./input { BadInput }
@@ -51,6 +52,9 @@ fn mark_new_blocks(edit first_rows: [List<u8>], dug: [Int], row: u8) {
   }
 }
 
+// One search doesn't keep all the cores busy, so several run together. Each needs its own memory.
+const factors_at_once = 8
+
 // `base` is the pit at factor 1, which has been planned already.
 pub fn make(
   amounts: Economics,
@@ -60,10 +64,17 @@ pub fn make(
   base: Plan,
 ) -> Pits {
   var rows = List<Row>(), first_rows = List.filled(is_clear.size, List<u8>())
-  for row, factor in prices {
-    pit = if factor == 1 { base } else { plan.make(amounts.priced(factor), slopes, is_clear) }
-    mark_new_blocks(edit first_rows, pit.dug, u8(row))
-    rows.push(describe(amounts, factor, pit))
+  for group in prices.chunks(factors_at_once) {
+    pits = parallel.map(group, factor => if factor == 1 {
+      base
+    } else {
+      plan.make(amounts.priced(factor), slopes, is_clear)
+    })
+
+    for at, pit in pits {
+      mark_new_blocks(edit first_rows, pit.dug, u8(rows.size))
+      rows.push(describe(amounts, group[at], pit))
+    }
   }
 
   largest = Plan { dug: first_rows.map(marks => Int(marks.size)), value: rows[rows.size - 1].value }

@@ -57,7 +57,7 @@ test "each factor's pit is the plain one, and contains those before it" (seed: u
   walls = slopes.parse("N={rng.between(30, 80)},SE={rng.between(30, 80)}")
   is_clear = amounts.revenue.grounds.map(_ => rng.chance(0.9))
   base = plan.make(amounts.priced(1), walls, is_clear)
-  pits = make(amounts, factors.parse("0.25:2:0.25"), walls, is_clear, base)
+  pits = make(amounts, factors.parse("0.25:2.5:0.25"), walls, is_clear, base)
   for at, row in pits.rows {
     plain = plan.make(amounts.priced(row.factor), walls, is_clear)
     expect pits.first_rows.map(marks => Int(marks.count(first => first <= at))) == plain.dug
