@@ -33,6 +33,21 @@ inline fn block_value(factor: Factor, revenue: Int, processing: Int, mining: Int
   max(revenue_at(factor, revenue) - processing, 0) - mining
 }
 
+// A higher price never makes a block worth less, and no block loses more than its mining.
+pub proof fn values_rise(
+  lower: Factor,
+  higher: Factor,
+  revenue: Int,
+  processing: Int,
+  mining: Int,
+) {
+  require lower <= higher, revenue >= 0
+  claim if block_value(lower, revenue, processing, mining) returns less
+      and block_value(higher, revenue, processing, mining) returns more {
+    -mining <= less <= more
+  }
+}
+
 fn Economics.column_at(self, factor: Factor, at: Size) -> List<Int> {
   (revenue, processing, mining) =
     (@revenue.columns[at][..], @processing.columns[at][..], @mining.columns[at][..])
@@ -44,6 +59,16 @@ fn Economics.column_at(self, factor: Factor, at: Size) -> List<Int> {
 
 // The model that a column of the factor's values would give.
 pub fn Economics.priced(self, factor: Factor) -> Model {
+  claim identical(result, Model { ..@revenue, columns: result.columns })
+  claim every at, column in result.columns {
+    column.size == @revenue.columns[at].size and every level, value in column {
+      margin = revenue_at(factor, @revenue.columns[at][level]) - @processing.columns[at][level]
+      value + @mining.columns[at][level] == if margin < 0 { 0 } else { margin }
+    }
+  }
+
+  claim result.fits_block_size() == @revenue.fits_block_size()
+
   columns = parallel.filled_by(@revenue.columns.size, at => @column_at(factor, at))
   Model { ..@revenue, columns: Frozen.of(columns) }
 }
@@ -62,8 +87,9 @@ pub fn Economics.check_profits(self, factor: Factor) {
   }
 }
 
-// What some blocks come to at the base price. Without a column of tonnes, each block counts as 1.
-pub data Totals { ore: i128 = 0, waste: i128 = 0, value: i128 = 0 }
+// How much of some blocks is ore at the base price, and how much is waste. Without a column of
+// tonnes, each block counts as 1.
+pub data Totals { ore: i128 = 0, waste: i128 = 0 }
 
 fn Economics.column_totals(self, at: Size, count: Int) -> Totals {
   var totals = Totals {}
@@ -72,7 +98,6 @@ fn Economics.column_totals(self, at: Size, count: Int) -> Totals {
     (revenue, processing) = (@revenue.columns[at][level], @processing.columns[at][level])
     weight = if @tonnes is some(tonnes) { tonnes.columns[at][level] } else { 10_000 }
     if revenue > processing { totals.ore += weight } else { totals.waste += weight }
-    totals.value += block_value(1, revenue, processing, @mining.columns[at][level])
   }
 
   totals
@@ -81,9 +106,5 @@ fn Economics.column_totals(self, at: Size, count: Int) -> Totals {
 // `dug` has the number of blocks to take from the top of each column.
 pub fn Economics.totals(self, dug: [Int]) -> Totals {
   columns = parallel.filled_by(dug.size, at => @column_totals(at, dug[at]))
-  Totals {
-    ore: columns.sum(column => column.ore),
-    waste: columns.sum(column => column.waste),
-    value: columns.sum(column => column.value),
-  }
+  Totals { ore: columns.sum(column => column.ore), waste: columns.sum(column => column.waste) }
 }

@@ -10,9 +10,9 @@ import ./factors { Factor, Factors }
 import ./input { BadInput }
 import ./model { Air, Model, Piece }
 import ./nested
-import ./plan
+import ./plan { Plan }
 import ./report
-import ./slopes
+import ./slopes { Slopes }
 
 // Finds the most valuable open pit in a block model.
 data Options {
@@ -50,6 +50,9 @@ Options is cli.Cli {
 // Only `save` changes a file, and only `run` calls it.
 claim never uses files except [files.read, io.make_folders, save]
 claim never uses save except [run]
+
+// Every pit is planned through one of these two, and `run` has its claims about both.
+claim never uses plan.make except [plan_base, nested.make]
 
 type Failure = bad_input(Text) | bad_option(Text)
 
@@ -147,6 +150,7 @@ fn read_model(
   air: Air?,
 ) -> (Model, Economics?) {
   claim if succeeds { result.0.fits_block_size() }
+  claim if succeeds and result.1 is some(amounts) { amounts.revenue.fits_block_size() }
 
   {
     (deposit, amounts) = read_values(file.path(), size, valuation, air)
@@ -270,6 +274,14 @@ fn print_notes(deposit: Model, air: Air?, is_clear: [Bool]) {
   io.print_error("pit: note: no block is inside the boundary and clear of the setback")
 }
 
+// The pit at the base price. A claim can't name the calls of `plan.make`, since those for the other
+// prices are made on several cores at once.
+fn plan_base(deposit: Model, limits: Slopes, is_clear: [Bool]) -> Plan {
+  claim result == plan.make(deposit, limits, is_clear)
+
+  plan.make(deposit, limits, is_clear)
+}
+
 fn run(options: Options) {
   // An input is never removed or overwritten.
   claim before save(outputs, _, _) {
@@ -277,10 +289,11 @@ fn run(options: Options) {
   }
 
   // A model whose blocks are further apart than their size is never planned.
-  claim before plan.make(deposit, _, _) { deposit.fits_block_size() }
+  claim before plan_base(deposit, _, _) { deposit.fits_block_size() }
+  claim before nested.make(amounts, _, _, _, _, _) { amounts.revenue.fits_block_size() }
 
   // The plan is made with the setback that was given, measured on the model's own grid.
-  claim before plan.make(deposit, _, is_clear) {
+  claim before plan_base(deposit, _, is_clear) {
     if options.setback is some(setback) {
       any Boundary.clear_columns(_, width, grid, extent) returned found {
         found == is_clear
@@ -296,9 +309,34 @@ fn run(options: Options) {
   // What's saved is the report of a plan that was made with the given slopes, unchanged.
   claim before save(_, results, _) {
     any report.files(deposit, chosen) returned written {
-      written == results and any plan.make(planned, limits, _) returned made {
+      written == results and any plan_base(planned, limits, _) returned made {
         made == chosen and identical(planned, deposit) and any slopes.parse(text) returned parsed {
           text == options.slopes and identical(parsed, limits)
+        }
+      }
+    }
+  }
+
+  // The other prices are planned beside the base pit, with its slopes and its clear columns.
+  claim before nested.make(_, _, limits, is_clear, deposit, base) {
+    any plan_base(planned, walls, columns) returned made {
+      made == base
+        and identical(planned, deposit)
+        and identical(walls, limits)
+        and columns == is_clear
+    }
+  }
+
+  // The other two results are the report of those pits, and share that base with the first three.
+  claim before save(_, results, by_factor) {
+    if by_factor is some(files) {
+      any report.nested_files(deposit, pits) returned written {
+        written == files and any nested.make(_, _, _, _, priced, base) returned made {
+          identical(made, pits)
+            and identical(priced, deposit)
+            and any report.files(listed, chosen) returned plain {
+              plain == results and chosen == base and identical(listed, deposit)
+            }
         }
       }
     }
@@ -324,10 +362,10 @@ fn run(options: Options) {
   }
 
   print_notes(deposit, air, is_clear)
-  base = plan.make(deposit, limits, is_clear)
+  base = plan_base(deposit, limits, is_clear)
   var by_factor: report.NestedFiles? = none
   if amounts is some(known) and prices is some(list) {
-    pits = nested.make(known, list, limits, is_clear, base) catch e {
+    pits = nested.make(known, list, limits, is_clear, deposit, base) catch e {
       fail Failure.bad_input("{options.model.text()}: {e.message}")
     }
 

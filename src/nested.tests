@@ -12,7 +12,8 @@ fn read_blocks(rows: Str) -> Economics {
 fn upright_pits(rows: Str, list: Str) -> Pits {
   (amounts, walls) = (read_blocks(rows), slopes.parse("90"))
   is_clear = amounts.revenue.grounds.map(_ => true)
-  make(amounts, factors.parse(list), walls, is_clear, plan.make(amounts.priced(1), walls, is_clear))
+  deposit = amounts.priced(1)
+  make(amounts, factors.parse(list), walls, is_clear, deposit, plan.make(deposit, walls, is_clear))
 }
 
 test "a block that only ties is left for a higher factor, and is waste at a margin of 0" {
@@ -57,7 +58,7 @@ test "each factor's pit is the plain one, and contains those before it" (seed: u
   walls = slopes.parse("N={rng.between(30, 80)},SE={rng.between(30, 80)}")
   is_clear = amounts.revenue.grounds.map(_ => rng.chance(0.9))
   base = plan.make(amounts.priced(1), walls, is_clear)
-  pits = make(amounts, factors.parse("0.25:2.5:0.25"), walls, is_clear, base)
+  pits = make(amounts, factors.parse("0.25:2.5:0.25"), walls, is_clear, amounts.priced(1), base)
   for at, row in pits.rows {
     plain = plan.make(amounts.priced(row.factor), walls, is_clear)
     expect pits.first_rows.map(marks => Int(marks.count(first => first <= at))) == plain.dug

@@ -16,6 +16,31 @@ pub spec fn Plan.is_for(self, model: Model) -> Bool {
     and @value.units == range_list(0, @dug.size).sum(at => column_worth(model.blocks(at), @dug[at]))
 }
 
+// What some blocks are worth. If they were chosen at another price, their loss may not fit in an
+// Int.
+pub fn worth_of(model: Model, dug: [Int]) -> i128 {
+  require dug.size == model.columns.size,
+    every at, count in dug { 0 <= count <= model.blocks(at).size }
+  claim result == range_list(0, dug.size).sum(at => column_worth(model.blocks(at), dug[at]))
+
+  var total: i128 = 0
+  for at, count in dug {
+    invariant total == range_list(0, at).sum(done => column_worth(model.blocks(done), dug[done]))
+
+    total += wide_sum(model.blocks(at)[..count])
+  }
+
+  total
+}
+
+fn wide_sum(values: [Int]) -> i128 {
+  claim result == values.sum()
+
+  var total: i128 = 0
+  for value in values { total += value }
+  total
+}
+
 // Whether `floors` is a shell that the planner could dig down to, in cells from the top of the
 // grid. It may take a clear column down to `room`, which is what the rock outside allows, and only
 // the air of any other. Its walls stand everywhere.

@@ -63,10 +63,11 @@ test "the table has a row for each factor, and each block has its first factor" 
     },
   ]
 
-  var first_rows = List.filled(16, List<u8>())
-  first_rows[5] = [2, 2]
-  first_rows[6] = [1]
-  out = nested_files(sample(0.1), Pits { rows, largest: sample_plan(), first_rows })
+  var pits = Pits(16)
+  pits.add(rows[0], Plan { dug: List.filled(16, 0), value: 0 })
+  pits.add(rows[1], Plan { dug: List.filled_by(16, at => Int(at == 6)), value: 100 })
+  pits.add(rows[2], Plan { ..sample_plan(), value: 900.5 })
+  out = nested_files(sample(0.1), pits)
   expect out.pits.lines()[1..]
     == ["0.25,0,0,0,,0,0,0", "1,1,1,0,0,2.5,100,100", "10,3,2,1,0.5,5,900.5,105.75"]
   expect out.shells.flat_map(piece => piece).utf8()
