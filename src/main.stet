@@ -150,7 +150,9 @@ fn read_model(
   air: Air?,
 ) -> (Model, Economics?) {
   claim if succeeds { result.0.fits_block_size() }
-  claim if succeeds and result.1 is some(amounts) { amounts.revenue.fits_block_size() }
+  claim if succeeds and result.1 is some(amounts) {
+    amounts.revenue.fits_block_size() and identical(result.0, amounts.priced(1))
+  }
 
   {
     (deposit, amounts) = read_values(file.path(), size, valuation, air)
@@ -326,6 +328,9 @@ fn run(options: Options) {
         and columns == is_clear
     }
   }
+
+  // The base pit's values are those of the same amounts at factor 1.
+  claim before nested.make(amounts, _, _, _, deposit, _) { identical(deposit, amounts.priced(1)) }
 
   // The other two results are the report of those pits, and share that base with the first three.
   claim before save(_, results, by_factor) {
