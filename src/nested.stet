@@ -44,6 +44,9 @@ pub type Pits {
   pub readonly plans: ProofOnly<List<Plan>> = proof_only([]),
 }
   claim @plans.size == @rows.size
+  claim if @plans.last() is some(pit) and @rows.last() is some(row) {
+    @largest == Plan { dug: pit.dug, value: row.value }
+  }
   claim every marks in @first_rows {
     every first in marks { first < @rows.size }
   }
