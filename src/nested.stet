@@ -69,8 +69,6 @@ pub proof fn pits_are_nested(pits: Pits, lower: Size, higher: Size) {
 proof fn marks_are_nested(marks: [u8], lower: Int, few: Int, higher: Int, many: Int) {
   require lower <= higher, marks_just(marks, lower, few), marks_just(marks, higher, many)
   claim few <= many
-
-  prove many == marks.size or marks[many] > higher
 }
 
 pub fn Pits.new(column_count: Size) -> Pits {
