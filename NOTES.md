@@ -1,7 +1,9 @@
 # Notes
 
 ## Open questions about the spec
-None.
+- The ticket lets `--map-file` go anywhere and replace any file. But an input would break rule 6, and
+  one of the five results would break rule 4. The rules win, so those are refused with exit code 2.
+  Is that what you want? Factor 1's map may be named as `depth.asc`, since that breaks neither.
 
 ## Rules that must always hold
 1. No wall is steeper than its direction allows, however tall it is, and nothing is undercut.
@@ -15,6 +17,8 @@ None.
 7. With `--air`, all the results are byte for byte those of the same model with its air rows deleted.
 8. Each factor's pit is exactly what a plain run gives on that factor's values.
 9. Each pit contains every pit of a lower factor.
+10. The map in `--map-file` is byte for byte the `depth.asc` of a plain run on its factor's values.
+11. The five results and the printed text are the same with that map as without it.
 
 ## Other rules
 - Walls are measured between block centers. So between any two columns, the pit's floor can drop by
@@ -46,8 +50,9 @@ None.
   The note counts each one that changed.
 - The profits that may not sum to over 4e14 at a factor are those of all the blocks, dug or not.
   Revenues, costs and tonnes may sum to more, outside pits.csv.
-- Spaces around the names in `--economics` and the numbers in `--factors` are ignored. Two names that
-  differ only in case are the same column. The tonnes may be in any column, even one of those three.
+- Spaces around the names in `--economics` and the numbers in `--factors` and `--map-factor` are
+  ignored. Two names that differ only in case are the same column. The tonnes may be in any column,
+  even one of those three.
 - A factor's decimal places go by its value, so 0.50000 and 5e-1 are both 0.5. The 200 factors are
   counted without repeats, and with 1.
 - Input files have to be UTF-8, even in the columns that are ignored.
@@ -63,3 +68,8 @@ None.
 - A block that a line runs through stays, even with a setback of 0 and my parcels on both sides.
 - A run that fails while saving may leave some of the result files missing. The set is complete if
   summary.txt is there.
+- The map in `--map-file` is saved first. So if it can't be written, the old results stay, and a run
+  that fails later may leave the new map beside them.
+- If `--map-file` is a link, the file that it leads to is replaced. The map can't be written over a
+  folder or a write-protected file, by a link that leads out of the `--out` folder, or by a path that
+  has `..` after a missing folder.
