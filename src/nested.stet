@@ -86,6 +86,13 @@ pub fn Pits.add(edit self, row: Row, pit: Plan) {
   @largest = Plan { dug: pit.dug, value: row.value }
 }
 
+// A row's whole pit, as the number of blocks that it digs in each column.
+pub fn Pits.dug(self, row: Size) -> List<Int> {
+  require row < @rows.size
+
+  @first_rows.map(marks => Int(marks.count(first => first <= row)))
+}
+
 // Marks the blocks that a row's pit adds to the one before it.
 fn mark_new_blocks(edit first_rows: [List<u8>], dug: [Int], row: u8) {
   require dug.size == first_rows.size

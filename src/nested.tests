@@ -62,6 +62,7 @@ test "each factor's pit is the plain one, and contains those before it" (seed: u
   for at, row in pits.rows {
     plain = plan.make(amounts.priced(row.factor), walls, is_clear)
     expect pits.first_rows.map(marks => Int(marks.count(first => first <= at))) == plain.dug
+    expect pits.dug(at) == plain.dug
     expect row.value_at_factor == plain.value and row.value <= base.value
   }
 }

@@ -1,4 +1,5 @@
-// The table of the pits at each price factor, and the list of the largest one's blocks.
+// The table of the pits at each price factor, the list of the largest one's blocks, and any one's
+// map.
 part of report
 
 pub data NestedFiles { pits: Text, shells: List<List<u8>> }
@@ -19,6 +20,13 @@ pub fn nested_files(model: Model, pits: Pits) -> NestedFiles {
     pits: pits_header + pits.rows.map(row => row_text(model, row)).join(""),
     shells: block_list(shells_header, model, pits.largest, shell_labels(model, pits)),
   }
+}
+
+// The depth map of one row's whole pit.
+pub fn row_map(model: Model, pits: Pits, row: Size) -> List<u8> {
+  require row < pits.rows.size
+
+  depth_map(model, Plan { dug: pits.dug(row), value: pits.rows[row].value }, Labels(model))
 }
 
 fn shell_labels(model: Model, pits: Pits) -> Labels {

@@ -38,7 +38,7 @@ test "a value is written as Money writes it" (digits: i32) {
   expect out.utf8() == money_text(Money.units(units))
 }
 
-test "the table has a row for each factor, and each block has its first factor" {
+fn sample_pits() -> Pits {
   empty = Row {
     factor: 0.25,
     blocks: 0,
@@ -67,11 +67,21 @@ test "the table has a row for each factor, and each block has its first factor" 
   pits.add(rows[0], Plan { dug: List.filled(16, 0), value: 0 })
   pits.add(rows[1], Plan { dug: List.filled_by(16, at => Int(at == 6)), value: 100 })
   pits.add(rows[2], Plan { ..sample_plan(), value: 900.5 })
-  out = nested_files(sample(0.1), pits)
+  pits
+}
+
+test "the table has a row for each factor, and each block has its first factor" {
+  out = nested_files(sample(0.1), sample_pits())
   expect out.pits.lines()[1..]
     == ["0.25,0,0,0,,0,0,0", "1,1,1,0,0,2.5,100,100", "10,3,2,1,0.5,5,900.5,105.75"]
   expect out.shells.flat_map(piece => piece).utf8()
     == "x,y,z,value,factor\n0.2,0,2.5,-1.25,10\n0.2,0,0,7,10\n0.3,0,0,100,1\n"
+}
+
+test "a row's map has its whole pit, even if that's empty" {
+  (row, south) = each((0, "0 0"), (1, "0 2.5"), (2, "5 2.5"))
+  header = "ncols 2\nnrows 2\nxllcorner 0.15\nyllcorner -0.05\ncellsize 0.1\nNODATA_value -9999\n"
+  expect row_map(sample(0.1), sample_pits(), row).utf8() == "{header}0 -9999\n{south}\n"
 }
 
 test "the strip ratio has two places, a half to the even side, however large it is" {
