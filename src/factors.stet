@@ -23,14 +23,15 @@ pub fn Problem.message(self) -> Text {
 
 pub fn text(factor: Factor) -> Text { factor.text().without_trailing_zeros() }
 
-fn parse_number(word: Str) -> Factor {
+pub fn parse_number(padded: Str) -> Factor {
+  word = padded.trim()
   number = Number.read(word) else fail Problem.bad_number(word)
   Factor.of(number) else fail Problem.bad_number(word)
 }
 
 // Returns FROM, TO and STEP. A single factor is a range that ends where it starts.
 fn parse_range(entry: Str) -> (Factor, Factor, Factor) {
-  match entry.split(':').map(word => parse_number(word.trim())) {
+  match entry.split(':').map(word => parse_number(word)) {
     [factor] => (factor, factor, 1)
     [from, to, step] if from <= to => (from, to, step)
     [_, _, _] => fail Problem.backward(entry)

@@ -1,6 +1,7 @@
 // The command: it reads the options and the input files, and saves the results.
 import cli
 import cores
+import file_details
 import io
 import system
 import ./boundary { Boundary, Setback }
@@ -25,13 +26,18 @@ data Options {
   economics: Text?,  // the columns of each block's revenue and two costs, in place of its profit
   factors: Text?,  // price factors to plan a pit for, and ranges of them, as 0.3:0.9:0.1,1.25
   tonnes_column: Text?,  // the column to add up for each pit's ore and waste, in place of a count
+  map_factor: Text?,  // one of the price factors, whose pit gets a depth map of its own
+  map_file: cli.File?,  // where to write that map
   air: Text?,  // which of the model's rows are air, as rock=air or density=0
   out: cli.File,  // the folder for blocks.csv, depth.asc, summary.txt, pits.csv and shells.csv
 }
   where (boundary is none) == (setback is none), "--boundary and --setback go together",
     economics is none or value_column is none, "--economics takes the place of --value-column",
     factors is none or economics is not none, "--factors needs --economics",
-    tonnes_column is none or factors is not none, "--tonnes-column needs --factors"
+    tonnes_column is none or factors is not none, "--tonnes-column needs --factors",
+    map_factor is none or map_file is not none, "--map-factor needs --map-file",
+    map_file is none or map_factor is not none, "--map-file needs --map-factor",
+    map_factor is none or factors is not none, "--map-factor and --map-file need --factors"
 
 Options is cli.Cli {
   model as "MODEL",
@@ -43,6 +49,8 @@ Options is cli.Cli {
   economics as "--economics REVENUE,PROCESSING,MINING",
   factors as "--factors LIST",
   tonnes_column as "--tonnes-column NAME",
+  map_factor as "--map-factor FACTOR",
+  map_file as "--map-file FILE",
   air as "--air COLUMN=TEXT",
   out as "--out FOLDER"
 }
@@ -74,6 +82,18 @@ fn parse_air(text: Str) -> Air {
 
 fn parse_factors(text: Str) -> Factors {
   factors.parse(text) catch e { fail Failure.bad_option("--factors: {e.message()}") }
+}
+
+fn parse_map_factor(text: Str, prices: Factors) -> Factor {
+  factor = factors.parse_number(text) catch e {
+    fail Failure.bad_option("--map-factor: {e.message()}")
+  }
+
+  if not prices.has(factor) {
+    fail Failure.bad_option("--map-factor: {factors.text(factor)} isn't one of the run's factors")
+  }
+
+  factor
 }
 
 // Where the blocks' values come from. Amounts are priced at factors up to `highest`.
@@ -182,6 +202,9 @@ fn read_boundary(file: cli.File) -> Boundary {
 // Where the results go.
 data Outputs { folder: Path, summary: Path, depths: Path, blocks: Path, pits: Path, shells: Path }
 
+// The chosen factor's depth map, and where it goes.
+data ChosenMap { path: Path, depths: List<u8> }
+
 spec fn Outputs.has(self, path: Path) -> Bool {
   path == @summary or path == @depths or path == @blocks or path == @pits or path == @shells
 }
@@ -234,15 +257,54 @@ fn prepare_folder(options: Options) -> Outputs {
   outputs
 }
 
-// The old results go first and the summary comes last. So whenever a run stops, the folder's files
-// come from one run, and they're all there if the summary is.
-fn save(outputs: Outputs, results: report.Files, by_factor: report.NestedFiles?) {
+// Whether a file at this path would take a result's place. Neither has to exist yet.
+fn Outputs.clash_with(self, path: Path) -> Bool {
+  io.is_within(path, @summary)
+    or io.is_within(path, @depths)
+    or io.is_within(path, @blocks)
+    or io.is_within(path, @pits)
+    or io.is_within(path, @shells)
+}
+
+// Whether saving depth.asc puts it at this path. A link at its own name doesn't last.
+fn Outputs.has_depths_at(self, path: Path) -> Bool {
+  io.is_within(path, @depths)
+    and io.is_within(@depths, path)
+    and file_details.metadata(@depths, follow: false)?.kind != :link
+}
+
+// Returns where to save the map, or none if it's saved anyway, as depth.asc. The results' folder
+// has to be there already, since the path may go through it.
+fn prepare_map(options: Options, outputs: Outputs, file: cli.File, factor: Factor) -> Path? {
+  path = file.path()
+  if io.is_same_file(path, options.model.path())
+      or (options.boundary is some(line) and io.is_same_file(path, line.path())) {
+    fail Failure.bad_option("--map-file: the map would overwrite an input file")
+  }
+
+  // A link may lead to a result that isn't there yet.
+  target = file_details.resolve_link(path)
+  if factor == 1 and outputs.has_depths_at(target) { return none }
+  if outputs.clash_with(target) {
+    fail Failure.bad_option("--map-file: the map would take the place of one of the five results")
+  }
+
+  // Check warns that the limits may deny this, but the folders above a listed file may be made.
+  io.make_folders("{file.setting().parent_folder()}")
+  path
+}
+
+// The old results go before any new one, and the summary comes last. So whenever a run stops, the
+// folder's results come from one run, and they're all there if the summary is. A map that can't be
+// written leaves the old ones alone.
+fn save(outputs: Outputs, results: report.Files, by_factor: report.NestedFiles?, map: ChosenMap?) {
   claim never uses files except [io.lock, io.remove, io.save, io.save_with]
   claim before io.remove(path, _) { outputs.has(path) }
-  claim before io.save(path, _, _) { outputs.has(path) }
+  claim before io.save(path, _, _) { outputs.has(path) or path == map?.path }
   claim before io.save_with(path, _, _) { outputs.has(path) }
 
   _lock = io.lock("{outputs.folder}/")
+  if map is some(chosen) { io.save(chosen.path, chosen.depths) }
   io.remove(outputs.summary)
 
   // Most runs have neither of these to remove, and the next removal syncs the folder for them.
@@ -286,7 +348,7 @@ fn plan_base(deposit: Model, limits: Slopes, is_clear: [Bool]) -> Plan {
 
 fn run(options: Options) {
   // An input is never removed or overwritten.
-  claim before save(outputs, _, _) {
+  claim before save(outputs, _, _, _) {
     outputs.spare(options.model) and if options.boundary is some(file) { outputs.spare(file) }
   }
 
@@ -309,7 +371,7 @@ fn run(options: Options) {
   }
 
   // What's saved is the report of a plan that was made with the given slopes, unchanged.
-  claim before save(_, results, _) {
+  claim before save(_, results, _, _) {
     any report.files(deposit, chosen) returned written {
       written == results and any plan_base(planned, limits, _) returned made {
         made == chosen and identical(planned, deposit) and any slopes.parse(text) returned parsed {
@@ -333,7 +395,7 @@ fn run(options: Options) {
   claim before nested.make(amounts, _, _, _, deposit, _) { identical(deposit, amounts.priced(1)) }
 
   // The other two results are the report of those pits, and share that base with the first three.
-  claim before save(_, results, by_factor) {
+  claim before save(_, results, by_factor, _) {
     if by_factor is some(files) {
       any report.nested_files(deposit, pits) returned written {
         written == files and any nested.make(_, _, _, _, priced, base) returned made {
@@ -355,10 +417,21 @@ fn run(options: Options) {
 
   air: Air? = if options.air is some(text) { parse_air(text) } else { none }
   prices: Factors? = if options.factors is some(text) { parse_factors(text) } else { none }
+  map_factor: Factor? = if options.map_factor is some(text) and prices is some(list) {
+    parse_map_factor(text, list)
+  } else {
+    none
+  }
+
   valuation = parse_valuation(options, prices)
   property: Boundary? = if options.boundary is some(file) { read_boundary(file) } else { none }
   (deposit, amounts) = read_model(options.model, size, valuation, air)
   outputs = prepare_folder(options)
+  map_path = if options.map_file is some(file) and map_factor is some(factor) {
+    prepare_map(options, outputs, file, factor)
+  } else {
+    none
+  }
 
   is_clear = if property is some(line) and options.setback is some(setback) {
     line.clear_columns(setback, deposit.grid, deposit.extent)
@@ -368,17 +441,21 @@ fn run(options: Options) {
 
   print_notes(deposit, air, is_clear)
   base = plan_base(deposit, limits, is_clear)
-  var by_factor: report.NestedFiles? = none
+  var by_factor: report.NestedFiles? = none, map: ChosenMap? = none
   if amounts is some(known) and prices is some(list) {
     pits = nested.make(known, list, limits, is_clear, deposit, base) catch e {
       fail Failure.bad_input("{options.model.text()}: {e.message}")
     }
 
     by_factor = report.nested_files(deposit, pits)
+    if map_path is some(path) and map_factor is some(factor) {
+      row = list.find(factor) else panic("the map's factor is one of the run's")
+      map = ChosenMap { path, depths: report.row_map(deposit, pits, row) }
+    }
   }
 
   results = report.files(deposit, base)
-  save(outputs, results, by_factor)
+  save(outputs, results, by_factor, map)
   io.with_stdout(add => {
     add(results.summary)
     if by_factor is some(files) { add("\n{files.pits}") }
