@@ -615,3 +615,36 @@ test "if the map can't be written, the old results stay" with scenarios {
     expect results() == saved
   })
 }
+
+const mapped = "--map-factor 2 --map-file maps/final.asc"
+
+test "whatever fails, the map is whole, and is new if the results are" with scenarios {
+  with_tool(() => {
+    write_amounts(buried_row([0, 100, 60, 0]))
+    command = "{priced} --factors 2 {mapped}"
+    expect run_command(command).exit_code == 0
+    (newer, new_map) = (results(), read_file("maps/final.asc"))
+    expect run_command("{upright} --factors 2 {mapped}").exit_code == 0
+    old_map = read_file("maps/final.asc")
+    expect old_map != new_map
+
+    var exit_code = 0
+    simulate(() => { exit_code = run_command(command).exit_code })
+    left = read_file("maps/final.asc")
+    expect left == new_map or (left == old_map and exit_code != 0 and results() != newer)
+  })
+}
+
+test "whatever fails, a map that's named as depth.asc never mixes two runs" with scenarios {
+  with_tool(() => {
+    write_amounts(buried_row([0, 100, 60, 0]))
+    check_never_mixed(upright, "{priced} --factors 2 --map-factor 1 --map-file out/depth.asc")
+  })
+}
+
+test "two runs act as if one ran after the other, with the same map file too" with scenarios {
+  with_tool(() => {
+    write_amounts(buried_row([0, 100, 60, 0]))
+    check_concurrent("{priced} --factors 2 {mapped}", "{upright} --factors 2 {mapped}")
+  })
+}

@@ -1,10 +1,12 @@
 #!/usr/bin/env python3
 """Plans a deposit at twenty price factors with the built program, $PROGRAM, and again in a plain run
 on each factor's values. Each of those has to dig just the blocks that shells.csv gives that factor or
-a lower one, and match its row in pits.csv. It prints both times, and runs in an empty folder.
+a lower one, and match its row in pits.csv. One of them has to match --map-file too. It prints both
+times, and runs in an empty folder.
 
 The model is 80 by 80 by 25 blocks. For another, give the width, the number of levels and the slopes.
 """
+import filecmp
 import math
 import os
 import random
@@ -44,7 +46,8 @@ with open("model.csv", "w") as model:
     model.write("x,y,z,rev,mill,mine\n")
     model.writelines(f"{center},{rev / 100},{mill / 100},{mine / 100}\n" for center, rev, mill, mine in blocks)
 
-together = run("model.csv", "nested", "--economics", "rev,mill,mine", "--factors", "0.1:2:0.1")
+together = run("model.csv", "nested", "--economics", "rev,mill,mine", "--factors", "0.1:2:0.1",
+               "--map-factor", "1.3", "--map-file", "maps/final.asc")
 rows = [row.split(",") for row in lines("nested/pits.csv")[1:]]
 shells = [row.rsplit(",", 2) for row in lines("nested/shells.csv")[1:]]
 assert len(rows) == 20 and len({row[1] for row in rows}) > 5
@@ -64,5 +67,8 @@ for tenths, (factor, count, _, _, _, depth, value_at_factor, value) in enumerate
     if tenths == 10:
         for name in ["blocks.csv", "depth.asc", "summary.txt"]:
             assert lines(f"nested/{name}") == lines(f"plain/{name}"), name
+    if tenths == 13:
+        assert filecmp.cmp("maps/final.asc", "plain/depth.asc", shallow=False)
+        assert lines("maps/final.asc") != lines("nested/depth.asc")
 
 print(f"{len(blocks)} blocks at 20 factors in {together:.1f} s, and in 20 runs in {apart:.1f} s")

@@ -151,8 +151,8 @@ def in_order(pit):
 
 
 def nested_case(rng, values, unit, bench, center, plan):
-    """Makes up amounts that come to these values at factor 1. Returns their model, the options, and
-    the two more results. Each factor is planned by itself."""
+    """Makes up amounts that come to these values at factor 1. Returns their model, the options, the
+    two more results, and each factor's pit, which is planned by itself."""
     amounts = {}
     for cell, value in values.items():
         mining, processing = max(-value, 0) + rng.choice([0, 0, 1, 3]), rng.randint(0, 4)
@@ -162,11 +162,11 @@ def nested_case(rng, values, unit, bench, center, plan):
     has_tonnes = rng.random() < 0.5
     options = ["--economics", "rev,mill,mine", "--factors", ",".join(map(text, factors))]
 
-    table, firsts = "factor,blocks,ore,waste,strip_ratio,depth,value_at_factor,value\n", {}
+    table, firsts, pits = "factor,blocks,ore,waste,strip_ratio,depth,value_at_factor,value\n", {}, {}
     for factor in sorted(factors + [Decimal(1)]):
         priced = {cell: max(round(factor * revenue, 4) - processing, 0) - mining
                   for cell, (revenue, processing, mining, _) in amounts.items()}
-        pit = plan({cell: int(value * 10_000) for cell, value in priced.items()})
+        pit = pits[factor] = plan({cell: int(value * 10_000) for cell, value in priced.items()})
         firsts = dict.fromkeys(pit, factor) | firsts
         ore, waste = (sum(tonnes if has_tonnes else 1 for revenue, processing, _, tonnes in map(amounts.get, pit)
                           if (revenue - processing > 0) == is_ore) for is_ore in (True, False))
@@ -178,7 +178,7 @@ def nested_case(rng, values, unit, bench, center, plan):
     shells = "".join(f"{center(cell)},{text(values[cell] * unit)},{text(firsts[cell])}\n" for cell in in_order(pit))
     rows = "".join(f"{center(cell)},{','.join(map(text, numbers))}\n" for cell, numbers in amounts.items())
     return ("x,y,z,rev,mill,mine,t\n" + rows, options + ["--tonnes-column", "t"] * has_tonnes,
-            {"pits.csv": table, "shells.csv": "x,y,z,value,factor\n" + shells})
+            {"pits.csv": table, "shells.csv": "x,y,z,value,factor\n" + shells}, pits)
 
 
 def check(seed, has_parcels):
@@ -240,18 +240,24 @@ def check(seed, has_parcels):
     def plan(values):
         return best_pit(values, width, length, size, slopes, lambda i, j: (i, j) in cleared)
 
-    pit = plan(blocks)
-    depths = {(i, j): 0 for i, j, _ in blocks}
-    for i, j, _ in pit:
-        depths[i, j] += size[2]
+    def depths_of(pit):
+        depths = {(i, j): 0 for i, j, _ in blocks}
+        for i, j, _ in pit:
+            depths[i, j] += size[2]
+        return depths
 
-    cell_size = f"cellsize {size[0]}" if size[0] == size[1] else f"dx {size[0]}\ndy {size[1]}"
+    def depth_map(depths):
+        cell_size = f"cellsize {size[0]}" if size[0] == size[1] else f"dx {size[0]}\ndy {size[1]}"
+        return (f"ncols {width}\nnrows {length}\nxllcorner {text(west - size[0] // 2)}\n"
+                f"yllcorner {text(south - size[1] // 2)}\n{cell_size}\nNODATA_value -9999\n"
+                + "".join(" ".join(str(depths.get((i, j), -9999)) for i in range(width)) + "\n"
+                          for j in reversed(range(length))))
+
+    pit = plan(blocks)
+    depths = depths_of(pit)
     expected = {
         "blocks.csv": "x,y,z,value\n" + "".join(map(line, in_order(pit))),
-        "depth.asc": f"ncols {width}\nnrows {length}\nxllcorner {text(west - size[0] // 2)}\n"
-                     f"yllcorner {text(south - size[1] // 2)}\n{cell_size}\nNODATA_value -9999\n"
-                     + "".join(" ".join(str(depths.get((i, j), -9999)) for i in range(width)) + "\n"
-                               for j in reversed(range(length))),
+        "depth.asc": depth_map(depths),
         "summary.txt": f"blocks to dig: {len(pit)}\ngreatest depth: {max(depths.values())}\n"
                        f"total value: {text(sum(blocks[cell] for cell in pit) * unit)}\n",
     }
@@ -275,11 +281,17 @@ def check(seed, has_parcels):
     compare(["--air", "density=0"])
 
     # So do revenue and costs that come to the same values, beside the pits at other prices.
-    rows, options, more = nested_case(rng, {cell: blocks[cell] for cell in order}, unit, size[2], center, plan)
+    rows, options, more, pits = nested_case(rng, {cell: blocks[cell] for cell in order}, unit, size[2], center, plan)
     with open("model.csv", "w") as model:
         model.write(rows)
     expected.update(more)
     compare(options)
+
+    # Any factor's map is that of its own pit, and changes nothing else.
+    factor = rng.choice(list(pits))
+    compare(options + ["--map-factor", text(factor), "--map-file", "maps/final.asc"])
+    with open("maps/final.asc") as file:
+        assert file.read() == depth_map(depths_of(pits[factor])), (seed, factor)
     return len(pit) > 0
 
 

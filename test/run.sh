@@ -49,4 +49,41 @@ with_air damaged.csv 2> errors || code=$?
 [ "$code" = 1 ]
 grep -q 'line 272427: value is' errors
 
+# A chosen factor's map goes where it's told to, by a link or in folders that have to be made.
+printf 'x,y,z,rev,mill,mine\n0,0,10,9,0,1\n0,0,0,3,0,2\n' > amounts.csv
+cp amounts.csv amounts.kept
+map_to() {
+  code=0
+  "$PROGRAM" amounts.csv --block-size 10 --slopes 90 --economics rev,mill,mine --factors 0.5 \
+    --out staged --map-factor "$1" --map-file "$2" > printed 2> errors || code=$?
+}
+ln -s elsewhere.asc latest.asc
+for path in staged/../a.asc maps/2027/a.asc "$PWD/full path/a,b" staged/maps/depth.asc latest.asc; do
+  map_to 0.5 "$path"
+  [ "$code" = 0 ]
+  [ ! -s errors ]
+  [ "$(tail -n 1 "$path")" = 10 ]
+done
+[ -L latest.asc ]
+
+# But no link takes it to an input, or to a result, even one that isn't there yet.
+ln -s amounts.csv soft.asc
+ln amounts.csv hard.asc
+ln -s staged/pits.csv first.asc
+ln -s first.asc second.asc
+ln -s staged folder
+for path in soft.asc hard.asc first.asc second.asc folder/depth.asc staged/summary.txt/a.asc; do
+  rm -r staged
+  map_to 0.5 "$path"
+  [ "$code" = 2 ]
+  [ -z "$(ls -A staged)" ]
+  diff amounts.kept amounts.csv
+done
+
+# A link that's named depth.asc is removed by the run, so what it leads to isn't that result.
+ln -s base.asc staged/depth.asc
+echo old > staged/base.asc
+map_to 1 staged/base.asc
+[ "$code" = 2 ]
+
 "$PROGRAM" --help | grep -q usage
