@@ -50,3 +50,26 @@ fn depth_map(model: Model, plan: Plan, labels: Labels) -> List<u8> {
 
   out
 }
+
+// A map depends on where a model's blocks are, and not on what they're worth.
+proof fn rows_ignore_values(one: Model, other: Model, plan: Plan, count: Int) {
+  require identical(one, Model { ..other, columns: one.columns })
+  require every at, column in one.columns { column.size == other.columns[at].size }
+  claim map_rows(one, plan, Labels(one), count) == map_rows(other, plan, Labels(other), count)
+  decreases max(count, 0)
+
+  if count > 0 {
+    rows_ignore_values(one, other, plan, count - 1)
+    cells_ignore_values(one, other, plan, one.extent.length - 1 - count, one.extent.width - 1)
+  }
+}
+
+proof fn cells_ignore_values(one: Model, other: Model, plan: Plan, row: Int, end: Int) {
+  require identical(one, Model { ..other, columns: one.columns })
+  require every at, column in one.columns { column.size == other.columns[at].size }
+  claim range_list(1, end).flat_map(across => map_cell(one, plan, Labels(one), across, row))
+    == range_list(1, end).flat_map(across => map_cell(other, plan, Labels(other), across, row))
+  decreases max(end, 0)
+
+  if end > 1 { cells_ignore_values(one, other, plan, row, end - 1) }
+}

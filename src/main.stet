@@ -10,7 +10,7 @@ import ./economics { Economics }
 import ./factors { Factor, Factors }
 import ./input { BadInput }
 import ./model { Air, Model, Piece }
-import ./nested
+import ./nested { Pits }
 import ./plan { Plan }
 import ./report
 import ./slopes { Slopes }
@@ -85,6 +85,10 @@ fn parse_factors(text: Str) -> Factors {
 }
 
 fn parse_map_factor(text: Str, prices: Factors) -> Factor {
+  claim if succeeds {
+    prices.has(result) and factors.parse_number(text) returned result
+  }
+
   factor = factors.parse_number(text) catch e {
     fail Failure.bad_option("--map-factor: {e.message()}")
   }
@@ -257,6 +261,22 @@ fn prepare_folder(options: Options) -> Outputs {
   outputs
 }
 
+// Whether the system has said that this path doesn't lead to that result, or below it.
+spec fn is_elsewhere(path: Path, output: Path) -> Bool {
+  any file_details.resolve_link(given) returned target {
+    given == path
+      and any io.is_within(inner, outer) returned false { inner == target and outer == output }
+  }
+}
+
+spec fn Outputs.avoid(self, path: Path) -> Bool {
+  is_elsewhere(path, @summary)
+    and is_elsewhere(path, @depths)
+    and is_elsewhere(path, @blocks)
+    and is_elsewhere(path, @pits)
+    and is_elsewhere(path, @shells)
+}
+
 // Whether a file at this path would take a result's place. Neither has to exist yet.
 fn Outputs.clash_with(self, path: Path) -> Bool {
   io.is_within(path, @summary)
@@ -276,6 +296,17 @@ fn Outputs.has_depths_at(self, path: Path) -> Bool {
 // Returns where to save the map, or none if it's saved anyway, as depth.asc. The results' folder
 // has to be there already, since the path may go through it.
 fn prepare_map(options: Options, outputs: Outputs, file: cli.File, factor: Factor) -> Path? {
+  claim if succeeds {
+    if result is some(path) {
+      path == file.path()
+        and outputs.avoid(path)
+        and is_other_file(path, options.model)
+        and if options.boundary is some(line) { is_other_file(path, line) }
+    } else {
+      factor == 1 and Outputs.has_depths_at(outputs, _) returned true
+    }
+  }
+
   path = file.path()
   if io.is_same_file(path, options.model.path())
       or (options.boundary is some(line) and io.is_same_file(path, line.path())) {
@@ -346,10 +377,33 @@ fn plan_base(deposit: Model, limits: Slopes, is_clear: [Bool]) -> Plan {
   plan.make(deposit, limits, is_clear)
 }
 
+fn draw_map(deposit: Model, pits: Pits, factor: Factor?, path: Path?) -> ChosenMap? {
+  claim result?.path == path
+  claim if result is some(map) {
+    any at in 0..pits.rows.size {
+      pits.rows[at].factor == factor and map.depths == report.row_map(deposit, pits, at)
+    }
+  }
+
+  place = try path
+  at = pits.rows.find_where(row => row.factor == factor) else panic("it's one of the run's factors")
+  ChosenMap { path: place, depths: report.row_map(deposit, pits, at) }
+}
+
 fn run(options: Options) {
   // An input is never removed or overwritten.
   claim before save(outputs, _, _, _) {
     outputs.spare(options.model) and if options.boundary is some(file) { outputs.spare(file) }
+  }
+
+  // The map only goes where it was asked for, and never over an input or a result.
+  claim before save(outputs, _, _, map) {
+    if map is some(chosen) {
+      chosen.path == options.map_file?.path()
+        and outputs.avoid(chosen.path)
+        and is_other_file(chosen.path, options.model)
+        and if options.boundary is some(file) { is_other_file(chosen.path, file) }
+    }
   }
 
   // A model whose blocks are further apart than their size is never planned.
@@ -409,6 +463,22 @@ fn run(options: Options) {
     }
   }
 
+  // The map is drawn from those same pits, for the factor that was asked for.
+  claim before save(_, _, _, map) { map is none or draw_map returned map }
+  claim before draw_map(deposit, pits, _, _) {
+    any nested.make(_, _, _, _, priced, _) returned made {
+      identical(made, pits) and identical(priced, deposit)
+    }
+  }
+
+  claim before draw_map(_, _, factor, _) {
+    if factor is some(wanted) {
+      any parse_map_factor(text, _) returned parsed {
+        parsed == wanted and options.map_factor == text
+      }
+    }
+  }
+
   size = parse_block_size(options.block_size)
     else fail Failure.bad_option("--block-size: give one length or three, from 0.001 to 1e9")
   limits = slopes.parse(options.slopes) catch e {
@@ -448,10 +518,7 @@ fn run(options: Options) {
     }
 
     by_factor = report.nested_files(deposit, pits)
-    if map_path is some(path) and map_factor is some(factor) {
-      row = list.find(factor) else panic("the map's factor is one of the run's")
-      map = ChosenMap { path, depths: report.row_map(deposit, pits, row) }
-    }
+    map = draw_map(deposit, pits, map_factor, map_path)
   }
 
   results = report.files(deposit, base)

@@ -89,6 +89,7 @@ pub fn Pits.add(edit self, row: Row, pit: Plan) {
 // A row's whole pit, as the number of blocks that it digs in each column.
 pub fn Pits.dug(self, row: Size) -> List<Int> {
   require row < @rows.size
+  claim result == @plans[row].dug
 
   @first_rows.map(marks => Int(marks.count(first => first <= row)))
 }

@@ -25,8 +25,27 @@ pub fn nested_files(model: Model, pits: Pits) -> NestedFiles {
 // The depth map of one row's whole pit.
 pub fn row_map(model: Model, pits: Pits, row: Size) -> List<u8> {
   require row < pits.rows.size
+  claim result
+    == map_header(model).bytes
+      + map_rows(model, pits.plans[row], Labels(model), model.extent.length - 2)
 
   depth_map(model, Plan { dug: pits.dug(row), value: pits.rows[row].value }, Labels(model))
+}
+
+// It's the map that's among the three results for the same pit, planned at its own factor.
+pub proof fn row_map_is_plain(amounts: Economics, factor: Factor, pits: Pits, row: Size) {
+  require row < pits.rows.size
+  claim if amounts.priced(1) returns base
+      and amounts.priced(factor) returns priced
+      and pits.plans[row].is_for(priced)
+      and row_map(base, pits, row) returns map
+      and files(priced, pits.plans[row]) returns plain {
+    map == plain.depths
+  }
+
+  if amounts.priced(1) returns base and amounts.priced(factor) returns priced {
+    rows_ignore_values(base, priced, pits.plans[row], base.extent.length - 2)
+  }
 }
 
 fn shell_labels(model: Model, pits: Pits) -> Labels {

@@ -4,7 +4,8 @@ part block_list, depth_map, pit_table
 import decimal
 import parallel
 import ./cone { Extent }
-import ./factors
+import ./economics { Economics }
+import ./factors { Factor }
 import ./model { Model, Money, length_text }
 import ./nested { Pits, Row }
 import ./plan { Plan }
