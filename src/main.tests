@@ -159,9 +159,9 @@ test "a damaged input is planned or refused, and never crashes" (position: u16, 
   })
 }
 
-// One level of ten by ten blocks that are each worth 1, planned within a boundary.
-fn plan_within(corners: Str, setback: Int) -> CommandResult {
-  rows = List.filled_by(100, at => "{at % 10 * 10 + 5},{at / 10 * 10 + 5},5,1\n")
+// One level of `width` by ten blocks that are each worth 1, planned within a boundary.
+fn plan_within(corners: Str, setback: Int, width: Size = 10) -> CommandResult {
+  rows = List.filled_by(10 * width, at => "{at % width * 10 + 5},{at / width * 10 + 5},5,1\n")
   write_file("model.csv", "x,y,z,value\n" + rows.join(""))
   write_file("line.csv", "x,y {corners} ".replace(" ", "\n"))
   run_command("{basic} --boundary line.csv --setback {setback}")
@@ -183,6 +183,27 @@ test "a last parcel that lacks its closing row is refused" with scenarios {
     result = plan_within(parcels, 0)
     expect result.exit_code == 1 and result.stdout == ""
     expect result.stderr.starts_with("pit: line.csv: ") and result.stderr.contains("(50, 80)")
+  })
+}
+
+test "a boundary that has lost rows is refused, and the old results stay" with scenarios {
+  with_tool(() => {
+    expect plan_within("100,100 0,100 0,0 300,0 300,50 100,50 100,100", 0, width: 30)
+      == CommandResult { stdout: "blocks to dig: 200\ngreatest depth: 10\ntotal value: 200\n" }
+    saved = results()
+    (corners, first) = each(
+      ("100,100 0,100 0,0 300,0 300,50", "(100, 100)"),
+      ("100,0 0,0 0,100 100,100 200,100 300,100 300,0 200,0 200,100", "(100, 0)"),
+      ("0,0 30,0 30,30 0,30", "(0, 0)"),
+      ("-10,-10 50,-10 50,40 -10,40", "(-10, -10)"),
+    )
+
+    expect plan_within(corners, 0, width: 30) == CommandResult {
+      exit_code: 1,
+      stderr: "pit: line.csv: the line that starts at {first} never comes back to that corner\n",
+    }
+
+    expect results() == saved
   })
 }
 
