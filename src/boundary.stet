@@ -31,6 +31,8 @@ pub fn Reader.add_line(edit self, line: [u8]) {
 }
 
 pub fn Reader.finish(self) -> Boundary {
+  claim if succeeds { all_lines_close(@corners) }
+
   @file.end()
   through(@corners)
 }

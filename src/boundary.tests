@@ -313,6 +313,24 @@ test "lines are accepted just if any two are apart, or one is inside a larger on
   }
 }
 
+test "a file that's cut short, or lacks a closing row, is only read if its lines are whole" (
+  seed: u64,
+) {
+  var rng = random.new(seed)
+  lines = List.filled_by(rng.between(1, 3), at => {
+    closed_line(edit rng, lattice_shape(edit rng)).map(((x, y)) => "{x + 10 * at},{y}")
+  })
+
+  for at, line in lines {
+    (before, after) = (lines[..at].flat_map(rows => rows), lines[at + 1..].flat_map(rows => rows))
+    expect is_accepted(before + line)
+    for kept in 1..line.size {
+      expect not is_accepted(before + line[..kept])
+      expect not is_accepted(before + line[..kept] + after)
+    }
+  }
+}
+
 test "sides that run along a row may touch, to within rounding" {
   expect complaint("0,0 9,0 9,0.30000000000000004 0,0.30000000000000004 0,0 0,0.3 9,0.3 9,9 0,0.3")
     == "none"

@@ -3,6 +3,28 @@ part of boundary
 
 fn Point.is_at(self, other: Point) -> Bool { (@x - other.x).hypot(@y - other.y) <= tolerance }
 
+// Whether the rows from `start` to `end` leave their first corner, and end on it.
+spec fn is_closed_line(corners: [Point], start: Int, end: Int) -> Bool {
+  0 <= start < end <= corners.size
+    and corners[end - 1].is_at(corners[start])
+    and any at in start..end { not corners[at].is_at(corners[start]) }
+}
+
+// Whether the first `end` rows are one closed line after another.
+spec fn are_closed_lines(corners: [Point], end: Int) -> Bool {
+  end == 0 or any start in 0..end {
+    is_closed_line(corners, start, end) and are_closed_lines(corners, start)
+  }
+}
+
+// Whether each row is in a closed line, or else just repeats the last one's last corner.
+spec fn all_lines_close(corners: [Point]) -> Bool {
+  any end in 0..=corners.size {
+    are_closed_lines(corners, end)
+      and every at in end..corners.size { end > 0 and corners[at].is_at(corners[end - 1]) }
+  }
+}
+
 // Returns the lines that come back to their first corners. If there are any, the rows that are left
 // over may only repeat the last one's last corner.
 fn split_closed(corners: [Point]) -> List<List<Point>> {
