@@ -19,6 +19,7 @@
 9. Each pit contains every pit of a lower factor.
 10. The map in `--map-file` is byte for byte the `depth.asc` of a plain run on its factor's values.
 11. The five results and the printed text are the same with that map as without it.
+12. A boundary is planned only if all of its lines close.
 
 ## Other rules
 - Walls are measured between block centers. So between any two columns, the pit's floor can drop by

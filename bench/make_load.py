@@ -10,7 +10,7 @@ import sys
 
 WIDTH, LEVELS, SIDE = 300, 60, 10
 WEST, SOUTH, BOTTOM = 512_005, 7_034_005, 605
-PROPERTY = [(40, 30), (2950, 70), (2980, 2300), (1700, 2990), (20, 2750)]
+PROPERTY = [(40, 30), (2950, 70), (2980, 2300), (1700, 2990), (20, 2750), (40, 30)]
 
 
 def height(i, j):

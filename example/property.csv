@@ -3,3 +3,4 @@ x,y
 1100,2000
 1100,2070
 1000,2070
+1000,2000

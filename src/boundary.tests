@@ -28,7 +28,7 @@ fn drawn(corners: Str, setback: Setback) -> Text {
 }
 
 test "a block may touch the setback, but not reach into it" {
-  square = each("0,0 60,0 60,50 0,50", "0,0 0,50 60,50 60,0 0,0")
+  square = each("0,0 60,0 60,50 0,50 0,0", "0,0 0,50 60,50 60,0 0,0")
   expect drawn(square, 0.0) == "###### ###### ###### ###### ######"
   expect drawn(square, each(0.001, 10.0)) == "...... .####. .####. .####. ......"
   expect drawn(square, 10.001) == "...... ...... ..##.. ...... ......"
@@ -36,24 +36,28 @@ test "a block may touch the setback, but not reach into it" {
 }
 
 test "a slanted side, and a sliver that misses every center and corner" {
-  expect drawn("0,0 50,0 0,50", 0.0) == "...... #..... ##.... ###... ####.."
-  expect drawn("0,0 22,0 22.5,27 23,0 60,0 60,50 0,50", 0.0) == "###### ###### ##.### ##.### ##.###"
+  expect drawn("0,0 50,0 0,50 0,0", 0.0) == "...... #..... ##.... ###... ####.."
+  expect drawn("0,0 22,0 22.5,27 23,0 60,0 60,50 0,50 0,0", 0.0)
+    == "###### ###### ##.### ##.### ##.###"
 }
 
 test "a line that doesn't enclose one property is refused" {
-  expect read_corners(each("", "1,1", "0,0 5,5", "0,0 5,5 9,9 0,0")) fails BadInput { .. }
-  expect read_corners("0,0 9,9 9,0 0,9") fails BadInput {
+  expect read_corners(each("", "1,1", "0,0 5,5", "0,0 5,5 0,0", "0,0 5,5 9,9 0,0")) fails BadInput {
+    ..,
+  }
+
+  expect read_corners("0,0 9,9 9,0 0,9 0,0") fails BadInput {
     message: "the side (0, 0) to (9, 9) crosses the side (9, 0) to (0, 9)",
   }
 }
 
 test "a line that crosses itself at a corner or along a side is refused" {
   corners = each(
-    "0,0 5,5 10,10 10,0 0,10",
-    "0,0 5,5 10,10 10,0 5,5 0,10",
-    "0,0 4,5 6,5 10,10 10,0 6,5 4,5 0,10",
-    "0,0 5,4 5,6 10,10 0,10 5,6 5,4 10,0",
-    "3,0 9,0 0,9 0,0 9,0 0,9 0,0",
+    "0,0 5,5 10,10 10,0 0,10 0,0",
+    "0,0 5,5 10,10 10,0 5,5 0,10 0,0",
+    "0,0 4,5 6,5 10,10 10,0 6,5 4,5 0,10 0,0",
+    "0,0 5,4 5,6 10,10 0,10 5,6 5,4 10,0 0,0",
+    "3,0 9,0 0,9 0,0 9,0 0,9 0,0 3,0",
   )
 
   expect read_corners(corners) fails BadInput {
@@ -62,9 +66,9 @@ test "a line that crosses itself at a corner or along a side is refused" {
 }
 
 test "a line may touch itself, as it does to leave out a parcel in the middle" {
-  keyhole = "60,0 60,50 0,50 0,0 20,20 20,30 40,30 40,20 20,20 0,0"
+  keyhole = "60,0 60,50 0,50 0,0 20,20 20,30 40,30 40,20 20,20 0,0 60,0"
   expect drawn(keyhole, 0.0) == "###### ###### ##..## #.#### .#####"
-  pinched = "0,0 30,0 30,20 60,20 60,50 30,50 30,20 0,20"
+  pinched = "0,0 30,0 30,20 60,20 60,50 30,50 30,20 0,20 0,0"
   expect drawn(pinched, 0.0) == "...### ...### ...### ###... ###..."
 }
 
@@ -100,6 +104,12 @@ test "rows that don't close after a closed line are refused, by the first one's 
     == "after closed line {count}, the line that starts at {corner} never comes back to that corner"
 }
 
+test "even the only line has to come back to its first corner, to within a millionth" {
+  expect complaint("0,0 60,0 60,50 {each("0,50", "0,50 0,0.000002")}")
+    == "the line that starts at (0, 0) never comes back to that corner"
+  expect complaint("0,0 60,0 60,50 0,50 0,0.0000009") == "none"
+}
+
 test "a line can't start at a corner that it visits twice" {
   expect complaint("30,20 60,20 60,50 30,50 30,20 0,20 0,0 30,0").contains("starts at (0, 20)")
   expect complaint("0,0 9,0 0,9 0,0 9,0 0,9").contains("starts at (9, 0)")
@@ -132,18 +142,24 @@ test "a corner may touch a slanted side, in map coordinates" {
   // The fourth corner is exactly halfway between the first two.
   side = "559770.55,7083544.4 561141.29,7083617.04"
   expect read_corners(
-    "{side} 561141.29,7084544.4 560455.92,7083580.72 559770.55,7084544.4"
+    "{side} 561141.29,7084544.4 560455.92,7083580.72 559770.55,7084544.4 559770.55,7083544.4"
   ) succeeds
 }
 
 test "corners in a line are refused, in map coordinates" {
-  corners = "559770.55,7083544.4 561141.29,7083617.04 560455.92,7083580.72"
-  expect read_corners(corners) fails BadInput { .. }
+  corners = "559770.55,7083544.4 561141.29,7083617.04 560455.92,7083580.72 559770.55,7083544.4"
+  expect complaint(corners) == "the boundary doesn't enclose any ground"
 }
 
 fn is_accepted(corners: [Text]) -> Bool {
   _ = read_corners(corners.join(" ")) catch BadInput(_) { return false }
   true
+}
+
+// On so few points, sides often touch or overlap, and floats are exact.
+fn random_line(edit rng: random.Rng) -> List<(Int, Int)> {
+  corners = List.filled_by(rng.between(3, 7), _ => (rng.below(4), rng.below(3)))
+  corners + corners[..1]
 }
 
 // Moves, turns and stretches a shape to decimal map coordinates.
@@ -164,8 +180,7 @@ fn on_a_map(edit rng: random.Rng, shape: [(Int, Int)]) -> List<Text> {
 test "a shape is accepted or refused alike, however it's moved, turned or stretched" (seed: u64) {
   var rng = random.new(seed)
   for _ in 0..30 {
-    // On so few points, sides often touch or overlap, and floats are exact.
-    shape = List.filled_by(rng.between(3, 7), _ => (rng.below(4), rng.below(3)))
+    shape = random_line(edit rng)
     expect is_accepted(on_a_map(edit rng, shape)) == is_accepted(shape.map(((x, y)) => "{x},{y}"))
   }
 }
@@ -202,7 +217,7 @@ test "matches a walk along the boundary in small steps" (seed: u64) {
   var rng = random.new(seed)
   corners = random_corners(edit rng)
   setback = 0.1 + 12.0 * rng.float()
-  for at, is_clear in through(corners).clear_columns(setback, map_grid, map_extent) {
+  for at, is_clear in through(corners + corners[..1]).clear_columns(setback, map_grid, map_extent) {
     (x, y) = (500_000.0 + 8.0 * F64(at % 8), 7_000_000.0 + 12.0 * F64(at / 8))
     var nearest = F64.infinity()
     for side, from in corners {
@@ -245,7 +260,7 @@ fn least_distance(from: Point, to: Point, x: F64, y: F64) -> F64 {
 test "a column is clear until the setback is just its distance from the boundary" (seed: u64) {
   var rng = random.new(seed)
   corners = random_corners(edit rng)
-  line = through(corners)
+  line = through(corners + corners[..1])
   for at in rng.below(7)..48 by 7 {
     (x, y) = (500_000.0 + 8.0 * F64(at % 8), 7_000_000.0 + 12.0 * F64(at / 8))
     distances =
@@ -335,14 +350,14 @@ test "sides that run along a row may touch, to within rounding" {
   expect complaint("0,0 9,0 9,0.30000000000000004 0,0.30000000000000004 0,0 0,0.3 9,0.3 9,9 0,0.3")
     == "none"
   expect complaint(
-    "9,9 0,9 0,0.3 3,0.3 3,5 6,5 6,0.1 3,0.1 3,0.30000000000000004 0,0.30000000000000004 0,0 9,0"
+    "9,9 0,9 0,0.3 3,0.3 3,5 6,5 6,0.1 3,0.1 3,0.30000000000000004 0,0.30000000000000004 0,0 9,0 9,9"
   ) == "none"
 }
 
 test "moving each corner by much less than a millionth doesn't change the verdict" (seed: u64) {
   var rng = random.new(seed)
   for _ in 0..30 {
-    var corners = List.filled_by(rng.between(3, 7), _ => (rng.below(4), rng.below(3)))
+    var corners = random_line(edit rng)
     if rng.chance(0.5) {
       shapes = List.filled_by(2, _ => lattice_shape(edit rng))
       corners = shapes.flat_map(shape => closed_line(edit rng, shape))

@@ -21,7 +21,7 @@ fn deposit() -> Text {
 
 fn with_tool(scene: fn()) {
   blocks = deposit()
-  square = "x,y\n0,0\n50,0\n50,50\n0,50\n"
+  square = "x,y\n0,0\n50,0\n50,50\n0,50\n0,0\n"
   scenarios.run(main, autostart: false, files: [("model.csv", blocks), ("line.csv", square)], scene)
 }
 
@@ -108,10 +108,10 @@ test "an input is never overwritten" with scenarios {
     name = each("blocks.csv", "depth.asc", "summary.txt", "pits.csv", "shells.csv")
     write_file(name, deposit())
     expect is_refused("{name} --block-size 10 --slopes 45 --out .", 2, "would overwrite an input")
-    write_file(name, "x,y\n0,0\n9,0\n0,9\n")
+    write_file(name, "x,y\n0,0\n9,0\n0,9\n0,0\n")
     rest = "--block-size 10 --slopes 45 --setback 0 --out ."
     expect is_refused("model.csv --boundary {name} {rest}", 2, "would overwrite an input")
-    expect read_file(name) == "x,y\n0,0\n9,0\n0,9\n"
+    expect read_file(name) == "x,y\n0,0\n9,0\n0,9\n0,0\n"
   })
 }
 
@@ -248,7 +248,7 @@ test "air that's listed in the setback doesn't hold back the ore under it" with 
         25,25,5,waste,-10
         """,
     )
-    write_file("line.csv", "x,y\n0,0\n30,0\n30,30\n0,30\n")
+    write_file("line.csv", "x,y\n0,0\n30,0\n30,30\n0,30\n0,0\n")
     expect run_command("{basic} --boundary line.csv --setback 10 --air rock=air")
       == CommandResult { stdout: "blocks to dig: 1\ngreatest depth: 10\ntotal value: 100\n" }
   })
@@ -433,7 +433,7 @@ test "writes a pit for each factor, which a run without --factors removes" with 
 test "each factor's pit keeps the setback, and leaves out the air" with scenarios {
   with_tool(() => {
     write_amounts("45,15,25,-99,,\n25,15,25,-99,n/a,0\n" + buried_row([0, 80, 80, 9000, 0]))
-    write_file("line.csv", "x,y\n-10,-10\n50,-10\n50,40\n-10,40\n")
+    write_file("line.csv", "x,y\n-10,-10\n50,-10\n50,40\n-10,40\n-10,-10\n")
     options = "--boundary line.csv --setback 10 --factors 10,0.85:0.92:0.025 --air rev=-99"
     rows = "0.85,0,0,0,,0,0,0 0.875,0,0,0,,0,0,0 0.9,10,2,8,4,20,4,20 1,10,2,8,4,20,20,20"
       + " 10,10,2,8,4,20,1460,20"

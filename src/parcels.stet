@@ -1,4 +1,4 @@
-// A boundary file with several closed lines: where each ends, and which may go together.
+// The closed lines of a boundary file: where each ends, and which may go together.
 part of boundary
 
 fn Point.is_at(self, other: Point) -> Bool { (@x - other.x).hypot(@y - other.y) <= tolerance }
@@ -12,6 +12,8 @@ spec fn is_closed_line(corners: [Point], start: Int, end: Int) -> Bool {
 
 // Whether the first `end` rows are one closed line after another.
 spec fn are_closed_lines(corners: [Point], end: Int) -> Bool {
+  decreases max(end, 0)
+
   end == 0 or any start in 0..end {
     is_closed_line(corners, start, end) and are_closed_lines(corners, start)
   }
@@ -25,11 +27,16 @@ spec fn all_lines_close(corners: [Point]) -> Bool {
   }
 }
 
-// Returns the lines that come back to their first corners. If there are any, the rows that are left
-// over may only repeat the last one's last corner.
+// Each line has to come back to its first corner. The rows that are left over may only repeat the
+// last one's last corner.
 fn split_closed(corners: [Point]) -> List<List<Point>> {
+  claim if succeeds { all_lines_close(corners) }
+
   var lines = List<List<Point>>(), start = 0, has_left = false
   for at, corner in corners {
+    invariant are_closed_lines(corners, start) and 0 <= start <= at
+    invariant not has_left or any other in start..at { not corners[other].is_at(corners[start]) }
+
     if not corner.is_at(corners[start]) {
       has_left = true
     } else if has_left {
@@ -38,9 +45,10 @@ fn split_closed(corners: [Point]) -> List<List<Point>> {
     }
   }
 
-  if start > 0 and not corners[start..].all(corner => corner.is_at(corners[start - 1])) {
+  if not corners[start..].all(corner => start > 0 and corner.is_at(corners[start - 1])) {
+    after = if lines.is_empty() { "" } else { "after closed line {lines.size}, " }
     fail BadInput {
-      message: "after closed line {lines.size}, the line that starts at {corners[start].describe()} "
+      message: "{after}the line that starts at {corners[start].describe()} "
         + "never comes back to that corner",
     }
   }

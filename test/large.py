@@ -38,7 +38,7 @@ with open("model.csv", "w") as model:
 
 with open("line.csv", "w") as line:
     line.write("x,y\n")
-    for x, y in [(0, RADIUS), (RADIUS, 0), (0, -RADIUS), (-RADIUS, 0)]:
+    for x, y in [(0, RADIUS), (RADIUS, 0), (0, -RADIUS), (-RADIUS, 0), (0, RADIUS)]:
         line.write(f"{WEST + MIDDLE * SIDE + x},{SOUTH + MIDDLE * SIDE + y}\n")
 
 start = time.monotonic()

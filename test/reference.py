@@ -228,7 +228,7 @@ def check(seed, has_parcels):
             reach = rng.choice([1, 1, 1.5, 0.6])
             corners.append(((width - 1 + i * math.ceil(reach * width)) * size[0] // 2,
                             (length - 1 + j * math.ceil(reach * length)) * size[1] // 2))
-        lines, rows = [corners], corners[::rng.choice([1, -1])]
+        lines, rows = [corners], (corners + corners[:1])[::rng.choice([1, -1])]
     if lines:
         with open("line.csv", "w") as file:
             file.write("x,y\n" + "".join(f"{west + x},{south + y}\n" for x, y in rows))
