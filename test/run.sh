@@ -86,4 +86,22 @@ echo old > staged/base.asc
 map_to 1 staged/base.asc
 [ "$code" = 2 ]
 
+# An input is read wherever it leads, even from inside the results' folder.
+mkdir data job gis
+cp model.csv data/model.csv
+ln -s ../data/model.csv job/model.csv
+ln -s ../data job/data
+for path in model.csv data/model.csv; do
+  (cd job && "$PROGRAM" "$path" --block-size 10 --slopes 90 --out . > ../printed)
+  diff model.csv job/blocks.csv
+done
+
+# A result that's a link out of the folder is replaced, and what it led to is left alone.
+echo old > gis/d.asc
+ln -sf ../gis/d.asc results/depth.asc
+"$PROGRAM" model.csv --block-size 10 --slopes 90 --out results > printed
+[ ! -L results/depth.asc ]
+diff job/depth.asc results/depth.asc
+[ "$(cat gis/d.asc)" = old ]
+
 "$PROGRAM" --help | grep -q usage
