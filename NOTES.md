@@ -1,9 +1,7 @@
 # Notes
 
 ## Open questions about the spec
-- The ticket lets `--map-file` go anywhere and replace any file. But an input would break rule 6, and
-  one of the five results would break rule 4. The rules win, so those are refused with exit code 2.
-  Is that what you want? Factor 1's map may be named as `depth.asc`, since that breaks neither.
+None.
 
 ## Rules that must always hold
 1. No wall is steeper than its direction allows, however tall it is, and nothing is undercut.
@@ -13,13 +11,14 @@
 4. All the results agree. The blocks to dig, the depth map and the total describe the same pit, which
    is the one at factor 1 in pits.csv and shells.csv, and those two describe the same pits.
 5. A model that can't be read as one grid is refused, and never guessed at.
-6. My input files are never overwritten.
+6. My input files are never overwritten, through any link or spelling of a path.
 7. With `--air`, all the results are byte for byte those of the same model with its air rows deleted.
 8. Each factor's pit is exactly what a plain run gives on that factor's values.
 9. Each pit contains every pit of a lower factor.
 10. The map in `--map-file` is byte for byte the `depth.asc` of a plain run on its factor's values.
 11. The five results and the printed text are the same with that map as without it.
 12. A boundary is planned only if all of its lines close.
+13. A `--map-file` that's an input or one of the five results is refused, except `depth.asc` at factor 1.
 
 ## Other rules
 - Walls are measured between block centers. So between any two columns, the pit's floor can drop by
@@ -71,6 +70,7 @@
   summary.txt is there.
 - The map in `--map-file` is saved first. So if it can't be written, the old results stay, and a run
   that fails later may leave the new map beside them.
-- If `--map-file` is a link, the file that it leads to is replaced. The map can't be written over a
-  folder or a write-protected file, by a link that leads out of the `--out` folder, or by a path that
-  has `..` after a missing folder.
+- If `--map-file` is a link, the file that it leads to is replaced, unless the link has a result's own
+  name. Where a result is a link, the file that it leads to counts as that result, and can't be the map.
+- The map can't be written over a folder or a write-protected file, by a link that leads out of the
+  `--out` folder, or by a path that has `..` after a missing folder.

@@ -293,6 +293,12 @@ fn Outputs.has_depths_at(self, path: Path) -> Bool {
     and file_details.metadata(@depths, follow: false)?.kind != :link
 }
 
+// Whether this is depth.asc's own name, whatever is there now.
+fn Outputs.names_depths(self, file: cli.File) -> Bool {
+  file.path().name() == @depths.name()
+    and io.is_same_file("{file.setting().parent_folder()}", @folder)
+}
+
 // Returns where to save the map, or none if it's saved anyway, as depth.asc. The results' folder
 // has to be there already, since the path may go through it.
 fn prepare_map(options: Options, outputs: Outputs, file: cli.File, factor: Factor) -> Path? {
@@ -303,7 +309,9 @@ fn prepare_map(options: Options, outputs: Outputs, file: cli.File, factor: Facto
         and is_other_file(path, options.model)
         and if options.boundary is some(line) { is_other_file(path, line) }
     } else {
-      factor == 1 and Outputs.has_depths_at(outputs, _) returned true
+      factor == 1
+        and (Outputs.names_depths(outputs, file) returned true
+          or Outputs.has_depths_at(outputs, _) returned true)
     }
   }
 
@@ -313,10 +321,11 @@ fn prepare_map(options: Options, outputs: Outputs, file: cli.File, factor: Facto
     fail Failure.bad_option("--map-file: the map would overwrite an input file")
   }
 
-  // A link may lead to a result that isn't there yet.
-  target = file_details.resolve_link(path)
-  if factor == 1 and outputs.has_depths_at(target) { return none }
-  if outputs.clash_with(target) {
+  // A link may lead to a result that isn't there yet. One at a result's own name isn't followed.
+  is_result = outputs.clash_with(path)
+  target = if is_result { path } else { file_details.resolve_link(path) }
+  if factor == 1 and (outputs.names_depths(file) or outputs.has_depths_at(target)) { return none }
+  if is_result or outputs.clash_with(target) {
     fail Failure.bad_option("--map-file: the map would take the place of one of the five results")
   }
 
