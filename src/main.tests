@@ -115,6 +115,19 @@ test "an input is never overwritten" with scenarios {
   })
 }
 
+test "a folder's path may end in a dot" with scenarios {
+  with_tool(() => {
+    write_file("model.csv", "x,y,z,value\n0,0,0,5\n0,0,10,-2\n10,0,0,-1\n10,0,10,-1\n")
+    options = "--block-size 10 --slopes 90 --out out/."
+    expect run_command("model.csv {options}")
+      == CommandResult { stdout: "blocks to dig: 2\ngreatest depth: 20\ntotal value: 3\n" }
+    saved = results()
+    expect saved[..3].all(file => file is not none)
+    expect is_refused("out/blocks.csv {options}", 2, "--out: the results would overwrite an input")
+    expect results() == saved
+  })
+}
+
 test "two runs into one folder act as if one ran after the other" with scenarios {
   with_tool(() => check_concurrent(basic, "{basic} --boundary line.csv --setback 10"))
 }
