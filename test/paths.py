@@ -1,8 +1,8 @@
 #!/usr/bin/env python3
-"""Runs the built program, $PROGRAM, with its inputs and results behind every kind of link. The system
-says which file a path is. A run has to be refused just if a result is an input, or the map is either,
-and otherwise has to give what a run with no links does. No other file may change. It runs in an
-empty folder.
+"""Runs the built program, $PROGRAM, with its inputs and results behind every kind of link, and its
+folder spelled in many ways. The system says which file a path is. A run has to be refused just if a
+result is an input, or the map is either, and otherwise has to give what a plain run does. No other
+file may change. It runs in an empty folder.
 """
 import itertools
 import os
@@ -72,6 +72,14 @@ WAYS = ["", "to_", "data/", "../data/", "results/", "results/to_", "results/data
 for out, way in itertools.product(OUTS, WAYS):
     lay_out()
     check([f"{way}model.csv", f"{way}line.csv"], out)
+
+# However a folder is spelled, it's the same folder, whether or not it's there yet.
+ENDS = ["/", "/.", "/./", "/./.", "//.", "/.//."]
+for out, end, model in itertools.product(OUTS + ["new", "new/./er"], ENDS, ["model.csv", "results/pits.csv"]):
+    lay_out()
+    shutil.copy("model.csv", "results/pits.csv")
+    os.symlink("../../data/old.asc", "results/depth.asc")
+    check([model, "line.csv"], out + end)
 
 # What a result may be a link to, from top/job/results.
 TARGETS = [way + name for way in ["", "../../data/", "../to_", "data/"] for name in TEXTS]
