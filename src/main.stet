@@ -203,7 +203,7 @@ fn read_boundary(file: cli.File) -> Boundary {
   }
 }
 
-// Where the results go.
+// Where the results go. `folder` ends in a slash, so locking it never makes a file.
 data Outputs { folder: Path, summary: Path, depths: Path, blocks: Path, pits: Path, shells: Path }
 
 // The chosen factor's depth map, and where it goes.
@@ -242,15 +242,17 @@ fn prepare_folder(options: Options) -> Outputs {
     result.spare(options.model) and if options.boundary is some(file) { result.spare(file) }
   }
 
-  folder = options.out.path()
-  io.make_folders(folder)
+  // The names are joined as settings. In a Path, a folder that ends in /. and the slash after it
+  // would make the marker for a name from data.
+  out = options.out.setting()
+  io.make_folders(options.out.path())
   outputs = Outputs {
-    folder,
-    summary: "{folder}/summary.txt",
-    depths: "{folder}/depth.asc",
-    blocks: "{folder}/blocks.csv",
-    pits: "{folder}/pits.csv",
-    shells: "{folder}/shells.csv",
+    folder: "{out.join_path("")}",
+    summary: "{out.join_path("summary.txt")}",
+    depths: "{out.join_path("depth.asc")}",
+    blocks: "{out.join_path("blocks.csv")}",
+    pits: "{out.join_path("pits.csv")}",
+    shells: "{out.join_path("shells.csv")}",
   }
 
   if outputs.would_overwrite(options.model)
@@ -343,7 +345,7 @@ fn save(outputs: Outputs, results: report.Files, by_factor: report.NestedFiles?,
   claim before io.save(path, _, _) { outputs.has(path) or path == map?.path }
   claim before io.save_with(path, _, _) { outputs.has(path) }
 
-  _lock = io.lock("{outputs.folder}/")
+  _lock = io.lock(outputs.folder)
   if map is some(chosen) { io.save(chosen.path, chosen.depths) }
   io.remove(outputs.summary)
 
