@@ -29,3 +29,6 @@ limit = math.ceil(8 * seconds)
 
 assert run("45", limit=limit)[0] == 1688952
 assert run("25", limit=limit)[0] == 0
+
+for slopes in ["5", "10", "15", "20", "30", "35", "40", "50", "60", "75", "90", "N=38,E=45,S=50,W=42", "E=25,W=50"]:
+    run(slopes, limit=limit)

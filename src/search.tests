@@ -54,6 +54,13 @@ test "a site that's large enough to guess at gets the plain search's pit" (seed:
     == pseudoflow.search(site, deepest).floors
 }
 
+test "a guess never goes a coarse block below what may be dug" (seed: u64) {
+  site = random_site(seed, Extent { width: 23, length: 22, levels: 8 })
+  for at, floor in guess(site) else panic("it's large enough") {
+    expect floor < site.limits[at] + scale
+  }
+}
+
 test "the plain search takes over if the labels run out" {
   site = section([[-2], [-2, 5], [-2, 5], [-2], [-2, 1], [-2]])
   deepest = site.deepest_floors()
