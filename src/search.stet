@@ -65,12 +65,21 @@ fn coarser(site: Site) -> Site {
 
   columns = parallel.filled_by(extent.width * extent.length, at => {
     (west, south) = (at % extent.width * scale, at / extent.width * scale)
-    var column = List<Int>()
-    column.reserve_exact(extent.levels)
-    for y in south..min(south + scale, fine.length) {
-      for from in y * fine.width + west..y * fine.width + min(west + scale, fine.width) {
-        column.grow_to(site.limits[from].ceil_div(scale), 0)
-        add_column(edit column, site.columns[from][..site.limits[from]])
+    (east, north) = (min(west + scale, fine.width), min(south + scale, fine.length))
+
+    // It ends where the first of its columns does. Otherwise thin rock that can't be dug, such as
+    // the ring around the model, would be lost, and the guess would need no wall there.
+    var depth = extent.levels
+    for y in south..north {
+      for limit in site.limits[y * fine.width + west..y * fine.width + east] {
+        depth = min(depth, limit.ceil_div(scale))
+      }
+    }
+
+    var column = List.filled(depth, 0)
+    for y in south..north {
+      for from in y * fine.width + west..y * fine.width + east {
+        add_column(edit column, site.columns[from][..min(site.limits[from], depth * scale)])
       }
     }
 
