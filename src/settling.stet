@@ -21,6 +21,9 @@ const retired: u8 = 255
 
 pub const highest_label = 254
 
+// A search that starts from a good guess takes fewer turns than this.
+const turns_per_node = 3
+
 type Round {
   sign: i8,
   tie: Int,
@@ -237,15 +240,20 @@ simd fn Forest.settle(
   fan = if seekers is :profits { reach.upward } else { reach.downward }
   var round = @new_round(seekers), settled = List<Cell>()
   for root in roots { round.add_strong_root(root, 0) }
+  var patience = turns_per_node * @nodes.size
   while round.highest >= 0 {
-    root = round.strong_roots[round.highest].pop_front() else {
+    // A strong root with the label 0 still looks unpaid. Left until last, it can draw in every tree
+    // nearby, and they then move on together, a cell at a time. So in a long search, it goes first.
+    patience -= 1
+    label = if patience < 0 and not round.strong_roots[0].is_empty() { 0 } else { round.highest }
+    root = round.strong_roots[label].pop_front() else {
       round.highest -= 1
       continue
     }
 
-    if round.highest > 1 and round.label_counts[round.highest - 1] == 0 {
+    if label > 1 and round.label_counts[label - 1] == 0 {
       @retire(edit round, root, edit settled)
-    } else if round.highest < max_label {
+    } else if label < max_label {
       @advance(edit round, fan, root)
     } else {
       return none
