@@ -375,6 +375,20 @@ test "a model's other faults come before its block size, and air doesn't fill it
   })
 }
 
+test "a model may have hundreds of levels" with scenarios {
+  with_tool(() => {
+    ore = Map.of_pairs([((0, 0), 400), ((10, 50), 200), ((10, 1450), 15)])
+    rows = List.filled_by(600, at => {
+      (x, z) = (at / 300 * 10, at % 300 * 5)
+      "{x},0,{z},{ore.get((x, z)) else -1}\n"
+    })
+
+    write_file("model.csv", "x,y,z,value\n" + rows.join(""))
+    expect run_command("model.csv --block-size 10,10,5 --slopes 90 --out out")
+      == CommandResult { stdout: "blocks to dig: 310\ngreatest depth: 1500\ntotal value: 107\n" }
+  })
+}
+
 const upright = "model.csv --block-size 10 --slopes 90 --economics rev,mill,mine --out out"
 
 fn write_amounts(rows: Str) { write_file("model.csv", "x,y,z,rev,mill,mine\n{rows}") }

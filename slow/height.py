@@ -1,0 +1,49 @@
+#!/usr/bin/env python3
+"""Times the built program, $PROGRAM, on models of about the same size and different heights. Times are
+the processor's, so other work on the machine doesn't count. It needs `stet build`'s program, and runs
+in an empty folder.
+"""
+import math
+import os
+import resource
+import subprocess
+
+
+def run(columns, limit=60):
+    """Takes each column's x, y, lowest level and values from there up. Returns the numbers that are
+    printed, the seconds that it took and its memory."""
+    with open("model.csv", "w") as model:
+        model.write("x,y,z,value\n")
+        for i, j, base, values in columns:
+            model.writelines([f"{10 * i},{10 * j},{5 * k},{value}\n" for k, value in enumerate(values, base)])
+
+    child = subprocess.Popen(
+        [os.environ["PROGRAM"], "model.csv", "--block-size", "10,10,5", "--slopes", "45", "--out", "results"],
+        stdout=subprocess.PIPE, preexec_fn=lambda: resource.setrlimit(resource.RLIMIT_CPU, (limit, limit)))
+    _, status, usage = os.wait4(child.pid, 0)
+    assert status == 0, f"it failed, or took over {limit} s"
+    return [int(line.split()[-1]) for line in child.stdout], usage.ru_utime + usage.ru_stime, usage.ru_maxrss
+
+
+def check(model, *heights):
+    """The pit stays the same, and time and memory grow no faster than the height, to within a half
+    for memory and twice for time."""
+    pit, seconds, memory = run(model(heights[0]))
+    for height in heights[1:]:
+        growth = height / heights[0]
+        found = run(model(height), math.ceil(2 * growth * seconds))
+        print(f"{model.__name__} of {height}: {found[1]:.1f} s and {found[2] // 1024} MB,",
+              f"for {seconds:.1f} s and {memory // 1024} MB at {heights[0]}")
+        assert found[0] == pit and found[2] < 1.5 * growth * memory
+    return pit
+
+
+def valley(height):
+    """A small ore body, with a mountain in a far corner."""
+    for i in range(400):
+        for j in range(400):
+            count = max(40, height - 2 * (i + j) // 3)
+            yield i, j, 0, [5 if (i - 250) ** 2 + (j - 250) ** 2 + 4 * (k - 18) ** 2 < 1200 else -1 for k in range(count)]
+
+
+assert check(valley, 254, 255) == [154851, 195, 365175]
