@@ -46,4 +46,26 @@ def valley(height):
             yield i, j, 0, [5 if (i - 250) ** 2 + (j - 250) ** 2 + 4 * (k - 18) ** 2 < 1200 else -1 for k in range(count)]
 
 
-assert check(valley, 254, 255) == [154851, 195, 365175]
+def deposit(side, west=0, base=0):
+    for i in range(side):
+        for j in range(side):
+            off = ((i - side / 2) ** 2 + (j - side / 2) ** 2) / (side / 4) ** 2
+            yield west + i, west + j, base, [5 if off + ((k - 18) / 17) ** 2 < 1 else -1 for k in range(40)]
+
+
+def pair(height):
+    """Two deposits, one high above the other and well to its northeast."""
+    yield from deposit(100)
+    yield from deposit(100, west=300, base=height - 40)
+
+
+def shaft(height):
+    """A narrow model, whose ore is just under the ground."""
+    for i in range(10):
+        for j in range(10):
+            yield i, j, 0, [-1] * (height - 8) + [9] * 4 + [-1] * 4
+
+
+assert check(valley, 254, 255, 400) == [154851, 195, 365175]
+check(pair, 254, 255, 600)
+check(shaft, 65534, 65535, 65537)

@@ -70,11 +70,12 @@ test "the plain search takes over if the labels run out" {
   expect best(site, deepest, within, guessed).floors == [1, 2, 2, 1, 0, 0]
 }
 
-test "the plain search takes a site that's too deep for a byte" {
-  site = section(List.filled(20, List.filled(299, -1) + [400_000]))
+test "no site is left to the plain search for its height" {
+  levels = each(254, 255, 256, 300, 65_534, 65_535, 65_536)
+  site = section(List.filled(20, List.filled(levels - 1, -1) + [400_000]))
   deepest = site.deepest_floors()
-  expect guess(site) is none and scope(site, deepest) is none
-  expect best(site, deepest, none, none).floors == deepest
+  found = best(site, deepest, scope(site, deepest), guess(site))
+  expect found.links is not none and found.floors == deepest
 }
 
 test "the deepest site that fits in a byte gets the plain search's pit" {
