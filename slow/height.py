@@ -66,6 +66,6 @@ def shaft(height):
             yield i, j, 0, [-1] * (height - 8) + [9] * 4 + [-1] * 4
 
 
-assert check(valley, 254, 255, 400) == [154851, 195, 365175]
-check(pair, 254, 255, 600)
+assert check(valley, 254, 255, 300) == [154851, 195, 365175]
+check(pair, 254, 255, 320)
 check(shaft, 65534, 65535, 65537)

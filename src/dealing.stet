@@ -9,29 +9,29 @@ part of forest
 // Columns are grouped in squares with this side, to remember where a search found nothing.
 const tile_side = 3
 
-data Payer { cell: Cell, spot: Spot, tile: u32, level: u8 }
+data Payer<L: Level> { cell: Cell, spot: Spot, tile: u32, level: L }
 
-type Deal {
+type Deal<L: Level> {
   // If this is set, ore keeps what's too little for another cell. That's a reserve close to any
   // debt that turns up later, and keeps the trees small.
   keeps_change: Bool,
   // The ore that has money left, outermost first.
-  payers: List<Payer> = [],
+  payers: List<Payer<L>> = [],
   // The level of the layer's highest unpaid cell at each spot.
-  field: List<u8>,
+  field: List<L>,
   unpaid_count: Int = 0,
   // In each tile, ore above this level is taken to have nothing left to pay in the layer.
-  idle_above: List<u8>,
+  idle_above: List<L>,
   // The waste that's still a root, once its layer is done.
   debts: List<Cell> = [],
 }
 
-fn Deal.new(plane: Plane, keeps_change: Bool) -> Deal {
+fn Deal.new(plane: Plane, keeps_change: Bool) -> Deal<L> {
   tile_count = (plane.width / tile_side + 1) * (plane.length / tile_side + 1)
-  Deal { keeps_change, field: plane.filled(no_level), idle_above: List.filled(tile_count, 0) }
+  Deal { keeps_change, field: plane.filled(L.missing), idle_above: List<L>.filled(tile_count, 0) }
 }
 
-fn Forest.payer(self, plane: Plane, cell: Cell) -> Payer {
+fn Forest.payer(self, plane: Plane, cell: Cell) -> Payer<L> {
   node = @nodes[cell]
   (x, y) = plane.coordinates(node.spot)
   tile = y / tile_side * (plane.width / tile_side + 1) + x / tile_side
@@ -48,12 +48,12 @@ inline fn Forest.takes_payment(self, cell: Cell) -> Bool {
 // Pays a column's cells in the layer, from `bottom` up. Returns false once the payer is done.
 inline fn Forest.pay_column(
   edit self,
-  edit deal: Deal,
+  edit deal: Deal<L>,
   payer: Cell,
   spot: Int,
   bottom: Int,
 ) -> Bool {
-  for level in reverse Int(deal.field[spot])..=bottom {
+  for level in reverse deal.field[spot].int()..=bottom {
     cell = @cell_at(spot, level)
     if not @takes_payment(cell) { continue }
     (money, cost) = (@nodes[payer].amount, -@nodes[cell].amount)
@@ -78,20 +78,26 @@ inline fn Forest.pay_column(
 }
 
 // Spends a payer's money on the layer, nearest rows first. Returns false once the payer is done.
-inline fn Forest.spend(edit self, edit deal: Deal, fan: Fan, payer: Payer, outer: [u8]) -> Bool {
-  for strip in fan.strips[payer.level] {
+inline fn Forest.spend(
+  edit self,
+  edit deal: Deal<L>,
+  fan: Fan<L>,
+  payer: Payer<L>,
+  outer: [L],
+) -> Bool {
+  for strip in fan.strips[payer.level.int()] {
     var hits = fan.hits(deal.field, payer.spot, payer.level, strip)
     while hits != 0 {
       lane = masks.first_set_bit(hits)
       hits = masks.clear_first_set_bit(hits)
       spot = Int(payer.spot) + strip.offset + lane
-      end = Int(outer[spot])
-      bottom = min(Int(payer.level) - fan.rise(strip, lane), end - 1)
+      end = outer[spot].int()
+      bottom = min(payer.level.int() - fan.rise(strip, lane), end - 1)
       has_more = @pay_column(edit deal, payer.cell, spot, bottom)
 
-      var top = Int(deal.field[spot])
+      var top = deal.field[spot].int()
       while top < end and not @takes_payment(@cell_at(spot, top)) { top += 1 }
-      deal.field[spot] = if top < end { u8(top) } else { no_level }
+      deal.field[spot] = if top < end { L.from_int(top) } else { L.missing }
       if not has_more { return false }
     }
   }
@@ -100,17 +106,17 @@ inline fn Forest.spend(edit self, edit deal: Deal, fan: Fan, payer: Payer, outer
 }
 
 // Deals with the cells between two pits, none of which may be linked yet.
-simd fn Forest.deal_layer(edit self, edit deal: Deal, reach: Reach, inner: [u8], outer: [u8]) {
+simd fn Forest.deal_layer(edit self, edit deal: Deal<L>, reach: Reach<L>, inner: [L], outer: [L]) {
   var waste = List<Cell>()
   first_new = deal.payers.size
   spots = differences(inner, outer)
   for spot in spots {
-    for level in reverse max(inner[spot], @columns[spot].top)..outer[spot] {
+    for level in reverse max(inner[spot], @columns[spot].top).int()..outer[spot].int() {
       cell = @cell_at(spot, level)
       if @nodes[cell].sign > 0 { deal.payers.push(@payer(reach.plane, cell)) }
       if @nodes[cell].sign < 0 {
         waste.push(cell)
-        deal.field[spot] = level
+        deal.field[spot] = L.from_int(level)
       }
     }
   }
@@ -124,7 +130,8 @@ simd fn Forest.deal_layer(edit self, edit deal: Deal, reach: Reach, inner: [u8],
     payer = copy deal.payers[at]
     if deal.unpaid_count > 0 and (at >= first_new or payer.level >= deal.idle_above[payer.tile]) {
       if not @spend(edit deal, reach.upward, payer, outer) { continue }
-      deal.idle_above[payer.tile] = max(deal.idle_above[payer.tile], payer.level + 1)
+      deal.idle_above[payer.tile] =
+        max(deal.idle_above[payer.tile], L.from_int(payer.level.int() + 1))
     }
 
     deal.payers[kept] = payer
@@ -132,7 +139,7 @@ simd fn Forest.deal_layer(edit self, edit deal: Deal, reach: Reach, inner: [u8],
   }
 
   deal.payers.truncate(kept)
-  for spot in spots { deal.field[spot] = no_level }
+  for spot in spots { deal.field[spot] = L.missing }
   for cell in waste {
     if @nodes[cell].parent == no_cell { deal.debts.push(cell) }
   }
@@ -143,26 +150,31 @@ const outer_layers = 20
 
 // Spends the ore between the core and `floors`, as far out as it can. Returns the ore that has
 // money left.
-fn Forest.deal_outside(edit self, reach: Reach, core: Floors, floors: Floors) -> List<Cell> {
-  var pits: List<Floors> = [core]
+fn Forest.deal_outside(
+  edit self,
+  reach: Reach<L>,
+  core: Floors<L>,
+  floors: Floors<L>,
+) -> List<Cell> {
+  var pits: List<Floors<L>> = [core]
   for turn in 0..outer_layers { pits.push(reach.plane.widened(pits[turn], turn, floors)) }
   pits.push(floors)
 
-  var deal = Deal(reach.plane, keeps_change: false)
+  var deal = Deal<L>(reach.plane, keeps_change: false)
   for at in reverse 1..pits.size { @deal_layer(edit deal, reach, pits[at - 1], pits[at]) }
   deal.payers.map(payer => payer.cell)
 }
 
 // Pays for the core with its own ore. Returns the roots that are left with no profit.
-fn Forest.deal_inside(edit self, reach: Reach, core: Floors) -> List<Cell> {
-  var deal = Deal(reach.plane, keeps_change: true)
+fn Forest.deal_inside(edit self, reach: Reach<L>, core: Floors<L>) -> List<Cell> {
+  var deal = Deal<L>(reach.plane, keeps_change: true)
   var outer = copy core, turn = 0
   while outer.max() != 0 {
     var inner = reach.plane.narrowed(outer, turn)
 
     // In a pit that's much wider than it's deep, the floor is raised too, to save on layers.
     if turn > 3 * reach.upward.strips.size {
-      for edit floor in inner { floor = floor.saturating_sub(1) }
+      for edit floor in inner { floor = floor.minus(L.from_int(1)) }
     }
 
     @deal_layer(edit deal, reach, inner, outer)

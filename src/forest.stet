@@ -5,8 +5,9 @@ part dealing, settling
 import masks
 import parallel
 import ./ceiling { Payment, Place }
+import ./level { Level }
 import ./plane { Floors, Plane, Spot, differences }
-import ./reach { Fan, Point, Reach, no_level }
+import ./reach { Fan, Point, Reach }
 import ./site { Site }
 
 // A position among the nodes. A column's cells are together, from the top down.
@@ -15,7 +16,7 @@ type Cell = u32
 // The first node is unused, so that new nodes are all zeros, which cost nothing to fill in.
 const no_cell: Cell = 0
 
-data Node {
+data Node<L: Level> {
   // At a root, the tree's balance. Elsewhere, what flows between this cell and its parent.
   amount: Int = 0,
   parent: Cell = no_cell,
@@ -23,7 +24,7 @@ data Node {
   next_sibling: Cell = no_cell,
   previous_sibling: Cell = no_cell,
   spot: Spot = 0,
-  level: u8 = 0,
+  level: L = 0,
   // 1 for ore, -1 for waste, and 0 for a cell that's worth nothing, which is never linked.
   sign: i8 = 0,
   label: u8 = 0,
@@ -33,48 +34,54 @@ data Node {
 
 // Where a column's nodes are. They go from the level `top` to just above `bottom`. A cell is its
 // level plus `base`, but from the level `adopted` on, it's its level plus `adopted_base`.
-data Column { base: i32 = 0, adopted_base: i32 = 0, top: u8 = 0, adopted: u8 = 0, bottom: u8 = 0 }
-
-inline fn Column.cell_at(self, level: Int) -> Cell {
-  Cell(level + if level < @adopted { @base } else { @adopted_base })
+data Column<L: Level> {
+  base: i32 = 0,
+  adopted_base: i32 = 0,
+  top: L = 0,
+  adopted: L = 0,
+  bottom: L = 0,
 }
 
-pub type Forest { nodes: List<Node>, columns: List<Column> }
+inline fn Column.cell_at(self, level: Int) -> Cell {
+  Cell(level + if level < @adopted.int() { @base } else { @adopted_base })
+}
+
+pub type Forest<L: Level> { nodes: List<Node<L>>, columns: List<Column<L>> }
 
 // Every cell between two pits begins as a tree of its own. The air above the ground is left out.
-fn Forest.new(site: Site, plane: Plane, inner: [u8], outer: [u8], spare: Size = 0) -> Forest {
-  var columns = List.filled(plane.size(), Column {})
+fn Forest.new(site: Site, plane: Plane, inner: [L], outer: [L], spare: Size = 0) -> Forest<L> {
+  var columns = List.filled(plane.size(), Column<L> {})
   var row_starts: List<Int> = [1], count = 1
   for y in 0..plane.length {
     for x in 0..plane.width {
       spot = plane.spot(x, y)
-      var top = inner[spot]
-      while top < outer[spot] and site.columns[y * plane.width + x][top] == 0 { top += 1 }
+      var top = inner[spot].int()
+      while top < outer[spot].int() and site.columns[y * plane.width + x][top] == 0 { top += 1 }
       columns[spot] = Column {
         base: i32(count - top),
-        top,
+        top: L.from_int(top),
         adopted: outer[spot],
         bottom: outer[spot],
       }
 
-      count += outer[spot] - top
+      count += outer[spot].int() - top
     }
 
     row_starts.push(count)
   }
 
-  var nodes = List.filled(count + spare, Node {})
+  var nodes = List.filled(count + spare, Node<L> {})
   nodes.truncate(count)
   parallel.parts(edit nodes, row_starts, (y, edit row) => {
     for x in 0..plane.width {
       spot = plane.spot(x, y)
       values = site.columns[y * plane.width + x]
-      for level in columns[spot].top..outer[spot] {
+      for level in columns[spot].top.int()..outer[spot].int() {
         value = values[level]
         row[columns[spot].cell_at(level) - row_starts[y]] = Node {
           amount: value,
           spot: Spot(spot),
-          level,
+          level: L.from_int(level),
           sign: i8(value.sign()),
         }
       }
@@ -128,33 +135,37 @@ fn Forest.refund(edit self, cells: [Cell]) {
 }
 
 // Takes over the trees of `paying` from the forest below this one.
-fn Forest.adopt(edit self, below: Forest, paying: [Cell], core: Floors) {
+fn Forest.adopt(edit self, below: Forest<L>, paying: [Cell], core: Floors<L>) {
   var pit = copy core
   for cell in paying {
     node = below.nodes[cell]
-    pit[node.spot] = max(pit[node.spot], node.level + 1)
+    pit[node.spot] = max(pit[node.spot], L.from_int(node.level.int() + 1))
   }
 
   for spot in differences(core, pit) {
-    @columns[spot].adopted_base = i32(@nodes.size - core[spot])
+    @columns[spot].adopted_base = i32(@nodes.size - core[spot].int())
     @columns[spot].bottom = pit[spot]
-    @nodes.grow_by(pit[spot] - core[spot], Node {})
+    @nodes.grow_by((pit[spot] - core[spot]).int(), Node<L> {})
   }
 
   for cell in paying {
     node = below.nodes[cell]
-    own = @cell_at(node.spot, node.level)
+    own = @cell_at(node.spot, node.level.int())
     edit twin = @nodes[own]
     (twin.amount, twin.spot, twin.level, twin.sign) =
       (node.amount, node.spot, node.level, node.sign)
     if node.parent == no_cell { continue }
     parent = below.nodes[node.parent]
-    @attach(own, @cell_at(parent.spot, parent.level))
+    @attach(own, @cell_at(parent.spot, parent.level.int()))
   }
 }
 
 // The lowest ore of the best pit in each column, and the links that show that it's the best.
-pub type Solution { pub readonly ore_floors: Floors, inside: Forest, outside: List<List<Payment>> }
+pub type Solution<L: Level> {
+  pub readonly ore_floors: Floors<L>,
+  inside: Forest<L>,
+  outside: List<List<Payment>>,
+}
 
 // Debts are added together as they're settled. The sum of a model's profits is bounded, but that of
 // its losses isn't. With this much more than the profits, twice any flow still fits in an Int.
@@ -166,8 +177,14 @@ const max_debt = 1 << 59
 //
 // The pit is found among those that contain the core, which can only make it too large. Then the
 // parts of it that don't pay are dropped. So a bad guess only costs time.
-pub fn solve(site: Site, reach: Reach, core: Floors, floors: Floors, max_label: u8) -> Solution? {
-  surface = reach.plane.filled(0)
+pub fn solve<L: Level>(
+  site: Site,
+  reach: Reach<L>,
+  core: Floors<L>,
+  floors: Floors<L>,
+  max_label: u8,
+) -> Solution<L>? {
+  surface = reach.plane.filled<L>(0)
   (outer, inner) = parallel.both_complete(
     () => {
       var outside = Forest(site, reach.plane, core, floors)
@@ -176,7 +193,7 @@ pub fn solve(site: Site, reach: Reach, core: Floors, floors: Floors, max_label: 
       (outside, paying)
     },
     () => {
-      spare = floors.sum(floor => Int(floor)) - core.sum(floor => Int(floor))
+      spare = floors.sum(floor => floor.int()) - core.sum(floor => floor.int())
       var inside = Forest(site, reach.plane, surface, core, spare)
       debts = inside.deal_inside(reach, core)
       (inside, debts)
@@ -200,14 +217,14 @@ pub fn solve(site: Site, reach: Reach, core: Floors, floors: Floors, max_label: 
   )
 
   _ = try dropped
-  ore_floors = parallel.filled_by(inside.columns.size, spot => inside.ore_floor(spot))
+  ore_floors = parallel.filled_by(inside.columns.size, spot => L.from_int(inside.ore_floor(spot)))
   Solution { ore_floors, inside, outside: payments }
 }
 
 // The level just under the lowest ore at a spot that hasn't been dropped, or 0 if there's none.
-fn Forest.ore_floor(self, spot: Int) -> u8 {
+fn Forest.ore_floor(self, spot: Int) -> Int {
   column = @columns[spot]
-  for level in reverse column.top..column.bottom {
+  for level in reverse column.top.int()..column.bottom.int() {
     node = @nodes[column.cell_at(level)]
     if node.sign > 0 and node.label != retired { return level + 1 }
   }
@@ -215,9 +232,9 @@ fn Forest.ore_floor(self, spot: Int) -> u8 {
   0
 }
 
-fn Node.point(self, reach: Reach) -> Point {
+fn Node.point(self, reach: Reach<L>) -> Point {
   (x, y) = reach.plane.coordinates(@spot)
-  Point { x, y, level: @level }
+  Point { x, y, level: @level.int() }
 }
 
 // The links are turned into payments this many at a time.
@@ -226,7 +243,7 @@ const batch_size = 4096
 fn Forest.batch_count(self) -> Size { @nodes.size.ceil_div(batch_size) }
 pub fn Solution.batch_count(self) -> Size { @outside.size + @inside.batch_count() }
 
-pub fn Solution.payments(self, site: Site, reach: Reach, batch: Int) -> List<Payment> {
+pub fn Solution.payments(self, site: Site, reach: Reach<L>, batch: Int) -> List<Payment> {
   if batch < @outside.size { return @outside[batch] }
   @inside.payments(site, reach, batch - @outside.size, skips_retired: false)
 }
@@ -235,7 +252,7 @@ pub fn Solution.payments(self, site: Site, reach: Reach, batch: Int) -> List<Pay
 fn Forest.payments(
   self,
   site: Site,
-  reach: Reach,
+  reach: Reach<L>,
   batch: Int,
   skips_retired: Bool,
 ) -> List<Payment> {
@@ -254,8 +271,8 @@ fn Forest.payments(
 inline fn Forest.add_legs(
   self,
   site: Site,
-  reach: Reach,
-  node: Node,
+  reach: Reach<L>,
+  node: Node<L>,
   edit payments: List<Payment>,
 ) {
   width = reach.plane.width
@@ -270,11 +287,11 @@ inline fn Forest.add_legs(
 
 // Returns the links that lead from a root to each column's lowest ore, in that order. They're taken
 // out of the batches, so each is only paid once.
-pub fn Solution.take_trail(edit self, site: Site, reach: Reach) -> List<Payment> {
+pub fn Solution.take_trail(edit self, site: Site, reach: Reach<L>) -> List<Payment> {
   var trail = List<Payment>(), path = List<Cell>()
   for spot, floor in @ore_floors {
     if floor == 0 { continue }
-    var cell = @inside.cell_at(spot, floor - 1)
+    var cell = @inside.cell_at(spot, floor.int() - 1)
     while @inside.nodes[cell].parent != no_cell {
       path.push(cell)
       cell = @inside.nodes[cell].parent

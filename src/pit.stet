@@ -1,6 +1,7 @@
 // The search proposes a pit, and three small proved checks decide whether it's the answer.
 import parallel
 import ./ceiling
+import ./level { Level }
 import ./search
 import ./site { Site, is_inside, worth }
 import ./ties
@@ -24,8 +25,16 @@ pub fn best(site: Site) -> Pit {
   // The planner is never told to dig at a loss.
   claim result.value >= 0
 
+  levels = site.cone.extent.levels
+  if level.fits<u8>(levels) { return best_in<u8>(site) }
+  if level.fits<u16>(levels) { return best_in<u16>(site) }
+  best_in<u32>(site)
+}
+
+fn best_in<L: Level>(site: Site) -> Pit {
   proof digging_nothing_is_allowed(site, site.columns.map(_ => 0))
-  (guess, (deepest, scope)) = parallel.both_complete(() => search.guess(site), () => bounds(site))
+  (guess, (deepest, scope)) =
+    parallel.both_complete(() => search.guess<L>(site), () => bounds<L>(site))
   proposal = search.best(site, deepest, scope, guess)
   (stands, most) = parallel.both_complete(
     () => site.check_walls(proposal.floors),
@@ -50,9 +59,9 @@ pub fn best(site: Site) -> Pit {
   Pit { floors: proposal.floors, value }
 }
 
-fn bounds(site: Site) -> (List<Int>, search.Scope?) {
+fn bounds<L: Level>(site: Site) -> (List<Int>, search.Scope<L>?) {
   deepest = site.deepest_floors()
-  scope = search.scope(site, deepest)
+  scope = search.scope<L>(site, deepest)
   (deepest, scope)
 }
 

@@ -5,25 +5,20 @@
 // needs directly, and waste never has to pass money on.
 import masks
 import ./cone { Cone, Step }
+import ./level { Level }
 import ./plane { Plane, Spot, lanes }
-
-// A search looks at a field, which gives the level of the cell that's wanted in each column, or
-// this.
-pub const no_level: u8 = 255
-
-pub const max_levels = 254
 
 // Some columns in a row of a cone. `offset` is the first one's distance from the tip, in spots.
 pub data Strip { offset: i32, first_rise: u32 }
 
 // A cone, cut into strips. `strips[level]` cover it from a tip at that level, nearest rows first.
-pub type Fan { rises: List<u8>, pub readonly strips: List<List<Strip>> }
+pub type Fan<L: Level> { rises: List<L>, pub readonly strips: List<List<Strip>> }
 
-fn Fan.new(cone: Cone, plane: Plane, rise: fn(Int, Int) -> Int) -> Fan {
-  var fan = Fan { rises: [], strips: List.filled(cone.extent.levels, []) }
+fn Fan.new(cone: Cone, plane: Plane, rise: fn(Int, Int) -> Int) -> Fan<L> {
+  var fan = Fan<L> { rises: [], strips: List.filled(cone.extent.levels, []) }
   for turn in 0..=2 * cone.reach_y {
     north = if turn % 2 == 0 { -turn / 2 } else { turn / 2 + 1 }
-    row = List.filled_by(2 * cone.reach_x + 1, at => u8(rise(at - cone.reach_x, north)))
+    row = List.filled_by(2 * cone.reach_x + 1, at => rise(at - cone.reach_x, north))
     for level, edit strips in fan.strips {
       first = row.find_where(needed => needed <= level) else continue
       last = row.find_last_where(needed => needed <= level) else panic("there's a first one")
@@ -33,43 +28,47 @@ fn Fan.new(cone: Cone, plane: Plane, rise: fn(Int, Int) -> Int) -> Fan {
       }
     }
 
-    fan.rises.extend(row)
-    fan.rises.grow_by(lanes, no_level)
+    fan.rises.extend(row.map(needed => L.from_int(needed)))
+    fan.rises.grow_by(lanes, L.missing)
   }
 
   fan
 }
 
-// Returns a bit for each of the strip's columns whose wanted cell is in the cone.
-pub inline fn Fan.hits(self, field: [u8], tip: Spot, level: u8, strip: Strip) -> u64 {
+// Returns a bit for each of the strip's columns whose wanted cell is in the cone. A field gives the
+// level of the cell that's wanted in each column, or `L.missing`.
+pub inline fn Fan.hits(self, field: [L], tip: Spot, level: L, strip: Strip) -> u64 {
   start = Int(tip) + strip.offset
   if not (0 <= start <= field.size - lanes) { return 0 }
   (wanted, rises) = (field[start..start + lanes], @rises[strip.first_rise..][..lanes])
-  masks.bitmask_x64(k => wanted[k].saturating_add(rises[k]) <= level)
+  masks.bitmask_x64(k => wanted[k].plus(rises[k]) <= level)
 }
 
-pub inline fn Fan.rise(self, strip: Strip, lane: Int) -> u8 { @rises[strip.first_rise + lane] }
+pub inline fn Fan.rise(self, strip: Strip, lane: Int) -> Int {
+  @rises[strip.first_rise + lane].int()
+}
 
 // `upward` searches the cells that a cell depends on. `downward` searches those that depend on it,
 // and counts levels from the bottom.
-pub type Reach {
+pub type Reach<L: Level> {
   pub readonly plane: Plane,
-  pub readonly upward: Fan,
-  pub readonly downward: Fan,
+  pub readonly upward: Fan<L>,
+  pub readonly downward: Fan<L>,
   // For each shift that's in a dent, a step of a chain that gets there.
   detours: Map<(Int, Int), Step>,
 }
 
-// Returns none if the grid is too deep for a byte, or if its edges could cut a chain. What a cell
-// depends on would then vary with where it is.
-pub fn of(cone: Cone) -> Reach? {
+// Returns none if the grid's edges could cut a chain. What a cell depends on would then vary with
+// where it is.
+pub fn of<L: Level>(cone: Cone) -> Reach<L>? {
+  require level.fits<L>(cone.extent.levels)
+
   (extent, reach_x, reach_y) = (cone.extent, cone.reach_x, cone.reach_y)
-  if extent.levels > max_levels { return none }
 
   // The pit that a single cell at the bottom needs.
   window = Plane(2 * reach_x + 1, 2 * reach_y + 1, reach_x)
-  var floors = window.filled(0)
-  floors[window.spot(reach_x, reach_y)] = u8(extent.levels)
+  var floors = window.filled<L>(0)
+  floors[window.spot(reach_x, reach_y)] = L.from_int(extent.levels)
   window.close(cone, edit floors)
   chained = Chained { window, floors, levels: extent.levels }
 
@@ -88,19 +87,19 @@ pub fn of(cone: Cone) -> Reach? {
   plane = Plane(extent.width, extent.length, reach_x)
   Reach {
     plane,
-    upward: Fan(cone, plane, (east, north) => chained.rise(east, north)),
-    downward: Fan(cone, plane, (east, north) => chained.rise(-east, -north)),
+    upward: Fan<L>(cone, plane, (east, north) => chained.rise(east, north)),
+    downward: Fan<L>(cone, plane, (east, north) => chained.rise(-east, -north)),
     detours,
   }
 }
 
-data Chained { window: Plane, floors: List<u8>, levels: Int }
+data Chained<L: Level> { window: Plane, floors: List<L>, levels: Int }
 
 // How many levels the lowest chain of steps rises over this shift.
 fn Chained.rise(self, east: Int, north: Int) -> Int {
   (x, y) = (east + @window.width / 2, north + @window.length / 2)
   if not (0 <= x < @window.width and 0 <= y < @window.length) { return @levels }
-  @levels - @floors[@window.spot(x, y)]
+  @levels - @floors[@window.spot(x, y)].int()
 }
 
 fn overshoot(part: Int, whole: Int) -> Int {

@@ -3,6 +3,7 @@ import parallel
 import ./ceiling { Payment }
 import ./cone { Extent }
 import ./forest { Solution }
+import ./level { Level }
 import ./plane { Floors, Plane }
 import ./pseudoflow
 import ./reach { Reach }
@@ -19,11 +20,11 @@ const guess_margin = 3
 
 // A pit, and the payments that show that no other is worth more. None goes below `paid_above`.
 // Those in `trail` also show that it's the smallest, and any others come in batches from `links`.
-pub type Proposal {
+pub type Proposal<L: Level> {
   pub readonly floors: List<Int>,
   pub readonly paid_above: List<Int>,
   pub readonly trail: List<Payment>,
-  links: (Solution, Reach)?,
+  links: (Solution<L>, Reach<L>)?,
 }
 
 pub fn Proposal.batch_count(self) -> Size {
@@ -91,15 +92,13 @@ fn coarser(site: Site) -> Site {
 }
 
 // Returns floors that are likely to be near the best pit's, or none if a guess wouldn't help.
-pub fn guess(site: Site) -> List<Int>? {
+pub fn guess<L: Level>(site: Site) -> List<Int>? {
   extent = site.cone.extent
-  if site.columns.size * extent.levels < min_cells_to_guess or extent.levels > reach.max_levels {
-    return none
-  }
+  if site.columns.size * extent.levels < min_cells_to_guess { return none }
 
   coarse = coarser(site)
   deepest = coarse.deepest_floors()
-  floors = best(coarse, deepest, scope(coarse, deepest), guess(coarse)).floors
+  floors = best(coarse, deepest, scope<L>(coarse, deepest), guess<L>(coarse)).floors
   var guessed = List<Int>()
   for y in 0..extent.length {
     row = floors[y / scale * coarse.cone.extent.width..]
@@ -110,38 +109,39 @@ pub fn guess(site: Site) -> List<Int>? {
 }
 
 // Returns the smallest pit that has all the ore above `floors`.
-fn pit_of_ore(site: Site, plane: Plane, floors: [Int]) -> Floors {
+fn pit_of_ore<L: Level>(site: Site, plane: Plane, floors: [Int]) -> Floors<L> {
   lowest_ore = parallel.filled_by(floors.size, at => {
     site.columns[at][..floors[at]].find_last_where(value => value > 0) else -1
   })
 
-  var pit = plane.floors(at => lowest_ore[at] + 1)
+  var pit = plane.floors<L>(at => lowest_ore[at] + 1)
   plane.close(site.cone, edit pit)
   pit
 }
 
 // What the search needs apart from a guess. No cell below `floors` is in the cone of any ore.
-pub type Scope { reach: Reach, floors: Floors, max_label: u8 }
+pub type Scope<L: Level> { reach: Reach<L>, floors: Floors<L>, max_label: u8 }
 
 // Returns none if the site needs the plain search. `deepest` is its deepest floors.
-pub fn scope(site: Site, deepest: [Int]) -> Scope? {
-  within = try reach.of(site.cone)
+pub fn scope<L: Level>(site: Site, deepest: [Int]) -> Scope<L>? {
+  within = try reach.of<L>(site.cone)
 
-  // Each label takes a byte or two for each column, which shouldn't come to more than the nodes do.
+  // Each label takes a level or two for each column, which shouldn't come to more than the nodes
+  // do.
   max_label = u8(min(16 * (site.cone.extent.levels + 1), forest.highest_label))
-  Scope { floors: pit_of_ore(site, within.plane, deepest), reach: within, max_label }
+  Scope { floors: pit_of_ore<L>(site, within.plane, deepest), reach: within, max_label }
 }
 
-fn Scope.core_of(self, site: Site, guessed: [Int]) -> Floors {
+fn Scope.core_of(self, site: Site, guessed: [Int]) -> Floors<L> {
   plane = @reach.plane
-  var core = plane.floors(at => guessed[at])
+  var core = plane.floors<L>(at => guessed[at])
   for turn in 0..guess_margin { core = plane.narrowed(core, turn) }
   for spot, edit floor in core { floor = min(floor, @floors[spot]) }
-  pit_of_ore(site, plane, plane.by_column(core))
+  pit_of_ore<L>(site, plane, plane.by_column(core))
 }
 
 // Returns none if the site isn't one that this search can finish.
-fn Scope.search(take self, site: Site, core: Floors) -> Proposal? {
+fn Scope.search(take self, site: Site, core: Floors<L>) -> Proposal<L>? {
   plane = copy @reach.plane
   var solution = try forest.solve(site, @reach, core, @floors, @max_label)
   var pit = copy solution.ore_floors
@@ -156,7 +156,12 @@ fn Scope.search(take self, site: Site, core: Floors) -> Proposal? {
 
 // Returns the best pit, and the smallest if several tie. `deepest` is the site's deepest floors.
 // `guessed` only affects how long that takes.
-pub fn best(site: Site, deepest: [Int], take found: Scope?, guessed: List<Int>?) -> Proposal {
+pub fn best<L: Level>(
+  site: Site,
+  deepest: [Int],
+  take found: Scope<L>?,
+  guessed: List<Int>?,
+) -> Proposal<L> {
   if guessed is some(floors) and take found is some(within) {
     core = within.core_of(site, floors)
     if within.search(site, core) is some(proposal) { return proposal }

@@ -24,14 +24,14 @@ pub const highest_label = 254
 // A search that starts from a good guess takes fewer turns than this.
 const turns_per_node = 3
 
-type Round {
+type Round<L: Level> {
   sign: i8,
   tie: Int,
   // A cell's height is `first_height` plus `sign` times its level, so a search always looks for
   // lower heights.
   first_height: Int,
   // For each label, the lowest height at each spot of a sought cell with that label or a lower one.
-  fields: List<List<u8>>,
+  fields: List<List<L>>,
   // Label 0 is never taken to have run out, so its cells aren't counted.
   label_counts: [Int; 256] = [0; 256],
   // The roots of the strong trees, by label. There's none above `highest`.
@@ -39,11 +39,11 @@ type Round {
   highest: Int = 0,
 }
 
-inline fn Round.height_of(self, level: Int) -> u8 { u8(@first_height + @sign * level) }
-inline fn Round.level_at(self, height: Int) -> Int { (height - @first_height) * @sign }
+inline fn Round.height_of(self, level: Int) -> L { L.from_int(@first_height + @sign * level) }
+inline fn Round.level_at(self, height: L) -> Int { (height.int() - @first_height) * @sign }
 inline fn Round.is_strong(self, balance: Int) -> Bool { @sign * balance + @tie > 0 }
 
-inline fn Round.is_sought(self, node: Node, label: Int) -> Bool {
+inline fn Round.is_sought(self, node: Node<L>, label: Int) -> Bool {
   node.sign == -@sign and node.label <= label
 }
 
@@ -53,26 +53,26 @@ inline fn Round.add_strong_root(edit self, root: Cell, label: u8) {
 }
 
 // Returns the height of the first sought cell from `start` on whose label is at most `label`.
-inline fn Forest.first_sought(self, round: Round, spot: Int, start: Int, label: Int) -> u8 {
+inline fn Forest.first_sought(self, round: Round<L>, spot: Int, start: Int, label: Int) -> L {
   column = @columns[spot]
   var level = start
-  while column.top <= level < column.bottom {
+  while column.top.int() <= level < column.bottom.int() {
     if round.is_sought(@nodes[column.cell_at(level)], label) { return round.height_of(level) }
     level += round.sign
   }
 
-  no_level
+  L.missing
 }
 
-fn Forest.new_round(self, seekers: Seekers) -> Round {
+fn Forest.new_round(self, seekers: Seekers) -> Round<L> {
   is_upward = seekers is :profits
-  var round = Round {
+  var round = Round<L> {
     sign: seekers.sign,
     tie: seekers.tie,
     first_height: if is_upward {
       0
     } else {
-      Int(@columns.map(column => column.bottom).max() else 0) - 1
+      (@columns.map(column => column.bottom).max()?.int() else 0) - 1
     },
     fields: [],
     strong_roots: [Deque()],
@@ -80,7 +80,12 @@ fn Forest.new_round(self, seekers: Seekers) -> Round {
 
   field = parallel.filled_by(@columns.size, spot => {
     column = @columns[spot]
-    @first_sought(round, spot, if is_upward { Int(column.top) } else { Int(column.bottom) - 1 }, 0)
+    @first_sought(
+      round,
+      spot,
+      if is_upward { column.top.int() } else { column.bottom.int() - 1 },
+      0,
+    )
   })
 
   round.fields.push(field)
@@ -88,11 +93,11 @@ fn Forest.new_round(self, seekers: Seekers) -> Round {
 }
 
 // Returns a cell in this one's cone whose label is one less.
-inline fn Forest.find_merger(edit self, round: Round, fan: Fan, cell: Cell) -> Cell {
+inline fn Forest.find_merger(edit self, round: Round<L>, fan: Fan<L>, cell: Cell) -> Cell {
   node = copy @nodes[cell]
   if node.sign != round.sign or node.label == 0 { return no_cell }
-  (field, height) = (round.fields[node.label - 1], round.height_of(node.level))
-  strips = fan.strips[height]
+  (field, height) = (round.fields[node.label - 1], round.height_of(node.level.int()))
+  strips = fan.strips[height.int()]
   for at in Int(node.next_strip)..strips.size {
     hits = fan.hits(field, node.spot, height, strips[at])
     if hits == 0 { continue }
@@ -107,7 +112,7 @@ inline fn Forest.find_merger(edit self, round: Round, fan: Fan, cell: Cell) -> C
 
 // Hangs `cell` from `target`, turning over the links from it to its old root, and sends on that
 // root's balance.
-inline fn Forest.merge(edit self, edit round: Round, cell: Cell, target: Cell) {
+inline fn Forest.merge(edit self, edit round: Round<L>, cell: Cell, target: Cell) {
   var child = cell, parent = target, flow = 0
   loop {
     old_parent = @nodes[child].parent
@@ -125,7 +130,7 @@ inline fn Forest.merge(edit self, edit round: Round, cell: Cell, target: Cell) {
 // to a seeker only gives back what it has. Where that isn't enough, the rest stays behind as a new
 // strong tree. An emptied link is only kept if it hangs from ore, so a root can always pay all of
 // its tree.
-inline fn Forest.push(edit self, edit round: Round, from: Cell, amount: Int) {
+inline fn Forest.push(edit self, edit round: Round<L>, from: Cell, amount: Int) {
   var cell = from, moving = amount
   while @nodes[cell].parent != no_cell {
     edit node = @nodes[cell]
@@ -152,25 +157,25 @@ inline fn Forest.push(edit self, edit round: Round, from: Cell, amount: Int) {
 }
 
 // Takes a cell out of one label's field.
-inline fn Forest.leave_field(self, edit round: Round, cell: Cell, label: Int) {
+inline fn Forest.leave_field(self, edit round: Round<L>, cell: Cell, label: Int) {
   node = @nodes[cell]
-  height = round.height_of(node.level)
+  height = round.height_of(node.level.int())
   if node.sign == round.sign or round.fields[label][node.spot] != height { return }
 
   // It's usually the next node that takes its place.
   next = if @nodes.get(Int(cell) + round.sign) is some(neighbor)
       and neighbor.spot == node.spot
-      and Int(neighbor.level) == Int(node.level) + round.sign
+      and neighbor.level.int() == node.level.int() + round.sign
       and round.is_sought(neighbor, label) {
-    height + 1
+    L.from_int(height.int() + 1)
   } else {
-    @first_sought(round, node.spot, Int(node.level) + round.sign, label)
+    @first_sought(round, node.spot, node.level.int() + round.sign, label)
   }
 
   round.fields[label][node.spot] = next
 }
 
-inline fn Forest.relabel(edit self, edit round: Round, cell: Cell) {
+inline fn Forest.relabel(edit self, edit round: Round<L>, cell: Cell) {
   edit node = @nodes[cell]
   label = Int(node.label)
   (node.label, node.next_strip) = (u8(label + 1), 0)
@@ -186,7 +191,7 @@ inline fn Forest.relabel(edit self, edit round: Round, cell: Cell) {
 
 // Looks for a merger among the tree's cells that have the root's label, and raises the label of
 // each one that has none, children first.
-inline fn Forest.advance(edit self, edit round: Round, fan: Fan, root: Cell) {
+inline fn Forest.advance(edit self, edit round: Round<L>, fan: Fan<L>, root: Cell) {
   label = @nodes[root].label
   var cell = root
   loop {
@@ -209,7 +214,7 @@ inline fn Forest.advance(edit self, edit round: Round, fan: Fan, root: Cell) {
 }
 
 // Takes a whole tree out of play, and adds its cells to `settled`.
-fn Forest.retire(edit self, edit round: Round, root: Cell, edit settled: List<Cell>) {
+fn Forest.retire(edit self, edit round: Round<L>, root: Cell, edit settled: List<Cell>) {
   var at = settled.size
   settled.push(root)
   while settled.get(at) is some(cell) {
@@ -232,7 +237,7 @@ fn Forest.retire(edit self, edit round: Round, root: Cell, edit settled: List<Ce
 // done.
 simd fn Forest.settle(
   edit self,
-  reach: Reach,
+  reach: Reach<L>,
   seekers: Seekers,
   roots: [Cell],
   max_label: u8,
