@@ -45,6 +45,10 @@ inline fn Forest.takes_payment(self, cell: Cell) -> Bool {
   @nodes[cell].amount < 0 and (payer == no_cell or @nodes[payer].first_child == no_cell)
 }
 
+// A payer gives up on a column after this many cells that are paid already. Otherwise the time for
+// a layer would go by the square of its thickness.
+const max_passed = 255
+
 // Pays a column's cells in the layer, from `bottom` up. Returns false once the payer is done.
 inline fn Forest.pay_column(
   edit self,
@@ -53,9 +57,15 @@ inline fn Forest.pay_column(
   spot: Int,
   bottom: Int,
 ) -> Bool {
+  var passed = 0
   for level in reverse deal.field[spot].int()..=bottom {
     cell = @cell_at(spot, level)
-    if not @takes_payment(cell) { continue }
+    if not @takes_payment(cell) {
+      passed += 1
+      if passed > max_passed { break }
+      continue
+    }
+
     (money, cost) = (@nodes[payer].amount, -@nodes[cell].amount)
     if money > cost {
       @nodes[payer].amount = money - cost

@@ -51,6 +51,12 @@ test "so it does under more levels than a byte can count" (seed: u64) {
   check_any_guess<u16>(Site { ..varied, limits: varied.limits.map(_ => Size(300)) }, seed)
 }
 
+test "so it does in one column of thousands of levels" (seed: u64) {
+  var rng = random.new(seed)
+  site = section([List.filled_by(2000, _ => rng.between(-100, 100))])
+  check_any_guess<u16>(site, seed)
+}
+
 test "both searches show that their pit is the smallest, where many tie" (seed: u64) {
   varied = random_site(seed, Extent { width: 9, length: 8, levels: 5 })
   columns = varied.columns.map(column => column.map(value => (value + 1).clamp(-1, 2)))

@@ -21,9 +21,6 @@ const retired: u8 = 255
 
 pub const highest_label = 254
 
-// A search that starts from a good guess takes fewer turns than this.
-const turns_per_node = 3
-
 type Round<L: Level> {
   sign: i8,
   tie: Int,
@@ -37,6 +34,8 @@ type Round<L: Level> {
   // The roots of the strong trees, by label. There's none above `highest`.
   strong_roots: List<Deque<Cell>>,
   highest: Int = 0,
+  // It starts as the number of nodes. Each relabeling adds one, and each merger takes one.
+  patience: Int,
 }
 
 inline fn Round.height_of(self, level: Int) -> L { L.from_int(@first_height + @sign * level) }
@@ -50,6 +49,14 @@ inline fn Round.is_sought(self, node: Node<L>, label: Int) -> Bool {
 inline fn Round.add_strong_root(edit self, root: Cell, label: u8) {
   @strong_roots[label].push_back(root)
   @highest = max(@highest, label)
+}
+
+// The highest label is usually the quickest to work on. But a strong tree with a lower one is still
+// sought. While it waits it can draw in every tree nearby, and they then move on together, a cell
+// at a time. So once mergers far outnumber relabelings, the lowest goes first.
+inline fn Round.next_label(self) -> Int {
+  if @patience >= 0 { return @highest }
+  @strong_roots[..@highest].find_where(roots => not roots.is_empty()) else @highest
 }
 
 // Returns the height of the first sought cell from `start` on whose label is at most `label`.
@@ -75,6 +82,7 @@ fn Forest.new_round(self, seekers: Seekers) -> Round<L> {
       (@columns.map(column => column.bottom).max()?.int() else 0) - 1
     },
     fields: [],
+    patience: @nodes.size,
     strong_roots: [Deque()],
   }
 
@@ -113,6 +121,7 @@ inline fn Forest.find_merger(edit self, round: Round<L>, fan: Fan<L>, cell: Cell
 // Hangs `cell` from `target`, turning over the links from it to its old root, and sends on that
 // root's balance.
 inline fn Forest.merge(edit self, edit round: Round<L>, cell: Cell, target: Cell) {
+  round.patience -= 1
   var child = cell, parent = target, flow = 0
   loop {
     old_parent = @nodes[child].parent
@@ -186,6 +195,7 @@ inline fn Forest.relabel(edit self, edit round: Round<L>, cell: Cell) {
 
   round.label_counts[label] -= 1
   round.label_counts[label + 1] += 1
+  round.patience += 1
   @leave_field(edit round, cell, label)
 }
 
@@ -245,12 +255,8 @@ simd fn Forest.settle(
   fan = if seekers is :profits { reach.upward } else { reach.downward }
   var round = @new_round(seekers), settled = List<Cell>()
   for root in roots { round.add_strong_root(root, 0) }
-  var patience = turns_per_node * @nodes.size
   while round.highest >= 0 {
-    // A strong root with the label 0 still looks unpaid. Left until last, it can draw in every tree
-    // nearby, and they then move on together, a cell at a time. So in a long search, it goes first.
-    patience -= 1
-    label = if patience < 0 and not round.strong_roots[0].is_empty() { 0 } else { round.highest }
+    label = round.next_label()
     root = round.strong_roots[label].pop_front() else {
       round.highest -= 1
       continue
