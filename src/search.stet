@@ -16,7 +16,7 @@ const scale = 3
 const min_cells_to_guess = 4000
 
 // The guess is narrowed by this many columns, to get inside its own errors.
-const guess_margin = 3
+const guess_margin = 2
 
 // A pit, and the payments that show that no other is worth more. None goes below `paid_above`.
 // Those in `trail` also show that it's the smallest, and any others come in batches from `links`.
