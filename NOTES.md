@@ -1,7 +1,10 @@
 # Notes
 
 ## Open questions about the spec
-None.
+- One case slips past rules 10 and 13: `--map-file` is a link to a result, and that result is itself a
+  link to a missing file. The map is written to the missing file, and the run succeeds, but the map's
+  name then leads to the new result. The simple cure also refuses a map and a result that are separate
+  links to one missing file, which works today. Should both be refused?
 
 ## Rules that must always hold
 1. No wall is steeper than its direction allows, however tall it is, and nothing is undercut.
