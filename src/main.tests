@@ -27,8 +27,10 @@ fn with_tool(scene: fn()) {
 
 const basic = "model.csv --block-size 10 --slopes 45 --out out"
 
-fn depths() -> Text {
-  (read_file("out/depth.asc") else panic("it was saved")).lines()[6..].join(" / ")
+// The rows of a depth map, below its header.
+fn map_rows(path: Str) -> Text {
+  text = read_file(path) else panic("it was saved")
+  (text.cut_text("NODATA_value -9999\n").1 else panic("it has a header")).lines().join(" / ")
 }
 
 test "writes the blocks, the depth map and the total" with scenarios {
@@ -39,7 +41,8 @@ test "writes the blocks, the depth map and the total" with scenarios {
     expect read_file("out/summary.txt") == summary
     expect read_file("out/blocks.csv")
       == "x,y,z,value\n25,15,95,-1\n15,25,95,-1\n25,25,95,-1\n35,25,95,-1\n25,35,95,-1\n25,25,85,6\n"
-    expect depths() == "0 0 0 0 0 / 0 0 10 0 0 / 0 10 20 10 0 / 0 0 10 0 0 / 0 0 0 0 0"
+    expect map_rows("out/depth.asc")
+      == "0 0 0 0 0 / 0 0 10 0 0 / 0 10 20 10 0 / 0 0 10 0 0 / 0 0 0 0 0"
   })
 }
 
@@ -55,9 +58,11 @@ test "lean ore pays only while both blocks can share the overburden" with scenar
 test "each wall takes the limit of the side that it stands on" with scenarios {
   with_tool(() => {
     _ = run_command("model.csv --block-size 10 --slopes N=25,NE=60,S=60,NW=60 --out out")
-    expect depths() == "0 0 10 10 0 / 0 0 10 10 0 / 0 0 20 20 0 / 0 0 0 0 0 / 0 0 0 0 0"
+    expect map_rows("out/depth.asc")
+      == "0 0 10 10 0 / 0 0 10 10 0 / 0 0 20 20 0 / 0 0 0 0 0 / 0 0 0 0 0"
     _ = run_command("model.csv --block-size 10 --slopes W=25,NW=60,E=60,SW=60 --out out")
-    expect depths() == "0 0 0 0 0 / 0 0 0 0 0 / 10 10 20 20 0 / 0 0 0 0 0 / 0 0 0 0 0"
+    expect map_rows("out/depth.asc")
+      == "0 0 0 0 0 / 0 0 0 0 0 / 10 10 20 20 0 / 0 0 0 0 0 / 0 0 0 0 0"
   })
 }
 
@@ -105,7 +110,7 @@ test "each kind of mistake has its message and exit code" with scenarios {
 
 test "an input is never overwritten" with scenarios {
   with_tool(() => {
-    name = each("blocks.csv", "depth.asc", "summary.txt", "pits.csv", "shells.csv")
+    name = each(result_names)
     write_file(name, deposit())
     expect is_refused("{name} --block-size 10 --slopes 45 --out .", 2, "would overwrite an input")
     write_file(name, "x,y\n0,0\n9,0\n0,9\n0,0\n")
@@ -122,7 +127,7 @@ test "a folder's path may end in a dot" with scenarios {
     expect run_command("model.csv {options}")
       == CommandResult { stdout: "blocks to dig: 2\ngreatest depth: 20\ntotal value: 3\n" }
     saved = results()
-    expect saved[..3].all(file => file is not none)
+    expect saved.keys() == ["summary.txt", "depth.asc", "blocks.csv"]
     expect is_refused("out/blocks.csv {options}", 2, "--out: the results would overwrite an input")
     expect results() == saved
   })
@@ -132,10 +137,16 @@ test "two runs into one folder act as if one ran after the other" with scenarios
   with_tool(() => check_concurrent(basic, "{basic} --boundary line.csv --setback 10"))
 }
 
-fn results() -> List<Text?> {
-  ["summary.txt", "depth.asc", "blocks.csv", "pits.csv", "shells.csv"].map(
-    name => read_file("out/{name}")
-  )
+const result_names = ["summary.txt", "depth.asc", "blocks.csv", "pits.csv", "shells.csv"]
+
+// The text of each result that's in out/, by its file's name.
+fn results() -> Map<Text, Text> {
+  var found = Map<Text, Text>()
+  for name in result_names {
+    if read_file("out/{name}") is some(text) { found[name] = text }
+  }
+
+  found
 }
 
 fn check_never_mixed(first: Str, second: Str) {
@@ -147,10 +158,8 @@ fn check_never_mixed(first: Str, second: Str) {
   var exit_code = 0
   simulate(() => { exit_code = run_command(second).exit_code })
   left = results()
-  expect [older, newer].any(
-    whole => [0, 1, 2, 3, 4].all(at => left[at] is none or left[at] == whole[at])
-  )
-  expect left[0] is none or left == older or left == newer
+  expect [older, newer].any(whole => left.all((name, text) => whole.get(name) == text))
+  expect not left.has("summary.txt") or left == older or left == newer
   expect exit_code != 0 or left == newer
 }
 
@@ -445,7 +454,7 @@ test "writes a pit for each factor, which a run without --factors removes" with 
     printed = run_command("{priced} --factors 0.8:1.2:0.1")
     expect printed == printed_pits(6, 20, "20", rows)
     saved = results()
-    [some(summary), _, _, some(pits), some(shells)] = saved else panic("they were saved")
+    (summary, pits, shells) = (saved["summary.txt"], saved["pits.csv"], saved["shells.csv"])
     expect printed.stdout == "{summary}\n{pits}" and summary.lines().size == 3
     expect shells.replace("\n", " ")
       == "x,y,z,value,factor 15,5,15,-10,0.9 25,5,15,-10,1.1 5,15,15,-10,0.9 15,15,15,-10,0.9"
@@ -453,7 +462,9 @@ test "writes a pit for each factor, which a run without --factors removes" with 
         + " 25,15,5,30,1.1 "
 
     expect run_command(priced) == CommandResult { stdout: summary }
-    expect results() == [saved[0], saved[1], saved[2], none, none]
+    var kept = copy saved
+    kept.retain((name, _) => name is not "pits.csv" | "shells.csv")
+    expect results() == kept
   })
 }
 
@@ -532,12 +543,6 @@ test "two runs act as if one ran after the other, with factors too" with scenari
   })
 }
 
-// The rows of a depth map, below its header.
-fn map_rows(path: Str) -> Text {
-  text = read_file(path) else panic("it was saved")
-  (text.cut_text("NODATA_value -9999\n").1 else panic("it has a header")).lines().join(" / ")
-}
-
 test "a chosen factor's map is written, and nothing else changes" with scenarios {
   with_tool(() => {
     write_amounts(buried_row([0, 100, 60, 0]))
@@ -613,7 +618,7 @@ test "the map's options go together, and need one of the run's factors" with sce
       expect is_refused("{oblong} {both}={word}", 2, "--map-factor: \"{word}\" isn't a number")
     }
 
-    expect results().all(file => file is none) and read_file("final.asc") == "an earlier map\n"
+    expect results().is_empty() and read_file("final.asc") == "an earlier map\n"
   })
 }
 
@@ -629,7 +634,7 @@ test "the map never takes the place of an input" with scenarios {
       "--map-file: the map would overwrite",
     )
     expect [read_file("model.csv"), read_file("line.csv")] == inputs
-    expect results().all(file => file is none)
+    expect results().is_empty()
   })
 }
 
@@ -638,7 +643,7 @@ test "the map never takes the place of a result, whether that's there yet or not
     write_oblong_blocks()
     if each(false, true) { expect run_command("{oblong} --factors 2").exit_code == 0 }
     saved = results()
-    for name in ["blocks.csv", "depth.asc", "summary.txt", "pits.csv", "shells.csv"] {
+    for name in result_names {
       for factor in ["0.5", "1"] {
         if (name, factor) == ("depth.asc", "1") { continue }
         for path in ["out/{name}", "./out/../out/{name}"] {
