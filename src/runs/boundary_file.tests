@@ -1,11 +1,10 @@
 // Runs with --boundary and --setback.
 import server/scenarios { CommandResult, run_command, write_file }
-import ./tool { basic, results, with_tool }
+import ./tool { basic, results, with_tool, write_cubes }
 
-// One level of `width` by ten blocks that are each worth 1, planned within a boundary.
-fn plan_within(corners: Str, setback: Int, width: Size = 10) -> CommandResult {
-  rows = List.filled_by(10 * width, at => "{at % width * 10 + 5},{at / width * 10 + 5},5,1\n")
-  write_file("model.csv", "x,y,z,value\n" + rows.join(""))
+// One level of blocks that are each worth 1, planned within a boundary.
+fn plan_within(corners: Str, setback: Int, width: Size = 10, length: Size = 10) -> CommandResult {
+  write_cubes(width, length, 1, (_, _, _) => 1)
   write_file("line.csv", "x,y {corners} ".replace(" ", "\n"))
   run_command("{basic} --boundary line.csv --setback {setback}")
 }
@@ -14,6 +13,13 @@ test "the planner hears if the boundary leaves nothing to dig" with scenarios {
   with_tool(() => {
     expect run_command("{basic} --boundary line.csv --setback 21").stderr
       == "pit: note: no block is inside the boundary and clear of the setback\n"
+  })
+}
+
+test "the only line may have a slanted side, and repeat its last corner" with scenarios {
+  with_tool(() => {
+    expect plan_within("0,0 80,0 0,80 0,0 0,0", 5, width: 8, length: 8)
+      == CommandResult { stdout: "blocks to dig: 10\ngreatest depth: 10\ntotal value: 10\n" }
   })
 }
 
@@ -30,6 +36,15 @@ test "a hole has a setback, and nothing joins it to its parcel" with scenarios {
   with_tool(() => {
     expect plan_within("0,0 100,0 100,100 0,100 0,0 40,40 60,40 60,60 40,60 40,40", 10)
       == CommandResult { stdout: "blocks to dig: 48\ngreatest depth: 10\ntotal value: 48\n" }
+  })
+}
+
+test "a line that crosses itself is refused" with scenarios {
+  with_tool(() => {
+    expect plan_within("0,0 80,80 80,0 0,80 0,0", 0, width: 8, length: 8) == CommandResult {
+      exit_code: 1,
+      stderr: "pit: line.csv: the side (0, 0) to (80, 80) crosses the side (80, 0) to (0, 80)\n",
+    }
   })
 }
 

@@ -1,7 +1,7 @@
 // The map that --map-factor and --map-file ask for.
-import server/scenarios { read_file, run_command, write_file }
+import server/scenarios { CommandResult, read_file, run_command, write_file }
 import ./tool {
-  buried_row, is_refused, map_rows, priced, printed_pits, result_names, results, with_tool,
+  buried_row, is_refused, map_rows, priced, printed_pits, result_names, results, upright, with_tool,
   write_amounts,
 }
 
@@ -116,6 +116,21 @@ test "the map never takes the place of a result, whether that's there yet or not
     }
 
     expect results() == saved
+  })
+}
+
+test "a map that's refused leaves the model as it was, and no result" with scenarios {
+  with_tool(() => {
+    write_amounts("5,5,15,9,0,1\n5,5,5,3,0,2\n")
+    model = read_file("model.csv")
+    (path, message) = each(
+      ("./model.csv", "overwrite an input file"),
+      ("out/depth.asc", "take the place of one of the five results"),
+    )
+
+    expect run_command("{upright} --factors 0.5 --map-factor 0.5 --map-file {path}")
+      == CommandResult { exit_code: 2, stderr: "pit: --map-file: the map would {message}\n" }
+    expect read_file("model.csv") == model and results().is_empty()
   })
 }
 

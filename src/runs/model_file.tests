@@ -12,6 +12,25 @@ test "a spreadsheet's export is read, and the planner hears of rounding" with sc
   })
 }
 
+test "the columns may be in any order, and a center may be a little off the grid" with scenarios {
+  with_tool(() => {
+    rows = "-1.00005,15,\"cap, weathered\",5,5\r\n\"3.00015\",5.09,ore,5,5\r\n"
+    write_file("model.csv", "\u{feff}NPV,Z,note,Y,X\r\n{rows}")
+    expect run_command("model.csv --block-size 10 --slopes 90 --value-column npv --out out")
+      == CommandResult {
+        stdout: "blocks to dig: 2\ngreatest depth: 20\ntotal value: 2.0002\n",
+        stderr: "pit: note: values rounded to four decimal places: 2\n",
+      }
+  })
+}
+
+test "a block that's listed twice is refused" with scenarios {
+  with_tool(() => {
+    write_file("model.csv", "x,y,z,value\n5,5,5,1\n15,5,5,1\n5,5,5,2\n")
+    expect is_refused(basic, 1, "pit: model.csv: the block at 5, 5, 5 is listed twice\n")
+  })
+}
+
 test "a model may skip some places along an axis" with scenarios {
   with_tool(() => {
     write_file("model.csv", "x,y,z,value\n5,5,5,5\n15,5,5,-1\n35,5,5,7\n")

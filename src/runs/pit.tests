@@ -1,6 +1,6 @@
 // The pit of a plain run, and what's written about it.
 import server/scenarios { CommandResult, read_file, run_command, write_file }
-import ./tool { basic, map_rows, with_tool }
+import ./tool { basic, map_rows, with_tool, write_cubes }
 
 test "writes the blocks, the depth map and the total" with scenarios {
   with_tool(() => {
@@ -24,6 +24,14 @@ test "lean ore pays only while both blocks can share the overburden" with scenar
   })
 }
 
+test "ore that only breaks even is left, apart from the ore that pays" with scenarios {
+  with_tool(() => {
+    write_cubes(8, 3, 2, (x, y, z) => if (y, z) == (1, 0) and x is 1 | 2 | 6 { 5 } else { -1 })
+    expect run_command(basic)
+      == CommandResult { stdout: "blocks to dig: 10\ngreatest depth: 20\ntotal value: 2\n" }
+  })
+}
+
 test "each wall takes the limit of the side that it stands on" with scenarios {
   with_tool(() => {
     _ = run_command("model.csv --block-size 10 --slopes N=25,NE=60,S=60,NW=60 --out out")
@@ -32,6 +40,14 @@ test "each wall takes the limit of the side that it stands on" with scenarios {
     _ = run_command("model.csv --block-size 10 --slopes W=25,NW=60,E=60,SW=60 --out out")
     expect map_rows("out/depth.asc")
       == "0 0 0 0 0 / 0 0 0 0 0 / 10 10 20 20 0 / 0 0 0 0 0 / 0 0 0 0 0"
+  })
+}
+
+test "a direction may be a compass point or an azimuth" with scenarios {
+  with_tool(() => {
+    write_cubes(7, 7, 3, (x, y, z) => if (x, y, z) == (3, 2, 0) { 200 } else { -1 - y })
+    expect run_command("model.csv --block-size 10 --slopes N=30,90=45,S=60,W=50 --out out")
+      == CommandResult { stdout: "blocks to dig: 18\ngreatest depth: 30\ntotal value: 137\n" }
   })
 }
 

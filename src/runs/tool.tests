@@ -32,6 +32,21 @@ pub fn with_tool(scene: fn()) {
 
 pub const basic = "model.csv --block-size 10 --slopes 45 --out out"
 
+// Writes a model of 10 m cubes that starts at the origin. `value` takes a block's place along each
+// axis, so its z counts up from the lowest level.
+pub fn write_cubes(width: Size, length: Size, levels: Size, value: fn(Int, Int, Int) -> Int) {
+  var text = "x,y,z,value\n"
+  for z in 0..levels {
+    for y in 0..length {
+      for x in 0..width {
+        text.add("{10 * x + 5},{10 * y + 5},{10 * z + 5},{value(x, y, z)}\n")
+      }
+    }
+  }
+
+  write_file("model.csv", text)
+}
+
 pub fn is_refused(arguments: Str, exit_code: u8, message: Str) -> Bool {
   result = run_command(arguments)
   result.exit_code == exit_code and result.stdout == "" and result.stderr.contains(message)
