@@ -1,12 +1,10 @@
-import ./cone { BlockSize }
-import ./model { Reader }
+import ./samples { amounts_of }
 
 // One column of blocks from the top down, each as its revenue, processing and mining.
 fn column_of(blocks: Str) -> Economics {
-  var reader = Reader.of(BlockSize { x: 1.0, y: 1.0, z: 1.0 }, :amount, ["r", "p", "m"])
-  reader.add_line("x,y,z,r,p,m")
-  for level, cells in blocks.words().list() { reader.add_line("0,0,{-level},{cells}") }
-  Economics.of(reader.finish_all())
+  var rows = ""
+  for level, cells in blocks.words().list() { rows.add(" 0,0,{-level},{cells}") }
+  amounts_of(rows, has_tonnes: false)
 }
 
 test "there have to be three different names" {

@@ -1,12 +1,9 @@
 import decimal
 import random
 import sim
+import ./samples { cube, in_lines, model_of }
 
-fn read_rows(rows: Str) -> Model {
-  var reader = Reader(BlockSize { x: 10.0, y: 20.0, z: 5.0 }, "value")
-  for line in "x,y,z,value\n{rows}".lines() { reader.add_line(line) }
-  reader.finish()
-}
+fn read_rows(rows: Str) -> Model { model_of(BlockSize { x: 10.0, y: 20.0, z: 5.0 }, rows) }
 
 fn complaint(rows: Str) -> Text {
   _ = read_rows(rows) catch e { return e.message }
@@ -138,17 +135,12 @@ test "pieces that are cut anywhere read as the lines do" (cuts: List<u8>) {
 
   text.add(sim.one_of(["", ending]))
   size = BlockSize { x: 10.0, y: 20.0, z: 5.0 }
-  by_lines = outcome(() => {
-    var reader = Reader(size, "value", air)
-    for line in text.lines() { reader.add_line(line) }
-    reader.finish()
-  })
-
+  by_lines = outcome(() => in_lines(Reader(size, "value", air), text).finish())
   expect outcome(() => in_pieces(Reader(size, "value", air), text, cuts).finish()) == by_lines
 }
 
 test "profits that only overflow across pieces are refused at their line" {
-  var reader = Reader(BlockSize { x: 1.0, y: 1.0, z: 1.0 }, "value")
+  var reader = Reader(cube, "value")
   reader.add_piece(Piece(copy "x,y,z,value\n0,0,0,3e14\n0,0,1,1".bytes, none))
   reader.add_piece(Piece(copy "\n0,0,2,1\n0,0,3,1\n0,0,4,1".bytes, reader.layout()))
   expect reader.add_piece(Piece(copy "\n0,0,5,2e14\n".bytes, reader.layout())) fails BadInput {
@@ -157,15 +149,14 @@ test "profits that only overflow across pieces are refused at their line" {
 }
 
 test "air that comes before the first block is parsed with its piece, and doesn't place the grid" {
-  size = BlockSize { x: 1.0, y: 1.0, z: 1.0 }
-  var reader = Reader(size, "value", Air { column: "value", mark: "" })
+  var reader = Reader(cube, "value", Air { column: "value", mark: "" })
   reader.add_piece(Piece(copy "x,y,z,value\n0,0,9,".bytes, none))
   piece = Piece(copy "\n0,0,8,\n0,0,7,\n0,0,6,".bytes, reader.layout())
   expect piece.rows is not none
   reader.add_piece(piece)
   reader.add_piece(Piece(copy "\n0.5,0,5,3\n".bytes, reader.layout()))
   model = reader.finish()
-  expect model.grid == Grid { x: -0.5, y: -1.0, z: 5.0, size }
+  expect model.grid == Grid { x: -0.5, y: -1.0, z: 5.0, size: cube }
   expect model.blocks(4) == [30_000] and model.air_rows == 4
 }
 
@@ -253,8 +244,7 @@ test "one place is enough, and places that are a side apart needn't have neighbo
 }
 
 fn amounts_reader() -> Reader {
-  size = BlockSize { x: 1.0, y: 1.0, z: 1.0 }
-  Reader.of(size, :amount, ["a", "b"], Air { column: "rock", mark: "air" })
+  Reader.of(cube, :amount, ["a", "b"], Air { column: "rock", mark: "air" })
 }
 
 // Reads a block at the origin and then more rows, which can be parsed with their piece or as lines.
@@ -302,11 +292,6 @@ test "amounts in pieces that are cut anywhere read as the lines do" (cuts: List<
     text.add("\n{b},{at / 9},{at / 3 % 3},ore,{at % 3},{a}")
   }
 
-  by_lines = outcome(() => {
-    var reader = amounts_reader()
-    for line in text.lines() { reader.add_line(line) }
-    reader.finish_all()[layer]
-  })
-
+  by_lines = outcome(() => in_lines(amounts_reader(), text).finish_all()[layer])
   expect outcome(() => in_pieces(amounts_reader(), text, cuts).finish_all()[layer]) == by_lines
 }

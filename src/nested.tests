@@ -1,16 +1,9 @@
 import random
-import ./cone { BlockSize }
-import ./model { Reader }
+import ./samples { amounts_of }
 import ./slopes
 
-fn read_blocks(rows: Str) -> Economics {
-  var reader = Reader.of(BlockSize { x: 1.0, y: 1.0, z: 1.0 }, :amount, ["r", "p", "m", "t"])
-  for line in "x,y,z,r,p,m,t {rows}".words() { reader.add_line(line) }
-  Economics.of(reader.finish_all())
-}
-
 fn upright_pits(rows: Str, list: Str) -> Pits {
-  (amounts, walls) = (read_blocks(rows), slopes.parse("90"))
+  (amounts, walls) = (amounts_of(rows, has_tonnes: true), slopes.parse("90"))
   is_clear = amounts.revenue.grounds.map(_ => true)
   deposit = amounts.priced(1)
   make(amounts, factors.parse(list), walls, is_clear, deposit, plan.make(deposit, walls, is_clear))
@@ -54,7 +47,7 @@ test "each factor's pit is the plain one, and contains those before it" (seed: u
     }
   }
 
-  amounts = read_blocks(rows)
+  amounts = amounts_of(rows, has_tonnes: true)
   walls = slopes.parse("N={rng.between(30, 80)},SE={rng.between(30, 80)}")
   is_clear = amounts.revenue.grounds.map(_ => rng.chance(0.9))
   base = plan.make(amounts.priced(1), walls, is_clear)

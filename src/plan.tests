@@ -1,21 +1,20 @@
 import random
 import ./cone { BlockSize }
-import ./model { Reader }
+import ./samples { cube, model_of }
 import ./slopes
 
 // Takes a section from west to east, with a line for each level and "." where there's no block.
 // Returns the blocks dug in each column. The walls to the north and the south may be nearly
 // vertical.
 fn dug_in(section: Str, protected: [Int] = []) -> List<Int> {
-  var reader = Reader(BlockSize { x: 1.0, y: 100.0, z: 1.0 }, "value")
-  reader.add_line("x,y,z,value")
+  var rows = ""
   for level, line in section.lines() {
     for x, word in line.words().list() {
-      if word != "." { reader.add_line("{x},0,{-level},{word}") }
+      if word != "." { rows.add(" {x},0,{-level},{word}") }
     }
   }
 
-  deposit = reader.finish()
+  deposit = model_of(BlockSize { x: 1.0, y: 100.0, z: 1.0 }, rows)
   width = deposit.extent.width
   is_clear = List.filled_by(deposit.columns.size, at => not protected.has(at % width - 1))
   copy make(deposit, slopes.parse("45"), is_clear).dug[width + 1..2 * width - 1]
@@ -53,9 +52,7 @@ test "rock that the model doesn't describe isn't dug, and holds up what's under 
 test "a hillside isn't undercut, even where it's further out than the next column" {
   // Two columns north of the ore, the ground is two levels higher, and it goes on to the east. Due
   // northeast of the ore, it's seen at 35.3 degrees.
-  var reader = Reader(BlockSize { x: 1.0, y: 1.0, z: 1.0 }, "value")
-  for line in "x,y,z,value 0,0,0,9 0,1,0,-1 0,2,2,-1".words() { reader.add_line(line) }
-  deposit = reader.finish()
+  deposit = model_of(cube, "0,0,0,9 0,1,0,-1 0,2,2,-1")
   (limit, is_dug) = each((30, false), (36, true))
   walls = slopes.parse("N=60,NE={limit},E=60")
   expect make(deposit, walls, deposit.grounds.map(_ => true)).dug.sum() == Int(is_dug)
@@ -70,15 +67,14 @@ test "ore is dug just if no rock outside the model is seen above the limit" (see
 
   // It's all ore, so the pit is as deep as its walls allow.
   heights = List.filled_by(length, _ => List.filled_by(width, _ => rng.between(3, 6)))
-  var reader = Reader(size, "value")
-  reader.add_line("x,y,z,value")
+  var rows = ""
   for y, row in heights {
     for x, height in row {
-      for z in 0..height { reader.add_line("{F64(x) * size.x},{F64(y) * size.y},{z},1") }
+      for z in 0..height { rows.add(" {F64(x) * size.x},{F64(y) * size.y},{z},1") }
     }
   }
 
-  deposit = reader.finish()
+  deposit = model_of(size, rows)
   dug = make(deposit, walls, deposit.grounds.map(_ => true)).dug
   var room = deposit.columns.map(column => Size(column.size))
 
@@ -108,15 +104,14 @@ test "ore is dug just if no rock outside the model is seen above the limit" (see
 test "a wall that's in the air can hold back ore under a cliff" {
   // The cliff's top is seen at 53 degrees, due north. It's in the cone of some air to the
   // northeast.
-  var reader = Reader(BlockSize { x: 1.0, y: 1.0, z: 1.0 }, "value")
-  reader.add_line("x,y,z,value")
+  var rows = ""
   for y in -5..=5 {
     for x in -10..=10 {
-      reader.add_line("{x},{y},{if (x, y) == (0, 3) { 4 } else { 0 }},{Int((x, y) == (0, 0))}")
+      rows.add(" {x},{y},{if (x, y) == (0, 3) { 4 } else { 0 }},{Int((x, y) == (0, 0))}")
     }
   }
 
-  deposit = reader.finish()
+  deposit = model_of(cube, rows)
   is_clear = deposit.grounds.map(ground => ground > 0)
   (walls, is_dug) = each(("60", true), ("N=60,NE=30,E=60,W=60,NW=30", false))
   expect make(deposit, slopes.parse(walls), is_clear).dug.sum() == Int(is_dug)

@@ -1,12 +1,10 @@
 import ./cone { BlockSize }
-import ./model { Reader }
+import ./samples { model_of }
 
 // Two columns in the south row, of which the east one is lower, and one in the north row.
 fn sample(size_y: F64) -> Model {
-  var reader = Reader(BlockSize { x: 0.1, y: size_y, z: 2.5 }, "value")
-  rows = "x,y,z,value 0.3,0,0,100 0.2,0,2.5,-1.25 0.2,0,0,7 0.2,{size_y},2.5,-3"
-  for line in rows.words() { reader.add_line(line) }
-  reader.finish()
+  rows = "0.3,0,0,100 0.2,0,2.5,-1.25 0.2,0,0,7 0.2,{size_y},2.5,-3"
+  model_of(BlockSize { x: 0.1, y: size_y, z: 2.5 }, rows)
 }
 
 fn sample_plan() -> Plan {

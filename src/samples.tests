@@ -1,14 +1,37 @@
-// Sites for the tests of several modules, and slow, obvious answers about them.
+// Models and sites for the tests of several modules, and slow, obvious answers about them.
 import random
 import ./cone { BlockSize, Cone, Extent }
+import ./economics { Economics }
+import ./model { Model, Reader }
 import ./site { Site }
 import ./slopes
+
+pub const cube = BlockSize { x: 1.0, y: 1.0, z: 1.0 }
+
+// Gives a reader a whole file, a line at a time.
+pub fn in_lines(take start: Reader, text: Str) -> Reader {
+  var reader = start
+  for line in text.lines() { reader.add_line(line) }
+  reader
+}
+
+// Each row is a block's x, y, z and value. Spaces or line feeds go between rows.
+pub fn model_of(size: BlockSize, rows: Str) -> Model {
+  in_lines(Reader(size, "value"), "x,y,z,value {rows}".replace(" ", "\n")).finish()
+}
+
+// The same for cubes that have a revenue, a processing cost, a mining cost and perhaps tonnes.
+pub fn amounts_of(rows: Str, has_tonnes: Bool) -> Economics {
+  names: List<Text> = if has_tonnes { ["r", "p", "m", "t"] } else { ["r", "p", "m"] }
+  text = "x,y,z,{names.join(",")} {rows}".replace(" ", "\n")
+  Economics.of(in_lines(Reader.of(cube, :amount, names), text).finish_all())
+}
 
 // A single row of cubes with walls of 45 degrees.
 pub fn section(take columns: List<List<Int>>) -> Site {
   levels = columns.map(column => column.size).max() else 0
   extent = Extent { width: columns.size, length: 1, levels }
-  cone = Cone(slopes.parse("45"), BlockSize { x: 1.0, y: 1.0, z: 1.0 }, extent)
+  cone = Cone(slopes.parse("45"), cube, extent)
   Site { cone, limits: columns.map(column => Size(column.size)), columns: Frozen.of(columns) }
 }
 
