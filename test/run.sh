@@ -1,5 +1,6 @@
 #!/bin/sh
 # Tests the output and exit codes of the built program, $PROGRAM. It runs in an empty folder.
+# test/paths.py has the cases with links, and the places where a map may go.
 set -eu
 
 printf 'x,y,z,value\n0,0,10,-1\n0,0,0,3.5\n' > model.csv
@@ -13,16 +14,6 @@ code=0
 "$PROGRAM" results/blocks.csv --block-size 10 --slopes 45 --out results 2> errors || code=$?
 [ "$code" = 2 ]
 diff model.csv results/blocks.csv
-
-# Nor can an input that's linked to one of them.
-for flag in -s -P; do
-  rm -f linked.csv
-  ln "$flag" results/blocks.csv linked.csv
-  code=0
-  "$PROGRAM" linked.csv --block-size 10 --slopes 45 --out results 2> errors || code=$?
-  [ "$code" = 2 ]
-  diff model.csv linked.csv
-done
 
 # A file that's read on several cores gives what a pipe does, and its mistakes have the right line.
 awk 'BEGIN { print "x,y,z,value"; for (n = 0; n < 90000; n++)
@@ -48,60 +39,5 @@ code=0
 with_air damaged.csv 2> errors || code=$?
 [ "$code" = 1 ]
 grep -q 'line 272427: value is' errors
-
-# A chosen factor's map goes where it's told to, by a link or in folders that have to be made.
-printf 'x,y,z,rev,mill,mine\n0,0,10,9,0,1\n0,0,0,3,0,2\n' > amounts.csv
-cp amounts.csv amounts.kept
-map_to() {
-  code=0
-  "$PROGRAM" amounts.csv --block-size 10 --slopes 90 --economics rev,mill,mine --factors 0.5 \
-    --out staged --map-factor "$1" --map-file "$2" > printed 2> errors || code=$?
-}
-ln -s elsewhere.asc latest.asc
-for path in staged/../a.asc maps/2027/a.asc "$PWD/full path/a,b" staged/maps/depth.asc latest.asc; do
-  map_to 0.5 "$path"
-  [ "$code" = 0 ]
-  [ ! -s errors ]
-  [ "$(tail -n 1 "$path")" = 10 ]
-done
-[ -L latest.asc ]
-
-# But no link takes it to an input, or to a result, even one that isn't there yet.
-ln -s amounts.csv soft.asc
-ln amounts.csv hard.asc
-ln -s staged/pits.csv first.asc
-ln -s first.asc second.asc
-ln -s staged folder
-for path in soft.asc hard.asc first.asc second.asc folder/depth.asc staged/summary.txt/a.asc; do
-  rm -r staged
-  map_to 0.5 "$path"
-  [ "$code" = 2 ]
-  [ -z "$(ls -A staged)" ]
-  diff amounts.kept amounts.csv
-done
-
-# A link that's named depth.asc is removed by the run, so what it leads to isn't that result.
-ln -s base.asc staged/depth.asc
-echo old > staged/base.asc
-map_to 1 staged/base.asc
-[ "$code" = 2 ]
-
-# An input is read wherever it leads, even from inside the results' folder.
-mkdir data job gis
-cp model.csv data/model.csv
-ln -s ../data/model.csv job/model.csv
-ln -s ../data job/data
-for path in model.csv data/model.csv; do
-  (cd job && "$PROGRAM" "$path" --block-size 10 --slopes 90 --out . > ../printed)
-  diff model.csv job/blocks.csv
-done
-
-# A result that's a link out of the folder is replaced, and what it led to is left alone.
-echo old > gis/d.asc
-ln -sf ../gis/d.asc results/depth.asc
-"$PROGRAM" model.csv --block-size 10 --slopes 90 --out results > printed
-[ ! -L results/depth.asc ]
-diff job/depth.asc results/depth.asc
-[ "$(cat gis/d.asc)" = old ]
 
 "$PROGRAM" --help | grep -q usage
