@@ -1,7 +1,8 @@
-"""Writes the load that TICKET.md describes: python3 bench/make_load.py FOLDER [DEPOSIT ...]
+"""Writes the large models that README.md gives times for: python3 bench/make_load.py FOLDER [DEPOSIT ...]
 
-Each deposit is about five million 10 m blocks under hilly ground, in FOLDER/DEPOSIT.csv, and the
-property is FOLDER/property.csv. The exports list their blocks in different orders.
+The deposits are a massive ore body, a thin and deep seam, a dozen pods, and a lean seam. Each is about
+five million 10 m blocks under hilly ground, in FOLDER/DEPOSIT.csv, and the property is
+FOLDER/property.csv. The exports list their blocks in different orders.
 """
 import math
 import multiprocessing
@@ -29,7 +30,7 @@ def seam(i, j, k):
     return 4.0 if abs(k - middle) < 1.5 else 0
 
 
-# This isn't in the ticket. It barely pays, so money has to travel far.
+# This seam barely pays, so money has to travel far.
 def lean(i, j, k):
     middle = 33 - 0.085 * i - 0.02 * j + 1.5 * math.sin(j / 40)
     along = ((i - 150) / 140) ** 4 + ((j - 145) / 118) ** 4

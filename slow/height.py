@@ -1,40 +1,34 @@
 #!/usr/bin/env python3
-"""Times the built program, $PROGRAM, on models of about the same size and different heights. Times are
-the processor's, so other work on the machine doesn't count. It needs `stet build`'s program, and runs
-in an empty folder.
+"""Times the built program, $PROGRAM, on models of about the same size and different heights. It needs
+`stet build`'s program, and runs in an empty folder.
 """
 import math
-import os
-import resource
-import subprocess
+
+import timing
 
 
-def run(columns, limit=60):
-    """Takes each column's x, y, lowest level and values from there up. Returns the numbers that are
-    printed, the seconds that it took and its memory."""
+def plan(columns, limit=60):
+    """Takes each column's x, y, lowest level and values from there up."""
     with open("model.csv", "w") as model:
         model.write("x,y,z,value\n")
         for i, j, base, values in columns:
             model.writelines([f"{10 * i},{10 * j},{5 * k},{value}\n" for k, value in enumerate(values, base)])
 
-    child = subprocess.Popen(
-        [os.environ["PROGRAM"], "model.csv", "--block-size", "10,10,5", "--slopes", "45", "--out", "results"],
-        stdout=subprocess.PIPE, preexec_fn=lambda: resource.setrlimit(resource.RLIMIT_CPU, (limit, limit)))
-    _, status, usage = os.wait4(child.pid, 0)
-    assert status == 0, f"it failed, or took over {limit} s"
-    return [int(line.split()[-1]) for line in child.stdout], usage.ru_utime + usage.ru_stime, usage.ru_maxrss
+    return timing.run("model.csv", "--block-size", "10,10,5", "--slopes", "45", limit=limit)
 
 
 def check(model, *heights):
     """The pit stays the same, and time and memory grow no faster than the height, to within a half
     for memory and twice for time."""
-    pit, seconds, memory = run(model(heights[0]))
+    first = plan(model(heights[0]))
+    pit = [first.blocks, first.depth, first.value]
     for height in heights[1:]:
         growth = height / heights[0]
-        found = run(model(height), math.ceil(2 * growth * seconds))
-        print(f"{model.__name__} of {height}: {found[1]:.1f} s and {found[2] // 1024} MB,",
-              f"for {seconds:.1f} s and {memory // 1024} MB at {heights[0]}")
-        assert found[0] == pit and found[2] < 1.5 * growth * memory
+        found = plan(model(height), math.ceil(2 * growth * first.seconds))
+        print(f"{model.__name__} of {height}: {found.seconds:.1f} s and {found.megabytes:.0f} MB,",
+              f"for {first.seconds:.1f} s and {first.megabytes:.0f} MB at {heights[0]}")
+        assert [found.blocks, found.depth, found.value] == pit
+        assert found.megabytes < 1.5 * growth * first.megabytes
     return pit
 
 
