@@ -5,6 +5,7 @@ import ./cone { BlockSize, Length }
 import ./economics
 import ./factors { Factor, Factors }
 import ./failure { Failure }
+import ./loading { Valuation }
 import ./model { Air }
 import ./slopes { Slopes }
 
@@ -109,9 +110,6 @@ fn parse_map_factor(text: Str, prices: Factors) -> Factor {
 
   factor
 }
-
-// Where the blocks' values come from. Amounts are priced at factors up to `highest`.
-pub type Valuation = profits(column: Text) | amounts(columns: List<Text>, highest: Factor)
 
 fn parse_valuation(options: Options, prices: Factors?) -> Valuation {
   text = options.economics else return :profits(options.value_column else "value")

@@ -1,17 +1,14 @@
 // The command: it reads the options and the input files, and saves the results.
 import cli
-import cores
 import file_details
 import io
 import system
 import ./boundary { Boundary }
-import ./command_line { Options, Request, Valuation }
-import ./cone { BlockSize }
-import ./economics { Economics }
+import ./command_line { Options, Request }
 import ./factors { Factor }
 import ./failure { Failure }
-import ./input { BadInput }
-import ./model { Air, Model, Piece }
+import ./loading
+import ./model { Air, Model }
 import ./nested { Pits }
 import ./plan { Plan }
 import ./report
@@ -23,98 +20,6 @@ claim never uses save except [run]
 
 // Every pit is planned through one of these two, and `run` has its claims about both.
 claim never uses plan.make except [plan_base, nested.make]
-
-// A piece this large, and the positions of its cells, stay in a core's cache.
-const piece_size = 256 * 1024
-
-// While there has only been air, this many pieces are read at a time. Those that come after the
-// first block, in its round, are left to be read a line at a time.
-const air_round = 8
-
-// Reads the header, and then as much as it can on all cores.
-fn read_pieces(path: Path, take start: model.Reader) -> model.Reader {
-  var reader = start
-  file: io.File? = if io.stat(path)?.kind == :file { io.open(path) } else { none }
-  var input = if file is some(opened) { opened.reader() } else { io.reader(path) }
-  while reader.layout() is none and input.next() is some(bytes) {
-    reader.add_piece(Piece(bytes, none))
-  }
-
-  while file is some(opened)
-      and input.size() is some(size)
-      and size - input.position() >= piece_size {
-    layout = reader.layout()
-    left = (size - input.position()) / piece_size
-    count = if layout?.grid is none { min(left, air_round) } else { left }
-    starts = List.filled_by(count, n => input.position() + n * piece_size)
-    reader = cores.fold(
-      starts,
-      :in_order,
-      reader,
-      at => Piece(opened.read_exact(at, piece_size) else fail opened.error(:busy), layout),
-      (edit total, take piece) => total.add_piece(piece),
-    )
-
-    _ = input.seek(input.position() + starts.size * piece_size)
-  }
-
-  while input.next() is some(bytes) { reader.add_piece(Piece(bytes, reader.layout())) }
-  reader
-}
-
-// Returns the model at the base price, and any amounts that its values were worked out from.
-fn read_values(
-  path: Path,
-  size: BlockSize,
-  valuation: Valuation,
-  air: Air?,
-) -> (Model, Economics?) {
-  match valuation {
-    :profits(column) => (read_pieces(path, model.Reader(size, column, air)).finish(), none)
-    :amounts(columns, highest) => {
-      layers = read_pieces(path, model.Reader.of(size, :amount, columns, air)).finish_all()
-      amounts = Economics.of(layers)
-      amounts.check_profits(highest)
-      (amounts.priced(1), amounts)
-    }
-  }
-}
-
-fn read_model(
-  file: cli.File,
-  size: BlockSize,
-  valuation: Valuation,
-  air: Air?,
-) -> (Model, Economics?) {
-  claim if succeeds { result.0.fits_block_size() }
-  claim if succeeds and result.1 is some(amounts) {
-    amounts.revenue.fits_block_size() and identical(result.0, amounts.priced(1))
-  }
-
-  {
-    (deposit, amounts) = read_values(file.path(), size, valuation, air)
-    deposit.check_block_size()
-    (deposit, amounts)
-  } catch e {
-    match e {
-      BadInput(mistake) => fail Failure.bad_input("{file.text()}: {mistake.message}")
-      io.Error(reason) => fail Failure.bad_input(reason.unquoted())
-    }
-  }
-}
-
-fn read_boundary(file: cli.File) -> Boundary {
-  var reader = boundary.Reader()
-  {
-    io.reader(file.path()).each_line(line => reader.add_line(line))
-    reader.finish()
-  } catch e {
-    match e {
-      BadInput(mistake) => fail Failure.bad_input("{file.text()}: {mistake.message}")
-      io.Error(reason) => fail Failure.bad_input(reason.unquoted())
-    }
-  }
-}
 
 // Where the results go. `folder` ends in a slash, so locking it never makes a file.
 data Outputs { folder: Path, summary: Path, depths: Path, blocks: Path, pits: Path, shells: Path }
@@ -404,8 +309,13 @@ fn run(options: Options) {
   }
 
   Request { size, limits, air, prices, map_factor, valuation } = options.parse()
-  property: Boundary? = if options.boundary is some(file) { read_boundary(file) } else { none }
-  (deposit, amounts) = read_model(options.model, size, valuation, air)
+  property: Boundary? = if options.boundary is some(file) {
+    loading.read_boundary(file)
+  } else {
+    none
+  }
+
+  (deposit, amounts) = loading.read_model(options.model, size, valuation, air)
   outputs = prepare_folder(options)
   map_path = if options.map_file is some(file) and map_factor is some(factor) {
     prepare_map(options, outputs, file, factor)
@@ -424,7 +334,7 @@ fn run(options: Options) {
   var by_factor: report.NestedFiles? = none, map: ChosenMap? = none
   if amounts is some(known) and prices is some(list) {
     pits = nested.make(known, list, limits, is_clear, deposit, base) catch e {
-      fail Failure.bad_input("{options.model.text()}: {e.message}")
+      fail failure.in_file(options.model, e)
     }
 
     by_factor = report.nested_files(deposit, pits)
