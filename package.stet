@@ -5,6 +5,6 @@ limits src/main.stet
   // An input or an old result may be a link that leads out of --out, to anywhere.
   may read anything
   may edit $--out, $--map-file
-  only src/main may use files except files.read
-  only src/main, src/loading may use files.read
-  only src/main may use src/loading.stet
+  only src/saving may use files except files.read
+  only src/loading, src/saving may use files.read
+  only src/main may use src/loading.stet, src/saving.stet
