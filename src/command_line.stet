@@ -49,6 +49,14 @@ pub Options is cli.Cli {
   out as "--out FOLDER"
 }
 
+// The files that a run reads.
+pub fn Options.inputs(self) -> List<cli.File> {
+  claim result.has(@model)
+  claim if @boundary is some(file) { result.has(file) }
+
+  if @boundary is some(file) { [@model, file] } else { [@model] }
+}
+
 // The options that are given as text, once they're parsed.
 pub data Request {
   size: BlockSize,

@@ -11,7 +11,7 @@ import ./model { Air, Model }
 import ./nested { Pits }
 import ./plan { Plan }
 import ./report
-import ./saving { ChosenMap, is_other_file, save }
+import ./saving { ChosenMap, save, spares }
 import ./slopes { Slopes }
 
 // Only `save` changes a file, and only `run` calls it.
@@ -60,17 +60,14 @@ fn draw_map(deposit: Model, pits: Pits, factor: Factor?, path: Path?) -> ChosenM
 
 fn run(options: Options) {
   // An input is never removed or overwritten.
-  claim before save(outputs, _, _, _) {
-    outputs.spare(options.model) and if options.boundary is some(file) { outputs.spare(file) }
-  }
+  claim before save(outputs, _, _, _) { outputs.spare(options.inputs()) }
 
   // The map only goes where it was asked for, and never over an input or a result.
   claim before save(outputs, _, _, map) {
     if map is some(chosen) {
       chosen.path == options.map_file?.path()
         and outputs.avoid(chosen.path)
-        and is_other_file(chosen.path, options.model)
-        and if options.boundary is some(file) { is_other_file(chosen.path, file) }
+        and spares(chosen.path, options.inputs())
     }
   }
 
@@ -155,9 +152,9 @@ fn run(options: Options) {
   }
 
   (deposit, amounts) = loading.read_model(options.model, size, valuation, air)
-  outputs = saving.prepare_folder(options)
+  outputs = saving.prepare_folder(options.out, options.inputs())
   map_path = if options.map_file is some(file) and map_factor is some(factor) {
-    saving.prepare_map(options, outputs, file, factor)
+    saving.prepare_map(outputs, file, factor, options.inputs())
   } else {
     none
   }

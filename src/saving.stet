@@ -2,125 +2,108 @@
 import cli
 import file_details
 import io
-import ./command_line { Options }
+import system { Setting }
 import ./factors { Factor }
 import ./failure { Failure }
 import ./report
 
-// Where the results go. `folder` ends in a slash, so locking it never makes a file.
-pub type Outputs {
-  folder: Path,
-  summary: Path,
-  depths: Path,
-  blocks: Path,
-  pits: Path,
-  shells: Path,
+// The five results.
+table Output | file_name: Setting | needs_factors: Bool {
+  summary    | "summary.txt"      | false
+  depths     | "depth.asc"        | false
+  blocks     | "blocks.csv"       | false
+  pits       | "pits.csv"         | true
+  shells     | "shells.csv"       | true
 }
+
+// Where the results go. `folder` ends in a slash, so locking it never makes a file.
+pub type Outputs { folder: Path, paths: List<Path> } where paths.size == Output.all.size
+
+fn Outputs.path(self, output: Output) -> Path { @paths[Int(output)] }
 
 // The chosen factor's depth map, and where it goes.
 pub data ChosenMap { path: Path, depths: List<u8> }
 
-spec fn Outputs.has(self, path: Path) -> Bool {
-  path == @summary or path == @depths or path == @blocks or path == @pits or path == @shells
+// Whether the system has said that this path isn't any of the inputs, under any name.
+pub spec fn spares(path: Path, inputs: [cli.File]) -> Bool {
+  every input in inputs {
+    any io.is_same_file(output, other) returned false { output == path and other == input.path() }
+  }
 }
 
-// Whether the system has said that this isn't the input file, under any name.
-pub spec fn is_other_file(path: Path, input: cli.File) -> Bool {
-  any io.is_same_file(output, other) returned false { output == path and other == input.path() }
+pub spec fn Outputs.spare(self, inputs: [cli.File]) -> Bool {
+  every path in @paths { spares(path, inputs) }
 }
 
-pub spec fn Outputs.spare(self, input: cli.File) -> Bool {
-  is_other_file(@summary, input)
-    and is_other_file(@depths, input)
-    and is_other_file(@blocks, input)
-    and is_other_file(@pits, input)
-    and is_other_file(@shells, input)
-}
+fn would_overwrite(paths: [Path], inputs: [cli.File]) -> Bool {
+  claim if succeeds and not result {
+    every path in paths { spares(path, inputs) }
+  }
 
-fn Outputs.would_overwrite(self, input: cli.File) -> Bool {
-  claim if succeeds and not result { @spare(input) }
+  for input in inputs {
+    for path in paths {
+      if io.is_same_file(path, input.path()) { return true }
+    }
+  }
 
-  io.is_same_file(@summary, input.path())
-    or io.is_same_file(@depths, input.path())
-    or io.is_same_file(@blocks, input.path())
-    or io.is_same_file(@pits, input.path())
-    or io.is_same_file(@shells, input.path())
+  false
 }
 
 // This comes before the search, so that a mistake in --out doesn't waste it.
-pub fn prepare_folder(options: Options) -> Outputs {
-  claim if succeeds {
-    result.spare(options.model) and if options.boundary is some(file) { result.spare(file) }
-  }
+pub fn prepare_folder(out: cli.File, inputs: [cli.File]) -> Outputs {
+  claim if succeeds { result.spare(inputs) }
+
+  io.make_folders(out.path())
 
   // The names are joined as settings. In a Path, a folder that ends in /. and the slash after it
   // would make the marker for a name from data.
-  out = options.out.setting()
-  io.make_folders(options.out.path())
-  outputs = Outputs {
-    folder: "{out.join_path("")}",
-    summary: "{out.join_path("summary.txt")}",
-    depths: "{out.join_path("depth.asc")}",
-    blocks: "{out.join_path("blocks.csv")}",
-    pits: "{out.join_path("pits.csv")}",
-    shells: "{out.join_path("shells.csv")}",
-  }
-
-  if outputs.would_overwrite(options.model)
-      or (options.boundary is some(file) and outputs.would_overwrite(file)) {
+  var paths = List<Path>()
+  for output in Output.all { paths.push("{out.setting().join_path(output.file_name)}") }
+  if would_overwrite(paths, inputs) {
     fail Failure.bad_option("--out: the results would overwrite an input file")
   }
 
-  outputs
+  Outputs { folder: "{out.setting().join_path("")}", paths }
 }
 
-// Whether the system has said that this path doesn't lead to that result, or below it.
-spec fn is_elsewhere(path: Path, output: Path) -> Bool {
-  any file_details.resolve_link(given) returned target {
-    given == path
-      and any io.is_within(inner, outer) returned false { inner == target and outer == output }
-  }
-}
-
+// Whether the system has said that this path doesn't lead to any result, or below one.
 pub spec fn Outputs.avoid(self, path: Path) -> Bool {
-  is_elsewhere(path, @summary)
-    and is_elsewhere(path, @depths)
-    and is_elsewhere(path, @blocks)
-    and is_elsewhere(path, @pits)
-    and is_elsewhere(path, @shells)
+  every output in @paths {
+    any file_details.resolve_link(given) returned target {
+      given == path
+        and any io.is_within(inner, outer) returned false { inner == target and outer == output }
+    }
+  }
 }
 
 // Whether a file at this path would take a result's place. Neither has to exist yet.
 fn Outputs.clash_with(self, path: Path) -> Bool {
-  io.is_within(path, @summary)
-    or io.is_within(path, @depths)
-    or io.is_within(path, @blocks)
-    or io.is_within(path, @pits)
-    or io.is_within(path, @shells)
+  for output in @paths {
+    if io.is_within(path, output) { return true }
+  }
+
+  false
 }
 
 // Whether saving depth.asc puts it at this path. A link at its own name doesn't last.
 fn Outputs.has_depths_at(self, path: Path) -> Bool {
-  io.is_within(path, @depths)
-    and io.is_within(@depths, path)
-    and file_details.metadata(@depths, follow: false)?.kind != :link
+  io.is_within(path, @path(:depths))
+    and io.is_within(@path(:depths), path)
+    and file_details.metadata(@path(:depths), follow: false)?.kind != :link
 }
 
 // Whether this is depth.asc's own name, whatever is there now.
 fn Outputs.names_depths(self, file: cli.File) -> Bool {
-  file.path().name() == @depths.name()
+  file.path().name() == @path(:depths).name()
     and io.is_same_file("{file.setting().parent_folder()}", @folder)
 }
 
 // Returns where to save the map, or none if it's saved anyway, as depth.asc. The results' folder
 // has to be there already, since the path may go through it.
-pub fn prepare_map(options: Options, outputs: Outputs, file: cli.File, factor: Factor) -> Path? {
+pub fn prepare_map(outputs: Outputs, file: cli.File, factor: Factor, inputs: [cli.File]) -> Path? {
   claim if succeeds {
     if result is some(path) {
-      path == file.path()
-        and outputs.avoid(path)
-        and is_other_file(path, options.model)
-        and if options.boundary is some(line) { is_other_file(path, line) }
+      path == file.path() and outputs.avoid(path) and spares(path, inputs)
     } else {
       factor == 1
         and (Outputs.names_depths(outputs, file) returned true
@@ -129,8 +112,7 @@ pub fn prepare_map(options: Options, outputs: Outputs, file: cli.File, factor: F
   }
 
   path = file.path()
-  if io.is_same_file(path, options.model.path())
-      or (options.boundary is some(line) and io.is_same_file(path, line.path())) {
+  if would_overwrite([path], inputs) {
     fail Failure.bad_option("--map-file: the map would overwrite an input file")
   }
 
@@ -147,6 +129,19 @@ pub fn prepare_map(options: Options, outputs: Outputs, file: cli.File, factor: F
   path
 }
 
+fn Outputs.remove_all(self) {
+  io.remove(@path(:summary))
+
+  // Most runs have none of these to remove, and the next removal syncs the folder for them.
+  for output in Output.all {
+    if output.needs_factors { io.remove(@path(output), durable: false) }
+  }
+
+  for output in Output.all {
+    if not output.needs_factors and output != :summary { io.remove(@path(output)) }
+  }
+}
+
 // The old results go before any new one, and the summary comes last. So whenever a run stops, the
 // folder's results come from one run, and they're all there if the summary is. A map that can't be
 // written leaves the old ones alone.
@@ -157,25 +152,19 @@ pub fn save(
   map: ChosenMap?,
 ) {
   claim never uses files except [io.lock, io.remove, io.save, io.save_with]
-  claim before io.remove(path, _) { outputs.has(path) }
-  claim before io.save(path, _, _) { outputs.has(path) or path == map?.path }
-  claim before io.save_with(path, _, _) { outputs.has(path) }
+  claim before io.remove(path, _) { outputs.paths.has(path) }
+  claim before io.save(path, _, _) { outputs.paths.has(path) or path == map?.path }
+  claim before io.save_with(path, _, _) { outputs.paths.has(path) }
 
   _lock = io.lock(outputs.folder)
   if map is some(chosen) { io.save(chosen.path, chosen.depths) }
-  io.remove(outputs.summary)
-
-  // Most runs have neither of these to remove, and the next removal syncs the folder for them.
-  io.remove(outputs.pits, durable: false)
-  io.remove(outputs.shells, durable: false)
-  io.remove(outputs.depths)
-  io.remove(outputs.blocks)
-  io.save_with(outputs.blocks, add => for piece in results.blocks { add(piece) })
-  io.save(outputs.depths, results.depths)
+  outputs.remove_all()
+  io.save_with(outputs.path(:blocks), add => for piece in results.blocks { add(piece) })
+  io.save(outputs.path(:depths), results.depths)
   if by_factor is some(files) {
-    io.save_with(outputs.shells, add => for piece in files.shells { add(piece) })
-    io.save(outputs.pits, files.pits)
+    io.save_with(outputs.path(:shells), add => for piece in files.shells { add(piece) })
+    io.save(outputs.path(:pits), files.pits)
   }
 
-  io.save(outputs.summary, results.summary)
+  io.save(outputs.path(:summary), results.summary)
 }
