@@ -76,8 +76,8 @@ pub spec fn Outputs.avoid(self, path: Path) -> Bool {
   }
 }
 
-// Whether a file at this path would take a result's place. Neither has to exist yet.
-fn Outputs.clash_with(self, path: Path) -> Bool {
+// Whether this path is that of a result, or below one. Neither has to exist yet.
+fn Outputs.cover(self, path: Path) -> Bool {
   for output in @paths {
     if io.is_within(path, output) { return true }
   }
@@ -85,29 +85,45 @@ fn Outputs.clash_with(self, path: Path) -> Bool {
   false
 }
 
-// Whether saving depth.asc puts it at this path. A link at its own name doesn't last.
-fn Outputs.has_depths_at(self, path: Path) -> Bool {
-  io.is_within(path, @path(:depths))
-    and io.is_within(@path(:depths), path)
-    and file_details.metadata(@path(:depths), follow: false)?.kind != :link
+// Returns the place among the results that a file saved at this path would take, if there is one.
+fn Outputs.place_taken_by(self, path: Path) -> Path? {
+  claim if succeeds and result is none { @avoid(path) }
+
+  // This comes first because a link at a result's own name is replaced, wherever it leads.
+  if @cover(path) { return path }
+
+  // A link to a result that isn't there yet only shows once it's followed.
+  target = file_details.resolve_link(path)
+  if @cover(target) { target } else { none }
 }
 
-// Whether this is depth.asc's own name, whatever is there now.
-fn Outputs.names_depths(self, file: cli.File) -> Bool {
-  file.path().name() == @path(:depths).name()
-    and io.is_same_file("{file.setting().parent_folder()}", @folder)
+// Whether saving depth.asc leaves it at `file`. `taken` is that file's place among the results.
+fn Outputs.puts_depths_at(self, file: cli.File, taken: Path?) -> Bool {
+  depths = @path(:depths)
+
+  // It does if that's depth.asc's own name, whatever is there now.
+  if file.path().name() == depths.name()
+      and io.is_same_file("{file.setting().parent_folder()}", @folder) {
+    return true
+  }
+
+  // Any other name has to lead to just the same place. And depth.asc mustn't be a link itself,
+  // since the run would replace that link and leave the place as it was.
+  place = taken else return false
+  io.is_within(place, depths)
+    and io.is_within(depths, place)
+    and file_details.metadata(depths, follow: false)?.kind != :link
 }
 
-// Returns where to save the map, or none if it's saved anyway, as depth.asc. The results' folder
-// has to be there already, since the path may go through it.
+// The map may be neither an input nor a result, except that factor 1's may be depth.asc. Returns
+// where to save it, or none in that one case. The results' folder has to be there already, since
+// the path may go through it.
 pub fn prepare_map(outputs: Outputs, file: cli.File, factor: Factor, inputs: [cli.File]) -> Path? {
   claim if succeeds {
     if result is some(path) {
       path == file.path() and outputs.avoid(path) and spares(path, inputs)
     } else {
-      factor == 1
-        and (Outputs.names_depths(outputs, file) returned true
-          or Outputs.has_depths_at(outputs, _) returned true)
+      factor == 1 and Outputs.puts_depths_at(outputs, file, _) returned true
     }
   }
 
@@ -116,11 +132,9 @@ pub fn prepare_map(outputs: Outputs, file: cli.File, factor: Factor, inputs: [cl
     fail Failure.bad_option("--map-file: the map would overwrite an input file")
   }
 
-  // A link may lead to a result that isn't there yet. One at a result's own name isn't followed.
-  is_result = outputs.clash_with(path)
-  target = if is_result { path } else { file_details.resolve_link(path) }
-  if factor == 1 and (outputs.names_depths(file) or outputs.has_depths_at(target)) { return none }
-  if is_result or outputs.clash_with(target) {
+  taken = outputs.place_taken_by(path)
+  if factor == 1 and outputs.puts_depths_at(file, taken) { return none }
+  if taken is not none {
     fail Failure.bad_option("--map-file: the map would take the place of one of the five results")
   }
 
