@@ -68,6 +68,14 @@ pub data Request {
 }
 
 pub fn Options.parse(self) -> Request {
+  claim if succeeds {
+    any slopes.parse(text) returned parsed { text == @slopes and identical(parsed, result.limits) }
+  }
+
+  claim if succeeds and result.map_factor is some(wanted) {
+    any parse_map_factor(text, _) returned parsed { parsed == wanted and @map_factor == text }
+  }
+
   size = parse_block_size(@block_size)
     else fail Failure.bad_option("--block-size: give one length or three, from 0.001 to 1e9")
   limits = slopes.parse(@slopes) catch e { fail Failure.bad_option("--slopes: {e.message()}") }

@@ -152,9 +152,10 @@ fn run(options: Options) {
   }
 
   (deposit, amounts) = loading.read_model(options.model, size, valuation, air)
-  outputs = saving.prepare_folder(options.out, options.inputs())
+  inputs = options.inputs()
+  outputs = saving.prepare_folder(options.out, inputs)
   map_path = if options.map_file is some(file) and map_factor is some(factor) {
-    saving.prepare_map(outputs, file, factor, options.inputs())
+    saving.prepare_map(outputs, file, factor, inputs)
   } else {
     none
   }
