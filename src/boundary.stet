@@ -2,7 +2,7 @@
 part parcels
 
 import ./cone { Extent }
-import ./input { BadInput, Table }
+import ./input { BadInput, Column, Table }
 import ./model { Grid, length_text }
 
 pub type Setback = F64 where 0.0 <= it <= 1e9
@@ -20,13 +20,17 @@ data Edge { from: Point, to: Point, line: Size }
 // The sides of one or more closed lines. The property is the ground inside an odd number of them.
 pub type Boundary { edges: List<Edge> }
 
-pub type Reader { file: Table, corners: List<Point> = [] }
+pub type Reader { file: Table, x: Column, y: Column, corners: List<Point> = [] }
 
-pub fn Reader.new() -> Reader { Reader { file: Table(["x", "y"]) } }
+pub fn Reader.new() -> Reader {
+  var file = Table()
+  (x, y) = (file.add_column("x"), file.add_column("y"))
+  Reader { file, x, y }
+}
 
 pub fn Reader.add_line(edit self, line: [u8]) {
   if @file.add_line(line) {
-    @corners.push(Point { x: @file.coordinate(0), y: @file.coordinate(1) })
+    @corners.push(Point { x: @file.coordinate(@x), y: @file.coordinate(@y) })
   }
 }
 

@@ -7,32 +7,47 @@ pub data BadInput { message: Text }
 // Any map grid fits, and a float still holds six decimal places.
 pub type Coordinate = F64 where -1e9 <= it <= 1e9
 
+// A column that a table has been asked for. `number` counts those that were asked for before it.
+pub type Column { number: Size }
+
+// What a file's first row says: where each column is in a row, and how many cells a row has.
+pub type Header { positions: List<Size>, pub readonly cell_count: Size }
+
+pub fn Header.position(self, column: Column) -> Size { @positions[column.number] }
+
 pub type Table {
   rows: csv.LineReader,
-  names: List<Text>,
-  // Where each of `names` is in a row. It's empty until the header has been read.
-  pub readonly positions: List<Size> = [],
-  pub readonly cell_count: Size = 0,
+  names: List<Text> = [],
+  pub readonly header: Header? = none,
   skipped_lines: Size = 0,
 }
 
-// The file may have these columns in any order and any case, and others beside them.
-pub fn Table.new(take names: List<Text>) -> Table { Table { rows: csv.line_reader(','), names } }
+pub fn Table.new() -> Table { Table { rows: csv.line_reader(',') } }
+
+// Asks for a column. The file may have its columns in any order and any case, and others beside
+// them. If several are missing, the message is about the first that was asked for.
+pub fn Table.add_column(edit self, name: Str) -> Column {
+  require @header is none
+
+  @names.push(name)
+  Column { number: @names.size - 1 }
+}
 
 pub fn Table.mistake(self, message: Str) -> BadInput {
   BadInput { message: "line {@rows.line + @skipped_lines}: {message}" }
 }
 
-fn Table.read_header(edit self) {
-  header = @rows.row.map(name => name.trim().lower_ascii())
+fn Table.read_header(self) -> Header {
+  cells = @rows.row.map(name => name.trim().lower_ascii())
+  var positions = List<Size>()
   for name in @names {
     wanted = name.lower_ascii()
-    at = header.find(wanted) else fail @mistake("the header has no column named {name}")
-    if header[at + 1..].has(wanted) { fail @mistake("two columns are named {name}") }
-    @positions.push(at)
+    at = cells.find(wanted) else fail @mistake("the header has no column named {name}")
+    if cells[at + 1..].has(wanted) { fail @mistake("two columns are named {name}") }
+    positions.push(at)
   }
 
-  @cell_count = header.size
+  Header { positions, cell_count: cells.size }
 }
 
 // Returns true if the line completes a row of data.
@@ -43,13 +58,13 @@ pub fn Table.add_line(edit self, line: [u8]) -> Bool {
     :row => {}
   }
 
-  if @positions.is_empty() {
-    @read_header()
+  cell_count = @header?.cell_count else {
+    @header = @read_header()
     return false
   }
 
-  if @rows.row.size != @cell_count {
-    fail @mistake("there are {@rows.row.size} cells, but the header has {@cell_count}")
+  if @rows.row.size != cell_count {
+    fail @mistake("there are {@rows.row.size} cells, but the header has {cell_count}")
   }
 
   true
@@ -64,14 +79,18 @@ pub fn Table.end(self) {
   if @rows.is_mid_row() { fail @mistake("a quote is never closed") }
 }
 
-// `which` is a position in the names that the table was made with.
-pub fn Table.cell(self, which: Size) -> Str { @rows.row[@positions[which]].trim() }
+pub fn Table.name(self, column: Column) -> Str { @names[column.number] }
 
-pub fn Table.bad_cell(self, which: Size, expected: Str) -> BadInput {
-  @mistake("{@names[which]} is \"{@cell(which)}\", which isn't {expected}")
+pub fn Table.cell(self, column: Column) -> Str {
+  header = @header else panic("a row of data has been read")
+  @rows.row[header.position(column)].trim()
 }
 
-pub fn Table.coordinate(self, which: Size) -> Coordinate {
-  number = @cell(which).to_float() else fail @bad_cell(which, "a number")
-  Coordinate.of(number) else fail @bad_cell(which, "between -1e9 and 1e9")
+pub fn Table.bad_cell(self, column: Column, expected: Str) -> BadInput {
+  @mistake("{@name(column)} is \"{@cell(column)}\", which isn't {expected}")
+}
+
+pub fn Table.coordinate(self, column: Column) -> Coordinate {
+  number = @cell(column).to_float() else fail @bad_cell(column, "a number")
+  Coordinate.of(number) else fail @bad_cell(column, "between -1e9 and 1e9")
 }

@@ -1,7 +1,8 @@
 fn points(text: Str) -> List<(F64, F64)> {
-  var file = Table(["x", "y"]), found = List<(F64, F64)>()
+  var file = Table(), found = List<(F64, F64)>()
+  (x, y) = (file.add_column("x"), file.add_column("y"))
   for line in text.lines() {
-    if file.add_line(line) { found.push((file.coordinate(0), file.coordinate(1))) }
+    if file.add_line(line) { found.push((file.coordinate(x), file.coordinate(y))) }
   }
 
   file.end()

@@ -5,7 +5,7 @@ import decimal
 import ./blocks { Batch, Block, Frame, Misplaced, Position }
 import ./cells { Cells, powers_of_ten }
 import ./cone { BlockSize, Extent, max_count }
-import ./input { BadInput, Coordinate, Table }
+import ./input { BadInput, Column, Coordinate, Header, Table }
 
 pub type Money = Decimal(4)
 
@@ -74,15 +74,24 @@ pub fn Model.blocks(self, at: Size) -> [Int] {
 // A row is air if its cell in `column` is `mark`.
 pub data Air { column: Text, mark: Text }
 
-pub type Reader {
-  // Its columns are x, y, z, one for each layer, and the one that marks air, if there's an
-  // `air_mark`.
-  file: Table,
+// What to take from each row of the file. Each column in `numbers` gives a model of its own.
+data Format {
+  x: Column,
+  y: Column,
+  z: Column,
+  numbers: List<Column>,
   quantity: Quantity,
-  air_mark: Text?,
+  air: AirCell?,
+}
+
+data AirCell { column: Column, mark: Text }
+
+pub type Reader {
+  file: Table,
+  format: Format,
   // It's anchored on the first block.
   grid: Grid,
-  // Each layer has all the blocks, with their numbers from one of the file's columns.
+  // There's a layer for each column of numbers, which has all the blocks with that column's values.
   layers: List<List<Batch>>,
   profit: Money = 0,
   rounded_values: Int = 0,
@@ -99,27 +108,33 @@ pub fn Reader.new(size: BlockSize, value_column: Str, air: Air? = none) -> Reade
 pub fn Reader.of(
   size: BlockSize,
   quantity: Quantity,
-  columns: List<Text>,
+  names: List<Text>,
   air: Air? = none,
 ) -> Reader {
-  require columns.size > 0
+  require names.size > 0
 
-  var names: List<Text> = ["x", "y", "z"]
-  names.extend(columns)
-  if air is some(given) { names.push(given.column) }
-  Reader {
-    file: Table(names),
+  var file = Table()
+  format = Format {
+    x: file.add_column("x"),
+    y: file.add_column("y"),
+    z: file.add_column("z"),
+    numbers: names.map(name => file.add_column(name)),
     quantity,
-    air_mark: air?.mark,
+    air: air.map(given => AirCell { column: file.add_column(given.column), mark: given.mark }),
+  }
+
+  Reader {
+    file,
+    format,
     grid: Grid { x: 0.0, y: 0.0, z: 0.0, size },
-    layers: columns.map(_ => List<Batch>()),
+    layers: names.map(_ => List<Batch>()),
   }
 }
 
 fn Reader.has_blocks(self) -> Bool { not @layers[0].is_empty() }
 
 // Returns how many blocks make up a distance along one axis.
-fn Reader.blocks_in(self, axis: Size, distance: F64, side: F64) -> i32 {
+fn Reader.blocks_in(self, axis: Column, distance: F64, side: F64) -> i32 {
   exact = distance / side
   if (exact - exact.round()).abs() > max_misfit {
     fail @file.bad_cell(axis, "a multiple of {side} from the first block's")
@@ -152,14 +167,14 @@ fn parse_money(cell: Str, quantity: Quantity) -> (Money, Bool)? {
   if quantity.least <= value <= quantity.most { (value, exact is none) } else { none }
 }
 
-fn Reader.read_value(edit self, which: Size) -> Money {
-  (value, is_rounded) = parse_money(@file.cell(which), @quantity) else {
-    is_number = @file.cell(which).to_float() is not none
-    fail @file.bad_cell(which, if is_number { @quantity.range } else { "a number" })
+fn Reader.read_value(edit self, column: Column) -> Money {
+  (value, is_rounded) = parse_money(@file.cell(column), @format.quantity) else {
+    is_number = @file.cell(column).to_float() is not none
+    fail @file.bad_cell(column, if is_number { @format.quantity.range } else { "a number" })
   }
 
   @rounded_values += Int(is_rounded)
-  if @quantity is :profit and value > 0 { @profit += value }
+  if @format.quantity is :profit and value > 0 { @profit += value }
   if @profit > max_money {
     fail @file.mistake("the profits add up to more than 4e14, so give them in a larger unit")
   }
@@ -173,22 +188,23 @@ pub fn Reader.add_line(edit self, line: [u8]) {
     return
   }
 
-  if @air_mark is some(mark) and @file.cell(3 + @layers.size) == mark {
+  if @format.air is some(air) and @file.cell(air.column) == air.mark {
     @air_rows += 1
     return
   }
 
-  (x, y, z) = (@file.coordinate(0), @file.coordinate(1), @file.coordinate(2))
+  (x, y, z) =
+    (@file.coordinate(@format.x), @file.coordinate(@format.y), @file.coordinate(@format.z))
   if not @has_blocks() { @grid = Grid { x, y, z, size: @grid.size } }
 
   position = Position {
-    across: @blocks_in(0, x - @grid.x, @grid.size.x),
-    row: @blocks_in(1, y - @grid.y, @grid.size.y),
-    level: @blocks_in(2, @grid.z - z, @grid.size.z),
+    across: @blocks_in(@format.x, x - @grid.x, @grid.size.x),
+    row: @blocks_in(@format.y, y - @grid.y, @grid.size.y),
+    level: @blocks_in(@format.z, @grid.z - z, @grid.size.z),
   }
 
   for layer in 0..@layers.size {
-    value = @read_value(3 + layer)
+    value = @read_value(@format.numbers[layer])
     blocks.append(edit @layers[layer], position, value.units)
   }
 }

@@ -7,16 +7,9 @@ part of model
 // The CSV library refuses a row that's longer than this, so no piece may hold one.
 pub const max_piece_size = 1 << 20
 
-// What the header and the first block have settled. `positions` are those of the reader's columns.
-// There's no grid until that block, and only lines of air can be parsed without one.
-pub data Layout {
-  cell_count: Size,
-  positions: List<Size>,
-  quantity: Quantity,
-  layer_count: Size,
-  air_mark: Text?,
-  grid: Grid?,
-}
+// What a piece needs to know from the start of the file. There's no grid until the first block, and
+// only lines of air can be parsed without one.
+pub type Layout { format: Format, header: Header, pub readonly grid: Grid? }
 
 // There's a batch of `count` blocks for each layer, unless the rows are all air.
 data Rows {
@@ -68,9 +61,9 @@ inline fn quick_place(found: Cells, cell: Size, origin: F64, blocks_per_unit: F6
 // Returns the first cell of each row that isn't air.
 fn block_rows(found: Cells, layout: Layout) -> List<u32> {
   var firsts = List.filled_by(found.row_count, row => u32(row * found.cell_count))
-  if layout.air_mark is some(mark) {
-    position = layout.positions[3 + layout.layer_count]
-    firsts.retain(first => found.trimmed(first + position) != mark)
+  if layout.format.air is some(air) {
+    position = layout.header.position(air.column)
+    firsts.retain(first => found.trimmed(first + position) != air.mark)
   }
 
   firsts
@@ -139,18 +132,20 @@ fn total_profit(values: [Int]) -> Money? {
 }
 
 simd fn parse_rows(text: [u8], layout: Layout) -> Rows? {
-  found = try cells.split(text, layout.cell_count)
+  (format, header) = (layout.format, layout.header)
+  found = try cells.split(text, header.cell_count)
   firsts = block_rows(found, layout)
   var rows = Rows { count: firsts.size, air_rows: found.row_count - firsts.size }
   if firsts.is_empty() { return rows }
 
-  (grid, positions) = (try layout.grid, layout.positions)
-  xs = try places_along(found, firsts, positions[0], grid.x, grid.size.x)
-  ys = try places_along(found, firsts, positions[1], grid.y, grid.size.y)
-  zs = try places_along(found, firsts, positions[2], grid.z, -grid.size.z)
-  for position in positions[3..3 + layout.layer_count] {
-    (values, rounded_values) = try values_in(found, firsts, position, layout.quantity)
-    if layout.quantity is :profit { rows.profit += try total_profit(values) }
+  grid = try layout.grid
+  xs = try places_along(found, firsts, header.position(format.x), grid.x, grid.size.x)
+  ys = try places_along(found, firsts, header.position(format.y), grid.y, grid.size.y)
+  zs = try places_along(found, firsts, header.position(format.z), grid.z, -grid.size.z)
+  for column in format.numbers {
+    (values, rounded_values) =
+      try values_in(found, firsts, header.position(column), format.quantity)
+    if format.quantity is :profit { rows.profit += try total_profit(values) }
     rows.rounded_values += rounded_values
     rows.batches.push(Batch.of(xs, ys, zs, values))
   }
@@ -160,13 +155,9 @@ simd fn parse_rows(text: [u8], layout: Layout) -> Rows? {
 
 // Returns none until the header has been read.
 pub fn Reader.layout(self) -> Layout? {
-  if @file.positions.is_empty() { return none }
   Layout {
-    cell_count: @file.cell_count,
-    positions: @file.positions,
-    quantity: @quantity,
-    layer_count: @layers.size,
-    air_mark: @air_mark,
+    format: @format,
+    header: try @file.header,
     grid: if @has_blocks() { @grid } else { none },
   }
 }
