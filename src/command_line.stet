@@ -2,7 +2,7 @@
 import cli
 import ./boundary { Setback }
 import ./cone { BlockSize, Length }
-import ./economics
+import ./economics { Names }
 import ./factors { Factor, Factors }
 import ./failure { Failure }
 import ./loading { Valuation }
@@ -129,8 +129,7 @@ fn parse_map_factor(text: Str, prices: Factors) -> Factor {
 
 fn parse_valuation(options: Options, prices: Factors?) -> Valuation {
   text = options.economics else return :profits(options.value_column else "value")
-  var columns = economics.parse_names(text)
+  names = economics.parse_names(text)
     else fail Failure.bad_option("--economics: give three different columns, as in rev,mill,mine")
-  if options.tonnes_column is some(name) { columns.push(name) }
-  :amounts(columns, prices?.last() else 1)
+  :amounts(Names { ..names, tonnes: options.tonnes_column }, prices?.last() else 1)
 }

@@ -8,16 +8,32 @@ import ./model { Model, max_money }
 // Each of these has the same blocks, with one of their amounts for a value.
 pub data Economics { revenue: Model, processing: Model, mining: Model, tonnes: Model? }
 
-// The layers are in the order of the fields.
-pub fn Economics.of(layers: [Model]) -> Economics {
-  Economics { revenue: layers[0], processing: layers[1], mining: layers[2], tonnes: layers.get(3) }
-}
+// The column of the model's file that has each amount.
+pub data Names { revenue: Text, processing: Text, mining: Text, tonnes: Text? = none }
 
 // Reads the three columns' names from REVENUE,PROCESSING,MINING.
-pub fn parse_names(text: Str) -> List<Text>? {
-  names: List<Text> = text.split(',').map(word => "{word.trim()}")
-  different = Set.of(names.map(name => name.lower_ascii()))
-  if names.size == 3 and different.size == 3 and not different.has("") { names } else { none }
+pub fn parse_names(text: Str) -> Names? {
+  words: List<Text> = text.split(',').map(word => "{word.trim()}")
+  [revenue, processing, mining] = words else return none
+  different = Set.of(words.map(name => name.lower_ascii()))
+  if different.size < words.size or different.has("") { return none }
+  Names { revenue, processing, mining }
+}
+
+pub fn Names.list(self) -> List<Text> {
+  var names: List<Text> = [@revenue, @processing, @mining]
+  if @tonnes is some(name) { names.push(name) }
+  names
+}
+
+// `models` has one for each of the names.
+pub fn Economics.of(names: Names, models: Map<Text, Model>) -> Economics {
+  Economics {
+    revenue: models[names.revenue],
+    processing: models[names.processing],
+    mining: models[names.mining],
+    tonnes: if names.tonnes is some(name) { models[name] } else { none },
+  }
 }
 
 inline fn revenue_at(factor: Factor, revenue: Int) -> Int {

@@ -8,7 +8,8 @@ fn column_of(blocks: Str) -> Economics {
 }
 
 test "there have to be three different names" {
-  expect parse_names("Rev, mill cost ,mine") == ["Rev", "mill cost", "mine"]
+  expect parse_names("Rev, mill cost ,mine")
+    == Names { revenue: "Rev", processing: "mill cost", mining: "mine" }
   expect parse_names(each("", "a,b", "a,b,c,d", "a,b,c,", "a,b,c,a", "a, ,c", "a,b,A", "a, a,c"))
     is none
 }

@@ -4,14 +4,14 @@ import cores
 import io
 import ./boundary { Boundary }
 import ./cone { BlockSize }
-import ./economics { Economics }
+import ./economics { Economics, Names }
 import ./factors { Factor }
 import ./failure { Failure }
 import ./input { BadInput }
 import ./model { Air, Model, Piece }
 
 // Where the blocks' values come from. Amounts are priced at factors up to `highest`.
-pub type Valuation = profits(column: Text) | amounts(columns: List<Text>, highest: Factor)
+pub type Valuation = profits(column: Text) | amounts(names: Names, highest: Factor)
 
 // A piece this large, and the positions of its cells, stay in a core's cache.
 const piece_size = 256 * 1024
@@ -60,9 +60,9 @@ fn read_values(
 ) -> (Model, Economics?) {
   match valuation {
     :profits(column) => (read_pieces(path, model.Reader(size, column, air)).finish(), none)
-    :amounts(columns, highest) => {
-      layers = read_pieces(path, model.Reader.of(size, :amount, columns, air)).finish_all()
-      amounts = Economics.of(layers)
+    :amounts(names, highest) => {
+      models = read_pieces(path, model.Reader.of(size, :amount, names.list(), air)).finish_all()
+      amounts = Economics.of(names, models)
       amounts.check_profits(highest)
       (amounts.priced(1), amounts)
     }

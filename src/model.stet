@@ -220,17 +220,21 @@ fn check_size(width: Int, length: Int, levels: Int, block_count: Int) {
   if cells > max_count { fail BadInput { message: "{spread}, which is too large" } }
 }
 
-// Returns the model of the first column that was read.
-pub fn Reader.finish(take self) -> Model { @finish_all()[0] }
+// Returns the model of a reader that has one column of numbers.
+pub fn Reader.finish(take self) -> Model {
+  require @layers.size == 1
 
-// Returns a model for each column that was read. They differ only in their values.
-pub fn Reader.finish_all(take self) -> List<Model> {
+  @finish_all().values()[0]
+}
+
+// Returns a model for each column of numbers, by its name. They differ only in their values.
+pub fn Reader.finish_all(take self) -> Map<Text, Model> {
   if not @unfinished.is_empty() { @add_line(replace(edit @unfinished, [])) }
   @file.end()
   if not @has_blocks() { fail BadInput { message: "there are no blocks" } }
-  var models = List<Model>()
-  for batches in take @layers {
-    models.push(lay_out(batches, @grid, @rounded_values, @air_rows))
+  var models = Map<Text, Model>()
+  for layer, batches in take @layers {
+    models[@file.name(@format.numbers[layer])] = lay_out(batches, @grid, @rounded_values, @air_rows)
   }
 
   models

@@ -248,7 +248,7 @@ fn amounts_reader() -> Reader {
 }
 
 // Reads a block at the origin and then more rows, which can be parsed with their piece or as lines.
-fn read_amounts(rows: Str, is_fast: Bool) -> List<Model> {
+fn read_amounts(rows: Str, is_fast: Bool) -> Map<Text, Model> {
   var reader = amounts_reader()
   reader.add_piece(Piece(copy "rock,x,y,z,B,A\nore,0,0,0,2,1\nair,,,,,".bytes, none))
   reader.add_piece(Piece(copy "\n{rows}\n".bytes, if is_fast { reader.layout() } else { none }))
@@ -260,9 +260,9 @@ test "each column of amounts gives a model, on either path" {
     "ore,0,0,-1,1e13,0.00015\nair,0,0,9,-99,\nore,0,0,-2,-0.00001,7.5",
     each(true, false),
   )
-  expect models.size == 2 and models[0].blocks(4) == [10_000, 2, 75_000]
-  expect models[1].blocks(4) == [20_000, 100_000_000_000_000_000, 0]
-  expect models.all(model => model.rounded_values == 2 and model.air_rows == 2)
+  expect models.size == 2 and models["a"].blocks(4) == [10_000, 2, 75_000]
+  expect models["b"].blocks(4) == [20_000, 100_000_000_000_000_000, 0]
+  expect models.all((_, model) => model.rounded_values == 2 and model.air_rows == 2)
 }
 
 test "an amount has to be from 0 to 1e13, on either path" {
@@ -274,7 +274,7 @@ test "an amount has to be from 0 to 1e13, on either path" {
 
   (name, cells) = each(("a", "1,{cell}"), ("b", "{cell},1"))
   message = "line 4: {name} is \"{cell}\", which isn't {expected}"
-  expect outcome(() => read_amounts("waste,0,0,-1,{cells}", each(true, false))[0]) == message
+  expect outcome(() => read_amounts("waste,0,0,-1,{cells}", each(true, false))["a"]) == message
 }
 
 test "amounts may add up to more than profits can" {
@@ -283,7 +283,7 @@ test "amounts may add up to more than profits can" {
 }
 
 test "amounts in pieces that are cut anywhere read as the lines do" (cuts: List<u8>) {
-  (oddness, layer) = (sim.one_of([0, 3, 10, 40]), Sim.below(2))
+  (oddness, name) = (sim.one_of([0, 3, 10, 40]), sim.one_of(["a", "b"]))
   var text = "b,x,y,rock,z,a"
   for at in 0..36 {
     if Sim.below(4) == 0 { text.add("\n-99,0,0,air,9,") }
@@ -292,6 +292,6 @@ test "amounts in pieces that are cut anywhere read as the lines do" (cuts: List<
     text.add("\n{b},{at / 9},{at / 3 % 3},ore,{at % 3},{a}")
   }
 
-  by_lines = outcome(() => in_lines(amounts_reader(), text).finish_all()[layer])
-  expect outcome(() => in_pieces(amounts_reader(), text, cuts).finish_all()[layer]) == by_lines
+  by_lines = outcome(() => in_lines(amounts_reader(), text).finish_all()[name])
+  expect outcome(() => in_pieces(amounts_reader(), text, cuts).finish_all()[name]) == by_lines
 }

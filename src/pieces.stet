@@ -178,6 +178,9 @@ pub fn Reader.add_piece(edit self, take piece: Piece) {
     @rounded_values += parsed.rounded_values
     for layer, batch in take parsed.batches {
       @layers[layer].push(batch)
+
+      // The line that straddles two pieces is added to the last batch. The piece's own has no room
+      // to spare, so that one block would have it copied into twice the memory.
       @layers[layer].push(Batch())
     }
   } else {

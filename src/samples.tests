@@ -1,7 +1,7 @@
 // Models and sites for the tests of several modules, and slow, obvious answers about them.
 import random
 import ./cone { BlockSize, Cone, Extent }
-import ./economics { Economics }
+import ./economics { Economics, Names }
 import ./model { Model, Reader }
 import ./site { Site }
 import ./slopes
@@ -22,9 +22,10 @@ pub fn model_of(size: BlockSize, rows: Str) -> Model {
 
 // The same for cubes that have a revenue, a processing cost, a mining cost and perhaps tonnes.
 pub fn amounts_of(rows: Str, has_tonnes: Bool) -> Economics {
-  names: List<Text> = if has_tonnes { ["r", "p", "m", "t"] } else { ["r", "p", "m"] }
-  text = "x,y,z,{names.join(",")} {rows}".replace(" ", "\n")
-  Economics.of(in_lines(Reader.of(cube, :amount, names), text).finish_all())
+  tonnes: Text? = if has_tonnes { "t" } else { none }
+  names = Names { revenue: "r", processing: "p", mining: "m", tonnes }
+  text = "x,y,z,r,p,m{if has_tonnes { ",t" } else { "" }} {rows}".replace(" ", "\n")
+  Economics.of(names, in_lines(Reader.of(cube, :amount, names.list()), text).finish_all())
 }
 
 // A single row of cubes with walls of 45 degrees.
