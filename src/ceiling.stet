@@ -154,10 +154,10 @@ fn pay_all(site: Site, starts: [u32], edit gains: [Int], payments: [Payment]) {
 }
 
 // The money that's left in a column, all of which is above `floor`.
-data Money { total: Int, floor: Int }
+data Leftover { total: Int, floor: Int }
 
 // Adds up what's positive among a column's first `deepest` cells, with what they've gained.
-fn money_left(column: [Int], entries: [Int], deepest: Int) -> Money {
+fn money_left(column: [Int], entries: [Int], deepest: Int) -> Leftover {
   proved require 0 <= deepest <= column.size
   claim every floor in 0..=deepest {
     column_worth(column, floor) + first_gains(entries, floor) + Int(floor < result.floor)
@@ -171,10 +171,17 @@ fn money_left(column: [Int], entries: [Int], deepest: Int) -> Money {
     if money > 0 { lowest = level + 1 }
   }
 
-  Money { total, floor: lowest }
+  Leftover { total, floor: lowest }
 }
 
-proof fn add_up(site: Site, starts: [u32], gains: [Int], floors: [Int], left: [Money], count: Int) {
+proof fn add_up(
+  site: Site,
+  starts: [u32],
+  gains: [Int],
+  floors: [Int],
+  left: [Leftover],
+  count: Int,
+) {
   require 0 <= count <= left.size, left.size == site.columns.size, floors.size == left.size
   require every at, money in left {
     column_worth(site.columns[at], floors[at])

@@ -42,7 +42,7 @@ fn Forest.payer(self, plane: Plane, cell: Cell) -> Payer<L> {
 // ones.
 inline fn Forest.takes_payment(self, cell: Cell) -> Bool {
   payer = @nodes[cell].first_child
-  @nodes[cell].amount < 0 and (payer == no_cell or @nodes[payer].first_child == no_cell)
+  @nodes[cell].amount < 0 and (payer == no_node or @nodes[payer].first_child == no_node)
 }
 
 // A payer gives up on a column after this many cells that are paid already. Otherwise the time for
@@ -75,7 +75,7 @@ inline fn Forest.pay_column(
       continue
     }
 
-    if not deal.keeps_change or @nodes[payer].first_child == no_cell {
+    if not deal.keeps_change or @nodes[payer].first_child == no_node {
       @nodes[cell].amount = money - cost
       @attach(payer, cell)
       deal.unpaid_count -= Int(money == cost)
@@ -151,7 +151,7 @@ simd fn Forest.deal_layer(edit self, edit deal: Deal<L>, reach: Reach<L>, inner:
   deal.payers.truncate(kept)
   for spot in spots { deal.field[spot] = L.missing }
   for cell in waste {
-    if @nodes[cell].parent == no_cell { deal.debts.push(cell) }
+    if @nodes[cell].parent == no_node { deal.debts.push(cell) }
   }
 }
 

@@ -14,15 +14,15 @@ import ./site { Site }
 type Cell = u32
 
 // The first node is unused, so that new nodes are all zeros, which cost nothing to fill in.
-const no_cell: Cell = 0
+const no_node: Cell = 0
 
 data Node<L: Level> {
   // At a root, the tree's balance. Elsewhere, what flows between this cell and its parent.
   amount: Int = 0,
-  parent: Cell = no_cell,
-  first_child: Cell = no_cell,
-  next_sibling: Cell = no_cell,
-  previous_sibling: Cell = no_cell,
+  parent: Cell = no_node,
+  first_child: Cell = no_node,
+  next_sibling: Cell = no_node,
+  previous_sibling: Cell = no_node,
   spot: Spot = 0,
   level: L = 0,
   // 1 for ore, -1 for waste, and 0 for a cell that's worth nothing, which is never linked.
@@ -95,31 +95,31 @@ inline fn Forest.cell_at(self, spot: Int, level: Int) -> Cell { @columns[spot].c
 
 inline fn Forest.attach(edit self, child: Cell, parent: Cell) {
   sibling = replace(edit @nodes[parent].first_child, child)
-  if sibling != no_cell { @nodes[sibling].previous_sibling = child }
+  if sibling != no_node { @nodes[sibling].previous_sibling = child }
 
   edit node = @nodes[child]
   node.parent = parent
-  node.previous_sibling = no_cell
+  node.previous_sibling = no_node
   node.next_sibling = sibling
 }
 
 inline fn Forest.detach(edit self, child: Cell) {
-  parent = replace(edit @nodes[child].parent, no_cell)
+  parent = replace(edit @nodes[child].parent, no_node)
   (previous, next) = (@nodes[child].previous_sibling, @nodes[child].next_sibling)
-  if previous == no_cell {
+  if previous == no_node {
     @nodes[parent].first_child = next
   } else {
     @nodes[previous].next_sibling = next
   }
 
-  if next != no_cell { @nodes[next].previous_sibling = previous }
+  if next != no_node { @nodes[next].previous_sibling = previous }
 }
 
 // Money that has gathered at a root of waste goes back to the ore that it came from, where a debt
 // can find it.
 fn Forest.refund(edit self, cells: [Cell]) {
   for cell in cells {
-    while @nodes[cell].parent == no_cell and @nodes[cell].sign < 0 {
+    while @nodes[cell].parent == no_node and @nodes[cell].sign < 0 {
       payer = @nodes[cell].first_child
       (surplus, paid) = (@nodes[cell].amount, @nodes[payer].amount)
       @detach(payer)
@@ -154,7 +154,7 @@ fn Forest.adopt(edit self, below: Forest<L>, paying: [Cell], core: Floors<L>) {
     edit twin = @nodes[own]
     (twin.amount, twin.spot, twin.level, twin.sign) =
       (node.amount, node.spot, node.level, node.sign)
-    if node.parent == no_cell { continue }
+    if node.parent == no_node { continue }
     parent = below.nodes[node.parent]
     @attach(own, @cell_at(parent.spot, parent.level.int()))
   }
@@ -259,7 +259,7 @@ fn Forest.payments(
   var payments = List<Payment>()
   payments.reserve(batch_size + batch_size / 2)
   for node in @nodes[batch * batch_size..].first_items(batch_size) {
-    if node.parent == no_cell or node.amount == 0 { continue }
+    if node.parent == no_node or node.amount == 0 { continue }
     if skips_retired and node.label == retired { continue }
     @add_legs(site, reach, node, edit payments)
   }
@@ -292,7 +292,7 @@ pub fn Solution.take_trail(edit self, site: Site, reach: Reach<L>) -> List<Payme
   for spot, floor in @ore_floors {
     if floor == 0 { continue }
     var cell = @inside.cell_at(spot, floor.int() - 1)
-    while @inside.nodes[cell].parent != no_cell {
+    while @inside.nodes[cell].parent != no_node {
       path.push(cell)
       cell = @inside.nodes[cell].parent
     }
@@ -304,7 +304,7 @@ pub fn Solution.take_trail(edit self, site: Site, reach: Reach<L>) -> List<Payme
         trail[first..].sort_by_int(leg => Int(leg.from.level) * sign)
       }
 
-      @inside.nodes[child].parent = no_cell
+      @inside.nodes[child].parent = no_node
     }
   }
 

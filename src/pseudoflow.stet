@@ -14,12 +14,13 @@ import ./site { Site }
 // A cell's number is its column times the number of levels, plus its level.
 type Cell = u32
 
+// No grid is large enough for a cell to have this number.
 const no_cell: Cell = 0xffff_ffff
 
 // The label of a cell that no pit can reach, or that's known to be in the pit.
 const out_of_play: u32 = 0xffff_ffff
 
-data Node {
+data PlainNode {
   // At a root, the tree's balance. Elsewhere, what flows between this cell and its parent.
   amount: Int = 0,
   parent: Cell = no_cell,
@@ -34,7 +35,7 @@ data Node {
 // A step of the cone. `offset` is what it adds to a cell's number.
 data Arc { east: Int, north: Int, offset: Int }
 
-type Forest {
+type PlainForest {
   width: Int,
   length: Int,
   levels: Int,
@@ -42,7 +43,7 @@ type Forest {
   // grid.
   arcs: List<Arc>,
   arc_counts: List<Size>,
-  nodes: List<Node>,
+  nodes: List<PlainNode>,
   // A cell's label is at most its distance from a debt, in arcs and links that money could follow.
   labels: List<u32>,
   label_counts: List<Int>,
@@ -51,7 +52,7 @@ type Forest {
   highest: Int = 0,
 }
 
-fn Forest.new(site: Site, deepest: [Int]) -> Forest {
+fn PlainForest.new(site: Site, deepest: [Int]) -> PlainForest {
   extent = site.cone.extent
   steps = site.cone.steps
   var arcs: List<Arc> = [Arc { east: 0, north: 0, offset: -1 }]
@@ -61,7 +62,7 @@ fn Forest.new(site: Site, deepest: [Int]) -> Forest {
   }
 
   cell_count = site.columns.size * extent.levels
-  var forest = Forest {
+  var forest = PlainForest {
     width: extent.width,
     length: extent.length,
     levels: extent.levels,
@@ -69,7 +70,7 @@ fn Forest.new(site: Site, deepest: [Int]) -> Forest {
     arc_counts: List.filled_by(extent.levels, level => {
       if level == 0 { 0 } else { 1 + steps.count(step => step.rise <= level) }
     }),
-    nodes: List.filled(cell_count, Node {}),
+    nodes: List.filled(cell_count, PlainNode {}),
     labels: List.filled(cell_count, out_of_play),
     label_counts: [0, 0],
     strong_roots: [Deque(), Deque()],
@@ -85,19 +86,19 @@ fn Forest.new(site: Site, deepest: [Int]) -> Forest {
 }
 
 // Every cell begins as a tree of its own.
-fn Forest.plant(edit self, cell: Cell, value: Int) {
+fn PlainForest.plant(edit self, cell: Cell, value: Int) {
   @nodes[cell].amount = value
   @labels[cell] = if value > 0 { 1 } else { 0 }
   @label_counts[@labels[cell]] += 1
   if value > 0 { @add_strong_root(cell) }
 }
 
-fn Forest.add_strong_root(edit self, root: Cell) {
+fn PlainForest.add_strong_root(edit self, root: Cell) {
   @strong_roots[@labels[root]].push_back(root)
   @highest = max(@highest, @labels[root])
 }
 
-fn Forest.attach(edit self, child: Cell, parent: Cell) {
+fn PlainForest.attach(edit self, child: Cell, parent: Cell) {
   sibling = @nodes[parent].first_child
   if sibling != no_cell { @nodes[sibling].previous_sibling = child }
   @nodes[parent].first_child = child
@@ -108,7 +109,7 @@ fn Forest.attach(edit self, child: Cell, parent: Cell) {
   node.next_sibling = sibling
 }
 
-fn Forest.detach(edit self, child: Cell) {
+fn PlainForest.detach(edit self, child: Cell) {
   parent = @nodes[child].parent
   (previous, next) = (@nodes[child].previous_sibling, @nodes[child].next_sibling)
   if previous == no_cell {
@@ -121,10 +122,10 @@ fn Forest.detach(edit self, child: Cell) {
   @nodes[child].parent = no_cell
 }
 
-fn Forest.level_of(self, cell: Cell) -> Int { Int(cell) % @levels }
+fn PlainForest.level_of(self, cell: Cell) -> Int { Int(cell) % @levels }
 
 // Returns a cell in this one's cone whose label is one less.
-fn Forest.find_merger(edit self, cell: Cell) -> Cell? {
+fn PlainForest.find_merger(edit self, cell: Cell) -> Cell? {
   if @labels[cell] == 0 { return none }
   wanted = @labels[cell] - 1
   column = Int(cell) / @levels
@@ -149,7 +150,7 @@ fn Forest.find_merger(edit self, cell: Cell) -> Cell? {
 
 // Hangs `cell` from `target`, turning over the links from it to its old root, and sends on that
 // root's money.
-fn Forest.merge(edit self, cell: Cell, target: Cell) {
+fn PlainForest.merge(edit self, cell: Cell, target: Cell) {
   var child = cell, parent = target, flow = 0
   loop {
     old_parent = @nodes[child].parent
@@ -165,7 +166,7 @@ fn Forest.merge(edit self, cell: Cell, target: Cell) {
 
 // Moves money from a cell to its root. Any amount can go up a link, but money only goes down one by
 // taking back what came up. Where that isn't enough, the rest stays behind as a new strong tree.
-fn Forest.push(edit self, from: Cell, amount: Int) {
+fn PlainForest.push(edit self, from: Cell, amount: Int) {
   var cell = from, money = amount
   while @nodes[cell].parent != no_cell {
     parent = @nodes[cell].parent
@@ -193,7 +194,7 @@ fn Forest.push(edit self, from: Cell, amount: Int) {
 }
 
 // Returns a child with the cell's own label that hasn't been visited yet.
-fn Forest.next_child_to_visit(edit self, cell: Cell) -> Cell? {
+fn PlainForest.next_child_to_visit(edit self, cell: Cell) -> Cell? {
   var child = @nodes[cell].next_child
   while child != no_cell and @labels[child] != @labels[cell] { child = @nodes[child].next_sibling }
   if child == no_cell { return none }
@@ -201,7 +202,7 @@ fn Forest.next_child_to_visit(edit self, cell: Cell) -> Cell? {
   child
 }
 
-fn Forest.relabel(edit self, cell: Cell) {
+fn PlainForest.relabel(edit self, cell: Cell) {
   @label_counts[@labels[cell]] -= 1
   @labels[cell] += 1
   if @labels[cell] == @label_counts.size {
@@ -215,7 +216,7 @@ fn Forest.relabel(edit self, cell: Cell) {
 
 // Looks for a merger among the tree's cells that have the root's label, and raises the label of
 // each one that has none, children first.
-fn Forest.advance(edit self, root: Cell) {
+fn PlainForest.advance(edit self, root: Cell) {
   var cell = root
   loop {
     if @find_merger(cell) is some(target) { return @merge(cell, target) }
@@ -234,7 +235,7 @@ fn Forest.advance(edit self, root: Cell) {
 }
 
 // Puts a whole tree in the pit.
-fn Forest.retire(edit self, root: Cell) {
+fn PlainForest.retire(edit self, root: Cell) {
   var waiting: List<Cell> = [root]
   while waiting.pop() is some(cell) {
     @label_counts[@labels[cell]] -= 1
@@ -250,7 +251,7 @@ fn Forest.retire(edit self, root: Cell) {
 // Works on the strong tree with the highest label, oldest first, which on large deposits was four
 // times as fast as the lowest. If no cell has the label below a tree's, its money can never reach a
 // debt, so it's done.
-fn Forest.settle(edit self) {
+fn PlainForest.settle(edit self) {
   while @highest >= 0 {
     root = @strong_roots[@highest].pop_front() else {
       @highest -= 1
@@ -261,12 +262,12 @@ fn Forest.settle(edit self) {
   }
 }
 
-fn Forest.place_of(self, cell: Cell) -> Place {
+fn PlainForest.place_of(self, cell: Cell) -> Place {
   Place { column: u32(Int(cell) / @levels), level: u32(@level_of(cell)) }
 }
 
 // Lists each tree's links from its root outward.
-fn Forest.payments(self) -> List<Payment> {
+fn PlainForest.payments(self) -> List<Payment> {
   var payments = List<Payment>(), waiting = List<Cell>()
   for root, node in @nodes {
     if node.parent == no_cell { waiting.push(u32(root)) }
@@ -286,16 +287,16 @@ fn Forest.payments(self) -> List<Payment> {
 }
 
 // A pit, and the payments that show that no other is worth more, or as much and smaller.
-pub data Proposal { floors: List<Int>, payments: List<Payment> }
+pub data PlainProposal { floors: List<Int>, payments: List<Payment> }
 
 // Returns the best pit, and the smallest if several tie. `deepest` is the site's deepest floors.
-pub fn search(site: Site, deepest: [Int]) -> Proposal {
-  var forest = Forest(site, deepest)
+pub fn search(site: Site, deepest: [Int]) -> PlainProposal {
+  var forest = PlainForest(site, deepest)
   forest.settle()
   floors = List.filled_by(deepest.size, at => {
     top = at * forest.levels
     forest.labels[top..top + deepest[at]].count(label => label == out_of_play)
   })
 
-  Proposal { floors, payments: forest.payments() }
+  PlainProposal { floors, payments: forest.payments() }
 }

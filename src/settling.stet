@@ -103,7 +103,7 @@ fn Forest.new_round(self, seekers: Seekers) -> Round<L> {
 // Returns a cell in this one's cone whose label is one less.
 inline fn Forest.find_merger(edit self, round: Round<L>, fan: Fan<L>, cell: Cell) -> Cell {
   node = copy @nodes[cell]
-  if node.sign != round.sign or node.label == 0 { return no_cell }
+  if node.sign != round.sign or node.label == 0 { return no_node }
   (field, height) = (round.fields[node.label - 1], round.height_of(node.level.int()))
   strips = fan.strips[height.int()]
   for at in Int(node.next_strip)..strips.size {
@@ -115,7 +115,7 @@ inline fn Forest.find_merger(edit self, round: Round<L>, fan: Fan<L>, cell: Cell
   }
 
   @nodes[cell].next_strip = u8(min(strips.size, 255))
-  no_cell
+  no_node
 }
 
 // Hangs `cell` from `target`, turning over the links from it to its old root, and sends on that
@@ -125,10 +125,10 @@ inline fn Forest.merge(edit self, edit round: Round<L>, cell: Cell, target: Cell
   var child = cell, parent = target, flow = 0
   loop {
     old_parent = @nodes[child].parent
-    if old_parent != no_cell { @detach(child) }
+    if old_parent != no_node { @detach(child) }
     @attach(child, parent)
     swap(edit flow, edit @nodes[child].amount)
-    if old_parent == no_cell { break }
+    if old_parent == no_node { break }
     (child, parent) = (old_parent, child)
   }
 
@@ -141,7 +141,7 @@ inline fn Forest.merge(edit self, edit round: Round<L>, cell: Cell, target: Cell
 // its tree.
 inline fn Forest.push(edit self, edit round: Round<L>, from: Cell, amount: Int) {
   var cell = from, moving = amount
-  while @nodes[cell].parent != no_cell {
+  while @nodes[cell].parent != no_node {
     edit node = @nodes[cell]
     (parent, flow) = (node.parent, node.amount)
     if node.sign == round.sign {
@@ -209,11 +209,11 @@ inline fn Forest.advance(edit self, edit round: Round<L>, fan: Fan<L>, root: Cel
     @nodes.prefetch(@nodes[cell].next_sibling)
     @nodes.prefetch(Int(cell) + round.sign)
     target = @find_merger(round, fan, cell)
-    if target != no_cell { return @merge(edit round, cell, target) }
+    if target != no_node { return @merge(edit round, cell, target) }
     var next = @nodes[cell].first_child
     loop {
-      while next != no_cell and @nodes[next].label != label { next = @nodes[next].next_sibling }
-      if next != no_cell { break }
+      while next != no_node and @nodes[next].label != label { next = @nodes[next].next_sibling }
+      if next != no_node { break }
       @relabel(edit round, cell)
       if cell == root { return round.add_strong_root(root, label + 1) }
       (cell, next) = (@nodes[cell].parent, @nodes[cell].next_sibling)
@@ -232,7 +232,7 @@ fn Forest.retire(edit self, edit round: Round<L>, root: Cell, edit settled: List
     round.label_counts[label] -= 1
     for field in Int(label)..round.fields.size { @leave_field(edit round, cell, field) }
     var child = @nodes[cell].first_child
-    while child != no_cell {
+    while child != no_node {
       settled.push(child)
       child = @nodes[child].next_sibling
     }
