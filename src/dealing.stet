@@ -183,7 +183,7 @@ fn Forest.deal_inside(edit self, reach: Reach<L>, core: Floors<L>) -> List<Cell>
     var inner = reach.plane.narrowed(outer, turn)
 
     // In a pit that's much wider than it's deep, the floor is raised too, to save on layers.
-    if turn > 3 * reach.upward.strips.size {
+    if turn > 3 * reach.levels {
       for edit floor in inner { floor = floor.minus(L.from_int(1)) }
     }
 

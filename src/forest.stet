@@ -171,6 +171,34 @@ pub type Solution<L: Level> {
 // its losses isn't. With this much more than the profits, twice any flow still fits in an Int.
 const max_debt = 1 << 59
 
+// The cells outside the core, once they're settled. Those in `paying` were left with a profit.
+data Outside<L: Level> { forest: Forest<L>, paying: List<Cell> }
+
+// Returns none if the labels ran out.
+fn Outside.new(
+  site: Site,
+  reach: Reach<L>,
+  core: Floors<L>,
+  floors: Floors<L>,
+  max_label: u8,
+) -> Outside<L>? {
+  var forest = Forest(site, reach.plane, core, floors)
+  ore = forest.deal_outside(reach, core, floors)
+  paying = try forest.settle(reach, :profits, ore, max_label)
+  Outside { forest, paying }
+}
+
+// The core's cells, once its own ore is spent on them. `debts` are the roots that have no profit.
+data Inside<L: Level> { forest: Forest<L>, debts: List<Cell> }
+
+// It has room to adopt any of the cells between the core and `floors`.
+fn Inside.new(site: Site, reach: Reach<L>, core: Floors<L>, floors: Floors<L>) -> Inside<L> {
+  spare = floors.sum(floor => floor.int()) - core.sum(floor => floor.int())
+  var forest = Forest(site, reach.plane, reach.plane.filled<L>(0), core, spare)
+  debts = forest.deal_inside(reach, core)
+  Inside { forest, debts }
+}
+
 // Finds the best pit among those above `floors`, and the smallest if several tie. Returns none if
 // the labels ran out or the debts are too large. `core` is a guess at a pit that's inside that one.
 // Both must be closed.
@@ -184,41 +212,30 @@ pub fn solve<L: Level>(
   floors: Floors<L>,
   max_label: u8,
 ) -> Solution<L>? {
-  surface = reach.plane.filled<L>(0)
-  (outer, inner) = parallel.both_complete(
-    () => {
-      var outside = Forest(site, reach.plane, core, floors)
-      ore = outside.deal_outside(reach, core, floors)
-      paying = outside.settle(reach, :profits, ore, max_label)
-      (outside, paying)
-    },
-    () => {
-      spare = floors.sum(floor => floor.int()) - core.sum(floor => floor.int())
-      var inside = Forest(site, reach.plane, surface, core, spare)
-      debts = inside.deal_inside(reach, core)
-      (inside, debts)
-    },
+  (settled, dealt) = parallel.both_complete(
+    () => Outside(site, reach, core, floors, max_label),
+    () => Inside(site, reach, core, floors),
   )
 
-  var outside = take outer.0, inside = take inner.0
-  paying = try outer.1
-  if inner.1.sum(root => -i128(inside.nodes[root].amount)) > max_debt { return none }
-  outside.refund(paying)
-  inside.adopt(outside, paying, core)
+  var outside = try settled, inside = dealt
+  if inside.debts.sum(root => -i128(inside.forest.nodes[root].amount)) > max_debt { return none }
+  outside.forest.refund(outside.paying)
+  inside.forest.adopt(outside.forest, outside.paying, core)
 
   // The other cells outside are done with, and their payments take much less room than their nodes.
   (dropped, payments) = parallel.both_complete(
-    () => inside.settle(reach, :debts, inner.1, max_label),
-    () => List.filled_by(outside.batch_count(), batch => {
-      var some_payments = outside.payments(site, reach, batch, skips_retired: true)
+    () => inside.forest.settle(reach, :debts, inside.debts, max_label),
+    () => List.filled_by(outside.forest.batch_count(), batch => {
+      var some_payments = outside.forest.payments(site, reach, batch, skips_retired: true)
       some_payments.shrink_to_fit()
       some_payments
     }),
   )
 
   _ = try dropped
-  ore_floors = parallel.filled_by(inside.columns.size, spot => L.from_int(inside.ore_floor(spot)))
-  Solution { ore_floors, inside, outside: payments }
+  forest = take inside.forest
+  ore_floors = parallel.filled_by(forest.columns.size, spot => L.from_int(forest.ore_floor(spot)))
+  Solution { ore_floors, inside: forest, outside: payments }
 }
 
 // The level just under the lowest ore at a spot that hasn't been dropped, or 0 if there's none.

@@ -52,6 +52,7 @@ pub inline fn Fan.rise(self, strip: Strip, lane: Int) -> Int {
 // and counts levels from the bottom.
 pub type Reach<L: Level> {
   pub readonly plane: Plane,
+  pub readonly levels: Size,
   pub readonly upward: Fan<L>,
   pub readonly downward: Fan<L>,
   // For each shift that's in a dent, a step of a chain that gets there.
@@ -87,6 +88,7 @@ pub fn of<L: Level>(cone: Cone) -> Reach<L>? {
   plane = Plane(extent.width, extent.length, reach_x)
   Reach {
     plane,
+    levels: extent.levels,
     upward: Fan<L>(cone, plane, (east, north) => chained.rise(east, north)),
     downward: Fan<L>(cone, plane, (east, north) => chained.rise(-east, -north)),
     detours,

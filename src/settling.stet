@@ -100,6 +100,10 @@ fn Forest.new_round(self, seekers: Seekers) -> Round<L> {
   round
 }
 
+// A node only has a byte for `next_strip`, to keep it small, and a wide cone has more strips than
+// that counts. Its search then goes back over some, which costs time but misses nothing.
+const max_next_strip = u8.max_value()
+
 // Returns a cell in this one's cone whose label is one less.
 inline fn Forest.find_merger(edit self, round: Round<L>, fan: Fan<L>, cell: Cell) -> Cell {
   node = copy @nodes[cell]
@@ -109,12 +113,12 @@ inline fn Forest.find_merger(edit self, round: Round<L>, fan: Fan<L>, cell: Cell
   for at in Int(node.next_strip)..strips.size {
     hits = fan.hits(field, node.spot, height, strips[at])
     if hits == 0 { continue }
-    @nodes[cell].next_strip = u8(min(at, 255))
+    @nodes[cell].next_strip = u8(min(at, max_next_strip))
     spot = Int(node.spot) + strips[at].offset + masks.first_set_bit(hits)
     return @cell_at(spot, round.level_at(field[spot]))
   }
 
-  @nodes[cell].next_strip = u8(min(strips.size, 255))
+  @nodes[cell].next_strip = u8(min(strips.size, max_next_strip))
   no_node
 }
 
