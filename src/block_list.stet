@@ -38,34 +38,34 @@ spec fn tag(labels: Labels, at: Int, below: Int) -> [u8] {
 }
 
 // A block's line, or nothing if it isn't dug.
-spec fn line(model: Model, plan: Plan, labels: Labels, level: Int, at: Int) -> [u8] {
+spec fn line(model: Model, dug: [Int], labels: Labels, level: Int, at: Int) -> [u8] {
   width = model.extent.width
-  if width == 0 or not is_dug(model, plan, at, level) { return [] }
+  if width == 0 or not is_dug(model, dug, at, level) { return [] }
   label(labels.xs, at % width)
     + label(labels.ys, at / width)
     + label(labels.zs, level)
-    + money_bytes(dug_value(model, plan, at, level))
+    + money_bytes(dug_value(model, dug, at, level))
     + tag(labels, at, level - (model.grounds.get(at) else 0))
     + ['\n']
 }
 
 // One level's lines for the columns from `first` to just before `end`.
-spec fn lines(model: Model, plan: Plan, labels: Labels, level: Int, first: Int, end: Int) -> [u8] {
-  range_list(first, end).flat_map(at => line(model, plan, labels, level, at))
+spec fn lines(model: Model, dug: [Int], labels: Labels, level: Int, first: Int, end: Int) -> [u8] {
+  range_list(first, end).flat_map(at => line(model, dug, labels, level, at))
 }
 
 spec fn joined(pieces: [List<u8>]) -> [u8] { pieces.flat_map(piece => piece) }
 
 // Adds a column's line to each level at which it's dug.
-inline fn add_column(edit levels: [List<u8>], model: Model, plan: Plan, labels: Labels, at: Size) {
-  proved require plan.is_for(model)
+inline fn add_column(edit levels: [List<u8>], model: Model, dug: [Int], labels: Labels, at: Size) {
+  proved require is_in_model(model, dug)
   claim every level, out in levels {
-    out == (old levels)[level] + line(model, plan, labels, level, at)
+    out == (old levels)[level] + line(model, dug, labels, level, at)
   }
 
   (x, y) = (labels.xs[at % model.extent.width], labels.ys[at / model.extent.width])
   ground = model.grounds[at]
-  for below, value in model.blocks(at)[..plan.dug[at]] {
+  for below, value in model.blocks(at)[..dug[at]] {
     edit out = levels[ground + below]
     out.extend(x)
     out.extend(y)
@@ -78,17 +78,17 @@ inline fn add_column(edit levels: [List<u8>], model: Model, plan: Plan, labels: 
 
 fn lines_by_level(
   model: Model,
-  plan: Plan,
+  dug: [Int],
   labels: Labels,
   first: Size,
   end: Size,
 ) -> List<List<u8>> {
-  proved require plan.is_for(model), first <= end
+  proved require is_in_model(model, dug), first <= end
   claim result.size == model.extent.levels
-  claim every level, out in result { out == lines(model, plan, labels, level, first, end) }
+  claim every level, out in result { out == lines(model, dug, labels, level, first, end) }
 
   var levels = List.filled(model.extent.levels, List<u8>())
-  for at in first..end { add_column(edit levels, model, plan, labels, at) }
+  for at in first..end { add_column(edit levels, model, dug, labels, at) }
 
   levels
 }
@@ -97,21 +97,21 @@ fn lines_by_level(
 const band_count = 32
 
 // The blocks go a level at a time from the top, so each comes after all that it depends on.
-fn block_list(header: Str, model: Model, plan: Plan, labels: Labels) -> List<List<u8>> {
-  proved require plan.is_for(model)
+fn block_list(header: Str, model: Model, dug: [Int], labels: Labels) -> List<List<u8>> {
+  proved require is_in_model(model, dug)
   claim joined(result)
     == header.bytes + range_list(0, model.extent.levels)
-      .flat_map(level => lines(model, plan, labels, level, 0, model.columns.size))
+      .flat_map(level => lines(model, dug, labels, level, 0, model.columns.size))
 
   starts = List.filled_by(band_count + 1, band => Size(model.columns.size * band / band_count))
   var bands = parallel.filled_by(
     band_count,
-    band => lines_by_level(model, plan, labels, starts[band], starts[band + 1]),
+    band => lines_by_level(model, dug, labels, starts[band], starts[band + 1]),
   )
   spec written = bands
   prove every band, pieces in written {
     pieces.size == model.extent.levels and every level, piece in pieces {
-      piece == lines(model, plan, labels, level, starts[band], starts[band + 1])
+      piece == lines(model, dug, labels, level, starts[band], starts[band + 1])
     }
   }
 
@@ -119,14 +119,14 @@ fn block_list(header: Str, model: Model, plan: Plan, labels: Labels) -> List<Lis
   for level in 0..model.extent.levels {
     spec above = joined(pieces)
     for band in 0..band_count {
-      invariant joined(pieces) == above + lines(model, plan, labels, level, 0, starts[band])
+      invariant joined(pieces) == above + lines(model, dug, labels, level, 0, starts[band])
       invariant bands.size == band_count and every other, left in bands {
         left.size == model.extent.levels and every later in level + Int(other < band)..left.size {
           left[later] == written[other][later]
         }
       }
 
-      proof lines_join(model, plan, labels, level, starts[band], starts[band + 1])
+      proof lines_join(model, dug, labels, level, starts[band], starts[band + 1])
       pieces.push(replace(edit bands[band][level], []))
     }
   }
@@ -134,10 +134,10 @@ fn block_list(header: Str, model: Model, plan: Plan, labels: Labels) -> List<Lis
   pieces
 }
 
-proof fn lines_join(model: Model, plan: Plan, labels: Labels, level: Int, middle: Size, end: Size) {
+proof fn lines_join(model: Model, dug: [Int], labels: Labels, level: Int, middle: Size, end: Size) {
   require middle <= end
-  claim lines(model, plan, labels, level, 0, end)
-    == lines(model, plan, labels, level, 0, middle) + lines(model, plan, labels, level, middle, end)
+  claim lines(model, dug, labels, level, 0, end)
+    == lines(model, dug, labels, level, 0, middle) + lines(model, dug, labels, level, middle, end)
 
   range_list_join(0, middle, end)
 }

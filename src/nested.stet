@@ -4,7 +4,7 @@ import ./economics { Economics }
 import ./factors { Factor, Factors }
 import ./input { BadInput }
 import ./model { Model, Money, max_money }
-import ./plan { Plan }
+import ./plan { Plan, is_in_model, is_worth }
 import ./site { is_inside }
 import ./slopes { Slopes }
 
@@ -25,7 +25,7 @@ pub spec fn Row.describes(self, pit: Plan, deposit: Model) -> Bool {
   @blocks == pit.dug.sum()
     and @deepest == (pit.dug.max() else 0)
     and @value_at_factor == pit.value
-    and Plan { dug: pit.dug, value: @value }.is_for(deposit)
+    and is_worth(deposit, pit.dug, @value)
 }
 
 // Whether a column's first `count` blocks are just those that are marked with this row or an
@@ -34,19 +34,17 @@ spec fn marks_just(marks: [u8], row: Int, count: Int) -> Bool {
   0 <= count <= marks.size and every below, first in marks { (first <= row) == (below < count) }
 }
 
-// `largest` is the last row's pit, with its worth at the base price. `first_rows` has its blocks by
-// column and from the top down, each as the position of the first row whose pit digs it. `plans`
-// are the rows' pits, which would be too large to keep.
+// `largest` has the number of blocks that the last row's pit digs in each column. `first_rows` has
+// those blocks by column and from the top down, each as the position of the first row whose pit
+// digs it. `plans` are the rows' pits, which would be too large to keep.
 pub type Pits {
   pub readonly rows: List<Row> = [],
-  pub readonly largest: Plan = Plan { dug: [], value: 0 },
+  pub readonly largest: List<Int> = [],
   pub readonly first_rows: List<List<u8>>,
   pub readonly plans: ProofOnly<List<Plan>> = proof_only([]),
 }
   claim @plans.size == @rows.size
-  claim if @plans.last() is some(pit) and @rows.last() is some(row) {
-    @largest == Plan { dug: pit.dug, value: row.value }
-  }
+  claim if @plans.last() is some(pit) { @largest == pit.dug }
   claim every marks in @first_rows {
     every first in marks { first < @rows.size }
   }
@@ -78,12 +76,12 @@ pub fn Pits.new(column_count: Size) -> Pits {
 pub fn Pits.add(edit self, row: Row, pit: Plan) {
   require pit.dug.size == @first_rows.size
   claim @rows == old @rows + [row] and @plans == old @plans + [pit]
-  claim @largest == Plan { dug: pit.dug, value: row.value }
+  claim @largest == pit.dug
 
   mark_new_blocks(edit @first_rows, pit.dug, u8(@rows.size))
   @rows.push(row)
   @plans = proof_only(@plans + [pit])
-  @largest = Plan { dug: pit.dug, value: row.value }
+  @largest = pit.dug
 }
 
 // A row's whole pit, as the number of blocks that it digs in each column.
@@ -147,7 +145,7 @@ pub fn make(
 ) -> Pits {
   require is_clear.size == amounts.revenue.columns.size
   claim if succeeds {
-    result.rows.size == prices.size and result.largest.is_for(deposit)
+    result.rows.size == prices.size and is_in_model(deposit, result.largest)
   }
 
   // Each factor has a row, which describes its pit.

@@ -8,7 +8,7 @@ const pits_header = "factor,blocks,ore,waste,strip_ratio,depth,value_at_factor,v
 const shells_header = "x,y,z,value,factor\n"
 
 pub fn nested_files(model: Model, pits: Pits) -> NestedFiles {
-  proved require pits.largest.is_for(model)
+  proved require is_in_model(model, pits.largest)
   spec names = shell_labels(model, pits)
 
   // The list has a line for each block of the largest pit, in the same order as the blocks to dig.
@@ -27,9 +27,9 @@ pub fn row_map(model: Model, pits: Pits, row: Size) -> List<u8> {
   require row < pits.rows.size
   claim result
     == map_header(model).bytes
-      + map_rows(model, pits.plans[row], Labels(model), model.extent.length - 2)
+      + map_rows(model, pits.plans[row].dug, Labels(model), model.extent.length - 2)
 
-  depth_map(model, Plan { dug: pits.dug(row), value: pits.rows[row].value }, Labels(model))
+  depth_map(model, pits.dug(row), Labels(model))
 }
 
 // It's the map that's among the three results for the same pit, planned at its own factor.
@@ -44,7 +44,7 @@ pub proof fn row_map_is_plain(amounts: Economics, factor: Factor, pits: Pits, ro
   }
 
   if amounts.priced(1) returns base and amounts.priced(factor) returns priced {
-    rows_ignore_values(base, priced, pits.plans[row], base.extent.length - 2)
+    rows_ignore_values(base, priced, pits.plans[row].dug, base.extent.length - 2)
   }
 }
 

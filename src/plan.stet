@@ -6,15 +6,22 @@ import ./pit
 import ./site { Site, column_worth, worth }
 import ./slopes { Slopes }
 
-// `dug` has the number of blocks to dig from the top of each of the model's columns.
+// `dug` has the number of blocks to dig from the top of each of the model's columns. `value` is
+// their worth in the model that the plan was made for, and so at its own price factor.
 pub data Plan { dug: List<Int>, value: Money }
 
-// Whether the plan digs only the model's blocks, and its value is their sum.
-pub spec fn Plan.is_for(self, model: Model) -> Bool {
-  @dug.size == model.columns.size
-    and (every at, count in @dug { 0 <= count <= model.blocks(at).size })
-    and @value.units == range_list(0, @dug.size).sum(at => column_worth(model.blocks(at), @dug[at]))
+// Whether `dug` has a count for each column, and takes only the model's blocks.
+pub spec fn is_in_model(model: Model, dug: [Int]) -> Bool {
+  dug.size == model.columns.size and every at, count in dug { 0 <= count <= model.blocks(at).size }
 }
+
+// Whether it takes only the model's blocks, and `value` is their sum.
+pub spec fn is_worth(model: Model, dug: [Int], value: Money) -> Bool {
+  is_in_model(model, dug)
+    and value.units == range_list(0, dug.size).sum(at => column_worth(model.blocks(at), dug[at]))
+}
+
+pub spec fn Plan.is_for(self, model: Model) -> Bool { is_worth(model, @dug, @value) }
 
 // What some blocks are worth. If they were chosen at another price, their loss may not fit in an
 // Int.

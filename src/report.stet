@@ -8,7 +8,7 @@ import ./economics { Economics }
 import ./factors { Factor }
 import ./model { Model, Money, length_text }
 import ./nested { Pits, Row }
-import ./plan { Plan }
+import ./plan { Plan, is_in_model }
 import ./site { column_worth }
 
 // The list of blocks is in pieces, to be saved one after another.
@@ -23,25 +23,25 @@ pub fn files(model: Model, plan: Plan) -> Files {
   // The list has a line for each block that's dug, a level at a time from the top.
   claim joined(result.blocks)
     == blocks_header.bytes
-      + levels.flat_map(level => lines(model, plan, names, level, 0, columns.size))
+      + levels.flat_map(level => lines(model, plan.dug, names, level, 0, columns.size))
 
   // The map has the depth of each column's dug blocks.
   claim result.depths
-    == map_header(model).bytes + map_rows(model, plan, names, model.extent.length - 2)
+    == map_header(model).bytes + map_rows(model, plan.dug, names, model.extent.length - 2)
 
   // The summary has the number of lines in the list, the greatest depth, and the list's total.
   claim result.summary == summary(
     model,
-    levels.sum(level => columns.sum(at => Int(is_dug(model, plan, at, level)))),
+    levels.sum(level => columns.sum(at => Int(is_dug(model, plan.dug, at, level)))),
     plan.dug.max() else 0,
-    Money.units(levels.sum(level => columns.sum(at => dug_value(model, plan, at, level)))),
+    Money.units(levels.sum(level => columns.sum(at => dug_value(model, plan.dug, at, level)))),
   )
 
   proof levels_add_up(model, plan)
   labels = Labels(model)
   Files {
-    blocks: block_list(blocks_header, model, plan, labels),
-    depths: depth_map(model, plan, labels),
+    blocks: block_list(blocks_header, model, plan.dug, labels),
+    depths: depth_map(model, plan.dug, labels),
     summary: summary(model, plan.dug.sum(), plan.dug.max() else 0, plan.value),
   }
 }
@@ -52,12 +52,12 @@ fn summary(model: Model, count: Int, deepest: Int, total: Money) -> Text {
     + "total value: {money_text(total)}\n"
 }
 
-spec fn is_dug(model: Model, plan: Plan, at: Int, level: Int) -> Bool {
-  0 <= level - (model.grounds.get(at) else 0) < (plan.dug.get(at) else 0)
+spec fn is_dug(model: Model, dug: [Int], at: Int, level: Int) -> Bool {
+  0 <= level - (model.grounds.get(at) else 0) < (dug.get(at) else 0)
 }
 
-spec fn dug_value(model: Model, plan: Plan, at: Int, level: Int) -> Int {
-  if is_dug(model, plan, at, level) and model.columns.get(at) is some(column) {
+spec fn dug_value(model: Model, dug: [Int], at: Int, level: Int) -> Int {
+  if is_dug(model, dug, at, level) and model.columns.get(at) is some(column) {
     column.get(level) else 0
   } else {
     0
@@ -101,19 +101,19 @@ pub proof fn levels_add_up(model: Model, plan: Plan) {
   spec levels = range_list(0, model.extent.levels)
   spec columns = range_list(0, model.columns.size)
   claim every at, count in plan.dug {
-    count == levels.count(level => is_dug(model, plan, at, level))
+    count == levels.count(level => is_dug(model, plan.dug, at, level))
   }
 
   claim plan.dug.sum()
-    == levels.sum(level => columns.sum(at => Int(is_dug(model, plan, at, level))))
+    == levels.sum(level => columns.sum(at => Int(is_dug(model, plan.dug, at, level))))
   claim plan.value.units
-    == levels.sum(level => columns.sum(at => dug_value(model, plan, at, level)))
+    == levels.sum(level => columns.sum(at => dug_value(model, plan.dug, at, level)))
 
   prove every at, count in plan.dug {
-    count == levels.count(level => is_dug(model, plan, at, level))
-      and count == levels.sum(level => Int(is_dug(model, plan, at, level)))
+    count == levels.count(level => is_dug(model, plan.dug, at, level))
+      and count == levels.sum(level => Int(is_dug(model, plan.dug, at, level)))
       and column_worth(model.blocks(at), count)
-        == levels.sum(level => dug_value(model, plan, at, level))
+        == levels.sum(level => dug_value(model, plan.dug, at, level))
   } by {
     column_adds_up(model, plan, at, model.extent.levels)
   }
@@ -121,15 +121,15 @@ pub proof fn levels_add_up(model: Model, plan: Plan) {
   sum_by_rows_or_columns(
     levels,
     columns,
-    (level, at) => Int(is_dug(model, plan, at, level)),
-    level => columns.sum(at => Int(is_dug(model, plan, at, level))),
+    (level, at) => Int(is_dug(model, plan.dug, at, level)),
+    level => columns.sum(at => Int(is_dug(model, plan.dug, at, level))),
     at => plan.dug.get(at) else 0,
   )
   sum_by_rows_or_columns(
     levels,
     columns,
-    (level, at) => dug_value(model, plan, at, level),
-    level => columns.sum(at => dug_value(model, plan, at, level)),
+    (level, at) => dug_value(model, plan.dug, at, level),
+    level => columns.sum(at => dug_value(model, plan.dug, at, level)),
     at => column_worth(model.blocks(at), plan.dug[at]),
   )
 }
@@ -138,9 +138,9 @@ proof fn column_adds_up(model: Model, plan: Plan, at: Size, bottom: Size) {
   require plan.is_for(model), at < model.columns.size
 
   spec count = min(max(bottom - model.grounds[at], 0), plan.dug[at])
-  claim range_list(0, bottom).count(level => is_dug(model, plan, at, level)) == count
-  claim range_list(0, bottom).sum(level => Int(is_dug(model, plan, at, level))) == count
-  claim range_list(0, bottom).sum(level => dug_value(model, plan, at, level))
+  claim range_list(0, bottom).count(level => is_dug(model, plan.dug, at, level)) == count
+  claim range_list(0, bottom).sum(level => Int(is_dug(model, plan.dug, at, level))) == count
+  claim range_list(0, bottom).sum(level => dug_value(model, plan.dug, at, level))
     == column_worth(model.blocks(at), count)
 
   decreases bottom
