@@ -110,6 +110,11 @@ test "even the only line has to come back to its first corner, to within a milli
   expect complaint("0,0 60,0 60,50 0,50 0,0.0000009") == "none"
 }
 
+test "a row of centers doesn't slip through where a line only nearly closes" {
+  expect drawn("0,25.0000004 0,50 60,50 60,0 0,0 0,24.9999996", 0.0)
+    == "###### ###### ###### ###### ######"
+}
+
 test "a line can't start at a corner that it visits twice" {
   expect complaint("30,20 60,20 60,50 30,50 30,20 0,20 0,0 30,0").contains("starts at (0, 20)")
   expect complaint("0,0 9,0 0,9 0,0 9,0 0,9").contains("starts at (9, 0)")
@@ -119,6 +124,17 @@ test "rows that just repeat the last corner change nothing" {
   expect drawn("{outline} 0,0 0,0", 0.0) == "###### ###### ###### ###### ######"
   expect drawn("{outline} {hole} {each("20,20", "20,20 20.0000001,20")}", 0.0)
     == "###### ###### ##..## ###### ######"
+}
+
+test "a repeat that's a little off is a corner of the only line, but not of the last of several" {
+  (line, repeat) = ("0,25 0,0 60,0 60,50 0,50 0.0000007,25", "0.0000014,25")
+  expect drawn("{line} {repeat}", 10.0) == "...... .####. ..###. .####. ......"
+  expect drawn(each(line, "90,0 99,0 90,9 90,0 {line} {repeat}"), 10.0)
+    == "...... .####. .####. .####. ......"
+}
+
+test "a file with no corners encloses no ground" {
+  expect complaint("") == "the boundary doesn't enclose any ground"
 }
 
 test "a refusal names the closed lines that are at fault" {
