@@ -61,7 +61,8 @@ These are the ones that neither SPEC.md nor README.md gives.
   touch the setback, a line may touch itself or another, a line comes back to its first corner, and a
   row at the end repeats the last one.
 - Only rows at the end of the file are taken for repeats. Anywhere else, the row after a closed line
-  starts another line, which has to close.
+  starts another line, which has to close. If the file has just one line, its repeats count as
+  corners, so one that's a millionth off can decide a block at the very edge of the setback.
 - A line that crosses itself, even at a corner, goes around twice or encloses nothing is refused. Two
   lines are compared by the ground that they enclose, so a spur of one may cross the other.
 - The setback is measured on the map, and only protects rock. A cone may pass through the air over it.

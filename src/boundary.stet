@@ -1,4 +1,5 @@
-// The property's lines, and which columns are far enough inside them to be dug.
+// The property's lines, and which columns are far enough inside them to be dug. parcels.stet
+// decides whether the lines are valid.
 part parcels
 
 import ./cone { Extent }
@@ -41,99 +42,12 @@ pub fn Reader.finish(self) -> Boundary {
   through(@corners)
 }
 
-fn through(corners: [Point]) -> Boundary {
-  parts = split_closed(corners)
-  if parts.size > 1 {
-    var lines = List<Line>()
-    for at, closed in parts { lines.push(Line(at + 1, closed)) }
-    check_nesting(edit lines)
-    return Boundary { edges: lines.flat_map(line => line.edges) }
-  }
-
-  Boundary { edges: checked_edges(corners, 1) }
-}
-
-// Returns the sides of one closed line, which has to enclose some ground and not cross itself.
-fn checked_edges(corners: [Point], line: Size) -> List<Edge> {
-  var edges = List.filled_by(corners.size, at => Edge {
-    from: corners[at],
-    to: corners[(at + 1) % corners.size],
-    line,
-  })
-
-  // Corners that are out of order would otherwise describe a different property.
-  edges.sort_by(edge => edge.bounds().low.x)
-  each_crossing(edges, (edge, other) => {
-    fail BadInput { message: "the side {edge.describe()} crosses the side {other.describe()}" }
-  })
-
-  match count_turns(edges) {
-    0 => fail BadInput { message: "the boundary doesn't enclose any ground" }
-    1 => edges
-    else => fail BadInput {
-      message: "the boundary crosses itself at a corner, or goes around twice",
-    }
-  }
-}
-
-// The edges have to be in the order of their west ends.
-fn each_crossing<E>(edges: [Edge], visit: fn(Edge, Edge) fails E) {
-  for at, edge in edges {
-    for other in edges[at + 1..] {
-      if other.bounds().low.x > edge.bounds().high.x { break }
-      if edge.separates_ends_of(other) and other.separates_ends_of(edge) { visit(edge, other) }
-    }
-  }
-}
-
-// The most times that the line goes around any region clockwise, plus the most the other way.
-// That's 1 for a line that only touches itself.
-fn count_turns(edges: [Edge]) -> Int {
-  var turns = 0, least = 0, most = 0
-  sweep(edges, edges.map(edge => edge.from.y), (edge, has_ground_beyond) => {
-    turns += if edge.to.y > edge.from.y { 1 } else { -1 }
-    if has_ground_beyond { (least, most) = (min(least, turns), max(most, turns)) }
-  })
-
-  most - least
-}
-
-// Goes from west to east, halfway between each of `rows` and the next. It visits each edge that it
-// passes, and says whether there's ground between that one and the next. If no edges end or cross
-// between the rows, that shows every region.
-fn sweep(edges: [Edge], take rows: List<F64>, visit: fn(Edge, Bool)) {
-  waiting = edges.sorted_by(edge => edge.bounds().low.y)
-  rows.sort_by(y => y)
-  var active = List<Edge>(), next = 0
-  for row in 1..rows.size {
-    // So thin a strip is only rounding, between sides that touch along a row.
-    if rows[row] - rows[row - 1] <= tolerance { continue }
-    y = (rows[row - 1] + rows[row]) / 2.0
-    while waiting.get(next) is some(edge) and edge.bounds().low.y <= y {
-      active.push(edge)
-      next += 1
-    }
-
-    active.retain(edge => edge.passes(y))
-    active.sort_by(edge => edge.x_at(y))
-    for at, west in active {
-      has_ground_beyond = active.get(at + 1) is some(east)
-        and not west.touches(Point { x: east.x_at(y), y })
-        and not east.touches(Point { x: west.x_at(y), y })
-      visit(west, has_ground_beyond)
-    }
-  }
-}
-
 // Whether the edge crosses a row. An end that's on the row counts as south of it.
 fn Edge.passes(self, y: F64) -> Bool { (@from.y <= y) != (@to.y <= y) }
 
 fn Edge.x_at(self, y: F64) -> F64 {
   @from.x + (y - @from.y) / (@to.y - @from.y) * (@to.x - @from.x)
 }
-
-fn Point.describe(self) -> Text { "({length_text(@x)}, {length_text(@y)})" }
-fn Edge.describe(self) -> Text { "{@from.describe()} to {@to.describe()}" }
 
 fn Edge.bounds(self) -> Rectangle {
   Rectangle {
@@ -145,14 +59,6 @@ fn Edge.bounds(self) -> Rectangle {
 // This is positive to the left of the edge's line, and negative to its right.
 fn Edge.side_of(self, point: Point) -> F64 {
   (@to.x - @from.x) * (point.y - @from.y) - (@to.y - @from.y) * (point.x - @from.x)
-}
-
-fn Edge.touches(self, point: Point) -> Bool { @distance_to(point) <= tolerance }
-
-fn Edge.separates_ends_of(self, other: Edge) -> Bool {
-  @side_of(other.from) * @side_of(other.to) < 0.0
-    and not @touches(other.from)
-    and not @touches(other.to)
 }
 
 fn Edge.distance_to(self, point: Point) -> F64 {

@@ -1,5 +1,31 @@
-// The closed lines of a boundary file: where each ends, and which may go together.
+// Whether a boundary file's lines are valid: where each ends, whether it's sound by itself, and
+// which may go together.
 part of boundary
+
+fn through(corners: [Point]) -> Boundary {
+  closed = split_closed(corners)
+  if closed.is_empty() { fail no_ground() }
+
+  var lines = List<Line>()
+  for at, rows in closed {
+    line = Line(at + 1, rows)
+    line.check() catch e {
+      fail if closed.size == 1 { e } else { BadInput { message: "in {line.name}, {e.message}" } }
+    }
+
+    lines.push(line)
+  }
+
+  check_nesting(edit lines)
+  Boundary { edges: lines.flat_map(line => line.edges) }
+}
+
+fn no_ground() -> BadInput {
+  BadInput { message: "the boundary doesn't enclose any ground" }
+}
+
+fn Point.describe(self) -> Text { "({length_text(@x)}, {length_text(@y)})" }
+fn Edge.describe(self) -> Text { "{@from.describe()} to {@to.describe()}" }
 
 fn Point.is_at(self, other: Point) -> Bool { (@x - other.x).hypot(@y - other.y) <= tolerance }
 
@@ -53,17 +79,27 @@ fn split_closed(corners: [Point]) -> List<List<Point>> {
     }
   }
 
+  // A repeat may be a millionth off, which can decide a block at the very edge of the setback. It
+  // counts as a corner if the file has just one line, so leaving it out would change some pits.
+  if lines.size == 1 { lines[0].extend(corners[start..]) }
   lines
 }
 
-// One of several closed lines, which is a valid boundary by itself.
+// A closed line. Its edges are in the order of their west ends.
 data Line { number: Size, name: Text, edges: List<Edge>, bounds: Rectangle }
 
 fn Line.new(number: Size, corners: [Point]) -> Line {
   name = "closed line {number}, which starts at {corners[0].describe()}"
-  edges = checked_edges(corners, number) catch e {
-    fail BadInput { message: "in {name}, {e.message}" }
-  }
+
+  // The last corner may be a millionth from the first, so a last edge joins them. A row that passed
+  // through that gap would have its inside and outside swapped.
+  var edges = List.filled_by(corners.size, at => Edge {
+    from: corners[at],
+    to: corners[(at + 1) % corners.size],
+    line: number,
+  })
+
+  edges.sort_by(edge => edge.bounds().low.x)
 
   var low = corners[0], high = corners[0]
   for corner in corners {
@@ -72,6 +108,79 @@ fn Line.new(number: Size, corners: [Point]) -> Line {
   }
 
   Line { number, name, edges, bounds: Rectangle { low, high } }
+}
+
+// A line has to enclose some ground and not cross itself. Corners that are out of order would
+// otherwise describe a different property.
+fn Line.check(self) {
+  each_crossing(@edges, (edge, other) => {
+    fail BadInput { message: "the side {edge.describe()} crosses the side {other.describe()}" }
+  })
+
+  match count_turns(@edges) {
+    0 => fail no_ground()
+    1 => {}
+    else => fail BadInput {
+      message: "the boundary crosses itself at a corner, or goes around twice",
+    }
+  }
+}
+
+fn Edge.touches(self, point: Point) -> Bool { @distance_to(point) <= tolerance }
+
+fn Edge.separates_ends_of(self, other: Edge) -> Bool {
+  @side_of(other.from) * @side_of(other.to) < 0.0
+    and not @touches(other.from)
+    and not @touches(other.to)
+}
+
+// The edges have to be in the order of their west ends.
+fn each_crossing<E>(edges: [Edge], visit: fn(Edge, Edge) fails E) {
+  for at, edge in edges {
+    for other in edges[at + 1..] {
+      if other.bounds().low.x > edge.bounds().high.x { break }
+      if edge.separates_ends_of(other) and other.separates_ends_of(edge) { visit(edge, other) }
+    }
+  }
+}
+
+// The most times that the line goes around any region clockwise, plus the most the other way.
+// That's 1 for a line that only touches itself.
+fn count_turns(edges: [Edge]) -> Int {
+  var turns = 0, least = 0, most = 0
+  sweep(edges, edges.map(edge => edge.from.y), (edge, has_ground_beyond) => {
+    turns += if edge.to.y > edge.from.y { 1 } else { -1 }
+    if has_ground_beyond { (least, most) = (min(least, turns), max(most, turns)) }
+  })
+
+  most - least
+}
+
+// Goes from west to east, halfway between each of `rows` and the next. It visits each edge that it
+// passes, and says whether there's ground between that one and the next. If no edges end or cross
+// between the rows, that shows every region.
+fn sweep(edges: [Edge], take rows: List<F64>, visit: fn(Edge, Bool)) {
+  waiting = edges.sorted_by(edge => edge.bounds().low.y)
+  rows.sort_by(y => y)
+  var active = List<Edge>(), next = 0
+  for row in 1..rows.size {
+    // So thin a strip is only rounding, between sides that touch along a row.
+    if rows[row] - rows[row - 1] <= tolerance { continue }
+    y = (rows[row - 1] + rows[row]) / 2.0
+    while waiting.get(next) is some(edge) and edge.bounds().low.y <= y {
+      active.push(edge)
+      next += 1
+    }
+
+    active.retain(edge => edge.passes(y))
+    active.sort_by(edge => edge.x_at(y))
+    for at, west in active {
+      has_ground_beyond = active.get(at + 1) is some(east)
+        and not west.touches(Point { x: east.x_at(y), y })
+        and not east.touches(Point { x: west.x_at(y), y })
+      visit(west, has_ground_beyond)
+    }
+  }
 }
 
 fn Line.height(self) -> F64 { @bounds.high.y - @bounds.low.y }
