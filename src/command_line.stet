@@ -68,6 +68,7 @@ pub data Request {
 }
 
 pub fn Options.parse(self) -> Request {
+  // The slopes and the map's factor are the ones that were given.
   claim if succeeds {
     any slopes.parse(text) returned parsed { text == @slopes and identical(parsed, result.limits) }
   }

@@ -1,4 +1,5 @@
-// The command: it reads the options and the input files, and saves the results.
+// The command: it takes a run from the options to the saved results, and claims that the steps fit
+// together.
 import cli
 import io
 import system
@@ -93,9 +94,11 @@ fn run(options: Options) {
   claim before save(_, results, _, _) {
     any report.files(deposit, chosen) returned written {
       written == results and any plan_base(planned, limits, _) returned made {
-        made == chosen and identical(planned, deposit) and any slopes.parse(text) returned parsed {
-          text == options.slopes and identical(parsed, limits)
-        }
+        made == chosen
+          and identical(planned, deposit)
+          and any Options.parse(given) returned request {
+            identical(given, options) and identical(request.limits, limits)
+          }
       }
     }
   }
@@ -138,8 +141,8 @@ fn run(options: Options) {
 
   claim before draw_map(_, _, factor, _) {
     if factor is some(wanted) {
-      any command_line.parse_map_factor(text, _) returned parsed {
-        parsed == wanted and options.map_factor == text
+      any Options.parse(given) returned request {
+        identical(given, options) and request.map_factor == wanted
       }
     }
   }
